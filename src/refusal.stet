@@ -1,0 +1,20 @@
+// Why a request was refused. A refused request changes nothing.
+import ./units { Name }
+
+pub type Refusal =
+  | unknown_command
+  | usage(form: Text)
+  | invalid(expected: Text)
+  | exists(name: Name)
+  | full(what: Text)
+
+// A word for programs to match, and then an explanation for people.
+pub fn Refusal.reply(self) -> Text {
+  match self {
+    :unknown_command => "ERR unknown: that isn't a command"
+    :usage(form) => "ERR usage: {form}"
+    :invalid(expected) => "ERR invalid: expected {expected}"
+    :exists(name) => "ERR exists: the name {name} is taken"
+    :full(what) => "ERR full: there's no room for more {what}"
+  }
+}

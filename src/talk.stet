@@ -1,0 +1,61 @@
+// Handles one connection from a member of staff. A write gets its reply only once it's on disk.
+import error
+import net
+import server/listener
+import server/rules
+import server/store
+import ./commands
+import ./protocol
+import ./queries
+import ./refusal { Refusal }
+import ./state { database }
+
+const max_line_size = 16_384
+
+pub const options: listener.Options = listener.Options {
+  idle_timeout: 15m,
+  request_read_timeout: 30s,
+  shutdown_timeout: 4s,
+}
+
+pub fn handle_connection(edit connection: listener.Connection) {
+  loop {
+    connection.mark_idle()  // A shutdown doesn't wait for a connection that is between requests.
+    line = connection.read_line(max_line_size)
+    lines = respond(line) catch e {
+      match e {
+        Refusal(refusal) => {
+          connection.send("{refusal.reply()}\n")
+
+          // The client may be speaking another protocol, so its later lines mustn't run.
+          if refusal is :unknown_command { return }
+        }
+        error.Error(failure) => {
+          Log.line("the store failed: {failure}")
+          connection.send("ERR down: the records couldn't be read or saved, so try again\n")
+        }
+      }
+
+      continue
+    }
+
+    for reply_line in lines { connection.send("{reply_line}\n") }
+    connection.send("OK\n")
+  }
+}
+
+fn respond(line: [u8]) -> List<Text> {
+  match protocol.parse(line) {
+    :query(query) => store.read_state(database.state(), state => queries.run(state, query))
+    :command(command) =>
+      database.change(rules.no_caller(), (state, _) => commands.run(edit state, command))
+  }
+}
+
+pub fn send_goodbye(socket: net.Conn, reason: listener.EndReason) {
+  match reason {
+    :full => _ = Net.write(socket, "ERR busy: there are too many connections\n")
+    :too_long => _ = Net.write(socket, "ERR invalid: expected a shorter line\n")
+    :draining | :idle | :stopped(_) | :closed | :aborted => {}
+  }
+}
