@@ -8,6 +8,7 @@ import system
 import tasks
 import server/listener
 import server/saved_state
+import ./staff { Staff }
 import ./state { database }
 import ./talk
 
@@ -15,13 +16,13 @@ data Options is cli.Cli {
   listen: net.Address,  // where staff connect, over TCP
 }
 
-fn serve(address: net.Address) {
+fn serve(address: net.Address, members: Staff) {
   has_listened = listener.serve(
     address.host,
     address.port,
     talk.options,
     port => Console.line("listening on {address.line_with_port(port)}"),
-    connection => talk.handle_connection(edit connection),
+    connection => talk.handle_connection(edit connection, members),
     talk.send_goodbye,
   )
   if not has_listened { tasks.quit(1) }
@@ -32,5 +33,8 @@ fn serve(address: net.Address) {
 fn main() {
   system.private_file_modes()  // so that this machine's other users can't read what it saves
   options = cli.read<Options>("light-allowance")
-  with saved_state.Store = database.open() { database.upkeep().run(() => serve(options.listen)) }
+  members = staff.from_env()
+  with saved_state.Store = database.open() {
+    database.upkeep().run(() => serve(options.listen, members))
+  }
 }

@@ -3,6 +3,7 @@ import ./units { Name }
 
 pub type Refusal =
   | unknown_command
+  | forbidden(role: Text)
   | usage(form: Text)
   | invalid(expected: Text)
   | exists(name: Name)
@@ -12,6 +13,7 @@ pub type Refusal =
 pub fn Refusal.reply(self) -> Text {
   match self {
     :unknown_command => "ERR unknown: that isn't a command"
+    :forbidden(role) => "ERR forbidden: only a {role} may do that"
     :usage(form) => "ERR usage: {form}"
     :invalid(expected) => "ERR invalid: expected {expected}"
     :exists(name) => "ERR exists: the name {name} is taken"

@@ -8,6 +8,7 @@ import ./commands
 import ./protocol
 import ./queries
 import ./refusal { Refusal }
+import ./staff { Role, Staff }
 import ./state { database }
 
 const max_line_size = 16_384
@@ -18,18 +19,19 @@ pub const options: listener.Options = listener.Options {
   shutdown_timeout: 4s,
 }
 
-pub fn handle_connection(edit connection: listener.Connection) {
-  loop {
-    connection.mark_idle()  // A shutdown doesn't wait for a connection that is between requests.
-    line = connection.read_line(max_line_size)
-    lines = respond(line) catch e {
-      match e {
-        Refusal(refusal) => {
-          connection.send("{refusal.reply()}\n")
+pub fn handle_connection(edit connection: listener.Connection, members: Staff) {
+  connection.mark_idle()  // A shutdown doesn't wait for a connection that is between requests.
+  greeting = connection.read_line(max_line_size)
+  role = members.sign_in(connection.socket, greeting)
+    else return connection.send("ERR denied: begin with LOGIN and a staff token\n")
+  connection.send("OK\n")
 
-          // The client may be speaking another protocol, so its later lines mustn't run.
-          if refusal is :unknown_command { return }
-        }
+  loop {
+    connection.mark_idle()
+    line = connection.read_line(max_line_size)
+    lines = respond(line, role) catch e {
+      match e {
+        Refusal(refusal) => connection.send("{refusal.reply()}\n")
         error.Error(failure) => {
           Log.line("the store failed: {failure}")
           connection.send("ERR down: the records couldn't be read or saved, so try again\n")
@@ -44,11 +46,14 @@ pub fn handle_connection(edit connection: listener.Connection) {
   }
 }
 
-fn respond(line: [u8]) -> List<Text> {
+fn respond(line: [u8], role: Role) -> List<Text> {
   match protocol.parse(line) {
     :query(query) => store.read_state(database.state(), state => queries.run(state, query))
-    :command(command) =>
+    :command(command) => {
+      needed = staff.role_for(command)
+      if role != needed { fail Refusal.forbidden(needed.name) }
       database.change(rules.no_caller(), (state, _) => commands.run(edit state, command))
+    }
   }
 }
 
