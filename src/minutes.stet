@@ -1,0 +1,24 @@
+// The records keep time in whole minutes.
+
+// Minutes since the start of 1970, in UTC.
+pub type Minute = Int
+
+pub const hour = 60
+pub const day = 24 * hour
+pub const week = 7 * day
+pub const year = 365 * day + 6 * hour
+
+pub fn of(moment: Moment) -> Minute { moment.seconds().floor_div(60) }
+
+// The minutes from `start` up to `end`, which isn't included.
+pub data Period { start: Minute, end: Minute } where start <= end
+
+pub fn Period.new(start: Minute, end: Minute) -> Period {
+  require start <= end
+
+  Period { start, end }
+}
+
+pub fn Period.length(self) -> Int { @end - @start }
+
+pub fn Period.has(self, minute: Minute) -> Bool { @start <= minute < @end }

@@ -1,0 +1,101 @@
+// The history of something that has one value at a time, such as an object's place. Its changes
+// can be reported in any order.
+import server/store
+import ./minutes { Minute, Period }
+
+pub data Change<T> { at: Minute, value: T }
+
+// A period in which nothing changed.
+pub data Span<T> { period: Period, value: T }
+
+pub type Timeline<T: Copy + Equal + Owned> {
+  pub readonly initial: T,
+  pub readonly changes: List<Change<T>> = [],
+}
+  // **One place at a time.** The changes are in order, and no two are in the same minute.
+  claim every i in 1..@changes.size { @changes[i - 1].at < @changes[i].at }
+
+pub Timeline<T: store.Row> is store.Row
+
+pub fn Timeline.new(take initial: T) -> Timeline<T> { Timeline { initial } }
+
+// The number of changes up to and including this minute.
+fn Timeline.count_through(self, minute: Minute) -> Int {
+  claim 0 <= result <= @changes.size
+  claim every i in 0..@changes.size { (i < result) == (@changes[i].at <= minute) }
+
+  @changes.partition_point(change => change.at <= minute)
+}
+
+pub fn Timeline.value_at(self, minute: Minute) -> T {
+  count = @count_through(minute)
+  if count == 0 { @initial } else { @changes[count - 1].value }
+}
+
+pub fn Timeline.changes_at(self, minute: Minute) -> Bool {
+  claim result == any change in @changes { change.at == minute }
+
+  count = @count_through(minute)
+  count > 0 and @changes[count - 1].at == minute
+}
+
+// Whether `minute` is `start`, or comes after it and before the next change.
+pub spec fn Timeline.lasts(self, start: Minute, minute: Minute) -> Bool {
+  start <= minute and every change in @changes { not (start < change.at <= minute) }
+}
+
+pub fn Timeline.record(edit self, at: Minute, value: T) {
+  require not @changes_at(at)
+
+  // **Backdating.** The value holds until the next change, and no other minute is affected.
+  claim every minute: Minute {
+    identical(
+      @value_at(minute),
+      if (old self).lasts(at, minute) { value } else { (old self).value_at(minute) },
+    )
+  }
+
+  @changes.insert(@count_through(at), Change { at, value })
+}
+
+pub fn Timeline.retract(edit self, at: Minute) {
+  require @changes_at(at), at > Int.min_value()
+
+  // The earlier value carries on until the next change, and no other minute is affected.
+  claim every minute: Minute {
+    identical(
+      @value_at(minute),
+      (old self).value_at(if (old self).lasts(at, minute) { at - 1 } else { minute }),
+    )
+  }
+
+  _ = @changes.remove(@count_through(at) - 1)
+}
+
+// The part of a period that comes before its first change, apart from one at its very start.
+pub fn Timeline.first_span(self, period: Period) -> Span<T> {
+  claim result.period.start == period.start and result.period.end <= period.end
+  claim every minute in period.start..period.end {
+    (minute < result.period.end) == @lasts(period.start, minute)
+  }
+
+  claim every minute in period.start..result.period.end {
+    identical(@value_at(minute), result.value)
+  }
+
+  next = @changes.get(@count_through(period.start))
+  end = min(next?.at else period.end, period.end)
+  Span { period: Period(period.start, end), value: @value_at(period.start) }
+}
+
+// Cuts a period at each change.
+pub fn Timeline.spans(self, period: Period) -> List<Span<T>> {
+  var spans = List<Span<T>>(), start = period.start
+  while start < period.end {
+    span = @first_span(Period(start, period.end))
+    start = span.period.end
+    spans.push(span)
+  }
+
+  spans
+}

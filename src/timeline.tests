@@ -1,0 +1,33 @@
+fn timeline_of(changes: [(Minute, Int)]) -> Timeline<Int> {
+  var timeline = Timeline<Int>.new(0)
+  for (at, value) in changes { timeline.record(at, value) }
+  timeline
+}
+
+fn Timeline.outline(self, start: Minute, end: Minute) -> List<(Minute, Minute, T)> {
+  @spans(Period(start, end)).map(span => (span.period.start, span.period.end, span.value))
+}
+
+test "a change takes effect in its own minute" {
+  timeline = timeline_of([(10, 1)])
+  expect timeline.value_at(9) == 0
+  expect timeline.value_at(10) == 1
+}
+
+test "a backdated change lasts until the next one" {
+  timeline = timeline_of([(10, 1), (30, 3), (20, 2)])
+  expect timeline.outline(5, 40) == [(5, 10, 0), (10, 20, 1), (20, 30, 2), (30, 40, 3)]
+  expect timeline.outline(20, 30) == [(20, 30, 2)]
+  expect timeline.outline(20, 20).is_empty()
+}
+
+test "a retracted change leaves no trace" {
+  var timeline = timeline_of([(10, 1), (20, 2), (30, 3)])
+  timeline.retract(20)
+  expect timeline == timeline_of([(10, 1), (30, 3)])
+}
+
+test "the order of the reports doesn't matter" (changes: Map<Minute, Int>) {
+  reports = changes.map((at, value) => (at, value))
+  expect timeline_of(reports) == timeline_of(reports.sorted())
+}
