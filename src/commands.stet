@@ -1,12 +1,30 @@
 // The requests that write. Each edits a draft of the State, which is discarded if it's refused.
+import ./local_clock { LocalClock }
+import ./minutes { Minute, Period }
 import ./protocol { Command }
 import ./state { State }
+import ./units { Name }
 
 // Returns the lines of the reply that come before its `OK`.
-pub fn run(edit state: State, command: Command) -> List<Text> {
+pub fn run(edit state: State, command: Command, clock: LocalClock) -> List<Text> {
   match command {
     :add_room(name, maximum) => state.add_room(name, maximum)
+    :add_object(name) => state.add_object(name)
+    :move(name, place, at) => {
+      state.move(name, state.place(place), at)
+      return [describe_move(state, name, at, clock)]
+    }
+    :retract_move(name, at) => {
+      state.retract_move(name, at)
+      return [describe_move(state, name, at, clock)]
+    }
   }
 
   []
+}
+
+// Says which period is affected by a move that has just been reported or retracted.
+fn describe_move(state: State, name: Name, at: Minute, clock: LocalClock) -> Text {
+  affected = state.object(name).moves.first_span(Period(at, clock.now)).period
+  "object={name} {clock.format_period(affected)}"
 }

@@ -6,6 +6,7 @@ import cli
 import net
 import system
 import tasks
+import zone { Zone }
 import server/listener
 import server/saved_state
 import ./staff { Staff }
@@ -16,13 +17,13 @@ data Options is cli.Cli {
   listen: net.Address,  // where staff connect, over TCP
 }
 
-fn serve(address: net.Address, members: Staff) {
+fn serve(address: net.Address, members: Staff, time_zone: Zone) {
   has_listened = listener.serve(
     address.host,
     address.port,
     talk.options,
     port => Console.line("listening on {address.line_with_port(port)}"),
-    connection => talk.handle_connection(edit connection, members),
+    connection => talk.handle_connection(edit connection, members, time_zone),
     talk.send_goodbye,
   )
   if not has_listened { tasks.quit(1) }
@@ -34,7 +35,8 @@ fn main() {
   system.private_file_modes()  // so that this machine's other users can't read what it saves
   options = cli.read<Options>("light-allowance")
   members = staff.from_env()
+  time_zone = zone.local(system.time_zone())
   with saved_state.Store = database.open() {
-    database.upkeep().run(() => serve(options.listen, members))
+    database.upkeep().run(() => serve(options.listen, members, time_zone))
   }
 }

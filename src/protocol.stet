@@ -1,24 +1,40 @@
 // Parses a line from a member of staff into a request. README.md describes the commands.
+import ./local_clock { LocalClock }
+import ./minutes { Minute }
 import ./refusal { Refusal }
 import ./units { Lux, Name }
 
 pub type Request = command(Command) | query(Query)
 
-pub type Command = | add_room(name: Name, maximum: Lux)
+pub type Command =
+  | add_room(name: Name, maximum: Lux)
+  | add_object(name: Name)
+  | move(name: Name, place: Name, at: Minute)
+  | retract_move(name: Name, at: Minute)
 
-pub type Query = | rooms
+pub type Query = rooms | moves(object: Name)
 
 table usage(verb: Str) -> Str? {
-  "ROOM"  => "ROOM name maximum-lux"
-  "ROOMS" => "ROOMS"
-  else    => none
+  "ROOM"    => "ROOM name maximum-lux"
+  "ROOMS"   => "ROOMS"
+  "OBJECT"  => "OBJECT name"
+  "MOVE"    => "MOVE object place time"
+  "MOVES"   => "MOVES object"
+  "RETRACT" => "RETRACT MOVE object time"
+  else      => none
 }
 
-pub fn parse(line: [u8]) -> Request {
+pub fn parse(line: [u8], clock: LocalClock) -> Request {
   text = line.utf8() else fail Refusal.unknown_command
   match text.words().list()[..] {
     ["ROOM", name, maximum] => :command(:add_room(parse_name(name), parse_lux(maximum)))
     ["ROOMS"] => :query(:rooms)
+    ["OBJECT", name] => :command(:add_object(parse_name(name)))
+    ["MOVE", name, place, at] =>
+      :command(:move(parse_name(name), parse_name(place), parse_past(at, clock)))
+    ["MOVES", object] => :query(:moves(parse_name(object)))
+    ["RETRACT", "MOVE", name, at] =>
+      :command(:retract_move(parse_name(name), parse_past(at, clock)))
     [verb, ..] if usage(verb) is some(form) => fail Refusal.usage(form)
     else => fail Refusal.unknown_command
   }
@@ -34,4 +50,11 @@ fn parse_number(word: Str) -> Int {
 
 fn parse_lux(word: Str) -> Lux {
   Lux.of(parse_number(word)) else fail Refusal.invalid("0 to 200000 lux")
+}
+
+// The records say what has happened, and not what's planned.
+fn parse_past(word: Str, clock: LocalClock) -> Minute {
+  minute = clock.parse(word)
+  if minute > clock.now { fail Refusal.invalid("a time that isn't in the future") }
+  minute
 }

@@ -1,10 +1,13 @@
 // The requests that only read.
+import ./local_clock { LocalClock }
 import ./protocol { Query }
 import ./state { State }
 
 // Returns the lines of the reply that come before its `OK`.
-pub fn run(state: State, query: Query) -> List<Text> {
+pub fn run(state: State, query: Query, clock: LocalClock) -> List<Text> {
   match query {
     :rooms => state.rooms.all().map(row => "room={row.key()} maximum={row.value().maximum}")
+    :moves(name) => state.object(name).moves.changes
+      .map(move => "at={clock.format(move.at)} place={move.value.label()}")
   }
 }

@@ -7,6 +7,9 @@ pub type Refusal =
   | usage(form: Text)
   | invalid(expected: Text)
   | exists(name: Name)
+  | missing(kind: Text, name: Name)
+  | conflict(name: Name)
+  | not_reported(name: Name)
   | full(what: Text)
 
 // A word for programs to match, and then an explanation for people.
@@ -17,6 +20,9 @@ pub fn Refusal.reply(self) -> Text {
     :usage(form) => "ERR usage: {form}"
     :invalid(expected) => "ERR invalid: expected {expected}"
     :exists(name) => "ERR exists: the name {name} is taken"
+    :missing(kind, name) => "ERR missing: there's no {kind} called {name}"
+    :conflict(name) => "ERR conflict: {name} has another report for that minute, so retract it"
+    :not_reported(name) => "ERR missing: {name} has no report for that minute"
     :full(what) => "ERR full: there's no room for more {what}"
   }
 }

@@ -1,18 +1,32 @@
 // The museum's saved records.
 import server/saved_state
 import server/store
+import ./minutes { Minute }
 import ./refusal { Refusal }
+import ./timeline { Timeline }
 import ./units { Lux, Name }
 
 const max_rooms = 1_000
+const max_objects = 100_000
+const max_reports = 50_000  // in one timeline
 
 pub data Room { maximum: Lux }
 
-pub type State { pub readonly rooms: store.Table<Name, Room> = store.Table() }
+pub type Place = storage | room(Name)
+
+// An object is in storage until its first move.
+pub data Object { moves: Timeline<Place> }
+
+pub type State {
+  pub readonly rooms: store.Table<Name, Room> = store.Table(),
+  pub readonly objects: store.Table<Name, Object> = store.Table(),
+}
 
 pub State is store.Tables
 
 pub const database = saved_state.Database<State>.new()
+
+pub fn State.new() -> State { State {} }
 
 pub State is saved_state.Stored {
   fn rules(_before: State, _after: State, edit _tx: saved_state.Tx) {}
@@ -20,8 +34,69 @@ pub State is saved_state.Stored {
 
 // ## Places
 
+pub fn Place.label(self) -> Text {
+  match self {
+    :storage => "storage"
+    :room(name) => name
+  }
+}
+
+fn State.find_place(self, name: Name) -> Place? {
+  if name == "storage" { return :storage }
+  if @rooms.has(name) { return :room(name) }
+  none
+}
+
+pub fn State.place(self, name: Name) -> Place {
+  @find_place(name) else fail Refusal.missing("place", name)
+}
+
 pub fn State.add_room(edit self, name: Name, maximum: Lux) {
-  if @rooms.has(name) { fail Refusal.exists(name) }
+  if @find_place(name) is not none { fail Refusal.exists(name) }
   if @rooms.size() >= max_rooms { fail Refusal.full("rooms") }
   @rooms.insert(name, Room { maximum })
+}
+
+// ## Objects
+
+pub fn State.object(self, name: Name) -> Object {
+  @objects.get(name) else fail Refusal.missing("object", name)
+}
+
+fn State.object_to_edit(edit self, name: Name) -> edit Object fails Refusal {
+  edit object = @objects.get_to_edit(name) else fail Refusal.missing("object", name)
+  object
+}
+
+pub fn State.add_object(edit self, name: Name) {
+  if @objects.has(name) { fail Refusal.exists(name) }
+  if @objects.size() >= max_objects { fail Refusal.full("objects") }
+  @objects.insert(name, Object { moves: Timeline(Place.storage) })
+}
+
+pub fn State.move(edit self, name: Name, place: Place, at: Minute) {
+  report(edit @object_to_edit(name).moves, name, at, place)
+}
+
+pub fn State.retract_move(edit self, name: Name, at: Minute) {
+  retract(edit @object_to_edit(name).moves, name, at)
+}
+
+// ## Reports
+
+// A report that's repeated counts once, so it's safe to retry. One that contradicts another is
+// refused, since only a person can tell which is right.
+fn report<T: Copy + Equal + Owned>(edit history: Timeline<T>, name: Name, at: Minute, value: T) {
+  if history.changes_at(at) {
+    if history.value_at(at) != value { fail Refusal.conflict(name) }
+    return
+  }
+
+  if history.changes.size >= max_reports { fail Refusal.full("reports about {name}") }
+  history.record(at, value)
+}
+
+fn retract<T: Copy + Equal + Owned>(edit history: Timeline<T>, name: Name, at: Minute) {
+  if not history.changes_at(at) { fail Refusal.not_reported(name) }
+  history.retract(at)
 }

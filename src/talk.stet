@@ -1,10 +1,13 @@
 // Handles one connection from a member of staff. A write gets its reply only once it's on disk.
 import error
 import net
+import zone { Zone }
 import server/listener
 import server/rules
 import server/store
 import ./commands
+import ./local_clock { LocalClock }
+import ./minutes
 import ./protocol
 import ./queries
 import ./refusal { Refusal }
@@ -19,7 +22,7 @@ pub const options: listener.Options = listener.Options {
   shutdown_timeout: 4s,
 }
 
-pub fn handle_connection(edit connection: listener.Connection, members: Staff) {
+pub fn handle_connection(edit connection: listener.Connection, members: Staff, time_zone: Zone) {
   connection.mark_idle()  // A shutdown doesn't wait for a connection that is between requests.
   greeting = connection.read_line(max_line_size)
   role = members.sign_in(connection.socket, greeting)
@@ -29,7 +32,8 @@ pub fn handle_connection(edit connection: listener.Connection, members: Staff) {
   loop {
     connection.mark_idle()
     line = connection.read_line(max_line_size)
-    lines = respond(line, role) catch e {
+    clock = LocalClock { zone: time_zone, now: minutes.of(Clock.now()) }
+    lines = respond(line, role, clock) catch e {
       match e {
         Refusal(refusal) => connection.send("{refusal.reply()}\n")
         error.Error(failure) => {
@@ -46,13 +50,13 @@ pub fn handle_connection(edit connection: listener.Connection, members: Staff) {
   }
 }
 
-fn respond(line: [u8], role: Role) -> List<Text> {
-  match protocol.parse(line) {
-    :query(query) => store.read_state(database.state(), state => queries.run(state, query))
+fn respond(line: [u8], role: Role, clock: LocalClock) -> List<Text> {
+  match protocol.parse(line, clock) {
+    :query(query) => store.read_state(database.state(), state => queries.run(state, query, clock))
     :command(command) => {
       needed = staff.role_for(command)
       if role != needed { fail Refusal.forbidden(needed.name) }
-      database.change(rules.no_caller(), (state, _) => commands.run(edit state, command))
+      database.change(rules.no_caller(), (state, _) => commands.run(edit state, command, clock))
     }
   }
 }

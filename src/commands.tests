@@ -1,0 +1,40 @@
+import ./helpers { Museum }
+
+fn museum_with_quilt() -> Museum {
+  Museum(["ROOM east 200", "ROOM west 50", "OBJECT quilt", "MOVE quilt east 2027-01-01"])
+}
+
+test "a backdated move affects the time until the next move" {
+  var museum = museum_with_quilt()
+  museum.run(["MOVE quilt storage 2027-01-21"])
+  expect museum.send("MOVE quilt west 2027-01-11")
+    == "object=quilt from=2027-01-11T00:00-05:00 until=2027-01-21T00:00-05:00"
+  expect museum.send("MOVES quilt") == """
+    at=2027-01-01T00:00-05:00 place=east
+    at=2027-01-11T00:00-05:00 place=west
+    at=2027-01-21T00:00-05:00 place=storage
+    """
+}
+
+test "a move can be sent twice, but not contradicted until it's retracted" {
+  var museum = museum_with_quilt()
+  museum.run(["MOVE quilt east 2027-01-01"])
+  expect museum.send("MOVE quilt west 2027-01-01") fails :conflict("quilt")
+  expect museum.send("MOVES quilt") == "at=2027-01-01T00:00-05:00 place=east"
+
+  museum.run(["RETRACT MOVE quilt 2027-01-01", "MOVE quilt west 2027-01-01"])
+  expect museum.send("MOVES quilt") == "at=2027-01-01T00:00-05:00 place=west"
+}
+
+test "a move has to be of a known object to a known place, and to have happened" {
+  var museum = museum_with_quilt()
+  expect museum.send("MOVE shawl east now") fails :missing("object", "shawl")
+  expect museum.send("MOVE quilt north now") fails :missing("place", "north")
+  expect museum.send("MOVE quilt west 2027-02-01T00:01") fails :invalid(_)
+  expect museum.send("RETRACT MOVE quilt 2027-01-02") fails :not_reported("quilt")
+}
+
+test "a name can't be used twice" {
+  var museum = museum_with_quilt()
+  expect museum.send(each("ROOM storage 50", "ROOM east 50", "OBJECT quilt")) fails :exists(_)
+}

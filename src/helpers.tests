@@ -1,0 +1,40 @@
+// A museum for tests, which runs requests on a State with no server and no disk.
+import zone
+import ./commands
+import ./local_clock { LocalClock }
+import ./protocol
+import ./queries
+import ./state { State }
+
+// Toronto's clocks go forward on 2027-03-14, and back on 2027-11-07.
+pub fn toronto_at(time: Str) -> LocalClock {
+  toronto = zone.parse_posix("EST5EDT,M3.2.0,M11.1.0") else panic("the rule is valid")
+  var clock = LocalClock { zone: toronto, now: 0 }
+  clock.now = clock.parse(time)
+  clock
+}
+
+pub data Museum { state: State, clock: LocalClock }
+
+// It's the start of Monday, February 1.
+pub fn Museum.new(setup: [Str]) -> Museum {
+  var museum = Museum { state: State.new(), clock: toronto_at("2027-02-01") }
+  museum.run(setup)
+  museum
+}
+
+// Returns the reply without its `OK`.
+pub fn Museum.send(edit self, line: Str) -> Text {
+  var draft = copy @state
+  lines = match protocol.parse(line, @clock) {
+    :command(command) => commands.run(edit draft, command, @clock)
+    :query(query) => queries.run(draft, query, @clock)
+  }
+
+  @state = draft
+  lines.join("\n")
+}
+
+pub fn Museum.run(edit self, lines: [Str]) {
+  for line in lines { _ = @send(line) }
+}
