@@ -29,10 +29,11 @@ pub fn handle_connection(edit connection: listener.Connection, members: Staff, t
     else return connection.send("ERR denied: begin with LOGIN and a staff token\n")
   connection.send("OK\n")
 
+  var clock = LocalClock { zone: time_zone, now: minutes.of(Clock.now()) }
   loop {
     connection.mark_idle()
     line = connection.read_line(max_line_size)
-    clock = LocalClock { zone: time_zone, now: minutes.of(Clock.now()) }
+    clock.now = minutes.of(Clock.now())
     lines = respond(line, role, clock) catch e {
       match e {
         Refusal(refusal) => connection.send("{refusal.reply()}\n")
