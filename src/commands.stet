@@ -9,6 +9,9 @@ import ./units { Name }
 pub fn run(edit state: State, command: Command, clock: LocalClock) -> List<Text> {
   match command {
     :add_room(name, maximum) => state.add_room(name, maximum)
+    :add_case(name, room) => state.add_case(name, room)
+    :set_cover(case, is_covered, at) => state.set_cover(case, is_covered, at)
+    :retract_cover(case, at) => state.retract_cover(case, at)
     :add_object(name) => state.add_object(name)
     :move(name, place, at) => {
       state.move(name, state.place(place), at)

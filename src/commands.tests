@@ -38,3 +38,22 @@ test "a name can't be used twice" {
   var museum = museum_with_quilt()
   expect museum.send(each("ROOM storage 50", "ROOM east 50", "OBJECT quilt")) fails :exists(_)
 }
+
+test "a case stands in a room, and has a name that no other place has" {
+  var museum = museum_with_quilt()
+  museum.run(["CASE drawer east", "MOVE quilt drawer now"])
+  expect museum.send(each("CASE west east", "ROOM drawer 50")) fails :exists(_)
+  expect museum.send("CASE box drawer") fails :missing("room", "drawer")
+}
+
+test "a case's coverings can be reported in any order, and corrected" {
+  var museum = Museum(["ROOM east 200", "CASE drawer east"])
+  museum.run(["UNCOVER drawer 2027-01-09", "COVER drawer 2027-01-02", "COVER drawer 2027-01-20"])
+  expect museum.send("COVER drawer 2027-01-09") fails :conflict("drawer")
+
+  museum.run(["RETRACT COVER drawer 2027-01-20"])
+  expect museum.send("COVERS drawer") == """
+    at=2027-01-02T00:00-05:00 covered=yes
+    at=2027-01-09T00:00-05:00 covered=no
+    """
+}

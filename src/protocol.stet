@@ -8,11 +8,14 @@ pub type Request = command(Command) | query(Query)
 
 pub type Command =
   | add_room(name: Name, maximum: Lux)
+  | add_case(name: Name, room: Name)
   | add_object(name: Name)
   | move(name: Name, place: Name, at: Minute)
   | retract_move(name: Name, at: Minute)
+  | set_cover(case: Name, is_covered: Bool, at: Minute)
+  | retract_cover(case: Name, at: Minute)
 
-pub type Query = rooms | moves(object: Name)
+pub type Query = rooms | moves(object: Name) | covers(case: Name)
 
 table usage(verb: Str) -> Str? {
   "ROOM"    => "ROOM name maximum-lux"
@@ -20,7 +23,11 @@ table usage(verb: Str) -> Str? {
   "OBJECT"  => "OBJECT name"
   "MOVE"    => "MOVE object place time"
   "MOVES"   => "MOVES object"
-  "RETRACT" => "RETRACT MOVE object time"
+  "RETRACT" => "RETRACT MOVE object time, or RETRACT COVER case time"
+  "CASE"    => "CASE name room"
+  "COVER"   => "COVER case time"
+  "UNCOVER" => "UNCOVER case time"
+  "COVERS"  => "COVERS case"
   else      => none
 }
 
@@ -35,6 +42,12 @@ pub fn parse(line: [u8], clock: LocalClock) -> Request {
     ["MOVES", object] => :query(:moves(parse_name(object)))
     ["RETRACT", "MOVE", name, at] =>
       :command(:retract_move(parse_name(name), parse_past(at, clock)))
+    ["CASE", name, room] => :command(:add_case(parse_name(name), parse_name(room)))
+    ["COVER", case, at] => :command(:set_cover(parse_name(case), true, parse_past(at, clock)))
+    ["UNCOVER", case, at] => :command(:set_cover(parse_name(case), false, parse_past(at, clock)))
+    ["COVERS", case] => :query(:covers(parse_name(case)))
+    ["RETRACT", "COVER", case, at] =>
+      :command(:retract_cover(parse_name(case), parse_past(at, clock)))
     [verb, ..] if usage(verb) is some(form) => fail Refusal.usage(form)
     else => fail Refusal.unknown_command
   }

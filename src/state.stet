@@ -7,18 +7,23 @@ import ./timeline { Timeline }
 import ./units { Lux, Name }
 
 const max_rooms = 1_000
+const max_cases = 100_000
 const max_objects = 100_000
 const max_reports = 50_000  // in one timeline
 
 pub data Room { maximum: Lux }
 
-pub type Place = storage | room(Name)
+// A cover belongs to its case, so it shades whatever is inside, and doesn't follow an object out.
+pub data Case { room: Name, is_covered: Timeline<Bool> }
+
+pub type Place = storage | room(Name) | case(Name)
 
 // An object is in storage until its first move.
 pub data Object { moves: Timeline<Place> }
 
 pub type State {
   pub readonly rooms: store.Table<Name, Room> = store.Table(),
+  pub readonly cases: store.Table<Name, Case> = store.Table(),
   pub readonly objects: store.Table<Name, Object> = store.Table(),
 }
 
@@ -37,13 +42,14 @@ pub State is saved_state.Stored {
 pub fn Place.label(self) -> Text {
   match self {
     :storage => "storage"
-    :room(name) => name
+    :room(name) | :case(name) => name
   }
 }
 
 fn State.find_place(self, name: Name) -> Place? {
   if name == "storage" { return :storage }
   if @rooms.has(name) { return :room(name) }
+  if @cases.has(name) { return :case(name) }
   none
 }
 
@@ -51,10 +57,38 @@ pub fn State.place(self, name: Name) -> Place {
   @find_place(name) else fail Refusal.missing("place", name)
 }
 
+pub fn State.room(self, name: Name) -> Room {
+  @rooms.get(name) else fail Refusal.missing("room", name)
+}
+
 pub fn State.add_room(edit self, name: Name, maximum: Lux) {
   if @find_place(name) is not none { fail Refusal.exists(name) }
   if @rooms.size() >= max_rooms { fail Refusal.full("rooms") }
   @rooms.insert(name, Room { maximum })
+}
+
+pub fn State.case(self, name: Name) -> Case {
+  @cases.get(name) else fail Refusal.missing("case", name)
+}
+
+fn State.case_to_edit(edit self, name: Name) -> edit Case fails Refusal {
+  edit case = @cases.get_to_edit(name) else fail Refusal.missing("case", name)
+  case
+}
+
+pub fn State.add_case(edit self, name: Name, room: Name) {
+  _ = @room(room)
+  if @find_place(name) is not none { fail Refusal.exists(name) }
+  if @cases.size() >= max_cases { fail Refusal.full("cases") }
+  @cases.insert(name, Case { room, is_covered: Timeline(false) })
+}
+
+pub fn State.set_cover(edit self, name: Name, is_covered: Bool, at: Minute) {
+  report(edit @case_to_edit(name).is_covered, name, at, is_covered)
+}
+
+pub fn State.retract_cover(edit self, name: Name, at: Minute) {
+  retract(edit @case_to_edit(name).is_covered, name, at)
 }
 
 // ## Objects
