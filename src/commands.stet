@@ -12,6 +12,7 @@ pub fn run(edit state: State, command: Command, clock: LocalClock) -> List<Text>
     :add_case(name, room) => state.add_case(name, room)
     :set_cover(case, is_covered, at) => state.set_cover(case, is_covered, at)
     :retract_cover(case, at) => state.retract_cover(case, at)
+    :set_sensor(name, sensor) => state.set_sensor(name, sensor)
     :add_object(name) => state.add_object(name)
     :move(name, place, at) => {
       state.move(name, state.place(place), at)

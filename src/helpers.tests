@@ -4,7 +4,9 @@ import ./commands
 import ./local_clock { LocalClock }
 import ./protocol
 import ./queries
+import ./readings { Reading }
 import ./state { State }
+import ./units { Lux, Name }
 
 // Toronto's clocks go forward on 2027-03-14, and back on 2027-11-07.
 pub fn toronto_at(time: Str) -> LocalClock {
@@ -37,4 +39,8 @@ pub fn Museum.send(edit self, line: Str) -> Text {
 
 pub fn Museum.run(edit self, lines: [Str]) {
   for line in lines { _ = @send(line) }
+}
+
+pub fn Museum.hear(edit self, sensor: Name, time: Str, lux: Lux) {
+  @state.add_reading(Reading { sensor, at: @clock.parse(time), lux })
 }

@@ -9,6 +9,7 @@ import tasks
 import zone { Zone }
 import server/listener
 import server/saved_state
+import server/saved_state_disk
 import ./staff { Staff }
 import ./state { database }
 import ./talk
@@ -36,7 +37,7 @@ fn main() {
   options = cli.read<Options>("light-allowance")
   members = staff.from_env()
   time_zone = zone.local(system.time_zone())
-  with saved_state.Store = database.open() {
+  with saved_state.Store = saved_state_disk.open(database) {
     database.upkeep().run(() => serve(options.listen, members, time_zone))
   }
 }

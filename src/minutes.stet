@@ -10,6 +10,9 @@ pub const year = 365 * day + 6 * hour
 
 pub fn of(moment: Moment) -> Minute { moment.seconds().floor_div(60) }
 
+// Days since the start of 1970, in UTC.
+pub fn day_of(minute: Minute) -> Int { minute.floor_div(day) }
+
 // The minutes from `start` up to `end`, which isn't included.
 pub data Period { start: Minute, end: Minute } where start <= end
 

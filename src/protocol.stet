@@ -2,6 +2,7 @@
 import ./local_clock { LocalClock }
 import ./minutes { Minute }
 import ./refusal { Refusal }
+import ./state { Sensor }
 import ./units { Lux, Name }
 
 pub type Request = command(Command) | query(Query)
@@ -9,13 +10,14 @@ pub type Request = command(Command) | query(Query)
 pub type Command =
   | add_room(name: Name, maximum: Lux)
   | add_case(name: Name, room: Name)
+  | set_sensor(name: Name, sensor: Sensor)
   | add_object(name: Name)
   | move(name: Name, place: Name, at: Minute)
   | retract_move(name: Name, at: Minute)
   | set_cover(case: Name, is_covered: Bool, at: Minute)
   | retract_cover(case: Name, at: Minute)
 
-pub type Query = rooms | moves(object: Name) | covers(case: Name)
+pub type Query = rooms | moves(object: Name) | covers(case: Name) | sensors(room: Name)
 
 table usage(verb: Str) -> Str? {
   "ROOM"    => "ROOM name maximum-lux"
@@ -28,6 +30,8 @@ table usage(verb: Str) -> Str? {
   "COVER"   => "COVER case time"
   "UNCOVER" => "UNCOVER case time"
   "COVERS"  => "COVERS case"
+  "SENSOR"  => "SENSOR name room from [until]"
+  "SENSORS" => "SENSORS room"
   else      => none
 }
 
@@ -48,6 +52,11 @@ pub fn parse(line: [u8], clock: LocalClock) -> Request {
     ["COVERS", case] => :query(:covers(parse_name(case)))
     ["RETRACT", "COVER", case, at] =>
       :command(:retract_cover(parse_name(case), parse_past(at, clock)))
+    ["SENSOR", name, room, from] =>
+      :command(:set_sensor(parse_name(name), parse_sensor(room, from, none, clock)))
+    ["SENSOR", name, room, from, until] =>
+      :command(:set_sensor(parse_name(name), parse_sensor(room, from, until, clock)))
+    ["SENSORS", room] => :query(:sensors(parse_name(room)))
     [verb, ..] if usage(verb) is some(form) => fail Refusal.usage(form)
     else => fail Refusal.unknown_command
   }
@@ -70,4 +79,15 @@ fn parse_past(word: Str, clock: LocalClock) -> Minute {
   minute = clock.parse(word)
   if minute > clock.now { fail Refusal.invalid("a time that isn't in the future") }
   minute
+}
+
+fn parse_sensor(room: Str, from: Str, until: Str?, clock: LocalClock) -> Sensor {
+  var sensor = Sensor { room: parse_name(room), installed: parse_past(from, clock), retired: none }
+  if until is some(word) {
+    retired = parse_past(word, clock)
+    if retired < sensor.installed { fail Refusal.invalid("the earlier time first") }
+    sensor.retired = retired
+  }
+
+  sensor
 }

@@ -1,7 +1,9 @@
 // The requests that only read.
 import ./local_clock { LocalClock }
+import ./minutes { Minute }
 import ./protocol { Query }
 import ./state { State }
+import ./units { Name }
 
 // Returns the lines of the reply that come before its `OK`.
 pub fn run(state: State, query: Query, clock: LocalClock) -> List<Text> {
@@ -11,7 +13,20 @@ pub fn run(state: State, query: Query, clock: LocalClock) -> List<Text> {
       .map(move => "at={clock.format(move.at)} place={move.value.label()}")
     :covers(name) => state.case(name).is_covered.changes
       .map(change => "at={clock.format(change.at)} covered={yes_or_no(change.value)}")
+    :sensors(room) => list_sensors(state, room, clock)
   }
+}
+
+fn list_sensors(state: State, room: Name, clock: LocalClock) -> List<Text> {
+  _ = state.room(room)
+  state.sensors_in(room).map(((name, sensor)) => {
+    service = "from={clock.format(sensor.installed)} until={time_or_none(sensor.retired, clock)}"
+    "sensor={name} {service} heard={time_or_none(state.last_heard(name), clock)}"
+  })
+}
+
+fn time_or_none(time: Minute?, clock: LocalClock) -> Text {
+  if time is some(minute) { clock.format(minute) } else { "none" }
 }
 
 fn yes_or_no(answer: Bool) -> Str {

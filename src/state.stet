@@ -2,12 +2,14 @@
 import server/saved_state
 import server/store
 import ./minutes { Minute }
+import ./readings { DayOfReadings, Reading }
 import ./refusal { Refusal }
 import ./timeline { Timeline }
 import ./units { Lux, Name }
 
 const max_rooms = 1_000
 const max_cases = 100_000
+const max_sensors = 100  // in one room, counting those that have been retired
 const max_objects = 100_000
 const max_reports = 50_000  // in one timeline
 
@@ -15,6 +17,15 @@ pub data Room { maximum: Lux }
 
 // A cover belongs to its case, so it shades whatever is inside, and doesn't follow an object out.
 pub data Case { room: Name, is_covered: Timeline<Bool> }
+
+// A sensor stays in one room, so one that's moved takes a new name.
+pub data Sensor { room: Name, installed: Minute, retired: Minute? }
+
+data SensorIndexes { room: store.Index<Name> }
+
+SensorIndexes is store.Indexes<Name, Sensor> {
+  fn add_keys(edit self, _name: Name, sensor: Sensor) { @room.add(sensor.room) }
+}
 
 pub type Place = storage | room(Name) | case(Name)
 
@@ -25,6 +36,10 @@ pub type State {
   pub readonly rooms: store.Table<Name, Room> = store.Table(),
   pub readonly cases: store.Table<Name, Case> = store.Table(),
   pub readonly objects: store.Table<Name, Object> = store.Table(),
+  sensors: store.Table<Name, Sensor, store.InMemory, SensorIndexes> = store.Table(),
+
+  // The key is a sensor and a day.
+  readings: store.Table<(Name, Int), DayOfReadings, store.OnDisk> = store.Table(),
 }
 
 pub State is store.Tables
@@ -89,6 +104,48 @@ pub fn State.set_cover(edit self, name: Name, is_covered: Bool, at: Minute) {
 
 pub fn State.retract_cover(edit self, name: Name, at: Minute) {
   retract(edit @case_to_edit(name).is_covered, name, at)
+}
+
+// ## Sensors
+
+pub fn Sensor.is_in_service(self, minute: Minute) -> Bool {
+  @installed <= minute and not (@retired is some(retired) and retired <= minute)
+}
+
+pub fn State.sensors_in(self, room: Name) -> List<(Name, Sensor)> {
+  @sensors.all_with_key(it => it.room, room).to_list()
+}
+
+// Adds a sensor, or changes its dates.
+pub fn State.set_sensor(edit self, name: Name, sensor: Sensor) {
+  _ = @room(sensor.room)
+  if @sensors.get(name) is some(known) {
+    if known.room != sensor.room { fail Refusal.exists(name) }
+  } else if @sensors.count_by(it => it.room, sensor.room) >= max_sensors {
+    fail Refusal.full("sensors in {sensor.room}")
+  }
+
+  @sensors.put(name, sensor)
+}
+
+pub fn State.readings_on(self, sensor: Name, day: Int) -> DayOfReadings {
+  @readings.get((sensor, day)) else DayOfReadings.new()
+}
+
+pub fn State.add_reading(edit self, reading: Reading) {
+  sensor = @sensors.get(reading.sensor) else fail Refusal.missing("sensor", reading.sensor)
+  if not sensor.is_in_service(reading.at) { fail Refusal.invalid("a time in service") }
+
+  day = minutes.day_of(reading.at)
+  var row = @readings_on(reading.sensor, day)
+  row.add(reading.at, reading.lux)
+  @readings.put((reading.sensor, day), row)
+}
+
+pub fn State.last_heard(self, sensor: Name) -> Minute? {
+  var rows = @readings.all().under(sensor).reversed()
+  latest = try rows.next()
+  latest.key().1 * minutes.day + (try latest.value().last_heard())
 }
 
 // ## Objects
