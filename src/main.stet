@@ -1,31 +1,46 @@
-// light-allowance --listen HOST:PORT
+// light-allowance --listen HOST:PORT --sensors HOST:PORT
 //
 // Follows a museum's objects through their moves, and totals the light that falls on each one.
 // README.md describes the protocol and the settings.
 import cli
+import keys { Key }
 import net
+import serving
 import system
 import tasks
 import zone { Zone }
 import server/listener
 import server/saved_state
 import server/saved_state_disk
+import ./collector
 import ./staff { Staff }
 import ./state { database }
 import ./talk
 
 data Options is cli.Cli {
-  listen: net.Address,  // where staff connect, over TCP
+  listen: net.Address,   // where staff connect, over TCP
+  sensors: net.Address,  // where sensors send their readings, over UDP
 }
 
-fn serve(address: net.Address, members: Staff, time_zone: Zone) {
+// A server that can't hear its sensors would charge every room for an outage, so it stops instead.
+fn collect(socket: net.Socket, sensor_key: Key) {
+  collector.serve(socket, sensor_key)
+  if not tasks.is_canceled() {
+    Log.line("the sensors' socket failed")
+    tasks.quit(1)
+  }
+}
+
+fn serve(options: Options, members: Staff, sensor_key: Key, time_zone: Zone) {
+  socket = net.listen_udp(options.sensors.host, options.sensors.port)
   has_listened = listener.serve(
-    address.host,
-    address.port,
+    options.listen.host,
+    options.listen.port,
     talk.options,
-    port => Console.line("listening on {address.line_with_port(port)}"),
+    port => Console.line("listening on {options.listen.line_with_port(port)}"),
     connection => talk.handle_connection(edit connection, members, time_zone),
     talk.send_goodbye,
+    background: () => collect(socket, sensor_key),
   )
   if not has_listened { tasks.quit(1) }
 }
@@ -36,8 +51,10 @@ fn main() {
   system.private_file_modes()  // so that this machine's other users can't read what it saves
   options = cli.read<Options>("light-allowance")
   members = staff.from_env()
+  sensor_key = collector.key_from_env()
   time_zone = zone.local(system.time_zone())
+  _serving = serving.begin()
   with saved_state.Store = saved_state_disk.open(database) {
-    database.upkeep().run(() => serve(options.listen, members, time_zone))
+    database.upkeep().run(() => serve(options, members, sensor_key, time_zone))
   }
 }

@@ -1,12 +1,29 @@
 // These tests run the real main on a simulated network, disk and clock.
-import server/scenarios { checkpoint, power_loss, send_sigterm, start, write_bytes }
+import codec
+import sha256
+import server/scenarios { checkpoint, power_loss, send_sigterm, start, udp_connect_to, write_bytes }
 
 with scenarios
 
 const tokens = "STAFF=registrar:token-of-a-registrar,conservator:token-of-a-conservator"
+const sensor_secret = "secret-of-the-sensors"
+
+// A scene starts just after this time, which is 2027-03-01T09:00Z.
+const start_seconds = 1_803_891_600
 
 fn with_server(scenario: fn()) {
-  scenarios.run(main, settings: ["--listen", "127.0.0.1:8090", tokens], scenario)
+  scenarios.run(
+    main,
+    settings: [
+      "--listen",
+      "127.0.0.1:8090",
+      "--sensors",
+      "127.0.0.1:8091",
+      tokens,
+      "SENSOR_KEY={sensor_secret}",
+    ],
+    scenario,
+  )
 }
 
 // Sends a request on the named connection, which stays open. Returns the reply, which is empty if
@@ -17,6 +34,23 @@ fn send(connection: Str, request: Str) -> Text {
 
 fn sign_in(connection: Str, role: staff.Role) {
   expect send(connection, "LOGIN token-of-a-{role.name}") == "OK"
+}
+
+fn signed(message: Str, secret: Str = sensor_secret) -> Text {
+  "{message} {codec.hex(sha256.hmac(secret, message).to_send())}"
+}
+
+fn send_datagram(sender: Str, datagram: [u8]) -> Text {
+  udp_connect_to(sender, 8091)
+  write_bytes(sender, datagram, 2s).bytes().utf8_lossy().trim_end()
+}
+
+// Signs Ann in, and has her set up a room with one sensor.
+fn open_gallery() {
+  sign_in("ann", :conservator)
+  for request in ["ROOM east 200", "SENSOR e1 east 2027-01-01"] {
+    expect send("ann", request) == "OK"
+  }
 }
 
 test "without a staff token, nothing is read or written" {
@@ -77,5 +111,51 @@ test "a shutdown doesn't wait for an idle client" {
     send_sigterm()
     expect since.exit_codes() == [0]
     expect checkpoint().at - since.at < 1000
+  })
+}
+
+test "an acknowledged reading survives a power failure" {
+  with_server(() => {
+    open_gallery()
+    expect send_datagram("e1", signed("e1 {start_seconds} 48")) == "OK e1 {start_seconds}"
+    power_loss()
+    start([])
+    sign_in("after", :registrar)
+    expect send("after", "SENSORS east").ends_with("heard=2027-03-01T09:00+00:00\nOK")
+  })
+}
+
+test "a datagram without the right signature is ignored" {
+  with_server(() => {
+    open_gallery()
+    message = "e1 {start_seconds} 48"
+    forgeries = [
+      message,
+      "{message} 00",
+      signed(message, "secret-of-a-stranger"),
+      signed(message).replace(" 48 ", " 0 "),
+      "x".repeat(2000),
+    ]
+    for forgery in forgeries { expect send_datagram("stranger", forgery) == "" }
+    expect send_datagram("stranger", [0xff, ' ', 0]) == ""
+    expect send("ann", "SENSORS east").ends_with("heard=none\nOK")
+    expect send_datagram("e1", signed(message)) == "OK e1 {start_seconds}"
+  })
+}
+
+test "a sensor is told why its reading was refused" {
+  with_server(() => {
+    open_gallery()
+    refusals: List<(Text, Text)> = [
+      ("e2 {start_seconds} 48", "ERR missing: there's no sensor called e2"),
+      ("e1 {start_seconds} -1", "ERR invalid: expected a whole number"),
+      ("e1 {start_seconds} 200001", "ERR invalid: expected 0 to 200000 lux"),
+      ("e1 {start_seconds + 120} 48", "ERR invalid: expected a time that isn't in the future"),
+      ("e1 {Int.max_value()} 48", "ERR invalid: expected a time in seconds"),
+      ("e1 0 48", "ERR invalid: expected a time in service"),
+      ("e1 48", "ERR usage: sensor unix-seconds lux signature"),
+    ]
+    for (message, reply) in refusals { expect send_datagram("e1", signed(message)) == reply }
+    expect send("ann", "SENSORS east").ends_with("heard=none\nOK")
   })
 }

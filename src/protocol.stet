@@ -62,15 +62,15 @@ pub fn parse(line: [u8], clock: LocalClock) -> Request {
   }
 }
 
-fn parse_name(word: Str) -> Name {
+pub fn parse_name(word: Str) -> Name {
   Name.of(word) else fail Refusal.invalid("a name of up to 64 letters, digits, dots and dashes")
 }
 
-fn parse_number(word: Str) -> Int {
+pub fn parse_number(word: Str) -> Int {
   word.parse_digits(10) else fail Refusal.invalid("a whole number")
 }
 
-fn parse_lux(word: Str) -> Lux {
+pub fn parse_lux(word: Str) -> Lux {
   Lux.of(parse_number(word)) else fail Refusal.invalid("0 to 200000 lux")
 }
 
