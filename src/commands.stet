@@ -9,6 +9,8 @@ import ./units { Name }
 pub fn run(edit state: State, command: Command, clock: LocalClock) -> List<Text> {
   match command {
     :add_room(name, maximum) => state.add_room(name, maximum)
+    :set_maximum(room, maximum, at) => state.set_maximum(room, maximum, at)
+    :retract_maximum(room, at) => state.retract_maximum(room, at)
     :add_case(name, room) => state.add_case(name, room)
     :set_cover(case, is_covered, at) => state.set_cover(case, is_covered, at)
     :retract_cover(case, at) => state.retract_cover(case, at)

@@ -44,3 +44,13 @@ pub fn Museum.run(edit self, lines: [Str]) {
 pub fn Museum.hear(edit self, sensor: Name, time: Str, lux: Lux) {
   @state.add_reading(Reading { sensor, at: @clock.parse(time), lux })
 }
+
+// Has a sensor report the same level in every slot of a period.
+pub fn Museum.shine(edit self, sensor: Name, from: Str, until: Str, lux: Lux) {
+  var at = @clock.parse(from)
+  end = @clock.parse(until)
+  while at < end {
+    @state.add_reading(Reading { sensor, at, lux })
+    at = readings.slot_end(at)
+  }
+}

@@ -25,3 +25,20 @@ pub fn Period.new(start: Minute, end: Minute) -> Period {
 pub fn Period.length(self) -> Int { @end - @start }
 
 pub fn Period.has(self, minute: Minute) -> Bool { @start <= minute < @end }
+
+// Cuts a period in two at a midnight in UTC, unless it's within one day. It takes the day whose
+// number is roundest in binary, so that overlapping periods break into mostly the same pieces.
+pub fn Period.split(self) -> (Period, Period)? {
+  claim if result is some((earlier, later)) {
+    earlier.start == @start and earlier.end == later.start and later.end == @end
+  }
+
+  first_day = day_of(@start)
+  last_day = day_of(@end - 1)
+  if last_day <= first_day { return none }
+
+  var step = 1 << 16
+  while last_day - last_day.floor_mod(step) <= first_day { step /= 2 }
+  midnight = (last_day - last_day.floor_mod(step)) * day
+  (Period(@start, midnight), Period(midnight, @end))
+}

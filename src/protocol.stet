@@ -1,6 +1,6 @@
 // Parses a line from a member of staff into a request. README.md describes the commands.
 import ./local_clock { LocalClock }
-import ./minutes { Minute }
+import ./minutes { Minute, Period }
 import ./refusal { Refusal }
 import ./state { Sensor }
 import ./units { Lux, Name }
@@ -9,6 +9,8 @@ pub type Request = command(Command) | query(Query)
 
 pub type Command =
   | add_room(name: Name, maximum: Lux)
+  | set_maximum(room: Name, maximum: Lux, at: Minute)
+  | retract_maximum(room: Name, at: Minute)
   | add_case(name: Name, room: Name)
   | set_sensor(name: Name, sensor: Sensor)
   | add_object(name: Name)
@@ -17,7 +19,12 @@ pub type Command =
   | set_cover(case: Name, is_covered: Bool, at: Minute)
   | retract_cover(case: Name, at: Minute)
 
-pub type Query = rooms | moves(object: Name) | covers(case: Name) | sensors(room: Name)
+pub type Query =
+  | rooms
+  | moves(object: Name)
+  | covers(case: Name)
+  | sensors(room: Name)
+  | light(room: Name, period: Period)
 
 table usage(verb: Str) -> Str? {
   "ROOM"    => "ROOM name maximum-lux"
@@ -25,13 +32,15 @@ table usage(verb: Str) -> Str? {
   "OBJECT"  => "OBJECT name"
   "MOVE"    => "MOVE object place time"
   "MOVES"   => "MOVES object"
-  "RETRACT" => "RETRACT MOVE object time, or RETRACT COVER case time"
+  "RETRACT" => "RETRACT MOVE|COVER|MAXIMUM name time"
   "CASE"    => "CASE name room"
   "COVER"   => "COVER case time"
   "UNCOVER" => "UNCOVER case time"
   "COVERS"  => "COVERS case"
   "SENSOR"  => "SENSOR name room from [until]"
   "SENSORS" => "SENSORS room"
+  "MAXIMUM" => "MAXIMUM room lux time"
+  "LIGHT"   => "LIGHT room from until"
   else      => none
 }
 
@@ -57,6 +66,12 @@ pub fn parse(line: [u8], clock: LocalClock) -> Request {
     ["SENSOR", name, room, from, until] =>
       :command(:set_sensor(parse_name(name), parse_sensor(room, from, until, clock)))
     ["SENSORS", room] => :query(:sensors(parse_name(room)))
+    ["MAXIMUM", room, lux, at] =>
+      :command(:set_maximum(parse_name(room), parse_lux(lux), parse_past(at, clock)))
+    ["RETRACT", "MAXIMUM", room, at] =>
+      :command(:retract_maximum(parse_name(room), parse_past(at, clock)))
+    ["LIGHT", room, from, until] =>
+      :query(:light(parse_name(room), period_of(clock.parse(from), parse_past(until, clock))))
     [verb, ..] if usage(verb) is some(form) => fail Refusal.usage(form)
     else => fail Refusal.unknown_command
   }
@@ -81,12 +96,15 @@ fn parse_past(word: Str, clock: LocalClock) -> Minute {
   minute
 }
 
+fn period_of(start: Minute, end: Minute) -> Period {
+  if end < start { fail Refusal.invalid("the earlier time first") }
+  Period(start, end)
+}
+
 fn parse_sensor(room: Str, from: Str, until: Str?, clock: LocalClock) -> Sensor {
   var sensor = Sensor { room: parse_name(room), installed: parse_past(from, clock), retired: none }
   if until is some(word) {
-    retired = parse_past(word, clock)
-    if retired < sensor.installed { fail Refusal.invalid("the earlier time first") }
-    sensor.retired = retired
+    sensor.retired = period_of(sensor.installed, parse_past(word, clock)).end
   }
 
   sensor

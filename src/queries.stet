@@ -3,17 +3,24 @@ import ./local_clock { LocalClock }
 import ./minutes { Minute }
 import ./protocol { Query }
 import ./state { State }
+import ./survey { Survey }
 import ./units { Name }
 
 // Returns the lines of the reply that come before its `OK`.
 pub fn run(state: State, query: Query, clock: LocalClock) -> List<Text> {
+  var survey = Survey(state, clock)
   match query {
-    :rooms => state.rooms.all().map(row => "room={row.key()} maximum={row.value().maximum}")
+    :rooms => state.rooms.all()
+      .map(row => "room={row.key()} maximum={row.value().maximum.value_at(clock.now)}")
     :moves(name) => state.object(name).moves.changes
       .map(move => "at={clock.format(move.at)} place={move.value.label()}")
     :covers(name) => state.case(name).is_covered.changes
       .map(change => "at={clock.format(change.at)} covered={yes_or_no(change.value)}")
     :sensors(room) => list_sensors(state, room, clock)
+    :light(room, period) => {
+      _ = state.room(room)
+      [survey.dose(room, period).describe()]
+    }
   }
 }
 

@@ -20,6 +20,8 @@ pub fn DayOfReadings.new() -> DayOfReadings {
 
 fn slot_of(minute: Minute) -> Int { minute.floor_mod(minutes.day) / slot_length }
 
+pub fn slot_end(minute: Minute) -> Minute { minute - minute.floor_mod(slot_length) + slot_length }
+
 // Returns none if the sensor was silent throughout this minute's slot.
 pub fn DayOfReadings.at(self, minute: Minute) -> Lux? { @brightest[slot_of(minute)] }
 

@@ -28,7 +28,12 @@ pub fn Staff.sign_in(self, socket: net.Conn, line: [u8]) -> Role? {
 // Registrars say where things are, and conservators say how much light there is and may be.
 pub fn role_for(command: Command) -> Role {
   match command {
-    :add_room(..) | :add_case(..) | :set_sensor(..) | :add_object(..) => :conservator
+    :add_room(..)
+      | :set_maximum(..)
+      | :retract_maximum(..)
+      | :add_case(..)
+      | :set_sensor(..)
+      | :add_object(..) => :conservator
     :move(..) | :retract_move(..) | :set_cover(..) | :retract_cover(..) => :registrar
   }
 }

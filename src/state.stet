@@ -13,7 +13,8 @@ const max_sensors = 100  // in one room, counting those that have been retired
 const max_objects = 100_000
 const max_reports = 50_000  // in one timeline
 
-pub data Room { maximum: Lux }
+// The maximum is the most light that the room is declared to have.
+pub data Room { maximum: Timeline<Lux> }
 
 // A cover belongs to its case, so it shades whatever is inside, and doesn't follow an object out.
 pub data Case { room: Name, is_covered: Timeline<Bool> }
@@ -76,10 +77,23 @@ pub fn State.room(self, name: Name) -> Room {
   @rooms.get(name) else fail Refusal.missing("room", name)
 }
 
+fn State.room_to_edit(edit self, name: Name) -> edit Room fails Refusal {
+  edit room = @rooms.get_to_edit(name) else fail Refusal.missing("room", name)
+  room
+}
+
 pub fn State.add_room(edit self, name: Name, maximum: Lux) {
   if @find_place(name) is not none { fail Refusal.exists(name) }
   if @rooms.size() >= max_rooms { fail Refusal.full("rooms") }
-  @rooms.insert(name, Room { maximum })
+  @rooms.insert(name, Room { maximum: Timeline<Lux>.new(maximum) })
+}
+
+pub fn State.set_maximum(edit self, name: Name, maximum: Lux, at: Minute) {
+  report(edit @room_to_edit(name).maximum, name, at, maximum)
+}
+
+pub fn State.retract_maximum(edit self, name: Name, at: Minute) {
+  retract(edit @room_to_edit(name).maximum, name, at)
 }
 
 pub fn State.case(self, name: Name) -> Case {
@@ -110,6 +124,11 @@ pub fn State.retract_cover(edit self, name: Name, at: Minute) {
 
 pub fn Sensor.is_in_service(self, minute: Minute) -> Bool {
   @installed <= minute and not (@retired is some(retired) and retired <= minute)
+}
+
+// When the sensor next enters or leaves service.
+pub fn Sensor.next_change(self, after: Minute) -> Minute? {
+  if after < @installed { @installed } else if @is_in_service(after) { @retired } else { none }
 }
 
 pub fn State.sensors_in(self, room: Name) -> List<(Name, Sensor)> {

@@ -1,0 +1,39 @@
+// An amount of light. It's counted exactly, in lux-minutes, and is rounded only to be shown.
+import ./light { Level }
+import ./minutes
+import ./timeline { Span }
+
+pub type LuxMinutes = Int
+
+// `estimated` is the part of `total` that was charged during the `estimated_minutes`.
+pub data Dose { total: LuxMinutes = 0, estimated: LuxMinutes = 0, estimated_minutes: Int = 0 }
+
+pub fn Dose.plus(self, other: Dose) -> Dose {
+  Dose {
+    total: @total + other.total,
+    estimated: @estimated + other.estimated,
+    estimated_minutes: @estimated_minutes + other.estimated_minutes,
+  }
+}
+
+pub fn of(levels: [Span<Level>]) -> Dose {
+  var sum = Dose {}
+  for level in levels {
+    length = level.period.length()
+    sum.total += level.value.lux * length
+    if level.value.is_estimate {
+      sum.estimated += level.value.lux * length
+      sum.estimated_minutes += length
+    }
+  }
+
+  sum
+}
+
+// This rounds up, so that exposure is never understated.
+pub fn in_lux_hours(exposure: LuxMinutes) -> Int { exposure.ceil_div(minutes.hour) }
+
+pub fn Dose.describe(self) -> Text {
+  estimates = "estimated={in_lux_hours(@estimated)} estimated-minutes={@estimated_minutes}"
+  "lux-hours={in_lux_hours(@total)} {estimates}"
+}

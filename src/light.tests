@@ -1,0 +1,53 @@
+import ./helpers { Museum }
+
+const ask_for_an_hour = "LIGHT east 2027-01-05T10:00 2027-01-05T11:00"
+
+// The sensor e1 measures 50 lux for the hour that the tests ask about.
+fn lit_gallery() -> Museum {
+  var museum = Museum(["ROOM east 200", "SENSOR e1 east 2027-01-01"])
+  museum.shine("e1", "2027-01-05T10:00", "2027-01-05T11:00", 50)
+  museum
+}
+
+test "measured light is charged to the minute, and shown rounded up" {
+  var museum = lit_gallery()
+  expect museum.send(ask_for_an_hour) == "lux-hours=50 estimated=0 estimated-minutes=0"
+  expect museum.send("LIGHT east 2027-01-05T10:03 2027-01-05T10:08")
+    == "lux-hours=5 estimated=0 estimated-minutes=0"
+}
+
+test "an outage is charged at the maximum, until its readings turn up" {
+  var museum = lit_gallery()
+  ask = "LIGHT east 2027-01-05T10:00 2027-01-05T12:00"
+  expect museum.send(ask) == "lux-hours=250 estimated=200 estimated-minutes=60"
+  museum.shine("e1", "2027-01-05T11:00", "2027-01-05T12:00", 30)
+  expect museum.send(ask) == "lux-hours=80 estimated=0 estimated-minutes=0"
+}
+
+test "the time before a room had sensors is an outage" {
+  var museum = lit_gallery()
+  expect museum.send("LIGHT east 2026-12-01 2026-12-11")
+    == "lux-hours=48000 estimated=48000 estimated-minutes=14400"
+}
+
+test "the brightest sensor counts, and a silent one is an outage while it's in service" {
+  var museum = lit_gallery()
+  museum.run(["SENSOR e2 east 2027-01-05T10:12 2027-01-05T10:42"])
+  expect museum.send(ask_for_an_hour) == "lux-hours=125 estimated=100 estimated-minutes=30"
+  museum.shine("e2", "2027-01-05T10:12", "2027-01-05T10:42", 70)
+  expect museum.send(ask_for_an_hour) == "lux-hours=60 estimated=0 estimated-minutes=0"
+}
+
+test "an outage is charged at the maximum that was declared for that time" {
+  var museum = Museum(["ROOM east 200", "MAXIMUM east 100 2027-01-05T10:30"])
+  expect museum.send(ask_for_an_hour) == "lux-hours=150 estimated=150 estimated-minutes=60"
+  expect museum.send("ROOMS") == "room=east maximum=100"
+  museum.run(["RETRACT MAXIMUM east 2027-01-05T10:30"])
+  expect museum.send(ask_for_an_hour) == "lux-hours=200 estimated=200 estimated-minutes=60"
+}
+
+test "an unknown room and a backward period are refused" {
+  var museum = lit_gallery()
+  expect museum.send("LIGHT north now now") fails :missing("room", "north")
+  expect museum.send("LIGHT east now 2027-01-01") fails :invalid(_)
+}
