@@ -1,8 +1,11 @@
 // The requests that write. Each edits a draft of the State, which is discarded if it's refused.
+import ./dose
+import ./itinerary
 import ./local_clock { LocalClock }
 import ./minutes { Minute, Period }
 import ./protocol { Command }
-import ./state { State }
+import ./state { Object, Place, State }
+import ./survey { Survey }
 import ./units { Name }
 
 // Returns the lines of the reply that come before its `OK`.
@@ -16,21 +19,37 @@ pub fn run(edit state: State, command: Command, clock: LocalClock) -> List<Text>
     :retract_cover(case, at) => state.retract_cover(case, at)
     :set_sensor(name, sensor) => state.set_sensor(name, sensor)
     :add_object(name) => state.add_object(name)
-    :move(name, place, at) => {
-      state.move(name, state.place(place), at)
-      return [describe_move(state, name, at, clock)]
-    }
-    :retract_move(name, at) => {
-      state.retract_move(name, at)
-      return [describe_move(state, name, at, clock)]
-    }
+    :move(name, place, at) => return change_moves(edit state, name, at, state.place(place), clock)
+    :retract_move(name, at) => return change_moves(edit state, name, at, none, clock)
   }
 
   []
 }
 
-// Says which period is affected by a move that has just been reported or retracted.
-fn describe_move(state: State, name: Name, at: Minute, clock: LocalClock) -> Text {
-  affected = state.object(name).moves.first_span(Period(at, clock.now)).period
-  "object={name} {clock.format_period(affected)}"
+// Records a move, or retracts one if there's no destination.
+fn change_moves(
+  edit state: State,
+  name: Name,
+  at: Minute,
+  destination: Place?,
+  clock: LocalClock,
+) -> List<Text> {
+  before = state.object(name)
+  match destination {
+    some(place) => state.move(name, place, at)
+    none => state.retract_move(name, at)
+  }
+
+  var survey = Survey(state, clock)
+  [recalculate(edit survey, name, before, at)]
+}
+
+// Says which period a change to an object's moves affected, and what that period now costs it.
+fn recalculate(edit survey: Survey, name: Name, before: Object, at: Minute) -> Text {
+  after = survey.state.object(name)
+  affected = before.moves.first_span(Period(at, survey.clock.now)).period
+  old_dose = itinerary.recorded(survey.state, before, affected).dose(edit survey, affected)
+  new_dose = itinerary.recorded(survey.state, after, affected).dose(edit survey, affected)
+  amounts = "was={dose.in_lux_hours(old_dose.total)} {new_dose.describe()}"
+  "object={name} {survey.clock.format_period(affected)} {amounts}"
 }

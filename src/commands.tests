@@ -9,6 +9,7 @@ test "a backdated move affects the time until the next move" {
   museum.run(["MOVE quilt storage 2027-01-21"])
   expect museum.send("MOVE quilt west 2027-01-11")
     == "object=quilt from=2027-01-11T00:00-05:00 until=2027-01-21T00:00-05:00"
+      + " was=48000 lux-hours=12000 estimated=12000 estimated-minutes=14400"
   expect museum.send("MOVES quilt") == """
     at=2027-01-01T00:00-05:00 place=east
     at=2027-01-11T00:00-05:00 place=west

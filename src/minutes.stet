@@ -26,6 +26,12 @@ pub fn Period.length(self) -> Int { @end - @start }
 
 pub fn Period.has(self, minute: Minute) -> Bool { @start <= minute < @end }
 
+pub fn Period.overlap(self, other: Period) -> Period? {
+  start = max(@start, other.start)
+  end = min(@end, other.end)
+  if start < end { Period(start, end) } else { none }
+}
+
 // Cuts a period in two at a midnight in UTC, unless it's within one day. It takes the day whose
 // number is roundest in binary, so that overlapping periods break into mostly the same pieces.
 pub fn Period.split(self) -> (Period, Period)? {

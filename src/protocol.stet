@@ -25,6 +25,7 @@ pub type Query =
   | covers(case: Name)
   | sensors(room: Name)
   | light(room: Name, period: Period)
+  | history(object: Name, period: Period)
 
 table usage(verb: Str) -> Str? {
   "ROOM"    => "ROOM name maximum-lux"
@@ -41,6 +42,7 @@ table usage(verb: Str) -> Str? {
   "SENSORS" => "SENSORS room"
   "MAXIMUM" => "MAXIMUM room lux time"
   "LIGHT"   => "LIGHT room from until"
+  "HISTORY" => "HISTORY object from until"
   else      => none
 }
 
@@ -71,7 +73,9 @@ pub fn parse(line: [u8], clock: LocalClock) -> Request {
     ["RETRACT", "MAXIMUM", room, at] =>
       :command(:retract_maximum(parse_name(room), parse_past(at, clock)))
     ["LIGHT", room, from, until] =>
-      :query(:light(parse_name(room), period_of(clock.parse(from), parse_past(until, clock))))
+      :query(:light(parse_name(room), parse_past_period(from, until, clock)))
+    ["HISTORY", object, from, until] =>
+      :query(:history(parse_name(object), parse_past_period(from, until, clock)))
     [verb, ..] if usage(verb) is some(form) => fail Refusal.usage(form)
     else => fail Refusal.unknown_command
   }
@@ -99,6 +103,10 @@ fn parse_past(word: Str, clock: LocalClock) -> Minute {
 fn period_of(start: Minute, end: Minute) -> Period {
   if end < start { fail Refusal.invalid("the earlier time first") }
   Period(start, end)
+}
+
+fn parse_past_period(from: Str, until: Str, clock: LocalClock) -> Period {
+  period_of(clock.parse(from), parse_past(until, clock))
 }
 
 fn parse_sensor(room: Str, from: Str, until: Str?, clock: LocalClock) -> Sensor {

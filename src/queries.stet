@@ -1,6 +1,7 @@
 // The requests that only read.
+import ./itinerary
 import ./local_clock { LocalClock }
-import ./minutes { Minute }
+import ./minutes { Minute, Period }
 import ./protocol { Query }
 import ./state { State }
 import ./survey { Survey }
@@ -21,6 +22,7 @@ pub fn run(state: State, query: Query, clock: LocalClock) -> List<Text> {
       _ = state.room(room)
       [survey.dose(room, period).describe()]
     }
+    :history(name, period) => history(edit survey, name, period)
   }
 }
 
@@ -29,6 +31,15 @@ fn list_sensors(state: State, room: Name, clock: LocalClock) -> List<Text> {
   state.sensors_in(room).map(((name, sensor)) => {
     service = "from={clock.format(sensor.installed)} until={time_or_none(sensor.retired, clock)}"
     "sensor={name} {service} heard={time_or_none(state.last_heard(name), clock)}"
+  })
+}
+
+fn history(edit survey: Survey, name: Name, period: Period) -> List<Text> {
+  route = itinerary.recorded(survey.state, survey.state.object(name), period)
+  route.stays.map(stay => {
+    exposure = route.dose(edit survey, stay.period)
+    situation = "place={stay.place.label()} lit={yes_or_no(stay.lit_by is not none)}"
+    "{survey.clock.format_period(stay.period)} {situation} {exposure.describe()}"
   })
 }
 

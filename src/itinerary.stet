@@ -1,0 +1,51 @@
+// Joins an object's whereabouts to the light there.
+import ./dose { Dose }
+import ./minutes { Period }
+import ./state { Object, Place, State }
+import ./survey { Survey }
+import ./timeline { Span }
+import ./units { Name }
+
+// `lit_by` is the room whose light reaches the object. It's none in storage, and under a cover.
+pub data Stay { period: Period, place: Place, lit_by: Name? }
+
+// Each stay begins as the one before it ends.
+pub type Itinerary { pub readonly stays: List<Stay> }
+
+pub fn recorded(state: State, object: Object, period: Period) -> Itinerary {
+  var stays = List<Stay>()
+  for visit in object.moves.spans(period) {
+    place = visit.value
+    match place {
+      :storage => stays.push(Stay { period: visit.period, place, lit_by: none })
+      :room(name) => stays.push(Stay { period: visit.period, place, lit_by: name })
+      :case(name) => {
+        case = state.case(name)
+        for covering in case.is_covered.spans(visit.period) {
+          lit_by: Name? = if covering.value { none } else { case.room }
+          stays.push(Stay { period: covering.period, place, lit_by })
+        }
+      }
+    }
+  }
+
+  Itinerary { stays }
+}
+
+// The parts of a period that the object spends in the light, each with its room.
+fn Itinerary.lit_during(self, period: Period) -> List<Span<Name>> {
+  var parts = List<Span<Name>>()
+  first = @stays.partition_point(stay => stay.period.end <= period.start)
+  for stay in @stays[first..] {
+    overlap = stay.period.overlap(period) else break
+    if stay.lit_by is some(room) { parts.push(Span { period: overlap, value: room }) }
+  }
+
+  parts
+}
+
+pub fn Itinerary.dose(self, edit survey: Survey, period: Period) -> Dose {
+  var sum = Dose {}
+  for lit in @lit_during(period) { sum = sum.plus(survey.dose(lit.value, lit.period)) }
+  sum
+}
