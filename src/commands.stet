@@ -18,7 +18,8 @@ pub fn run(edit state: State, command: Command, clock: LocalClock) -> List<Text>
     :set_cover(case, is_covered, at) => state.set_cover(case, is_covered, at)
     :retract_cover(case, at) => state.retract_cover(case, at)
     :set_sensor(name, sensor) => state.set_sensor(name, sensor)
-    :add_object(name) => state.add_object(name)
+    :add_object(name, allowance) => state.add_object(name, allowance)
+    :set_allowance(name, allowance) => state.set_allowance(name, allowance)
     :move(name, place, at) => return change_moves(edit state, name, at, state.place(place), clock)
     :retract_move(name, at) => return change_moves(edit state, name, at, none, clock)
   }
@@ -48,8 +49,8 @@ fn change_moves(
 fn recalculate(edit survey: Survey, name: Name, before: Object, at: Minute) -> Text {
   after = survey.state.object(name)
   affected = before.moves.first_span(Period(at, survey.clock.now)).period
-  old_dose = itinerary.recorded(survey.state, before, affected).dose(edit survey, affected)
-  new_dose = itinerary.recorded(survey.state, after, affected).dose(edit survey, affected)
+  old_dose = itinerary.exposure(edit survey, before, affected)
+  new_dose = itinerary.exposure(edit survey, after, affected)
   amounts = "was={dose.in_lux_hours(old_dose.total)} {new_dose.describe()}"
   "object={name} {survey.clock.format_period(affected)} {amounts}"
 }

@@ -1,7 +1,7 @@
 import ./helpers { Museum }
 
 fn museum_with_quilt() -> Museum {
-  Museum(["ROOM east 200", "ROOM west 50", "OBJECT quilt", "MOVE quilt east 2027-01-01"])
+  Museum(["ROOM east 200", "ROOM west 50", "OBJECT quilt 50000 5", "MOVE quilt east 2027-01-01"])
 }
 
 test "a backdated move affects the time until the next move" {
@@ -37,7 +37,9 @@ test "a move has to be of a known object to a known place, and to have happened"
 
 test "a name can't be used twice" {
   var museum = museum_with_quilt()
-  expect museum.send(each("ROOM storage 50", "ROOM east 50", "OBJECT quilt")) fails :exists(_)
+  expect museum.send(each("ROOM storage 50", "ROOM east 50", "OBJECT quilt 50000 5")) fails :exists(
+    _
+  )
 }
 
 test "a case stands in a room, and has a name that no other place has" {

@@ -49,3 +49,8 @@ pub fn Itinerary.dose(self, edit survey: Survey, period: Period) -> Dose {
   for lit in @lit_during(period) { sum = sum.plus(survey.dose(lit.value, lit.period)) }
   sum
 }
+
+// The light that an object had in a period in the past.
+pub fn exposure(edit survey: Survey, object: Object, period: Period) -> Dose {
+  recorded(survey.state, object, period).dose(edit survey, period)
+}

@@ -7,7 +7,7 @@ fn museum_with_quilt() -> Museum {
     "ROOM west 100",
     "CASE drawer east",
     "SENSOR e1 east 2027-01-01",
-    "OBJECT quilt",
+    "OBJECT quilt 50000 5",
   ])
   museum.shine("e1", "2027-01-01", "now", 50)
   museum

@@ -1,4 +1,5 @@
 // Parses a line from a member of staff into a request. README.md describes the commands.
+import ./allowance { Allowance, LuxHours, Years }
 import ./local_clock { LocalClock }
 import ./minutes { Minute, Period }
 import ./refusal { Refusal }
@@ -13,7 +14,8 @@ pub type Command =
   | retract_maximum(room: Name, at: Minute)
   | add_case(name: Name, room: Name)
   | set_sensor(name: Name, sensor: Sensor)
-  | add_object(name: Name)
+  | add_object(name: Name, allowance: Allowance)
+  | set_allowance(name: Name, allowance: Allowance)
   | move(name: Name, place: Name, at: Minute)
   | retract_move(name: Name, at: Minute)
   | set_cover(case: Name, is_covered: Bool, at: Minute)
@@ -26,11 +28,12 @@ pub type Query =
   | sensors(room: Name)
   | light(room: Name, period: Period)
   | history(object: Name, period: Period)
+  | status(name: Name)
 
 table usage(verb: Str) -> Str? {
   "ROOM"    => "ROOM name maximum-lux"
   "ROOMS"   => "ROOMS"
-  "OBJECT"  => "OBJECT name"
+  "OBJECT"  => "OBJECT name lux-hours years"
   "MOVE"    => "MOVE object place time"
   "MOVES"   => "MOVES object"
   "RETRACT" => "RETRACT MOVE|COVER|MAXIMUM name time"
@@ -43,6 +46,8 @@ table usage(verb: Str) -> Str? {
   "MAXIMUM" => "MAXIMUM room lux time"
   "LIGHT"   => "LIGHT room from until"
   "HISTORY" => "HISTORY object from until"
+  "ALLOW"   => "ALLOW object lux-hours years"
+  "STATUS"  => "STATUS object"
   else      => none
 }
 
@@ -51,7 +56,10 @@ pub fn parse(line: [u8], clock: LocalClock) -> Request {
   match text.words().list()[..] {
     ["ROOM", name, maximum] => :command(:add_room(parse_name(name), parse_lux(maximum)))
     ["ROOMS"] => :query(:rooms)
-    ["OBJECT", name] => :command(:add_object(parse_name(name)))
+    ["OBJECT", name, lux_hours, years] =>
+      :command(:add_object(parse_name(name), parse_allowance(lux_hours, years)))
+    ["ALLOW", name, lux_hours, years] =>
+      :command(:set_allowance(parse_name(name), parse_allowance(lux_hours, years)))
     ["MOVE", name, place, at] =>
       :command(:move(parse_name(name), parse_name(place), parse_past(at, clock)))
     ["MOVES", object] => :query(:moves(parse_name(object)))
@@ -76,6 +84,7 @@ pub fn parse(line: [u8], clock: LocalClock) -> Request {
       :query(:light(parse_name(room), parse_past_period(from, until, clock)))
     ["HISTORY", object, from, until] =>
       :query(:history(parse_name(object), parse_past_period(from, until, clock)))
+    ["STATUS", name] => :query(:status(parse_name(name)))
     [verb, ..] if usage(verb) is some(form) => fail Refusal.usage(form)
     else => fail Refusal.unknown_command
   }
@@ -91,6 +100,13 @@ pub fn parse_number(word: Str) -> Int {
 
 pub fn parse_lux(word: Str) -> Lux {
   Lux.of(parse_number(word)) else fail Refusal.invalid("0 to 200000 lux")
+}
+
+fn parse_allowance(lux_hours: Str, years: Str) -> Allowance {
+  amount =
+    LuxHours.of(parse_number(lux_hours)) else fail Refusal.invalid("at most a trillion lux-hours")
+  length = Years.of(parse_number(years)) else fail Refusal.invalid("1 to 100 years")
+  Allowance { lux_hours: amount, years: length }
 }
 
 // The records say what has happened, and not what's planned.

@@ -23,6 +23,7 @@ pub fn run(state: State, query: Query, clock: LocalClock) -> List<Text> {
       [survey.dose(room, period).describe()]
     }
     :history(name, period) => history(edit survey, name, period)
+    :status(name) => [status(edit survey, name)]
   }
 }
 
@@ -41,6 +42,16 @@ fn history(edit survey: Survey, name: Name, period: Period) -> List<Text> {
     situation = "place={stay.place.label()} lit={yes_or_no(stay.lit_by is not none)}"
     "{survey.clock.format_period(stay.period)} {situation} {exposure.describe()}"
   })
+}
+
+fn status(edit survey: Survey, name: Name) -> Text {
+  object = survey.state.object(name)
+  place = object.moves.value_at(survey.clock.now)
+  allowance = object.allowance
+  used = itinerary.exposure(edit survey, object, allowance.window(survey.clock.now))
+  terms = "allowance={allowance.lux_hours} years={allowance.years}"
+  amounts = "remaining={allowance.remaining(used.total)} {used.describe()}"
+  "object={name} place={place.label()} {terms} {amounts}"
 }
 
 fn time_or_none(time: Minute?, clock: LocalClock) -> Text {

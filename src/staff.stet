@@ -33,7 +33,8 @@ pub fn role_for(command: Command) -> Role {
       | :retract_maximum(..)
       | :add_case(..)
       | :set_sensor(..)
-      | :add_object(..) => :conservator
+      | :add_object(..)
+      | :set_allowance(..) => :conservator
     :move(..) | :retract_move(..) | :set_cover(..) | :retract_cover(..) => :registrar
   }
 }

@@ -1,6 +1,7 @@
 // The museum's saved records.
 import server/saved_state
 import server/store
+import ./allowance { Allowance }
 import ./minutes { Minute }
 import ./readings { DayOfReadings, Reading }
 import ./refusal { Refusal }
@@ -31,7 +32,7 @@ SensorIndexes is store.Indexes<Name, Sensor> {
 pub type Place = storage | room(Name) | case(Name)
 
 // An object is in storage until its first move.
-pub data Object { moves: Timeline<Place> }
+pub data Object { allowance: Allowance, moves: Timeline<Place> }
 
 pub type State {
   pub readonly rooms: store.Table<Name, Room> = store.Table(),
@@ -178,10 +179,14 @@ fn State.object_to_edit(edit self, name: Name) -> edit Object fails Refusal {
   object
 }
 
-pub fn State.add_object(edit self, name: Name) {
+pub fn State.add_object(edit self, name: Name, allowance: Allowance) {
   if @objects.has(name) { fail Refusal.exists(name) }
   if @objects.size() >= max_objects { fail Refusal.full("objects") }
-  @objects.insert(name, Object { moves: Timeline(Place.storage) })
+  @objects.insert(name, Object { allowance, moves: Timeline(Place.storage) })
+}
+
+pub fn State.set_allowance(edit self, name: Name, allowance: Allowance) {
+  @object_to_edit(name).allowance = allowance
 }
 
 pub fn State.move(edit self, name: Name, place: Place, at: Minute) {
