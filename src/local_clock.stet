@@ -28,3 +28,9 @@ pub fn LocalClock.format(self, minute: Minute) -> Text {
 pub fn LocalClock.format_period(self, period: Period) -> Text {
   "from={@format(period.start)} until={@format(period.end)}"
 }
+
+// Minutes since the start of Monday, by the museum's clocks.
+pub fn LocalClock.minute_of_week(self, minute: Minute) -> Int {
+  offset = @zone.offset_at(moment_of(minute)).seconds.floor_div(60)
+  (minute + offset + 3 * minutes.day).floor_mod(minutes.week)  // 1970 began on a Thursday.
+}

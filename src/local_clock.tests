@@ -17,3 +17,9 @@ test "a time that the clocks skip or repeat needs an offset" {
   exact = each("2027-11-07T01:30-04:00", "2027-11-07T01:30-05:00")
   expect read_back(exact) == exact
 }
+
+test "the week begins at local midnight, even in Newfoundland" {
+  st_johns = zone.parse_posix("NST3:30NDT,M3.2.0,M11.1.0") else panic("the rule is valid")
+  clock = LocalClock { zone: st_johns, now: 0 }
+  expect clock.minute_of_week(clock.parse(each("2027-02-01", "2027-07-05"))) == 0
+}

@@ -27,6 +27,7 @@ pub type Query =
   | covers(case: Name)
   | sensors(room: Name)
   | light(room: Name, period: Period)
+  | pattern(room: Name)
   | history(object: Name, period: Period)
   | status(name: Name)
 
@@ -48,6 +49,7 @@ table usage(verb: Str) -> Str? {
   "HISTORY" => "HISTORY object from until"
   "ALLOW"   => "ALLOW object lux-hours years"
   "STATUS"  => "STATUS object"
+  "PATTERN" => "PATTERN room"
   else      => none
 }
 
@@ -82,6 +84,7 @@ pub fn parse(line: [u8], clock: LocalClock) -> Request {
       :command(:retract_maximum(parse_name(room), parse_past(at, clock)))
     ["LIGHT", room, from, until] =>
       :query(:light(parse_name(room), parse_past_period(from, until, clock)))
+    ["PATTERN", room] => :query(:pattern(parse_name(room)))
     ["HISTORY", object, from, until] =>
       :query(:history(parse_name(object), parse_past_period(from, until, clock)))
     ["STATUS", name] => :query(:status(parse_name(name)))

@@ -2,6 +2,7 @@
 import ./itinerary
 import ./local_clock { LocalClock }
 import ./minutes { Minute, Period }
+import ./pattern
 import ./protocol { Query }
 import ./state { State }
 import ./survey { Survey }
@@ -22,6 +23,7 @@ pub fn run(state: State, query: Query, clock: LocalClock) -> List<Text> {
       _ = state.room(room)
       [survey.dose(room, period).describe()]
     }
+    :pattern(room) => pattern.learn(state, room, clock).describe()
     :history(name, period) => history(edit survey, name, period)
     :status(name) => [status(edit survey, name)]
   }
