@@ -54,3 +54,17 @@ pub fn Museum.shine(edit self, sensor: Name, from: Str, until: Str, lux: Lux) {
     at = readings.slot_end(at)
   }
 }
+
+// The room `east` has had 50 lux from 10:00 to 18:00 for the last four weeks, except on Mondays,
+// and has otherwise been dark. That's 400 lux-hours a day, and 2,400 a week.
+pub fn open_gallery(setup: [Str]) -> Museum {
+  var museum = Museum(["ROOM east 200", "SENSOR e1 east 2027-01-04"])
+  museum.shine("e1", "2027-01-04", "now", 0)
+  for day in 4..=31 {
+    date = "2027-01-{day.zero_pad(2)}"
+    if day % 7 != 4 { museum.shine("e1", "{date}T10:00", "{date}T18:00", 50) }
+  }
+
+  museum.run(setup)
+  museum
+}

@@ -4,12 +4,12 @@ import ./minutes { Period }
 import ./state { Object, Place, State }
 import ./survey { Survey }
 import ./timeline { Span }
-import ./units { Name }
+import ./units { Lux, Name }
 
 // `lit_by` is the room whose light reaches the object. It's none in storage, and under a cover.
 pub data Stay { period: Period, place: Place, lit_by: Name? }
 
-// Each stay begins as the one before it ends.
+// No stay is empty, and each begins as the one before it ends.
 pub type Itinerary { pub readonly stays: List<Stay> }
 
 pub fn recorded(state: State, object: Object, period: Period) -> Itinerary {
@@ -32,6 +32,19 @@ pub fn recorded(state: State, object: Object, period: Period) -> Itinerary {
   Itinerary { stays }
 }
 
+// Adds a stay that's still to come. Nobody has promised a cover, so a case counts as uncovered.
+pub fn Itinerary.plan(edit self, state: State, place: Place, period: Period) {
+  require @stays.last()?.period.end == period.start
+
+  lit_by: Name? = match place {
+    :storage => none
+    :room(name) => name
+    :case(name) => state.case(name).room
+  }
+
+  if period.length() > 0 { @stays.push(Stay { period, place, lit_by }) }
+}
+
 // The parts of a period that the object spends in the light, each with its room.
 fn Itinerary.lit_during(self, period: Period) -> List<Span<Name>> {
   var parts = List<Span<Name>>()
@@ -48,6 +61,19 @@ pub fn Itinerary.dose(self, edit survey: Survey, period: Period) -> Dose {
   var sum = Dose {}
   for lit in @lit_during(period) { sum = sum.plus(survey.dose(lit.value, lit.period)) }
   sum
+}
+
+pub fn Itinerary.each_minute(self, edit survey: Survey, period: Period) -> List<Lux> {
+  var series = List<Lux>.filled(period.length(), 0)
+  for lit in @lit_during(period) {
+    for level in survey.levels(lit.value, lit.period) {
+      for minute in level.period.start..level.period.end {
+        series[minute - period.start] = level.value.lux
+      }
+    }
+  }
+
+  series
 }
 
 // The light that an object had in a period in the past.

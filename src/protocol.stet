@@ -1,5 +1,6 @@
 // Parses a line from a member of staff into a request. README.md describes the commands.
 import ./allowance { Allowance, LuxHours, Years }
+import ./forecast
 import ./local_clock { LocalClock }
 import ./minutes { Minute, Period }
 import ./refusal { Refusal }
@@ -30,6 +31,8 @@ pub type Query =
   | pattern(room: Name)
   | history(object: Name, period: Period)
   | status(name: Name)
+  | rotate(name: Name)
+  | due(deadline: Minute)
 
 table usage(verb: Str) -> Str? {
   "ROOM"    => "ROOM name maximum-lux"
@@ -50,6 +53,8 @@ table usage(verb: Str) -> Str? {
   "ALLOW"   => "ALLOW object lux-hours years"
   "STATUS"  => "STATUS object"
   "PATTERN" => "PATTERN room"
+  "ROTATE"  => "ROTATE object"
+  "DUE"     => "DUE time"
   else      => none
 }
 
@@ -88,6 +93,8 @@ pub fn parse(line: [u8], clock: LocalClock) -> Request {
     ["HISTORY", object, from, until] =>
       :query(:history(parse_name(object), parse_past_period(from, until, clock)))
     ["STATUS", name] => :query(:status(parse_name(name)))
+    ["ROTATE", name] => :query(:rotate(parse_name(name)))
+    ["DUE", time] => :query(:due(parse_future(time, clock)))
     [verb, ..] if usage(verb) is some(form) => fail Refusal.usage(form)
     else => fail Refusal.unknown_command
   }
@@ -116,6 +123,15 @@ fn parse_allowance(lux_hours: Str, years: Str) -> Allowance {
 fn parse_past(word: Str, clock: LocalClock) -> Minute {
   minute = clock.parse(word)
   if minute > clock.now { fail Refusal.invalid("a time that isn't in the future") }
+  minute
+}
+
+fn parse_future(word: Str, clock: LocalClock) -> Minute {
+  minute = clock.parse(word)
+  if not (clock.now <= minute <= clock.now + forecast.horizon) {
+    fail Refusal.invalid("a time in the next ten years")
+  }
+
   minute
 }
 

@@ -1,4 +1,5 @@
 // The requests that only read.
+import ./forecast { Forecast }
 import ./itinerary
 import ./local_clock { LocalClock }
 import ./minutes { Minute, Period }
@@ -26,6 +27,10 @@ pub fn run(state: State, query: Query, clock: LocalClock) -> List<Text> {
     :pattern(room) => pattern.learn(state, room, clock).describe()
     :history(name, period) => history(edit survey, name, period)
     :status(name) => [status(edit survey, name)]
+    :rotate(name) => [
+      describe(forecast.rotation(edit survey, name, clock.now + forecast.horizon), clock),
+    ]
+    :due(deadline) => list_due(edit survey, deadline)
   }
 }
 
@@ -54,6 +59,21 @@ fn status(edit survey: Survey, name: Name) -> Text {
   terms = "allowance={allowance.lux_hours} years={allowance.years}"
   amounts = "remaining={allowance.remaining(used.total)} {used.describe()}"
   "object={name} place={place.label()} {terms} {amounts}"
+}
+
+fn list_due(edit survey: Survey, deadline: Minute) -> List<Text> {
+  var due = List<(Minute, Text)>()
+  for name in survey.state.objects.all().keys() {
+    outlook = forecast.rotation(edit survey, name, deadline + 1)
+    if outlook.leave_at is some(minute) { due.push((minute, describe(outlook, survey.clock))) }
+  }
+
+  due.sorted().map(((_, line)) => line)
+}
+
+fn describe(outlook: Forecast, clock: LocalClock) -> Text {
+  leave = time_or_none(outlook.leave_at, clock)
+  "object={outlook.object} leave={leave} estimate={yes_or_no(outlook.is_estimate)}"
 }
 
 fn time_or_none(time: Minute?, clock: LocalClock) -> Text {

@@ -1,0 +1,109 @@
+// Works out when an object has to return to storage.
+import ./allowance { Allowance }
+import ./dose { LuxMinutes }
+import ./itinerary { Itinerary }
+import ./minutes { Minute, Period }
+import ./survey { Survey }
+import ./units { Lux, Name }
+
+// How far ahead a forecast looks.
+pub const horizon = 10 * minutes.year
+
+// `leave_at` is none if the object can stay for the whole period that was asked about.
+// `is_estimate` says that the answer rests on light that wasn't measured, in the past or in the
+// pattern.
+pub data Forecast { object: Name, leave_at: Minute?, is_estimate: Bool }
+
+// When an object has to leave the place where it is now, if that's before `until`.
+pub fn rotation(edit survey: Survey, name: Name, until: Minute) -> Forecast {
+  now = survey.clock.now
+  object = survey.state.object(name)
+  place = object.moves.value_at(now)
+  if place is :storage {
+    return Forecast { object: name, leave_at: none, is_estimate: false }
+  }
+
+  var route = itinerary.recorded(survey.state, object, object.allowance.window(now))
+  route.plan(survey.state, place, Period(now, until))
+  follow(edit survey, name, object.allowance, route, Period(now, until))
+}
+
+// Follows a route through a period, as far as the first minute that would exceed the allowance.
+fn follow(
+  edit survey: Survey,
+  name: Name,
+  limit: Allowance,
+  route: Itinerary,
+  period: Period,
+) -> Forecast {
+  window = limit.window(period.start)
+  used = route.dose(edit survey, window)
+  var left = limit.lux_hours * minutes.hour - used.total
+  leave_at = search(edit survey, route, period, window.length(), edit left)
+
+  // The minute that would be one too many is part of what the answer rests on.
+  considered = Period(period.start, leave_at.map(minute => minute + 1) else period.end)
+  is_estimate = used.plus(route.dose(edit survey, considered)).estimated_minutes > 0
+  Forecast { object: name, leave_at, is_estimate }
+}
+
+// Finds the first minute that would overspend. `left` is what's left at the period's start, and if
+// there's no such minute, it becomes what's left at the end. Light counts for `lifetime` minutes.
+fn search(
+  edit survey: Survey,
+  route: Itinerary,
+  period: Period,
+  lifetime: Int,
+  edit left: LuxMinutes,
+) -> Minute? {
+  expiring = Period(period.start - lifetime, period.end - lifetime)
+  added = route.dose(edit survey, period).total
+  if added <= left {
+    left += route.dose(edit survey, expiring).total - added
+    return none
+  }
+
+  if period.split() is some((earlier, later)) {
+    return search(edit survey, route, earlier, lifetime, edit left)
+      else search(edit survey, route, later, lifetime, edit left)
+  }
+
+  incoming = route.each_minute(edit survey, period)
+  outgoing = route.each_minute(edit survey, expiring)
+  spend(edit left, incoming, outgoing).map(offset => period.start + offset)
+}
+
+// What's left after so many minutes, as each one's light is added and an older one's expires.
+spec fn left_after(left: Int, added: [Lux], expiring: [Lux], count: Int) -> Int {
+  left - added[..count].sum() + expiring[..count].sum()
+}
+
+// Spends an allowance a minute at a time, and returns the first minute that it can't pay for.
+fn spend(edit left: LuxMinutes, added: [Lux], expiring: [Lux]) -> Int? {
+  require added.size == expiring.size
+
+  // **Rotation.** The object is within its allowance at the end of each minute that it stays.
+  claim every minute in 0..(result else added.size) {
+    left_after(old left, added, expiring, minute + 1) >= 0
+  }
+
+  // It isn't sent away a minute early.
+  claim if result is some(minute) {
+    0 <= minute < added.size and left_after(old left, added, expiring, minute + 1) < 0
+  }
+
+  claim if result is none { left == left_after(old left, added, expiring, added.size) }
+
+  // This is why `search` can skip a period whose light is all affordable.
+  claim if added.sum() <= old left { result is none }
+
+  for minute, lux in added {
+    invariant left == left_after(old left, added, expiring, minute)
+    invariant every earlier in 0..minute { left_after(old left, added, expiring, earlier + 1) >= 0 }
+
+    left += expiring[minute] - lux
+    if left < 0 { return minute }
+  }
+
+  none
+}

@@ -1,0 +1,56 @@
+import ./helpers { Museum, open_gallery }
+
+test "an object leaves in the minute that its allowance runs out" {
+  var museum = open_gallery(["OBJECT quilt 3225 5", "MOVE quilt east 2027-01-25"])
+
+  // Last week took 2,400 lux-hours, and Tuesday and Wednesday take 800.
+  expect museum.send("ROTATE quilt") == "object=quilt leave=2027-02-04T10:30-05:00 estimate=no"
+}
+
+test "a cover isn't expected to stay on" {
+  var museum = open_gallery([
+    "OBJECT quilt 100 5",
+    "CASE drawer east",
+    "COVER drawer 2027-01-01",
+    "MOVE quilt drawer 2027-01-25",
+  ])
+  expect museum.send("ROTATE quilt") == "object=quilt leave=2027-02-02T12:00-05:00 estimate=no"
+}
+
+test "an object that has had too much leaves now, unless it's in storage" {
+  var museum = open_gallery(["OBJECT quilt 2399 5", "MOVE quilt east 2027-01-25"])
+  expect museum.send(each("ROTATE quilt", "DUE now"))
+    == "object=quilt leave=2027-02-01T00:00-05:00 estimate=no"
+
+  museum.run(["MOVE quilt storage now"])
+  expect museum.send("ROTATE quilt") == "object=quilt leave=none estimate=no"
+  expect museum.send("DUE now") == ""
+}
+
+test "an object can stay if its light expires as fast as it's added" {
+  // A year at 10 lux is 87,660 lux-hours.
+  var museum = Museum(["ROOM dim 10", "OBJECT quilt 87660 1", "MOVE quilt dim now"])
+  expect museum.send("ROTATE quilt") == "object=quilt leave=none estimate=yes"
+  museum.run(["ALLOW quilt 87659 1"])
+  expect museum.send("ROTATE quilt") == "object=quilt leave=2028-02-01T05:54-05:00 estimate=yes"
+}
+
+test "a past outage marks the forecast as an estimate" {
+  var museum = open_gallery([
+    "OBJECT quilt 300 5",
+    "MOVE quilt east 2026-06-01T10:00",
+    "MOVE quilt storage 2026-06-01T11:00",
+    "MOVE quilt east now",
+  ])
+  expect museum.send("ROTATE quilt") == "object=quilt leave=2027-02-02T12:00-05:00 estimate=yes"
+}
+
+test "the objects that are due are listed soonest first" {
+  var museum = open_gallery(["OBJECT a 200 5", "OBJECT b 100 5", "OBJECT c 201 5"])
+  museum.run(["MOVE a east now", "MOVE b east now", "MOVE c east now"])
+  expect museum.send("DUE 2027-02-02T14:00") == """
+    object=b leave=2027-02-02T12:00-05:00 estimate=no
+    object=a leave=2027-02-02T14:00-05:00 estimate=no
+    """
+  expect museum.send(each("DUE 2027-01-31", "DUE 2037-02-02")) fails :invalid(_)
+}
