@@ -20,6 +20,8 @@ pub fn run(edit state: State, command: Command, clock: LocalClock) -> List<Text>
     :set_sensor(name, sensor) => state.set_sensor(name, sensor)
     :add_object(name, allowance) => state.add_object(name, allowance)
     :set_allowance(name, allowance) => state.set_allowance(name, allowance)
+    :add_group(name, members) => state.add_group(name, members)
+    :remove_group(name) => state.remove_group(name)
     :move(name, place, at) => return change_moves(edit state, name, at, state.place(place), clock)
     :retract_move(name, at) => return change_moves(edit state, name, at, none, clock)
   }
@@ -27,7 +29,7 @@ pub fn run(edit state: State, command: Command, clock: LocalClock) -> List<Text>
   []
 }
 
-// Records a move, or retracts one if there's no destination.
+// Records the move of an object or a whole group, or retracts it if there's no destination.
 fn change_moves(
   edit state: State,
   name: Name,
@@ -35,14 +37,16 @@ fn change_moves(
   destination: Place?,
   clock: LocalClock,
 ) -> List<Text> {
-  before = state.object(name)
-  match destination {
-    some(place) => state.move(name, place, at)
-    none => state.retract_move(name, at)
+  members = state.objects_named(name).map(member => (member, state.object(member)))
+  for (member, _) in members {
+    match destination {
+      some(place) => state.move(member, place, at)
+      none => state.retract_move(member, at)
+    }
   }
 
   var survey = Survey(state, clock)
-  [recalculate(edit survey, name, before, at)]
+  members.map(((member, before)) => recalculate(edit survey, member, before, at))
 }
 
 // Says which period a change to an object's moves affected, and what that period now costs it.

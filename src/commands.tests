@@ -29,7 +29,7 @@ test "a move can be sent twice, but not contradicted until it's retracted" {
 
 test "a move has to be of a known object to a known place, and to have happened" {
   var museum = museum_with_quilt()
-  expect museum.send("MOVE shawl east now") fails :missing("object", "shawl")
+  expect museum.send("MOVE shawl east now") fails :missing("object or group", "shawl")
   expect museum.send("MOVE quilt north now") fails :missing("place", "north")
   expect museum.send("MOVE quilt west 2027-02-01T00:01") fails :invalid(_)
   expect museum.send("RETRACT MOVE quilt 2027-01-02") fails :not_reported("quilt")
@@ -59,4 +59,15 @@ test "a case's coverings can be reported in any order, and corrected" {
     at=2027-01-02T00:00-05:00 covered=yes
     at=2027-01-09T00:00-05:00 covered=no
     """
+}
+
+test "a group has a name of its own, and members that are in no other" {
+  var museum = museum_with_quilt()
+  museum.run(["OBJECT sham 100 5", "GROUP bed quilt quilt"])
+  expect museum.send("STATUS bed") == museum.send("STATUS quilt")
+  expect museum.send(each("GROUP quilt sham", "GROUP bed sham", "OBJECT bed 1 1")) fails :exists(_)
+  expect museum.send("GROUP cot sham quilt") fails :grouped("quilt", "bed")
+  expect museum.send("GROUP cot sham bed") fails :missing("object", "bed")
+  expect museum.send("GROUP cot") fails :usage(_)
+  expect museum.send("UNGROUP quilt") fails :missing("group", "quilt")
 }

@@ -9,10 +9,40 @@ import ./units { Lux, Name }
 // How far ahead a forecast looks.
 pub const horizon = 10 * minutes.year
 
-// `leave_at` is none if the object can stay for the whole period that was asked about.
-// `is_estimate` says that the answer rests on light that wasn't measured, in the past or in the
-// pattern.
+// `leave_at` is none if the object can stay for the whole period that was asked about. For a group,
+// `object` is the member that has to leave first. `is_estimate` says that the answer rests on light
+// that wasn't measured, in the past or in the pattern.
 pub data Forecast { object: Name, leave_at: Minute?, is_estimate: Bool }
+
+// The forecast for a group, given one for each of its members.
+pub fn together(members: [Forecast]) -> Forecast {
+  require not members.is_empty()
+
+  // **Groups.** No member is kept on display past its own time.
+  claim every member in members {
+    if member.leave_at is some(own) { result.leave_at is some(joint) and joint <= own }
+  }
+
+  // The group leaves only when the member that's named has to.
+  claim any member in members {
+    member.object == result.object and member.leave_at == result.leave_at
+  }
+
+  claim result.is_estimate == any member in members { member.is_estimate }
+
+  var first = members[0]
+  for member in members {
+    if member.leaves_before(first) { first = member }
+  }
+
+  Forecast { ..first, is_estimate: members.any(member => member.is_estimate) }
+}
+
+fn Forecast.leaves_before(self, other: Forecast) -> Bool {
+  own = @leave_at else return false
+  others = other.leave_at else return true
+  own < others
+}
 
 // When an object has to leave the place where it is now, if that's before `until`.
 pub fn rotation(edit survey: Survey, name: Name, until: Minute) -> Forecast {

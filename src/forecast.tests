@@ -54,3 +54,35 @@ test "the objects that are due are listed soonest first" {
     """
   expect museum.send(each("DUE 2027-01-31", "DUE 2037-02-02")) fails :invalid(_)
 }
+
+// The gown has the larger allowance, but last week left it only 100 lux-hours.
+fn gallery_with_costume() -> Museum {
+  open_gallery([
+    "OBJECT fan 1000 5",
+    "OBJECT gown 2500 5",
+    "MOVE gown east 2027-01-25",
+    "GROUP costume fan gown",
+    "MOVE costume east now",
+  ])
+}
+
+test "a group leaves when its most limited member must, whichever name is asked about" {
+  var museum = gallery_with_costume()
+  expect museum.send(each("ROTATE costume", "ROTATE fan", "DUE 2028-01-01"))
+    == "group=costume leave=2027-02-02T12:00-05:00 estimate=no limited-by=gown"
+}
+
+test "a member in storage doesn't limit the others" {
+  var museum = gallery_with_costume()
+  museum.run(["MOVE gown storage 2027-01-31T18:00", "RETRACT MOVE gown now"])
+  expect museum.send("ROTATE costume")
+    == "group=costume leave=2027-02-04T14:00-05:00 estimate=no limited-by=fan"
+  museum.run(["RETRACT MOVE fan now"])
+  expect museum.send("ROTATE costume") == "group=costume leave=none estimate=no"
+}
+
+test "once a group is dissolved, each member has its own time" {
+  var museum = gallery_with_costume()
+  museum.run(["UNGROUP costume"])
+  expect museum.send("ROTATE fan") == "object=fan leave=2027-02-04T14:00-05:00 estimate=no"
+}

@@ -17,6 +17,8 @@ pub type Command =
   | set_sensor(name: Name, sensor: Sensor)
   | add_object(name: Name, allowance: Allowance)
   | set_allowance(name: Name, allowance: Allowance)
+  | add_group(name: Name, members: Set<Name>)
+  | remove_group(name: Name)
   | move(name: Name, place: Name, at: Minute)
   | retract_move(name: Name, at: Minute)
   | set_cover(case: Name, is_covered: Bool, at: Minute)
@@ -38,7 +40,7 @@ table usage(verb: Str) -> Str? {
   "ROOM"    => "ROOM name maximum-lux"
   "ROOMS"   => "ROOMS"
   "OBJECT"  => "OBJECT name lux-hours years"
-  "MOVE"    => "MOVE object place time"
+  "MOVE"    => "MOVE object-or-group place time"
   "MOVES"   => "MOVES object"
   "RETRACT" => "RETRACT MOVE|COVER|MAXIMUM name time"
   "CASE"    => "CASE name room"
@@ -51,22 +53,28 @@ table usage(verb: Str) -> Str? {
   "LIGHT"   => "LIGHT room from until"
   "HISTORY" => "HISTORY object from until"
   "ALLOW"   => "ALLOW object lux-hours years"
-  "STATUS"  => "STATUS object"
+  "STATUS"  => "STATUS object-or-group"
   "PATTERN" => "PATTERN room"
-  "ROTATE"  => "ROTATE object"
+  "ROTATE"  => "ROTATE object-or-group"
   "DUE"     => "DUE time"
+  "GROUP"   => "GROUP name object..."
+  "UNGROUP" => "UNGROUP group"
   else      => none
 }
 
 pub fn parse(line: [u8], clock: LocalClock) -> Request {
   text = line.utf8() else fail Refusal.unknown_command
-  match text.words().list()[..] {
+  words = text.words().list()
+  match words[..] {
     ["ROOM", name, maximum] => :command(:add_room(parse_name(name), parse_lux(maximum)))
     ["ROOMS"] => :query(:rooms)
     ["OBJECT", name, lux_hours, years] =>
       :command(:add_object(parse_name(name), parse_allowance(lux_hours, years)))
     ["ALLOW", name, lux_hours, years] =>
       :command(:set_allowance(parse_name(name), parse_allowance(lux_hours, years)))
+    ["GROUP", name, _, ..] =>
+      :command(:add_group(parse_name(name), Set.of(words[2..].map(word => parse_name(word)))))
+    ["UNGROUP", name] => :command(:remove_group(parse_name(name)))
     ["MOVE", name, place, at] =>
       :command(:move(parse_name(name), parse_name(place), parse_past(at, clock)))
     ["MOVES", object] => :query(:moves(parse_name(object)))

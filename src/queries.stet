@@ -26,10 +26,12 @@ pub fn run(state: State, query: Query, clock: LocalClock) -> List<Text> {
     }
     :pattern(room) => pattern.learn(state, room, clock).describe()
     :history(name, period) => history(edit survey, name, period)
-    :status(name) => [status(edit survey, name)]
-    :rotate(name) => [
-      describe(forecast.rotation(edit survey, name, clock.now + forecast.horizon), clock),
-    ]
+    :status(name) => state.objects_named(name).map(member => status(edit survey, member))
+    :rotate(name) => {
+      display = state.group_of(name) else name
+      outlook = rotation(edit survey, display, clock.now + forecast.horizon)
+      [describe(survey, display, outlook)]
+    }
     :due(deadline) => list_due(edit survey, deadline)
   }
 }
@@ -61,19 +63,29 @@ fn status(edit survey: Survey, name: Name) -> Text {
   "object={name} place={place.label()} {terms} {amounts}"
 }
 
+// A display is a group or a single object.
+fn rotation(edit survey: Survey, display: Name, until: Minute) -> Forecast {
+  members = survey.state.objects_named(display)
+  forecast.together(members.map(member => forecast.rotation(edit survey, member, until)))
+}
+
 fn list_due(edit survey: Survey, deadline: Minute) -> List<Text> {
+  ungrouped = survey.state.objects.all().keys().filter(name => survey.state.group_of(name) is none)
   var due = List<(Minute, Text)>()
-  for name in survey.state.objects.all().keys() {
-    outlook = forecast.rotation(edit survey, name, deadline + 1)
-    if outlook.leave_at is some(minute) { due.push((minute, describe(outlook, survey.clock))) }
+  for display in survey.state.groups.all().keys() + ungrouped {
+    outlook = rotation(edit survey, display, deadline + 1)
+    if outlook.leave_at is some(minute) { due.push((minute, describe(survey, display, outlook))) }
   }
 
   due.sorted().map(((_, line)) => line)
 }
 
-fn describe(outlook: Forecast, clock: LocalClock) -> Text {
-  leave = time_or_none(outlook.leave_at, clock)
-  "object={outlook.object} leave={leave} estimate={yes_or_no(outlook.is_estimate)}"
+fn describe(survey: Survey, display: Name, outlook: Forecast) -> Text {
+  leave = time_or_none(outlook.leave_at, survey.clock)
+  answer = "leave={leave} estimate={yes_or_no(outlook.is_estimate)}"
+  if not survey.state.groups.has(display) { return "object={display} {answer}" }
+  if outlook.leave_at is none { return "group={display} {answer}" }
+  "group={display} {answer} limited-by={outlook.object}"
 }
 
 fn time_or_none(time: Minute?, clock: LocalClock) -> Text {

@@ -10,6 +10,7 @@ pub type Refusal =
   | missing(kind: Text, name: Name)
   | conflict(name: Name)
   | not_reported(name: Name)
+  | grouped(object: Name, group: Name)
   | full(what: Text)
 
 // A word for programs to match, and then an explanation for people.
@@ -23,6 +24,7 @@ pub fn Refusal.reply(self) -> Text {
     :missing(kind, name) => "ERR missing: there's no {kind} called {name}"
     :conflict(name) => "ERR conflict: {name} has another report for that minute, so retract it"
     :not_reported(name) => "ERR missing: {name} has no report for that minute"
+    :grouped(object, group) => "ERR conflict: {object} is already in the group {group}"
     :full(what) => "ERR full: there's no room for more {what}"
   }
 }

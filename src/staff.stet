@@ -35,6 +35,11 @@ pub fn role_for(command: Command) -> Role {
       | :set_sensor(..)
       | :add_object(..)
       | :set_allowance(..) => :conservator
-    :move(..) | :retract_move(..) | :set_cover(..) | :retract_cover(..) => :registrar
+    :move(..)
+      | :retract_move(..)
+      | :set_cover(..)
+      | :retract_cover(..)
+      | :add_group(..)
+      | :remove_group(..) => :registrar
   }
 }

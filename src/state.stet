@@ -12,6 +12,7 @@ const max_rooms = 1_000
 const max_cases = 100_000
 const max_sensors = 100  // in one room, counting those that have been retired
 const max_objects = 100_000
+const max_group_size = 200
 const max_reports = 50_000  // in one timeline
 
 // The maximum is the most light that the room is declared to have.
@@ -34,10 +35,22 @@ pub type Place = storage | room(Name) | case(Name)
 // An object is in storage until its first move.
 pub data Object { allowance: Allowance, moves: Timeline<Place> }
 
+// Objects that are displayed together. An object is in one group at most.
+pub data Group { members: List<Name> }
+
+pub data GroupIndexes { member: store.Index<Name> }
+
+pub GroupIndexes is store.Indexes<Name, Group> {
+  fn add_keys(edit self, _name: Name, group: Group) {
+    for member in group.members { @member.add_unique(member) }
+  }
+}
+
 pub type State {
   pub readonly rooms: store.Table<Name, Room> = store.Table(),
   pub readonly cases: store.Table<Name, Case> = store.Table(),
   pub readonly objects: store.Table<Name, Object> = store.Table(),
+  pub readonly groups: store.Table<Name, Group, store.InMemory, GroupIndexes> = store.Table(),
   sensors: store.Table<Name, Sensor, store.InMemory, SensorIndexes> = store.Table(),
 
   // The key is a sensor and a day.
@@ -180,7 +193,7 @@ fn State.object_to_edit(edit self, name: Name) -> edit Object fails Refusal {
 }
 
 pub fn State.add_object(edit self, name: Name, allowance: Allowance) {
-  if @objects.has(name) { fail Refusal.exists(name) }
+  if @objects.has(name) or @groups.has(name) { fail Refusal.exists(name) }
   if @objects.size() >= max_objects { fail Refusal.full("objects") }
   @objects.insert(name, Object { allowance, moves: Timeline(Place.storage) })
 }
@@ -195,6 +208,34 @@ pub fn State.move(edit self, name: Name, place: Place, at: Minute) {
 
 pub fn State.retract_move(edit self, name: Name, at: Minute) {
   retract(edit @object_to_edit(name).moves, name, at)
+}
+
+// ## Groups
+
+pub fn State.group_of(self, object: Name) -> Name? {
+  @groups.find(it => it.member, object).map(((name, _)) => name)
+}
+
+// The objects that a name stands for, whether it's a group's or an object's.
+pub fn State.objects_named(self, name: Name) -> List<Name> {
+  if @objects.has(name) { return [name] }
+  @groups.get(name)?.members else fail Refusal.missing("object or group", name)
+}
+
+pub fn State.add_group(edit self, name: Name, members: Set<Name>) {
+  if @objects.has(name) or @groups.has(name) { fail Refusal.exists(name) }
+  if members.size > max_group_size { fail Refusal.full("members in {name}") }
+  for member in members {
+    _ = @object(member)
+    if @group_of(member) is some(group) { fail Refusal.grouped(member, group) }
+  }
+
+  @groups.insert(name, Group { members: members.keys() })
+}
+
+pub fn State.remove_group(edit self, name: Name) {
+  if not @groups.has(name) { fail Refusal.missing("group", name) }
+  @groups.remove(name)
 }
 
 // ## Reports
