@@ -1,6 +1,6 @@
 // Works out when an object has to return to storage.
 import ./allowance { Allowance }
-import ./dose { LuxMinutes }
+import ./dose { Dose, LuxMinutes }
 import ./itinerary { Itinerary }
 import ./minutes { Minute, Period }
 import ./survey { Survey }
@@ -13,6 +13,13 @@ pub const horizon = 10 * minutes.year
 // `object` is the member that has to leave first. `is_estimate` says that the answer rests on light
 // that wasn't measured, in the past or in the pattern.
 pub data Forecast { object: Name, leave_at: Minute?, is_estimate: Bool }
+
+// Until `stored_from`, an object stays where it is now. It then rests until the exhibition opens.
+pub data Exhibition { place: Name, period: Period, stored_from: Minute }
+  where stored_from <= period.start
+
+// `available` is the lux-hours that will remain at the opening, and `needed` is for the whole run.
+pub data Fit { available: Int, needed: Dose, outlook: Forecast }
 
 // The forecast for a group, given one for each of its members.
 pub fn together(members: [Forecast]) -> Forecast {
@@ -56,6 +63,24 @@ pub fn rotation(edit survey: Survey, name: Name, until: Minute) -> Forecast {
   var route = itinerary.recorded(survey.state, object, object.allowance.window(now))
   route.plan(survey.state, place, Period(now, until))
   follow(edit survey, name, object.allowance, route, Period(now, until))
+}
+
+pub fn fit(edit survey: Survey, name: Name, exhibition: Exhibition) -> Fit {
+  now = survey.clock.now
+  object = survey.state.object(name)
+  Exhibition { place, period, stored_from } = exhibition
+
+  var route = itinerary.recorded(survey.state, object, object.allowance.window(now))
+  route.plan(survey.state, object.moves.value_at(now), Period(now, stored_from))
+  route.plan(survey.state, :storage, Period(stored_from, period.start))
+  route.plan(survey.state, survey.state.place(place), period)
+
+  used = route.dose(edit survey, object.allowance.window(period.start))
+  Fit {
+    available: object.allowance.remaining(used.total),
+    needed: route.dose(edit survey, period),
+    outlook: follow(edit survey, name, object.allowance, route, period),
+  }
 }
 
 // Follows a route through a period, as far as the first minute that would exceed the allowance.

@@ -86,3 +86,48 @@ test "once a group is dissolved, each member has its own time" {
   museum.run(["UNGROUP costume"])
   expect museum.send("ROTATE fan") == "object=fan leave=2027-02-04T14:00-05:00 estimate=no"
 }
+
+test "an exhibition fits if it needs no more than remains" {
+  var museum = open_gallery(["OBJECT quilt 4800 5"])
+  expect museum.send("FITS quilt east 2027-03-08 2027-03-22") == """
+    fits=yes object=quilt leave=none estimate=no
+    object=quilt available=4800 lux-hours=4800 estimated=0 estimated-minutes=0
+    """
+
+  museum.run(["ALLOW quilt 4799 5"])
+  expect museum.send("FITS quilt east 2027-03-08 2027-03-22") == """
+    fits=no object=quilt leave=2027-03-21T17:58-04:00 estimate=no
+    object=quilt available=4799 lux-hours=4800 estimated=0 estimated-minutes=0
+    """
+}
+
+test "a group is taken to stay on display until the exhibition, unless it's to be stored" {
+  var museum = gallery_with_costume()
+  ask = "FITS costume east 2027-02-03T10:00 2027-02-03T12:00"
+  expect museum.send(ask) == """
+    fits=no group=costume leave=2027-02-03T10:00-05:00 estimate=no limited-by=gown
+    object=fan available=600 lux-hours=100 estimated=0 estimated-minutes=0
+    object=gown available=-300 lux-hours=100 estimated=0 estimated-minutes=0
+    """
+  expect museum.send("{ask} now").starts_with("fits=yes group=costume leave=none estimate=no\n")
+}
+
+test "an exhibition can use what will have expired by then" {
+  var museum =
+    open_gallery(["OBJECT quilt 2400 1", "MOVE quilt east 2027-01-25", "MOVE quilt storage now"])
+  expect museum.send("FITS quilt east 2028-01-10 2028-01-17").starts_with("fits=no")
+  expect museum.send("FITS quilt east 2028-02-07 2028-02-14").starts_with("fits=yes")
+}
+
+test "an exhibition is in a known place, and has dates in order and in the future" {
+  var museum = Museum(["ROOM east 50", "OBJECT quilt 100 5"])
+  expect museum.send("FITS quilt north now 2027-03-01") fails :missing("place", "north")
+  dates = each(
+    "2027-01-01 2027-03-01",
+    "2027-03-01 2027-03-01",
+    "2027-03-02 2027-03-01",
+    "2027-03-01 2027-04-01 2027-03-02",
+    "now 2040-01-01",
+  )
+  expect museum.send("FITS quilt east {dates}") fails :invalid(_)
+}

@@ -1,6 +1,6 @@
 // Parses a line from a member of staff into a request. README.md describes the commands.
 import ./allowance { Allowance, LuxHours, Years }
-import ./forecast
+import ./forecast { Exhibition }
 import ./local_clock { LocalClock }
 import ./minutes { Minute, Period }
 import ./refusal { Refusal }
@@ -35,6 +35,7 @@ pub type Query =
   | status(name: Name)
   | rotate(name: Name)
   | due(deadline: Minute)
+  | fits(name: Name, exhibition: Exhibition)
 
 table usage(verb: Str) -> Str? {
   "ROOM"    => "ROOM name maximum-lux"
@@ -59,6 +60,7 @@ table usage(verb: Str) -> Str? {
   "DUE"     => "DUE time"
   "GROUP"   => "GROUP name object..."
   "UNGROUP" => "UNGROUP group"
+  "FITS"    => "FITS object-or-group place from until [stored-from]"
   else      => none
 }
 
@@ -103,6 +105,10 @@ pub fn parse(line: [u8], clock: LocalClock) -> Request {
     ["STATUS", name] => :query(:status(parse_name(name)))
     ["ROTATE", name] => :query(:rotate(parse_name(name)))
     ["DUE", time] => :query(:due(parse_future(time, clock)))
+    ["FITS", name, place, from, until] =>
+      :query(:fits(parse_name(name), parse_exhibition(place, from, until, from, clock)))
+    ["FITS", name, place, from, until, stored] =>
+      :query(:fits(parse_name(name), parse_exhibition(place, from, until, stored, clock)))
     [verb, ..] if usage(verb) is some(form) => fail Refusal.usage(form)
     else => fail Refusal.unknown_command
   }
@@ -159,4 +165,22 @@ fn parse_sensor(room: Str, from: Str, until: Str?, clock: LocalClock) -> Sensor 
   }
 
   sensor
+}
+
+fn parse_exhibition(
+  place: Str,
+  from: Str,
+  until: Str,
+  stored: Str,
+  clock: LocalClock,
+) -> Exhibition {
+  period = period_of(parse_future(from, clock), parse_future(until, clock))
+
+  // With one date for both ends, a one-day event would fit any allowance.
+  if period.length() == 0 {
+    fail Refusal.invalid("an exhibition that ends after it begins")
+  }
+
+  rest = period_of(parse_future(stored, clock), period.start)
+  Exhibition { place: parse_name(place), period, stored_from: rest.start }
 }

@@ -1,5 +1,5 @@
 // The requests that only read.
-import ./forecast { Forecast }
+import ./forecast { Exhibition, Forecast }
 import ./itinerary
 import ./local_clock { LocalClock }
 import ./minutes { Minute, Period }
@@ -33,6 +33,7 @@ pub fn run(state: State, query: Query, clock: LocalClock) -> List<Text> {
       [describe(survey, display, outlook)]
     }
     :due(deadline) => list_due(edit survey, deadline)
+    :fits(name, exhibition) => check_fit(edit survey, name, exhibition)
   }
 }
 
@@ -78,6 +79,22 @@ fn list_due(edit survey: Survey, deadline: Minute) -> List<Text> {
   }
 
   due.sorted().map(((_, line)) => line)
+}
+
+// The verdict, and then a line for each object.
+fn check_fit(edit survey: Survey, display: Name, exhibition: Exhibition) -> List<Text> {
+  members = survey.state.objects_named(display)
+  fits = members.map(member => forecast.fit(edit survey, member, exhibition))
+  outlook = forecast.together(fits.map(fit => fit.outlook))
+
+  var lines: List<Text> = [
+    "fits={yes_or_no(outlook.leave_at is none)} {describe(survey, display, outlook)}",
+  ]
+  for fit in fits {
+    lines.push("object={fit.outlook.object} available={fit.available} {fit.needed.describe()}")
+  }
+
+  lines
 }
 
 fn describe(survey: Survey, display: Name, outlook: Forecast) -> Text {
