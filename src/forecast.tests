@@ -131,3 +131,20 @@ test "an exhibition is in a known place, and has dates in order and in the futur
   )
   expect museum.send("FITS quilt east {dates}") fails :invalid(_)
 }
+
+test "an object that leaves when it's told to has had no more than its allowance" {
+  var museum =
+    open_gallery(["OBJECT quilt {each(2400, 2401, 2800, 3999)} 5", "MOVE quilt east 2027-01-25"])
+  leave_at = museum.clock.parse(museum.send("ROTATE quilt").words().list()[1].trim_prefix("leave="))
+
+  // The coming week turns out like the last four.
+  museum.shine("e1", "2027-02-01", "2027-02-08", 0)
+  for day in 2..=7 {
+    museum.shine("e1", "2027-02-0{day}T10:00", "2027-02-0{day}T18:00", 50)
+  }
+
+  museum.clock.now = leave_at
+  expect museum.send("STATUS quilt").contains(" remaining=0 ")
+  museum.clock.now = leave_at + 1
+  expect museum.send("STATUS quilt").contains(" remaining=-1 ")
+}
