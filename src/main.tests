@@ -1,7 +1,11 @@
 // These tests run the real main on a simulated network, disk and clock.
 import codec
 import sha256
-import server/scenarios { checkpoint, power_loss, send_sigterm, start, udp_connect_to, write_bytes }
+import tasks
+import server/scenarios {
+  checkpoint, move_clock, set_disk_fault, power_loss, send_sigterm, start, udp_connect_to,
+  write_bytes,
+}
 
 with scenarios
 
@@ -70,6 +74,10 @@ test "each role is kept to its own commands" {
     sign_in("reg", :registrar)
     expect send("reg", "ROOM east 200") == "ERR forbidden: only a conservator may do that"
     expect send("reg", "ROOMS") == "OK"
+    expect send("reg", "ALLOW quilt 9 9") == "ERR forbidden: only a conservator may do that"
+
+    sign_in("ann", :conservator)
+    expect send("ann", "MOVE quilt east now") == "ERR forbidden: only a registrar may do that"
   })
 }
 
@@ -157,5 +165,122 @@ test "a sensor is told why its reading was refused" {
     ]
     for (message, reply) in refusals { expect send_datagram("e1", signed(message)) == reply }
     expect send("ann", "SENSORS east").ends_with("heard=none\nOK")
+  })
+}
+
+// Also signs Reg in, as a registrar.
+fn open_gallery_with_costume() {
+  open_gallery()
+  for request in ["ROOM west 50", "OBJECT fan 9000 5", "OBJECT gown 9000 5"] {
+    expect send("ann", request) == "OK"
+  }
+
+  sign_in("reg", :registrar)
+  expect send("reg", "GROUP costume fan gown") == "OK"
+}
+
+test "when two registrars put a group in different places at once, only one succeeds" {
+  with_server(() => {
+    open_gallery_with_costume()
+    rooms = ["east", "west"]
+    for room in rooms { sign_in(room, :registrar) }
+    replies = simulate(
+      only: [],
+      () => tasks.map(rooms, room => send(room, "MOVE costume {room} 2027-02-01")),
+    )
+
+    winner = replies.find_where(reply => reply.ends_with("\nOK")) else panic("neither succeeded")
+    expect replies[1 - winner].starts_with("ERR conflict")
+    for member in ["fan", "gown"] {
+      expect send("reg", "MOVES {member}") == "at=2027-02-01T00:00+00:00 place={rooms[winner]}\nOK"
+    }
+  })
+}
+
+test "a group's move that's refused for one member moves none" {
+  with_server(() => {
+    open_gallery_with_costume()
+    expect send("reg", "MOVE gown west 2027-02-01").ends_with("\nOK")
+    expect send("reg", "MOVE costume east 2027-02-01").starts_with("ERR conflict: gown")
+    expect send("reg", "MOVES fan") == "OK"
+  })
+}
+
+test "whatever fails, a group moves whole or not at all, and a retry counts once" {
+  set_time_limit(120s)
+  with_server(() => {
+    open_gallery_with_costume()
+    reply = simulate(() => send("reg", "MOVE costume east 2027-02-28"))
+
+    sign_in("again", :registrar)
+    moved = "at=2027-02-28T00:00+00:00 place=east\nOK"
+    moves = send("again", "MOVES fan")
+    expect moves == moved or (moves == "OK" and not reply.ends_with("OK"))
+    expect send("again", "MOVES gown") == moves
+
+    expect send("again", "MOVE costume east 2027-02-28").ends_with("\nOK")
+    expect send("again", "MOVES fan") == moved
+  })
+}
+
+const ask_for_ten_minutes = "LIGHT east 2027-03-01T08:50 2027-03-01T09:00"
+
+test "readings that arrive at once are all kept, and a repeat counts once" {
+  with_server(() => {
+    open_gallery()
+    samples = [
+      (start_seconds - 600, 60),
+      (start_seconds - 300, 120),
+      (start_seconds - 240, 12),
+      (start_seconds - 600, 60),
+    ]
+    simulate(only: [], () => {
+      _ = tasks.map_index(samples.size, i => {
+        (seconds, lux) = samples[i]
+        expect send_datagram("sender-{i}", signed("e1 {seconds} {lux}")) == "OK e1 {seconds}"
+      })
+    })
+
+    expect send("ann", ask_for_ten_minutes) == "lux-hours=15 estimated=0 estimated-minutes=0\nOK"
+  })
+}
+
+test "whatever fails, a reading is either kept or charged as an outage" {
+  set_time_limit(120s)
+  with_server(() => {
+    open_gallery()
+    reply = simulate(() => send_datagram("e1", signed("e1 {start_seconds - 300} 40")))
+
+    sign_in("reader", :conservator)
+    light = send("reader", ask_for_ten_minutes)
+    was_kept = light == "lux-hours=20 estimated=17 estimated-minutes=5\nOK"
+    was_lost = light == "lux-hours=34 estimated=34 estimated-minutes=10\nOK"
+    expect was_kept or (was_lost and not reply.starts_with("OK"))
+  })
+}
+
+test "a sensor is asked to repeat a reading that can't be saved" {
+  with_server(() => {
+    open_gallery()
+    set_disk_fault(:full)
+    expect send_datagram("e1", signed("e1 {start_seconds} 40")) == "ERR down: send it again"
+    set_disk_fault(:ok)
+    expect send_datagram("e1", signed("e1 {start_seconds} 40")) == "OK e1 {start_seconds}"
+  })
+}
+
+test "requests are still answered after the clock is set back to before a move" {
+  with_server(() => {
+    open_gallery_with_costume()
+    expect send("reg", "MOVE costume east now").ends_with("\nOK")
+    move_clock(-1h)
+    for request in [
+      "MOVE costume west now",
+      "STATUS costume",
+      "ROTATE costume",
+      "FITS costume east now 2027-04-01",
+    ] {
+      expect send("reg", request).ends_with("\nOK")
+    }
   })
 }
