@@ -1,0 +1,54 @@
+#!/usr/bin/env python3
+"""Fills the built server to its quotas, and prints how long the heaviest requests take."""
+import pathlib
+import random
+import sys
+import time
+
+sys.path.insert(0, str(pathlib.Path(__file__).resolve().parent.parent / "test"))
+from gallery import DAY, NOW, Server, iso
+
+YEAR = 365 * DAY
+ROOMS, MONITORED, OBJECTS, REPORTS = 1_000, 100, 100_000, 50_000
+random.seed(1)
+
+with Server() as server:
+    conservator, registrar = server.sign_in("conservator"), server.sign_in("registrar")
+
+    def timed(request):
+        start = time.monotonic()
+        lines = registrar.ask(request)
+        print(f"{time.monotonic() - start:6.2f} s {len(lines):7} lines  {request}", flush=True)
+        return lines
+
+    conservator.ask_all(f"ROOM r{i} 50" for i in range(ROOMS))
+    conservator.ask_all(f"OBJECT o{i} {random.randrange(10**7)} 100" for i in range(OBJECTS))
+    conservator.ask_all(f"CASE c{i} r{i % ROOMS}" for i in range(OBJECTS))
+
+    # One reading a day makes as many rows as one a minute would. r0 has all the sensors it may.
+    rooms = list(range(MONITORED)) + [0] * 99
+    conservator.ask_all(f"SENSOR s{i} r{room} {iso(NOW - 10 * YEAR)}" for i, room in enumerate(rooms))
+    server.report((f"s{i}", at, 40) for at in range(NOW - 10 * YEAR, NOW, DAY) for i in range(len(rooms)))
+
+    registrar.ask_all(f"{['COVER', 'UNCOVER'][i % 2]} c0 {iso(NOW - i * 6000)}" for i in range(REPORTS))
+    registrar.ask_all(f"MOVE o0 c{i % 2} {iso(NOW - i * 6000)}" for i in range(REPORTS))
+    registrar.ask("GROUP suite " + " ".join(f"o{i}" for i in range(1, 201)))
+
+    timed("MOVE suite c0 1970-01-02")
+    for name in ["o0", "suite"]:
+        timed(f"STATUS {name}")
+        timed(f"ROTATE {name}")
+        timed(f"FITS {name} r1 now {iso(NOW + 10 * YEAR)}")
+    assert len(timed("MOVES o0")) == REPORTS
+    assert len(timed("COVERS c0")) == REPORTS
+    for request in ["HISTORY o0 1970-01-02 now", "LIGHT r0 1970-01-02 now", "PATTERN r0", "SENSORS r0", "ROOMS"]:
+        timed(request)
+    timed("RETRACT MOVE suite 1970-01-02")
+
+    def display(objects, rooms):
+        registrar.ask_all(f"MOVE o{i} r{i % rooms} {iso(NOW - random.randrange(YEAR))}" for i in objects)
+        timed(f"DUE {iso(NOW + 90 * DAY)}")
+        timed(f"DUE {iso(NOW + 10 * YEAR)}")
+
+    display(range(1, 5_000), MONITORED)
+    display(range(5_000, OBJECTS), ROOMS)
