@@ -4,6 +4,7 @@ import pathlib
 import random
 import sys
 import time
+from concurrent.futures import ThreadPoolExecutor
 
 sys.path.insert(0, str(pathlib.Path(__file__).resolve().parent.parent / "test"))
 from gallery import DAY, NOW, Server, iso
@@ -34,7 +35,16 @@ with Server() as server:
     registrar.ask_all(f"MOVE o0 c{i % 2} {iso(NOW - i * 6000)}" for i in range(REPORTS))
     registrar.ask("GROUP suite " + " ".join(f"o{i}" for i in range(1, 201)))
 
-    timed("MOVE suite c0 1970-01-02")
+    # Sensors are answered promptly while the heaviest move is being recalculated.
+    with ThreadPoolExecutor() as pool:
+        move = pool.submit(timed, "MOVE suite c0 1970-01-02")
+        while not move.done():
+            sent = time.monotonic()
+            server.report([("s0", NOW, 40)])
+            assert time.monotonic() - sent < 1
+            time.sleep(0.1)
+        move.result()
+
     for name in ["o0", "suite"]:
         timed(f"STATUS {name}")
         timed(f"ROTATE {name}")

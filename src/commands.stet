@@ -1,15 +1,14 @@
 // The requests that write. Each edits a draft of the State, which is discarded if it's refused.
-import ./dose
-import ./itinerary
-import ./local_clock { LocalClock }
 import ./minutes { Minute, Period }
 import ./protocol { Command }
-import ./state { Object, Place, State }
-import ./survey { Survey }
+import ./state { Place, State }
 import ./units { Name }
 
-// Returns the lines of the reply that come before its `OK`.
-pub fn run(edit state: State, command: Command, clock: LocalClock) -> List<Text> {
+// What a move or its retraction did to one object's whereabouts. The light of that period is added
+// up after the change is saved, since other writers would have to wait for it here.
+pub data Revision { object: Name, period: Period, old_place: Place, new_place: Place }
+
+pub fn run(edit state: State, command: Command, now: Minute) -> List<Revision> {
   match command {
     :add_room(name, maximum) => state.add_room(name, maximum)
     :set_maximum(room, maximum, at) => state.set_maximum(room, maximum, at)
@@ -22,8 +21,8 @@ pub fn run(edit state: State, command: Command, clock: LocalClock) -> List<Text>
     :set_allowance(name, allowance) => state.set_allowance(name, allowance)
     :add_group(name, members) => state.add_group(name, members)
     :remove_group(name) => state.remove_group(name)
-    :move(name, place, at) => return change_moves(edit state, name, at, state.place(place), clock)
-    :retract_move(name, at) => return change_moves(edit state, name, at, none, clock)
+    :move(name, place, at) => return change_moves(edit state, name, at, state.place(place), now)
+    :retract_move(name, at) => return change_moves(edit state, name, at, none, now)
   }
 
   []
@@ -35,26 +34,17 @@ fn change_moves(
   name: Name,
   at: Minute,
   destination: Place?,
-  clock: LocalClock,
-) -> List<Text> {
-  members = state.objects_named(name).map(member => (member, state.object(member)))
-  for (member, _) in members {
+  now: Minute,
+) -> List<Revision> {
+  members = state.objects_named(name)
+  members.map(object => {
+    affected = state.object(object).moves.first_span(Period(at, now))
     match destination {
-      some(place) => state.move(member, place, at)
-      none => state.retract_move(member, at)
+      some(place) => state.move(object, place, at)
+      none => state.retract_move(object, at)
     }
-  }
 
-  var survey = Survey(state, clock)
-  members.map(((member, before)) => recalculate(edit survey, member, before, at))
-}
-
-// Says which period a change to an object's moves affected, and what that period now costs it.
-fn recalculate(edit survey: Survey, name: Name, before: Object, at: Minute) -> Text {
-  after = survey.state.object(name)
-  affected = before.moves.first_span(Period(at, survey.clock.now)).period
-  old_dose = itinerary.exposure(edit survey, before, affected)
-  new_dose = itinerary.exposure(edit survey, after, affected)
-  amounts = "was={dose.in_lux_hours(old_dose.total)} {new_dose.describe()}"
-  "object={name} {survey.clock.format_period(affected)} {amounts}"
+    new_place = state.object(object).moves.value_at(at)
+    Revision { object, period: affected.period, old_place: affected.value, new_place }
+  })
 }

@@ -29,7 +29,10 @@ pub fn Museum.new(setup: [Str]) -> Museum {
 pub fn Museum.send(edit self, line: Str) -> Text {
   var draft = copy @state
   lines = match protocol.parse(line, @clock) {
-    :command(command) => commands.run(edit draft, command, @clock)
+    :command(command) => {
+      revisions = commands.run(edit draft, command, @clock.now)
+      queries.recalculate(draft, revisions, @clock)
+    }
     :query(query) => queries.run(draft, query, @clock)
   }
 

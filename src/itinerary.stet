@@ -3,7 +3,7 @@ import ./dose { Dose }
 import ./minutes { Period }
 import ./state { Object, Place, State }
 import ./survey { Survey }
-import ./timeline { Span }
+import ./timeline { Span, Timeline }
 import ./units { Lux, Name }
 
 // `lit_by` is the room whose light reaches the object. It's none in storage, and under a cover.
@@ -13,8 +13,16 @@ pub data Stay { period: Period, place: Place, lit_by: Name? }
 pub type Itinerary { pub readonly stays: List<Stay> }
 
 pub fn recorded(state: State, object: Object, period: Period) -> Itinerary {
+  of_visits(state, object.moves.spans(period))
+}
+
+pub fn in_one_place(state: State, place: Place, period: Period) -> Itinerary {
+  of_visits(state, Timeline(place).spans(period))
+}
+
+fn of_visits(state: State, visits: [Span<Place>]) -> Itinerary {
   var stays = List<Stay>()
-  for visit in object.moves.spans(period) {
+  for visit in visits {
     place = visit.value
     match place {
       :storage => stays.push(Stay { period: visit.period, place, lit_by: none })
@@ -74,9 +82,4 @@ pub fn Itinerary.each_minute(self, edit survey: Survey, period: Period) -> List<
   }
 
   series
-}
-
-// The light that an object had in a period in the past.
-pub fn exposure(edit survey: Survey, object: Object, period: Period) -> Dose {
-  recorded(survey.state, object, period).dose(edit survey, period)
 }

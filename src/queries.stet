@@ -1,4 +1,6 @@
 // The requests that only read.
+import ./commands { Revision }
+import ./dose
 import ./forecast { Exhibition, Forecast }
 import ./itinerary
 import ./local_clock { LocalClock }
@@ -37,6 +39,18 @@ pub fn run(state: State, query: Query, clock: LocalClock) -> List<Text> {
   }
 }
 
+// Says what each revised period was charged before, and what it's charged now.
+pub fn recalculate(state: State, revisions: [Revision], clock: LocalClock) -> List<Text> {
+  var survey = Survey(state, clock)
+  revisions.map(revision => {
+    Revision { object, period, old_place, new_place } = revision
+    old_dose = itinerary.in_one_place(state, old_place, period).dose(edit survey, period)
+    new_dose = itinerary.in_one_place(state, new_place, period).dose(edit survey, period)
+    amounts = "was={dose.in_lux_hours(old_dose.total)} {new_dose.describe()}"
+    "object={object} {clock.format_period(period)} {amounts}"
+  })
+}
+
 fn list_sensors(state: State, room: Name, clock: LocalClock) -> List<Text> {
   _ = state.room(room)
   state.sensors_in(room).map(((name, sensor)) => {
@@ -58,7 +72,8 @@ fn status(edit survey: Survey, name: Name) -> Text {
   object = survey.state.object(name)
   place = object.moves.value_at(survey.clock.now)
   allowance = object.allowance
-  used = itinerary.exposure(edit survey, object, allowance.window(survey.clock.now))
+  window = allowance.window(survey.clock.now)
+  used = itinerary.recorded(survey.state, object, window).dose(edit survey, window)
   terms = "allowance={allowance.lux_hours} years={allowance.years}"
   amounts = "remaining={allowance.remaining(used.total)} {used.describe()}"
   "object={name} place={place.label()} {terms} {amounts}"

@@ -57,7 +57,11 @@ fn respond(line: [u8], role: Role, clock: LocalClock) -> List<Text> {
     :command(command) => {
       needed = staff.role_for(command)
       if role != needed { fail Refusal.forbidden(needed.name) }
-      database.change(rules.no_caller(), (state, _) => commands.run(edit state, command, clock))
+      revisions = database.change(
+        rules.no_caller(),
+        (state, _) => commands.run(edit state, command, clock.now),
+      )
+      store.read_state(database.state(), state => queries.recalculate(state, revisions, clock))
     }
   }
 }
