@@ -35,6 +35,19 @@ test "an object can stay if its light expires as fast as it's added" {
   expect museum.send("ROTATE quilt") == "object=quilt leave=2028-02-01T05:54-05:00 estimate=yes"
 }
 
+test "light that expires while an object is on display lets it stay longer" {
+  var museum = Museum([
+    "ROOM dim 10",
+    "OBJECT quilt 24000 1",
+    "MOVE quilt dim 2026-02-05",
+    "MOVE quilt storage 2026-02-15",
+    "MOVE quilt dim now",
+  ])
+
+  // It has the whole 100 days, and not 90. The clocks go forward in that time.
+  expect museum.send("ROTATE quilt") == "object=quilt leave=2027-05-12T01:00-04:00 estimate=yes"
+}
+
 test "a past outage marks the forecast as an estimate" {
   var museum = open_gallery([
     "OBJECT quilt 300 5",

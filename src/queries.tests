@@ -200,7 +200,7 @@ test "totals, rotations and exhibitions agree with a model" (seed: u64) {
     outages = past.filter(minute => not minute.1)
     used = past.sum(minute => minute.0).ceil_div(60)
     estimated = outages.sum(minute => minute.0).ceil_div(60)
-    allowed = max(used - 50 + rng.below(1_000), 0)
+    allowed = max(used - 50 + rng.below(3_000), 0)
     place = latest(model.moves, object, now, storage)
     museum.run(["ALLOW o{object} {allowed} 1"])
     expect museum.send("STATUS o{object}")
