@@ -48,6 +48,9 @@ fn next_datagram(socket: net.Socket) -> tasks.Next<Datagram> {
 }
 
 fn handle_datagram(socket: net.Socket, key: Key, datagram: Datagram) {
+  // **Sensors.** No reading is accepted unless its own signature has been verified.
+  claim before accept(accepted) { keys.verify(key, accepted, _) returned some(_) }
+
   message = signed_message(datagram.bytes, key) else return
   reply = accept(message) catch e {
     match e {

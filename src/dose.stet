@@ -16,7 +16,15 @@ pub fn Dose.plus(self, other: Dose) -> Dose {
   }
 }
 
+spec fn lux_minutes(level: Span<Level>) -> Int {
+  level.value.lux * (level.period.end - level.period.start)
+}
+
 pub fn of(levels: [Span<Level>]) -> Dose {
+  claim result.total == levels.sum(level => lux_minutes(level))
+  claim result.estimated
+    == levels.sum(level => if level.value.is_estimate { lux_minutes(level) } else { 0 })
+
   var sum = Dose {}
   for level in levels {
     length = level.period.length()

@@ -119,6 +119,7 @@ fn search(
   }
 
   if period.split() is some((earlier, later)) {
+    // allow(may-not-terminate): Each split is on a lower bit of the day's number.
     return search(edit survey, route, earlier, lifetime, edit left)
       else search(edit survey, route, later, lifetime, edit left)
   }

@@ -23,7 +23,10 @@ fn charge(heard: [Lux?], maximum: Lux) -> Level {
     or any reading in heard { reading == result.lux }
 
   var level = Level { lux: 0, is_estimate: heard.is_empty() }
-  for reading in heard {
+  for i, reading in heard {
+    invariant (level.lux == 0 and (i == 0 or level.is_estimate))
+      or any earlier in heard { earlier == level.lux }
+
     match reading {
       some(lux) => level.lux = max(level.lux, lux)
       none => level.is_estimate = true

@@ -39,6 +39,8 @@ pub fn Period.split(self) -> (Period, Period)? {
     earlier.start == @start and earlier.end == later.start and later.end == @end
   }
 
+  claim if result is some((earlier, _)) { @start < earlier.end < @end }
+
   first_day = day_of(@start)
   last_day = day_of(@end - 1)
   if last_day <= first_day { return none }

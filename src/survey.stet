@@ -38,6 +38,7 @@ pub fn Survey.dose(edit self, room: Name, period: Period) -> Dose {
   if @doses.get(room) is some(sums) and sums.get(period) is some(known) { return known }
 
   sum = match period.split() {
+    // allow(may-not-terminate): Each split is on a lower bit of the day's number.
     some((earlier, later)) => @dose(room, earlier).plus(@dose(room, later))
     none => dose.of(@levels(room, period))
   }

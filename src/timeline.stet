@@ -28,6 +28,13 @@ fn Timeline.count_through(self, minute: Minute) -> Int {
 }
 
 pub fn Timeline.value_at(self, minute: Minute) -> T {
+  // It's the value of the latest change, if there has been one.
+  claim every change in @changes {
+    if @lasts(change.at, minute) { identical(result, change.value) }
+  }
+
+  claim if @changes.all(change => minute < change.at) { identical(result, @initial) }
+
   count = @count_through(minute)
   if count == 0 { @initial } else { @changes[count - 1].value }
 }
@@ -55,6 +62,11 @@ pub fn Timeline.record(edit self, at: Minute, value: T) {
     )
   }
 
+  // No report is lost.
+  claim every minute: Minute {
+    @changes_at(minute) == (minute == at or (old self).changes_at(minute))
+  }
+
   @changes.insert(@count_through(at), Change { at, value })
 }
 
@@ -72,6 +84,10 @@ pub fn Timeline.retract(edit self, at: Minute) {
   _ = @changes.remove(@count_through(at) - 1)
 }
 
+pub spec fn Timeline.agrees_with(self, span: Span<T>) -> Bool {
+  every minute in span.period.start..span.period.end { identical(@value_at(minute), span.value) }
+}
+
 // The part of a period that comes before its first change, apart from one at its very start.
 pub fn Timeline.first_span(self, period: Period) -> Span<T> {
   claim result.period.start == period.start and result.period.end <= period.end
@@ -79,9 +95,7 @@ pub fn Timeline.first_span(self, period: Period) -> Span<T> {
     (minute < result.period.end) == @lasts(period.start, minute)
   }
 
-  claim every minute in period.start..result.period.end {
-    identical(@value_at(minute), result.value)
-  }
+  claim @agrees_with(result)
 
   next = @changes.get(@count_through(period.start))
   end = min(next?.at else period.end, period.end)
@@ -90,8 +104,19 @@ pub fn Timeline.first_span(self, period: Period) -> Span<T> {
 
 // Cuts a period at each change.
 pub fn Timeline.spans(self, period: Period) -> List<Span<T>> {
+  // The spans fill the period with no gap and no overlap, so each minute is charged once.
+  claim (result.first()?.period.start else period.end) == period.start
+  claim (result.last()?.period.end else period.start) == period.end
+  claim every i in 1..result.size { result[i - 1].period.end == result[i].period.start }
+  claim every span in result { @agrees_with(span) }
+
   var spans = List<Span<T>>(), start = period.start
   while start < period.end {
+    invariant start <= period.end and start == (spans.last()?.period.end else period.start)
+    invariant (spans.first()?.period.start else start) == period.start
+    invariant every i in 1..spans.size { spans[i - 1].period.end == spans[i].period.start }
+    invariant every earlier in spans { @agrees_with(earlier) }
+
     span = @first_span(Period(start, period.end))
     start = span.period.end
     spans.push(span)
