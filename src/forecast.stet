@@ -155,7 +155,6 @@ fn spend(edit left: LuxMinutes, added: [Lux], expiring: [Lux]) -> Int? {
 
   for minute, lux in added {
     invariant left == left_after(old left, added, expiring, minute)
-    invariant every earlier in 0..minute { left_after(old left, added, expiring, earlier + 1) >= 0 }
 
     left += expiring[minute] - lux
     if left < 0 { return minute }

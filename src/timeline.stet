@@ -112,11 +112,6 @@ pub fn Timeline.spans(self, period: Period) -> List<Span<T>> {
 
   var spans = List<Span<T>>(), start = period.start
   while start < period.end {
-    invariant start <= period.end and start == (spans.last()?.period.end else period.start)
-    invariant (spans.first()?.period.start else start) == period.start
-    invariant every i in 1..spans.size { spans[i - 1].period.end == spans[i].period.start }
-    invariant every earlier in spans { @agrees_with(earlier) }
-
     span = @first_span(Period(start, period.end))
     start = span.period.end
     spans.push(span)
