@@ -9,6 +9,7 @@ import serving
 import system
 import tasks
 import zone { Zone }
+import server/config
 import server/listener
 import server/saved_state
 import server/saved_state_disk
@@ -52,7 +53,7 @@ fn main() {
   options = cli.read<Options>("light-allowance")
   members = staff.from_env()
   sensor_key = collector.key_from_env()
-  time_zone = zone.local(system.time_zone())
+  time_zone = zone.local(system.time_zone()) catch e { fail config.exit_error(2, "{e}") }
   _serving = serving.begin()
   with saved_state.Store = saved_state_disk.open(database) {
     database.upkeep().run(() => serve(options, members, sensor_key, time_zone))

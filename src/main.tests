@@ -81,6 +81,24 @@ test "each role is kept to its own commands" {
   })
 }
 
+test "a role can have several tokens" {
+  with_server(() => {
+    send_sigterm()
+    start(["{tokens},registrar:token-of-a-colleague"])
+    sign_in("reg", :registrar)
+    expect send("colleague", "LOGIN token-of-a-colleague") == "OK"
+  })
+}
+
+test "a bad setting stops the server with exit code 2" {
+  with_server(() => {
+    send_sigterm()
+    since = checkpoint()
+    start([each("STAFF=guard:token-of-a-night-guard", "SENSOR_KEY=short", "TZ=Canada/Nowhere")])
+    expect since.exit_codes() == [2]
+  })
+}
+
 test "a confirmed room survives a power failure" {
   with_server(() => {
     sign_in("before", :conservator)
