@@ -26,6 +26,7 @@ pub type Command =
 
 pub type Query =
   | rooms
+  | maximums(room: Name)
   | moves(object: Name)
   | covers(case: Name)
   | sensors(room: Name)
@@ -38,30 +39,31 @@ pub type Query =
   | fits(name: Name, exhibition: Exhibition)
 
 table usage(verb: Str) -> Str? {
-  "ROOM"    => "ROOM name maximum-lux"
-  "ROOMS"   => "ROOMS"
-  "OBJECT"  => "OBJECT name lux-hours years"
-  "MOVE"    => "MOVE object-or-group place time"
-  "MOVES"   => "MOVES object"
-  "RETRACT" => "RETRACT MOVE|COVER|MAXIMUM name time"
-  "CASE"    => "CASE name room"
-  "COVER"   => "COVER case time"
-  "UNCOVER" => "UNCOVER case time"
-  "COVERS"  => "COVERS case"
-  "SENSOR"  => "SENSOR name room from [until]"
-  "SENSORS" => "SENSORS room"
-  "MAXIMUM" => "MAXIMUM room lux time"
-  "LIGHT"   => "LIGHT room from until"
-  "HISTORY" => "HISTORY object from until"
-  "ALLOW"   => "ALLOW object lux-hours years"
-  "STATUS"  => "STATUS object-or-group"
-  "PATTERN" => "PATTERN room"
-  "ROTATE"  => "ROTATE object-or-group"
-  "DUE"     => "DUE time"
-  "GROUP"   => "GROUP name object..."
-  "UNGROUP" => "UNGROUP group"
-  "FITS"    => "FITS object-or-group place from until [stored-from]"
-  else      => none
+  "ROOM"     => "ROOM name maximum-lux"
+  "ROOMS"    => "ROOMS"
+  "OBJECT"   => "OBJECT name lux-hours years"
+  "MOVE"     => "MOVE object-or-group place time"
+  "MOVES"    => "MOVES object"
+  "RETRACT"  => "RETRACT MOVE|COVER|MAXIMUM name time"
+  "CASE"     => "CASE name room"
+  "COVER"    => "COVER case time"
+  "UNCOVER"  => "UNCOVER case time"
+  "COVERS"   => "COVERS case"
+  "SENSOR"   => "SENSOR name room from [until]"
+  "SENSORS"  => "SENSORS room"
+  "MAXIMUM"  => "MAXIMUM room lux time"
+  "MAXIMUMS" => "MAXIMUMS room"
+  "LIGHT"    => "LIGHT room from until"
+  "HISTORY"  => "HISTORY object from until"
+  "ALLOW"    => "ALLOW object lux-hours years"
+  "STATUS"   => "STATUS object-or-group"
+  "PATTERN"  => "PATTERN room"
+  "ROTATE"   => "ROTATE object-or-group"
+  "DUE"      => "DUE time"
+  "GROUP"    => "GROUP name object..."
+  "UNGROUP"  => "UNGROUP group"
+  "FITS"     => "FITS object-or-group place from until [stored-from]"
+  else       => none
 }
 
 pub fn parse(line: [u8], clock: LocalClock) -> Request {
@@ -95,6 +97,7 @@ pub fn parse(line: [u8], clock: LocalClock) -> Request {
     ["SENSORS", room] => :query(:sensors(parse_name(room)))
     ["MAXIMUM", room, lux, at] =>
       :command(:set_maximum(parse_name(room), parse_lux(lux), parse_past(at, clock)))
+    ["MAXIMUMS", room] => :query(:maximums(parse_name(room)))
     ["RETRACT", "MAXIMUM", room, at] =>
       :command(:retract_maximum(parse_name(room), parse_past(at, clock)))
     ["LIGHT", room, from, until] =>
