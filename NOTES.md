@@ -16,3 +16,19 @@ SPEC.md is a short brief, so these were decided without its owner.
 5. A group leaves when its most limited member must.
 6. Nothing that the server has confirmed is lost, and a reading or a move that's sent twice counts once.
 7. Only staff can see or change the records, and only the museum's sensors can add readings.
+
+## Other rules
+- A year is 365¼ days. Times are kept to the minute, and seconds are dropped.
+- Exposure is shown rounded up to a lux-hour, and what remains rounded down. What remains is negative for an object that has had too much.
+- Records are of the past, so a move, a covering, a maximum or a sensor can't be dated in the future. A reading may be a minute ahead of the server's clock.
+- A local time that the clocks skip or repeat is refused unless it has an offset.
+- A report that contradicts another for the same minute is refused until that one is retracted.
+- A room's first maximum holds for all earlier times. To correct it, declare another for 1970-01-01.
+- A change of maximum starts the room's weekly pattern afresh.
+- A case or a sensor stays in its room, so one that's moved takes a new name. Only groups can be removed.
+- A reading can't be taken back, but it counts only within its sensor's dates. Shorten those to disregard a sensor that went wrong.
+- An object is in one group at most. A group's move, even a backdated one, applies to its present members, and to all of them or none.
+- A member can be moved on its own, and doesn't limit its group while it's in storage. `FITS` with a member's name asks about showing it alone.
+- Objects and groups share one set of names, and rooms and cases another. A name is up to 64 ASCII letters, digits, dots, dashes and underscores, and its case matters.
+- The quotas are 1,000 rooms, 100,000 cases, 100,000 objects, 100 sensors in a room, 200 objects in a group, and 50,000 reports about any one object, case or room. Light is at most 200,000 lux, and an allowance is for 1 to 100 years.
+- A connection that's silent for 15 minutes is closed.
