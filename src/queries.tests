@@ -104,7 +104,10 @@ fn place_name(place: Int) -> Text {
 fn leave_time(reply: Str) -> Int? {
   value = try reply.words().filter_map(word => word.strip_prefix("leave=")).first()
   if value == "none" { return none }
-  moment = time.parse(value.replace("-05:00", ":00-05:00")) else panic("that isn't a time")
+
+  // The reply has no seconds, which `time.parse` needs.
+  moment =
+    time.parse("{value.first_bytes(16)}:00{value.last_bytes(6)}") else panic("that isn't a time")
   moment.seconds() / 60
 }
 
