@@ -51,6 +51,9 @@ fn handle_datagram(socket: net.Socket, key: Key, datagram: Datagram) {
   // **Sensors.** No reading is accepted unless its own signature has been verified.
   claim before accept(accepted) { keys.verify(key, accepted, _) returned some(_) }
 
+  // Someone who doesn't have the key gets no reply, so they can't even learn a sensor's name.
+  claim before Udp.reply(_, _, _) { keys.verify(key, _, _) returned some(_) }
+
   message = signed_message(datagram.bytes, key) else return
   reply = accept(message) catch e {
     match e {
@@ -92,6 +95,10 @@ fn accept(message: Str) -> Text {
     lux: protocol.parse_lux(lux),
   }
 
-  database.change(rules.no_caller(), (state, _) => state.add_reading(reading))
+  save(reading)
   "OK {sensor} {seconds}"
+}
+
+fn save(reading: Reading) {
+  database.change(rules.no_caller(), (state, _) => state.add_reading(reading))
 }

@@ -10,6 +10,7 @@ import system
 import tasks
 import zone { Zone }
 import server/config
+import server/http
 import server/listener
 import server/saved_state
 import server/saved_state_disk
@@ -17,6 +18,23 @@ import ./collector
 import ./staff { Staff }
 import ./state { database }
 import ./talk
+
+// **Access.** Apart from the store's own upkeep, the records are reached only through a staff
+// connection or a sensor's datagram. The claims on those two handlers say what's checked first.
+claim never uses saved_state.Store except [
+  talk.respond,
+  collector.accept,
+  http.Upkeep.run,
+  saved_state.Database.attend,
+]
+
+claim never uses talk.respond except [talk.handle_connection]
+claim never uses collector.accept except [collector.handle_datagram]
+
+// Staff and sensors each have one way to write, and staff can't add readings.
+claim never uses saved_state.Database.change except [talk.save, collector.save]
+claim never uses talk.save except [talk.respond]
+claim never uses state.State.add_reading except [collector.accept]
 
 data Options is cli.Cli {
   listen: net.Address,   // where staff connect, over TCP

@@ -69,15 +69,79 @@ test "without a staff token, nothing is read or written" {
   })
 }
 
-test "each role is kept to its own commands" {
+// Every command, with the role that README.md gives it, in an order in which they all succeed.
+const every_command: List<(staff.Role, Text)> = [
+  (:conservator, "ROOM east 200"),
+  (:conservator, "MAXIMUM east 100 2027-02-01"),
+  (:conservator, "RETRACT MAXIMUM east 2027-02-01"),
+  (:conservator, "CASE drawer east"),
+  (:conservator, "SENSOR e1 east 2027-01-01"),
+  (:conservator, "SENSOR e1 east 2027-01-01 2027-02-01"),
+  (:conservator, "OBJECT quilt 50000 5"),
+  (:conservator, "ALLOW quilt 9 9"),
+  (:registrar, "MOVE quilt east 2027-02-01"),
+  (:registrar, "RETRACT MOVE quilt 2027-02-01"),
+  (:registrar, "COVER drawer 2027-02-01"),
+  (:registrar, "UNCOVER drawer 2027-02-02"),
+  (:registrar, "RETRACT COVER drawer 2027-02-01"),
+  (:registrar, "GROUP bed quilt"),
+  (:registrar, "UNGROUP bed"),
+]
+
+const every_query: List<Text> = [
+  "STATUS quilt",
+  "ROTATE quilt",
+  "DUE 2028-01-01",
+  "FITS quilt east 2028-01-01 2028-01-02",
+  "HISTORY quilt 2027-01-01 2027-03-01",
+  "LIGHT east 2027-01-01 2027-03-01",
+  "PATTERN east",
+  "ROOMS",
+  "MAXIMUMS east",
+  "SENSORS east",
+  "MOVES quilt",
+  "COVERS drawer",
+]
+
+// Shows each record that those commands write.
+fn read_records(connection: Str) -> List<Text> {
+  (every_query + ["STATUS bed"]).map(request => send(connection, request))
+}
+
+test "each role is kept to its own commands, and both may ask anything" {
+  with_server(() => {
+    for role in staff.Role.all { sign_in(role.name, role) }
+    for (role, command) in every_command {
+      other = if role is :registrar { "conservator" } else { "registrar" }
+      records = read_records(other)
+      expect send(other, command) == "ERR forbidden: only a {role.name} may do that"
+      expect read_records(other) == records
+      expect send(role.name, command).ends_with("OK")
+      expect read_records(other) != records
+    }
+
+    for query in every_query {
+      expect send("registrar", query).ends_with("OK")
+      expect send("conservator", query) == send("registrar", query)
+    }
+  })
+}
+
+test "a stranger gets the same denial for every request, even while staff are signed in" {
+  with_server(() => {
+    for role in staff.Role.all { sign_in(role.name, role) }
+    for (role, command) in every_command { expect send(role.name, command).ends_with("OK") }
+    for i, request in every_query + every_command.map(((_, command)) => command) {
+      expect send("stranger-{i}", request) == "ERR denied: begin with LOGIN and a staff token"
+    }
+  })
+}
+
+test "a connection keeps the role that it signed in with" {
   with_server(() => {
     sign_in("reg", :registrar)
+    expect send("reg", "LOGIN token-of-a-conservator") == "ERR unknown: that isn't a command"
     expect send("reg", "ROOM east 200") == "ERR forbidden: only a conservator may do that"
-    expect send("reg", "ROOMS") == "OK"
-    expect send("reg", "ALLOW quilt 9 9") == "ERR forbidden: only a conservator may do that"
-
-    sign_in("ann", :conservator)
-    expect send("ann", "MOVE quilt east now") == "ERR forbidden: only a registrar may do that"
   })
 }
 

@@ -20,6 +20,13 @@ pub fn from_env() -> Staff {
 
 // Returns none unless the line is `LOGIN` and a valid token.
 pub fn Staff.sign_in(self, socket: net.Conn, line: [u8]) -> Role? {
+  // A role is granted only if the token was found to be one of that role's.
+  claim if result is some(role) {
+    any auth_throttle.verify_token_text(_, sent, _) returned outcome {
+      line == "LOGIN {sent}".bytes and outcome is :valid(owner) and owner == role.name
+    }
+  }
+
   token = try (try line.utf8()).strip_prefix("LOGIN ")
   :valid(name) = auth_throttle.verify_token_text(socket, token, @tokens) else return none
   Role.from_name(name)

@@ -5,16 +5,17 @@ import zone { Zone }
 import server/listener
 import server/rules
 import server/store
-import ./commands
+import ./commands { Revision }
 import ./local_clock { LocalClock }
-import ./minutes
-import ./protocol
+import ./minutes { Minute }
+import ./protocol { Command }
 import ./queries
 import ./refusal { Refusal }
 import ./staff { Role, Staff }
 import ./state { database }
 
 const max_line_size = 16_384
+const denial = "ERR denied: begin with LOGIN and a staff token\n"
 
 pub const options: listener.Options = listener.Options {
   idle_timeout: 15m,
@@ -23,10 +24,19 @@ pub const options: listener.Options = listener.Options {
 }
 
 pub fn handle_connection(edit connection: listener.Connection, members: Staff, time_zone: Zone) {
+  // **Sign-in.** A request is run only after this connection has signed in, and in that role.
+  claim before respond(_, used, _) {
+    last Staff.sign_in returned granted and granted == some(used)
+  }
+
+  // Until then, all that it's sent is a denial, which says nothing of the records or the tokens.
+  claim before listener.Connection.send(_, bytes) {
+    bytes == denial.bytes or Staff.sign_in returned some(_)
+  }
+
   connection.mark_idle()  // A shutdown doesn't wait for a connection that is between requests.
   greeting = connection.read_line(max_line_size)
-  role = members.sign_in(connection.socket, greeting)
-    else return connection.send("ERR denied: begin with LOGIN and a staff token\n")
+  role = members.sign_in(connection.socket, greeting) else return connection.send(denial)
   connection.send("OK\n")
 
   var clock = LocalClock { zone: time_zone, now: minutes.of(Clock.now()) }
@@ -52,18 +62,22 @@ pub fn handle_connection(edit connection: listener.Connection, members: Staff, t
 }
 
 fn respond(line: [u8], role: Role, clock: LocalClock) -> List<Text> {
+  // **Roles.** A command is saved only for the role that it belongs to.
+  claim before save(command, _) { role == staff.role_for(command) }
+
   match protocol.parse(line, clock) {
     :query(query) => store.read_state(database.state(), state => queries.run(state, query, clock))
     :command(command) => {
       needed = staff.role_for(command)
       if role != needed { fail Refusal.forbidden(needed.name) }
-      revisions = database.change(
-        rules.no_caller(),
-        (state, _) => commands.run(edit state, command, clock.now),
-      )
+      revisions = save(command, clock.now)
       store.read_state(database.state(), state => queries.recalculate(state, revisions, clock))
     }
   }
+}
+
+fn save(command: Command, now: Minute) -> List<Revision> {
+  database.change(rules.no_caller(), (state, _) => commands.run(edit state, command, now))
 }
 
 pub fn send_goodbye(socket: net.Conn, reason: listener.EndReason) {
