@@ -9,6 +9,7 @@ import net
 import tasks
 import server/config
 import server/rules
+import server/saved_state
 import ./minutes
 import ./protocol
 import ./readings { Reading }
@@ -81,6 +82,18 @@ fn signed_message(bytes: [u8], key: Key) -> Str? {
 
 // Returns the acknowledgment, once the reading is on disk.
 fn accept(message: Str) -> Text {
+  claim if succeeds { saved_state.Database.change returned _ }
+
+  // What's saved is the sensor, the minute and the lux that were signed.
+  claim before save(saved) {
+    words = message.word_list()
+    words.size == 3
+      and saved.sensor.bytes == words[0]
+      and words[1].parse_digits(10) is some(sent)
+      and saved.at * 60 <= sent < (saved.at + 1) * 60
+      and words[2].parse_digits(10) == Int(saved.lux)
+  }
+
   [sensor, seconds, lux] =
     message.words().list()[..] else fail Refusal.usage("sensor unix-seconds lux signature")
   taken = Moment.checked_from_seconds(protocol.parse_number(seconds))

@@ -4,6 +4,7 @@ import net
 import zone { Zone }
 import server/listener
 import server/rules
+import server/saved_state
 import server/store
 import ./commands { Revision }
 import ./local_clock { LocalClock }
@@ -32,6 +33,11 @@ pub fn handle_connection(edit connection: listener.Connection, members: Staff, t
   // Until then, all that it's sent is a denial, which says nothing of the records or the tokens.
   claim before listener.Connection.send(_, bytes) {
     bytes == denial.bytes or Staff.sign_in returned some(_)
+  }
+
+  // **Confirmations.** A request that failed is never answered with OK.
+  claim before listener.Connection.send(_, bytes) {
+    if bytes == "OK\n".bytes and respond called { last respond returned _ }
   }
 
   connection.mark_idle()  // A shutdown doesn't wait for a connection that is between requests.
@@ -64,6 +70,11 @@ pub fn handle_connection(edit connection: listener.Connection, members: Staff, t
 fn respond(line: [u8], role: Role, clock: LocalClock) -> List<Text> {
   // **Roles.** A command is saved only for the role that it belongs to.
   claim before save(command, _) { role == staff.role_for(command) }
+
+  // A command succeeds only once the store has said that it's on disk.
+  claim if succeeds {
+    protocol.parse returned :query(_) or saved_state.Database.change returned _
+  }
 
   match protocol.parse(line, clock) {
     :query(query) => store.read_state(database.state(), state => queries.run(state, query, clock))
