@@ -25,6 +25,17 @@ pub fn of(levels: [Span<Level>]) -> Dose {
   claim result.estimated
     == levels.sum(level => if level.value.is_estimate { lux_minutes(level) } else { 0 })
 
+  // `estimate=yes` rests on this, since an outage can be charged at 0 lux.
+  claim result.estimated_minutes == levels.sum(level => if level.value.is_estimate {
+    level.period.end - level.period.start
+  } else {
+    0
+  })
+
+  claim (result.estimated_minutes > 0) == any level in levels {
+    level.value.is_estimate and level.period.start < level.period.end
+  }
+
   var sum = Dose {}
   for level in levels {
     length = level.period.length()
@@ -36,6 +47,12 @@ pub fn of(levels: [Span<Level>]) -> Dose {
   }
 
   sum
+}
+
+// Adding up a period in two parts loses no light, and no mark of an estimate.
+pub proof fn parts_add_up(levels: [Span<Level>], cut: Size) {
+  require cut <= levels.size
+  claim of(levels[..cut]).plus(of(levels[cut..])) == of(levels)
 }
 
 // This rounds up, so that exposure is never understated.

@@ -58,6 +58,11 @@ test "a past outage marks the forecast as an estimate" {
   expect museum.send("ROTATE quilt") == "object=quilt leave=2027-02-02T12:00-05:00 estimate=yes"
 }
 
+test "an outage marks the forecast even if it's charged nothing" {
+  var museum = Museum(["ROOM vault 0", "OBJECT quilt 100 5", "MOVE quilt vault now"])
+  expect museum.send("ROTATE quilt") == "object=quilt leave=none estimate=yes"
+}
+
 test "the objects that are due are listed soonest first" {
   var museum = open_gallery(["OBJECT a 200 5", "OBJECT b 100 5", "OBJECT c 201 5"])
   museum.run(["MOVE a east now", "MOVE b east now", "MOVE c east now"])

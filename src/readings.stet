@@ -25,9 +25,22 @@ pub fn slot_end(minute: Minute) -> Minute { minute - minute.floor_mod(slot_lengt
 // Returns none if the sensor was silent throughout this minute's slot.
 pub fn DayOfReadings.at(self, minute: Minute) -> Lux? { @brightest[slot_of(minute)] }
 
+// Whether two times of day are in the same five minutes by the clock.
+spec fn shares_slot(a: Minute, b: Minute) -> Bool {
+  a.floor_mod(24 * 60) / 5 == b.floor_mod(24 * 60) / 5
+}
+
 // Keeping the brightest makes it harmless for datagrams to be repeated or reordered.
 pub fn DayOfReadings.add(edit self, minute: Minute, lux: Lux) {
-  claim @at(minute) is some(kept) and kept >= lux
+  // The minute's slot keeps the brighter of the two readings, and no other slot changes.
+  claim every other: Minute {
+    @at(other)
+      == if shares_slot(other, minute) {
+        some(max((old self).at(other) else 0, lux))
+      } else {
+        (old self).at(other)
+      }
+  }
 
   // **Repeats.** A reading that's no brighter than one already heard changes nothing.
   claim if (old self).at(minute) is some(heard) and heard >= lux { self == old self }

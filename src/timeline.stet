@@ -51,6 +51,18 @@ pub spec fn Timeline.lasts(self, start: Minute, minute: Minute) -> Bool {
   start <= minute and every change in @changes { not (start < change.at <= minute) }
 }
 
+// What was reported for that very minute.
+pub spec fn Timeline.report_at(self, minute: Minute) -> T? {
+  if @changes_at(minute) { some(@value_at(minute)) } else { none }
+}
+
+// Whether this has `report` for the minute `at`, and otherwise just the reports that `was` has.
+pub spec fn Timeline.is_revision_of(self, was: Timeline<T>, at: Minute, report: T?) -> Bool {
+  identical(@initial, was.initial) and every minute: Minute {
+    identical(@report_at(minute), if minute == at { report } else { was.report_at(minute) })
+  }
+}
+
 pub fn Timeline.record(edit self, at: Minute, value: T) {
   require not @changes_at(at)
 
@@ -62,10 +74,8 @@ pub fn Timeline.record(edit self, at: Minute, value: T) {
     )
   }
 
-  // No report is lost.
-  claim every minute: Minute {
-    @changes_at(minute) == (minute == at or (old self).changes_at(minute))
-  }
+  // No other report is lost or changed.
+  claim @is_revision_of(old self, at, some(value))
 
   @changes.insert(@count_through(at), Change { at, value })
 }
@@ -80,6 +90,9 @@ pub fn Timeline.retract(edit self, at: Minute) {
       (old self).value_at(if (old self).lasts(at, minute) { at - 1 } else { minute }),
     )
   }
+
+  // That report is gone, and every other remains.
+  claim @is_revision_of(old self, at, none)
 
   _ = @changes.remove(@count_through(at) - 1)
 }

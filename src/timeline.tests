@@ -31,3 +31,9 @@ test "the order of the reports doesn't matter" (changes: Map<Minute, Int>) {
   reports = changes.map((at, value) => (at, value))
   expect timeline_of(reports) == timeline_of(reports.sorted())
 }
+
+test "a retraction keeps a later report that has the same value as an earlier one" {
+  var timeline = timeline_of([(10, 1), (20, 2), (30, 1)])
+  timeline.retract(20)
+  expect timeline.changes.map(change => change.at) == [10, 30]
+}
