@@ -1,7 +1,7 @@
 // The requests that write. Each edits a draft of the State, which is discarded if it's refused.
 import ./minutes { Minute, Period }
 import ./protocol { Command }
-import ./state { Place, State }
+import ./state { Object, Place, State }
 import ./units { Name }
 
 // What a move or its retraction did to one object's whereabouts. The light of that period is added
@@ -28,6 +28,24 @@ pub fn run(edit state: State, command: Command, now: Minute) -> List<Revision> {
   []
 }
 
+// Whether `name` is that object's, or else its group's.
+spec fn stands_for(state: State, name: Name, object: Name) -> Bool {
+  if state.objects.row(name) is not none {
+    object == name
+  } else {
+    state.groups.row(name) is some(group) and group.members.has(object)
+  }
+}
+
+// Whether an object's report for the minute `at` is now `destination`, and that's all that changed.
+spec fn is_moved(old_row: Object?, new_row: Object?, at: Minute, destination: Place?) -> Bool {
+  old_row is some(was)
+    and new_row is some(object)
+    and object.allowance == was.allowance
+    and object.moves.is_revision_of(was.moves, at, destination)
+    and object.moves.is_within_one_report_of(was.moves)
+}
+
 // Records the move of an object or a whole group, or retracts it if there's no destination.
 fn change_moves(
   edit state: State,
@@ -36,8 +54,31 @@ fn change_moves(
   destination: Place?,
   now: Minute,
 ) -> List<Revision> {
+  claim state.differs_only_in_objects(old state)
+  claim if succeeds {
+    every object: Name {
+      (old_row, new_row) = ((old state).objects.row(object), state.objects.row(object))
+      if stands_for(old state, name, object) {
+        is_moved(old_row, new_row, at, destination)
+      } else {
+        new_row == old_row
+      }
+    }
+  }
+
   members = state.objects_named(name)
-  members.map(object => {
+  var revisions = List<Revision>()
+  for done, object in members {
+    invariant state.differs_only_in_objects(old state)
+    invariant every other: Name {
+      (old_row, new_row) = ((old state).objects.row(other), state.objects.row(other))
+      if members[..done].has(other) {
+        is_moved(old_row, new_row, at, destination)
+      } else {
+        new_row == old_row
+      }
+    }
+
     affected = state.object(object).moves.first_span(Period(at, now))
     match destination {
       some(place) => state.move(object, place, at)
@@ -45,6 +86,13 @@ fn change_moves(
     }
 
     new_place = state.object(object).moves.value_at(at)
-    Revision { object, period: affected.period, old_place: affected.value, new_place }
-  })
+    revisions.push(Revision {
+      object,
+      period: affected.period,
+      old_place: affected.value,
+      new_place,
+    })
+  }
+
+  revisions
 }

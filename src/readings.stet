@@ -49,6 +49,16 @@ pub fn DayOfReadings.add(edit self, minute: Minute, lux: Lux) {
   @brightest[slot_of(minute)] = lux
 }
 
+// Whether each reading in `other` is here too, or else a brighter one in its slot.
+pub fn DayOfReadings.is_as_bright_as(self, other: DayOfReadings) -> Bool {
+  every slot in 0..slots_per_day {
+    match other.brightest[slot] {
+      some(heard) => @brightest[slot] is some(kept) and kept >= heard
+      none => true
+    }
+  }
+}
+
 // The start of the last slot that has a reading, in minutes from the start of the day.
 pub fn DayOfReadings.last_heard(self) -> Int? {
   @brightest.find_last_where(lux => lux is not none).map(slot => slot * slot_length)

@@ -1,4 +1,6 @@
 // The museum's saved records.
+part state_rules
+
 import server/saved_state
 import server/store
 import ./allowance { Allowance }
@@ -64,7 +66,21 @@ pub const database = saved_state.Database<State>.new()
 pub fn State.new() -> State { State {} }
 
 pub State is saved_state.Stored {
-  fn rules(_before: State, _after: State, edit _tx: saved_state.Tx) {}
+  fn rules(before: State, after: State, edit tx: saved_state.Tx) {
+    // **Nothing is lost.** A write removes no room, case or object, and at most one report from
+    // each. A rule can't see the request, so the claims on `commands.run` say which one.
+    kept_rooms = tx.keeps_rule("a room keeps its reports", keeps_rooms(before, after))
+    proved require kept_rooms
+    kept_cases = tx.keeps_rule("a case keeps its room and its reports", keeps_cases(before, after))
+    proved require kept_cases
+    kept_objects = tx.keeps_rule("an object keeps its reports", keeps_objects(before, after))
+    proved require kept_objects
+
+    kept_sensors = tx.keeps_rule("a sensor stays in its room", keeps_sensors(before, after))
+    proved require kept_sensors
+    kept_readings = tx.keeps_rule("no reading is lost or dimmed", keeps_readings(before, after))
+    proved require kept_readings
+  }
 }
 
 // ## Places
@@ -91,9 +107,8 @@ pub fn State.room(self, name: Name) -> Room {
   @rooms.get(name) else fail Refusal.missing("room", name)
 }
 
-fn State.room_to_edit(edit self, name: Name) -> edit Room fails Refusal {
-  edit room = @rooms.get_to_edit(name) else fail Refusal.missing("room", name)
-  room
+fn State.edit_room(edit self, name: Name, change: fn(edit Room) fails Refusal) {
+  if not @rooms.update(name, change) { fail Refusal.missing("room", name) }
 }
 
 pub fn State.add_room(edit self, name: Name, maximum: Lux) {
@@ -103,20 +118,19 @@ pub fn State.add_room(edit self, name: Name, maximum: Lux) {
 }
 
 pub fn State.set_maximum(edit self, name: Name, maximum: Lux, at: Minute) {
-  report(edit @room_to_edit(name).maximum, name, at, maximum)
+  @edit_room(name, room => report(edit room.maximum, name, at, maximum))
 }
 
 pub fn State.retract_maximum(edit self, name: Name, at: Minute) {
-  retract(edit @room_to_edit(name).maximum, name, at)
+  @edit_room(name, room => retract(edit room.maximum, name, at))
 }
 
 pub fn State.case(self, name: Name) -> Case {
   @cases.get(name) else fail Refusal.missing("case", name)
 }
 
-fn State.case_to_edit(edit self, name: Name) -> edit Case fails Refusal {
-  edit case = @cases.get_to_edit(name) else fail Refusal.missing("case", name)
-  case
+fn State.edit_case(edit self, name: Name, change: fn(edit Case) fails Refusal) {
+  if not @cases.update(name, change) { fail Refusal.missing("case", name) }
 }
 
 pub fn State.add_case(edit self, name: Name, room: Name) {
@@ -127,11 +141,11 @@ pub fn State.add_case(edit self, name: Name, room: Name) {
 }
 
 pub fn State.set_cover(edit self, name: Name, is_covered: Bool, at: Minute) {
-  report(edit @case_to_edit(name).is_covered, name, at, is_covered)
+  @edit_case(name, case => report(edit case.is_covered, name, at, is_covered))
 }
 
 pub fn State.retract_cover(edit self, name: Name, at: Minute) {
-  retract(edit @case_to_edit(name).is_covered, name, at)
+  @edit_case(name, case => retract(edit case.is_covered, name, at))
 }
 
 // ## Sensors
@@ -187,9 +201,12 @@ pub fn State.object(self, name: Name) -> Object {
   @objects.get(name) else fail Refusal.missing("object", name)
 }
 
-fn State.object_to_edit(edit self, name: Name) -> edit Object fails Refusal {
-  edit object = @objects.get_to_edit(name) else fail Refusal.missing("object", name)
-  object
+pub spec fn State.differs_only_in_objects(self, was: State) -> Bool {
+  identical(self, State { ..was, objects: @objects }) and @objects.has_same_origin(was.objects)
+}
+
+fn State.edit_object(edit self, name: Name, change: fn(edit Object) fails Refusal) {
+  if not @objects.update(name, change) { fail Refusal.missing("object", name) }
 }
 
 pub fn State.add_object(edit self, name: Name, allowance: Allowance) {
@@ -199,15 +216,15 @@ pub fn State.add_object(edit self, name: Name, allowance: Allowance) {
 }
 
 pub fn State.set_allowance(edit self, name: Name, allowance: Allowance) {
-  @object_to_edit(name).allowance = allowance
+  @edit_object(name, object => object.allowance = allowance)
 }
 
 pub fn State.move(edit self, name: Name, place: Place, at: Minute) {
-  report(edit @object_to_edit(name).moves, name, at, place)
+  @edit_object(name, object => report(edit object.moves, name, at, place))
 }
 
 pub fn State.retract_move(edit self, name: Name, at: Minute) {
-  retract(edit @object_to_edit(name).moves, name, at)
+  @edit_object(name, object => retract(edit object.moves, name, at))
 }
 
 // ## Groups

@@ -63,6 +63,17 @@ pub spec fn Timeline.is_revision_of(self, was: Timeline<T>, at: Minute, report: 
   }
 }
 
+// Whether the two are the same, but for at most one report that only one of them has.
+pub fn Timeline.is_within_one_report_of(self, other: Timeline<T>) -> Bool {
+  @initial == other.initial
+    and (@changes == other.changes or @has_one_more_than(other) or other.has_one_more_than(self))
+}
+
+fn Timeline.has_one_more_than(self, other: Timeline<T>) -> Bool {
+  @changes.size == other.changes.size + 1
+    and every i, change in other.changes { change == @changes[i] or change == @changes[i + 1] }
+}
+
 pub fn Timeline.record(edit self, at: Minute, value: T) {
   require not @changes_at(at)
 

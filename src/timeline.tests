@@ -37,3 +37,22 @@ test "a retraction keeps a later report that has the same value as an earlier on
   timeline.retract(20)
   expect timeline.changes.map(change => change.at) == [10, 30]
 }
+
+// Every set of reports about three minutes, with two values to choose from.
+fn small_histories() -> List<List<(Minute, Int)>> {
+  var histories: List<List<(Minute, Int)>> = [[]]
+  for at in 0..3 {
+    histories += histories.flat_map(earlier => [1, 2].map(value => earlier + [(at, value)]))
+  }
+
+  histories
+}
+
+test "two timelines are within one report if they share all the others" {
+  for a in small_histories() {
+    for b in small_histories() {
+      unshared = a.count(report => not b.has(report)) + b.count(report => not a.has(report))
+      expect timeline_of(a).is_within_one_report_of(timeline_of(b)) == (unshared <= 1)
+    }
+  }
+}
