@@ -1,14 +1,30 @@
 // The requests that write. Each edits a draft of the State, which is discarded if it's refused.
+part command_effects
+
 import ./minutes { Minute, Period }
 import ./protocol { Command }
-import ./state { Object, Place, State }
-import ./units { Name }
+import ./state { Case, Object, Place, Room, State }
+import ./units { Lux, Name }
 
 // What a move or its retraction did to one object's whereabouts. The light of that period is added
 // up after the change is saved, since other writers would have to wait for it here.
 pub data Revision { object: Name, period: Period, old_place: Place, new_place: Place }
 
 pub fn run(edit state: State, command: Command, now: Minute) -> List<Revision> {
+  // **Writes.** A command makes just the change that it asks for. So a group moves whole, other
+  // objects stay where they were, and a report that's sent twice counts once.
+  claim if succeeds {
+    every name: Name {
+      is_room_right(old state, state, command, name)
+        and is_case_right(old state, state, command, name)
+        and is_sensor_right(old state, state, command, name)
+        and is_group_right(old state, state, command, name)
+        and is_object_right(old state, state, command, name)
+    }
+  }
+
+  claim state.has_same_readings(old state)
+
   match command {
     :add_room(name, maximum) => state.add_room(name, maximum)
     :set_maximum(room, maximum, at) => state.set_maximum(room, maximum, at)
@@ -26,24 +42,6 @@ pub fn run(edit state: State, command: Command, now: Minute) -> List<Revision> {
   }
 
   []
-}
-
-// Whether `name` is that object's, or else its group's.
-spec fn stands_for(state: State, name: Name, object: Name) -> Bool {
-  if state.objects.row(name) is not none {
-    object == name
-  } else {
-    state.groups.row(name) is some(group) and group.members.has(object)
-  }
-}
-
-// Whether an object's report for the minute `at` is now `destination`, and that's all that changed.
-spec fn is_moved(old_row: Object?, new_row: Object?, at: Minute, destination: Place?) -> Bool {
-  old_row is some(was)
-    and new_row is some(object)
-    and object.allowance == was.allowance
-    and object.moves.is_revision_of(was.moves, at, destination)
-    and object.moves.is_within_one_report_of(was.moves)
 }
 
 // Records the move of an object or a whole group, or retracts it if there's no destination.

@@ -159,6 +159,8 @@ pub fn Sensor.next_change(self, after: Minute) -> Minute? {
   if after < @installed { @installed } else if @is_in_service(after) { @retired } else { none }
 }
 
+pub spec fn State.sensor_row(self, name: Name) -> Sensor? { @sensors.row(name) }
+
 pub fn State.sensors_in(self, room: Name) -> List<(Name, Sensor)> {
   @sensors.all_with_key(it => it.room, room).to_list()
 }
@@ -175,11 +177,37 @@ pub fn State.set_sensor(edit self, name: Name, sensor: Sensor) {
   @sensors.put(name, sensor)
 }
 
+// The brightest reading from a sensor in that minute's slot.
+pub spec fn State.heard(self, sensor: Name, minute: Minute) -> Lux? {
+  (try @readings.row((sensor, minutes.day_of(minute)))).at(minute)
+}
+
+pub spec fn State.has_same_readings(self, was: State) -> Bool { identical(@readings, was.readings) }
+
 pub fn State.readings_on(self, sensor: Name, day: Int) -> DayOfReadings {
   @readings.get((sensor, day)) else DayOfReadings.new()
 }
 
 pub fn State.add_reading(edit self, reading: Reading) {
+  // A reading is accepted exactly when it's within its sensor's dates.
+  claim succeeds
+    == ((old self).sensor_row(reading.sensor) is some(known)
+      and known.installed <= reading.at
+      and (known.retired is none or (known.retired is some(retired) and reading.at < retired)))
+
+  // **Readings.** Its five minutes keep the brighter reading, and nothing else changes.
+  claim identical(self, State { ..old self, readings: @readings })
+  claim every name: Name {
+    every minute: Minute {
+      was = (old self).heard(name, minute)
+      if succeeds and name == reading.sensor and minute.floor_div(5) == reading.at.floor_div(5) {
+        @heard(name, minute) == some(max(was else 0, reading.lux))
+      } else {
+        @heard(name, minute) == was
+      }
+    }
+  }
+
   sensor = @sensors.get(reading.sensor) else fail Refusal.missing("sensor", reading.sensor)
   if not sensor.is_in_service(reading.at) { fail Refusal.invalid("a time in service") }
 

@@ -51,6 +51,10 @@ pub spec fn Timeline.lasts(self, start: Minute, minute: Minute) -> Bool {
   start <= minute and every change in @changes { not (start < change.at <= minute) }
 }
 
+pub spec fn Timeline.is_always(self, value: T) -> Bool {
+  identical(@initial, value) and @changes.is_empty()
+}
+
 // What was reported for that very minute.
 pub spec fn Timeline.report_at(self, minute: Minute) -> T? {
   if @changes_at(minute) { some(@value_at(minute)) } else { none }
