@@ -35,6 +35,11 @@ with Server() as server:
     registrar.ask_all(f"MOVE o0 c{i % 2} {iso(NOW - i * 6000)}" for i in range(REPORTS))
     registrar.ask("GROUP suite " + " ".join(f"o{i}" for i in range(1, 201)))
 
+    for request in ["ROOM extra 50", "OBJECT extra 1 1", "CASE extra r0", "SENSOR extra r0 now"]:
+        assert conservator.refusal(request).startswith("ERR full")
+    for request in ["COVER c0 1999-01-01", "MOVE o0 r0 1999-01-01"]:
+        assert registrar.refusal(request).startswith("ERR full")
+
     # Sensors are answered promptly while the heaviest move is being recalculated.
     with ThreadPoolExecutor() as pool:
         move = pool.submit(timed, "MOVE suite c0 1970-01-02")

@@ -98,4 +98,5 @@ spec fn is_moved(old_row: Object?, new_row: Object?, at: Minute, destination: Pl
     and object.allowance == was.allowance
     and object.moves.is_revision_of(was.moves, at, destination)
     and object.moves.is_within_one_report_of(was.moves)
+    and object.moves.changes.size <= max(was.moves.changes.size, max_reports)
 }

@@ -3,14 +3,15 @@ part command_effects
 
 import ./minutes { Minute, Period }
 import ./protocol { Command }
-import ./state { Case, Object, Place, Room, State }
+import ./state { Case, Object, Place, Room, State, max_reports }
 import ./units { Lux, Name }
 
 // What a move or its retraction did to one object's whereabouts. The light of that period is added
 // up after the change is saved, since other writers would have to wait for it here.
 pub data Revision { object: Name, period: Period, old_place: Place, new_place: Place }
 
-pub fn run(edit state: State, command: Command, now: Minute) -> List<Revision> {
+// It's `inline` so that the proofs of `State.rules` read its code, and not only its claims.
+pub inline fn run(edit state: State, command: Command, now: Minute) -> List<Revision> {
   // **Writes.** A command makes just the change that it asks for. So a group moves whole, other
   // objects stay where they were, and a report that's sent twice counts once.
   claim if succeeds {

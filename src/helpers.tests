@@ -40,6 +40,12 @@ pub fn Museum.send(edit self, line: Str) -> Text {
   lines.join("\n")
 }
 
+// Returns the `ERR` line, or none if the request is accepted.
+pub fn Museum.refusal(edit self, line: Str) -> Text? {
+  _ = @send(line) catch refusal { return refusal.reply() }
+  none
+}
+
 pub fn Museum.run(edit self, lines: [Str]) {
   for line in lines { _ = @send(line) }
 }

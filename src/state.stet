@@ -15,7 +15,7 @@ const max_cases = 100_000
 const max_sensors = 100  // in one room, counting those that have been retired
 const max_objects = 100_000
 const max_group_size = 200
-const max_reports = 50_000  // in one timeline
+pub const max_reports = 50_000  // in one timeline
 
 // The maximum is the most light that the room is declared to have.
 pub data Room { maximum: Timeline<Lux> }
@@ -80,6 +80,9 @@ pub State is saved_state.Stored {
     proved require kept_sensors
     kept_readings = tx.keeps_rule("no reading is lost or dimmed", keeps_readings(before, after))
     proved require kept_readings
+
+    kept_quotas = tx.keeps_rule("no quota is exceeded", keeps_quotas(before, after))
+    proved require kept_quotas
   }
 }
 
@@ -288,6 +291,12 @@ pub fn State.remove_group(edit self, name: Name) {
 // A report that's repeated counts once, so it's safe to retry. One that contradicts another is
 // refused, since only a person can tell which is right.
 fn report<T: Copy + Equal + Owned>(edit history: Timeline<T>, name: Name, at: Minute, value: T) {
+  // A repeat is accepted even when there's no room for a new report.
+  claim succeeds == match (old history).report_at(at) {
+    some(reported) => reported == value
+    none => (old history).changes.size < max_reports
+  }
+
   if history.changes_at(at) {
     if history.value_at(at) != value { fail Refusal.conflict(name) }
     return

@@ -75,3 +75,93 @@ test "a reading can't be removed, blanked or dimmed" {
   day.add(new_year, 39)
   expect broken_by(state => state.readings.put(key, day)) == rule
 }
+
+// ## Quotas
+// The numbers here are those of NOTES.md, and not the code's constants.
+
+const small_allowance = Allowance { lux_hours: 1, years: 1 }
+
+// A report for each of the first minutes of 1970. Sending so many would take too long.
+fn long_history<T: Copy + Equal + Owned>(size: Int, value: T) -> Timeline<T> {
+  var history = Timeline<T>.new(value)
+  for at in 0..size { history.record(at, value) }
+  history
+}
+
+fn State.put_room(edit self, name: Name, reports: Int = 0) {
+  @rooms.put(name, Room { maximum: long_history<Lux>(reports, 50) })
+}
+
+fn State.put_case(edit self, name: Name, reports: Int = 0) {
+  @cases.put(name, Case { room: "east", is_covered: long_history(reports, false) })
+}
+
+fn State.put_object(edit self, name: Name, reports: Int = 0) {
+  @objects.put(name, Object {
+    allowance: small_allowance,
+    moves: long_history(reports, Place.storage),
+  })
+}
+
+test "there are at most 1,000 rooms" {
+  var museum = Museum([])
+  for i in 0..1_000 { museum.run(["ROOM r{i} 50"]) }
+  expect museum.refusal("ROOM extra 50") == "ERR full: there's no room for more rooms"
+}
+
+test "there are at most 100,000 cases and 100,000 objects" {
+  var museum = Museum(["ROOM east 200"])
+  for i in 0..99_999 { museum.state.put_case("c{i}") }
+  museum.run(["CASE drawer east"])
+  expect museum.send("CASE extra east") fails :full("cases")
+
+  for i in 0..99_999 { museum.state.put_object("o{i}") }
+  museum.run(["OBJECT quilt 1 1"])
+  expect museum.send("OBJECT extra 1 1") fails :full("objects")
+}
+
+test "a room has at most 100 sensors, counting retired ones, whose dates can still be corrected" {
+  var museum = Museum(["ROOM east 200", "ROOM west 50"])
+  for i in 0..100 { museum.run(["SENSOR e{i} east 2026-01-01 2027-01-01"]) }
+  expect museum.send("SENSOR extra east now") fails :full("sensors in east")
+  expect museum.send(each("SENSOR e0 east 2027-01-01", "SENSOR w0 west now")) == ""
+}
+
+test "a group has at most 200 members" {
+  var museum = Museum([])
+  names = List.filled_by(201, i => "o{i}")
+  for name in names { museum.run(["OBJECT {name} 1 1"]) }
+  expect museum.send("GROUP suite {names.join(" ")}") fails :full("members in suite")
+  expect museum.send("GROUP suite {names[1..].join(" ")} o1") == ""
+}
+
+test "a full history refuses a new report, but not a repeat or a retraction" {
+  var museum = Museum([])
+  museum.state.put_room("east", reports: 49_999)
+  museum.state.put_case("drawer", reports: 49_999)
+  museum.state.put_object("quilt", reports: 49_999)
+  (verb, name, value) =
+    each(("MAXIMUM", "east", "9"), ("COVER", "drawer", ""), ("MOVE", "quilt", "east"))
+  (last_to_fit, extra) = ("{verb} {name} {value} 2027-01-31", "{verb} {name} {value} now")
+
+  museum.run([last_to_fit, last_to_fit])
+  expect museum.refusal(extra) == "ERR full: there's no room for more reports about {name}"
+  museum.run(["RETRACT {verb} {name} 2027-01-31", extra])
+}
+
+test "no write can go over a quota" {
+  rule = "no quota is exceeded"
+  sensor = Sensor { room: "east", installed: new_year, retired: none }
+  expect broken_by(state => for i in 2..=1_000 { state.put_room("r{i}") }) == rule
+  expect broken_by(state => for i in 1..=100_000 { state.put_case("c{i}") }) == rule
+  expect broken_by(state => for i in 1..=100_000 { state.put_object("o{i}") }) == rule
+  expect broken_by(state => for i in 1..=100 { state.sensors.put("s{i}", sensor) }) == rule
+  expect broken_by(state => state.put_room("north", reports: 50_001)) == rule
+  expect broken_by(state => state.put_case("box", reports: 50_001)) == rule
+  expect broken_by(state => state.put_object("shawl", reports: 50_001)) == rule
+  expect rule == broken_by(state => {
+    members = List<Name>.filled_by(201, i => "o{i}")
+    for member in members { state.put_object(member) }
+    state.groups.put("suite", Group { members })
+  })
+}

@@ -37,3 +37,36 @@ fn keeps_readings(before: State, after: State) -> Bool {
     new_row is some(day) and day.is_as_bright_as(was)
   })
 }
+
+// A count that was already too high, as after a quota is lowered, doesn't stop other writes.
+fn is_within(quota: Int, old_count: Int?, new_count: Int?) -> Bool {
+  (new_count else 0) <= max(quota, old_count else 0)
+}
+
+fn keeps_quotas(before: State, after: State) -> Bool {
+  tables_fit = is_within(max_rooms, before.rooms.size(), after.rooms.size())
+    and is_within(max_cases, before.cases.size(), after.cases.size())
+    and is_within(max_objects, before.objects.size(), after.objects.size())
+  sensors_fit = after.sensors.all_new_values(
+    before.sensors,
+    sensor => sensor.room,
+    room => after.sensors.count_by(it => it.room, room) <= max_sensors,
+  )
+  members_fit = after.groups.all_changes(before.groups, (_, was, group) => {
+    is_within(max_group_size, was?.members.size, group?.members.size)
+  })
+
+  maximums_fit = after.rooms.all_changes(before.rooms, (_, was, room) => {
+    is_within(max_reports, was?.maximum.changes.size, room?.maximum.changes.size)
+  })
+
+  covers_fit = after.cases.all_changes(before.cases, (_, was, case) => {
+    is_within(max_reports, was?.is_covered.changes.size, case?.is_covered.changes.size)
+  })
+
+  moves_fit = after.objects.all_changes(before.objects, (_, was, object) => {
+    is_within(max_reports, was?.moves.changes.size, object?.moves.changes.size)
+  })
+
+  tables_fit and sensors_fit and members_fit and maximums_fit and covers_fit and moves_fit
+}

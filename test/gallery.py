@@ -39,6 +39,10 @@ class Client:
         self.socket.sendall(f"{request}\n".encode())
         return self.read_reply()
 
+    def refusal(self, request):
+        self.socket.sendall(f"{request}\n".encode())
+        return self.replies.readline().strip()
+
     def ask_all(self, requests):
         for batch in batches(requests, 100):
             self.socket.sendall("".join(f"{request}\n" for request in batch).encode())
@@ -104,8 +108,10 @@ def main():
 
     with Server() as server:
         conservator, registrar = server.sign_in("conservator"), server.sign_in("registrar")
-        conservator.ask_all(["ROOM east 200", f"SENSOR e1 east {iso(opening)}"])
+        conservator.ask_all(["ROOM east 200", f"SENSOR e1 east {iso(opening)}", "OBJECT extra 1 1"])
         conservator.ask_all(f"OBJECT {name} {50_199 - i} 10" for i, name in enumerate(prints))
+        too_many = registrar.refusal(f"GROUP suite {' '.join(prints)} extra")
+        assert too_many == "ERR full: there's no room for more members in suite"
         registrar.ask(f"GROUP suite {' '.join(prints)}")
         registrar.ask_all([f"MOVE suite storage {iso(NOW)}", f"MOVE suite east {iso(opening)}"])
         server.report(("e1", at, 50) for at in range(opening, NOW, 60) if at not in outage)
