@@ -71,3 +71,19 @@ test "a group has a name of its own, and members that are in no other" {
   expect museum.send("GROUP cot") fails :usage(_)
   expect museum.send("UNGROUP quilt") fails :missing("group", "quilt")
 }
+
+test "a report about an unknown room or case is refused" {
+  var museum = museum_with_quilt()
+  expect museum.refusal(each("MAXIMUM north 9 now", "RETRACT MAXIMUM north now", "MAXIMUMS north"))
+    == "ERR missing: there's no room called north"
+  expect museum.refusal(each("COVER east now", "RETRACT COVER east now", "COVERS east"))
+    == "ERR missing: there's no case called east"
+}
+
+test "a name is up to 64 ASCII letters, digits, dots, dashes and underscores" {
+  var museum = museum_with_quilt()
+  for name in ["Quilt", "1987.12-3_a", "x".repeat(64)] { museum.run(["OBJECT {name} 1 1"]) }
+  for name in ["x".repeat(65), "métis", "a=b"] {
+    expect museum.send("OBJECT {name} 1 1") fails :invalid(_)
+  }
+}

@@ -83,6 +83,8 @@ pub State is saved_state.Stored {
 
     kept_quotas = tx.keeps_rule("no quota is exceeded", keeps_quotas(before, after))
     proved require kept_quotas
+    kept_names = tx.keeps_rule("a name means one thing", keeps_names_apart(before, after))
+    proved require kept_names
   }
 }
 

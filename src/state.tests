@@ -76,6 +76,17 @@ test "a reading can't be removed, blanked or dimmed" {
   expect broken_by(state => state.readings.put(key, day)) == rule
 }
 
+test "a name can't be given to two places, or to an object and a group" {
+  rule = "a name means one thing"
+  expect broken_by(state => state.put_room(each("storage", "drawer"))) == rule
+  expect broken_by(state => state.put_case(each("storage", "east"))) == rule
+  expect broken_by(state => state.put_object("bed")) == rule
+  expect rule == broken_by(state => {
+    state.groups.remove("bed")
+    state.groups.put("quilt", Group { members: ["quilt"] })
+  })
+}
+
 // ## Quotas
 // The numbers here are those of NOTES.md, and not the code's constants.
 

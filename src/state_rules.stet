@@ -38,6 +38,30 @@ fn keeps_readings(before: State, after: State) -> Bool {
   })
 }
 
+// Otherwise a new name could take the moves that are meant for an older one, or for storage.
+fn keeps_names_apart(before: State, after: State) -> Bool {
+  after.rooms.all_changes(
+    before.rooms,
+    (name, was, _) => was is not none or names_one_place(after, name),
+  )
+    and after.cases.all_changes(
+      before.cases,
+      (name, was, _) => was is not none or names_one_place(after, name),
+    )
+    and after.objects.all_changes(
+      before.objects,
+      (name, was, _) => was is not none or not after.groups.has(name),
+    )
+    and after.groups.all_changes(
+      before.groups,
+      (name, was, _) => was is not none or not after.objects.has(name),
+    )
+}
+
+fn names_one_place(state: State, name: Name) -> Bool {
+  name != "storage" and not (state.rooms.has(name) and state.cases.has(name))
+}
+
 // A count that was already too high, as after a quota is lowered, doesn't stop other writes.
 fn is_within(quota: Int, old_count: Int?, new_count: Int?) -> Bool {
   (new_count else 0) <= max(quota, old_count else 0)
