@@ -14,13 +14,20 @@ pub type Pattern { pub readonly hours: List<Level> } where hours.size == hours_p
 
 type Average { lux_minutes: Int = 0, minutes: Int = 0 }
 
-fn Average.add(edit self, level: Span<Level>) {
-  @lux_minutes += level.value.lux * level.period.length()
-  @minutes += level.period.length()
+fn Average.add(edit self, lux: Lux, period: Period) {
+  @lux_minutes += lux * period.length()
+  @minutes += period.length()
 }
 
 fn Average.lux(self) -> Lux? {
   if @minutes == 0 { none } else { @lux_minutes.ceil_div(@minutes) }
+}
+
+// The hour of the week in which a period starts, and as much of the period as is in that hour.
+fn first_hour(period: Period, clock: LocalClock) -> Span<Int> {
+  position = clock.minute_of_week(period.start)
+  end = min(period.start + minutes.hour - position % minutes.hour, period.end)
+  Span { period: Period(period.start, end), value: position / minutes.hour }
 }
 
 pub fn learn(state: State, room: Name, clock: LocalClock) -> Pattern {
@@ -35,7 +42,14 @@ pub fn learn(state: State, room: Name, clock: LocalClock) -> Pattern {
   var estimated = List.filled(hours_per_week, Average {})
   for level in light.recorded(state, room, Period(since, clock.now)) {
     edit averages = if level.value.is_estimate { estimated } else { measured }
-    averages[clock.minute_of_week(level.period.start) / minutes.hour].add(level)
+
+    // While a room has no sensors, one level lasts for many hours.
+    var start = level.period.start
+    while start < level.period.end {
+      hour = first_hour(Period(start, level.period.end), clock)
+      averages[hour.value].add(level.value.lux, hour.period)
+      start = hour.period.end
+    }
   }
 
   // An outage says nothing about a room's habits, so it counts only if there's nothing better.
@@ -51,10 +65,9 @@ pub fn learn(state: State, room: Name, clock: LocalClock) -> Pattern {
 pub fn Pattern.project(self, period: Period, clock: LocalClock) -> List<Span<Level>> {
   var levels = List<Span<Level>>(), start = period.start
   while start < period.end {
-    position = clock.minute_of_week(start)
-    end = min(start + minutes.hour - position % minutes.hour, period.end)
-    levels.push(Span { period: Period(start, end), value: @hours[position / minutes.hour] })
-    start = end
+    hour = first_hour(Period(start, period.end), clock)
+    levels.push(Span { period: hour.period, value: @hours[hour.value] })
+    start = hour.period.end
   }
 
   levels

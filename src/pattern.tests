@@ -40,6 +40,14 @@ test "a dead sensor doesn't hide that another measures more than the maximum" {
   expect pattern_of(museum).hours[monday_at_ten] == Level { lux: 38, is_estimate: true }
 }
 
+test "the time before a room had sensors counts alike in every hour" {
+  var museum = Museum(["ROOM east 30", "SENSOR e1 east 2027-01-25", "SENSOR e2 east 2027-01-25"])
+  museum.shine("e1", "2027-01-25", "now", 110)
+
+  // The four weeks were charged 30, 30, 30 and 110.
+  for level in pattern_of(museum).hours { expect level == Level { lux: 50, is_estimate: true } }
+}
+
 test "the pattern keeps to local hours after the clocks change" {
   museum = gallery_heard_twice()
   start = museum.clock.parse("2027-03-15T09:45-04:00")
