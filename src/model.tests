@@ -1,0 +1,238 @@
+// A model of README.md that adds up every minute, and keeps its reports in the order that they
+// came. It calls none of the server's code, and has its own rule for Toronto's clocks.
+
+pub const one_day = 1_440
+pub const one_week = 10_080
+pub const one_year = 525_960
+
+// The places p0 and p1 are rooms, and p2 is a case in p0.
+pub const the_case = 2
+pub const storage = 3
+pub const first_maximum = 100
+
+pub fn place_name(place: Int) -> Text {
+  if place == storage { "storage" } else { "p{place}" }
+}
+
+// ## Time
+
+fn sunday_from(day: Int) -> Int { day + (3 - day).floor_mod(7) }
+
+// Summer time is from the second Sunday in March to the first in November.
+fn hours_behind_utc(minute: Int) -> Int {
+  years = minute / one_year
+  march_first = years * 365 + (years + 2) / 4 + 59
+  spring = sunday_from(march_first + 7) * one_day + 7 * 60
+  fall = sunday_from(march_first + 245) * one_day + 6 * 60
+  if spring <= minute < fall { 4 } else { 5 }
+}
+
+pub fn hour_of_week(minute: Int) -> Int { (minute / 60 - hours_behind_utc(minute)) % 168 }
+
+pub fn iso(minute: Int) -> Text {
+  behind = hours_behind_utc(minute)
+  local = "{Moment.from_seconds((minute - behind * 60) * 60)}"
+  "{local.first_bytes(16)}-0{behind}:00"
+}
+
+// ## Light
+
+pub data Light { lux: Int, is_measured: Bool }
+
+const darkness = Light { lux: 0, is_measured: true }
+
+fn lux_hours(series: [Light]) -> Int { series.sum(light => light.lux).ceil_div(60) }
+
+fn describe(series: [Light]) -> Text {
+  outages = series.filter(light => not light.is_measured)
+  "lux-hours={lux_hours(series)} estimated={lux_hours(outages)} estimated-minutes={outages.size}"
+}
+
+// ## The records
+
+pub data Report { subject: Int, at: Int, value: Int }
+pub data Device { room: Int, from: Int, until: Int, brightest: Map<Int, Int> = Map() }
+
+pub data Model {
+  now: Int,
+  moves: List<Report> = [],
+  covers: List<Report> = [],
+  maximums: List<Report> = [],
+  devices: List<Device> = [],
+}
+
+fn latest(reports: [Report], subject: Int, minute: Int, initial: Int) -> Int {
+  var found = Report { subject, at: 0, value: initial }
+  for report in reports {
+    if report.subject == subject and found.at < report.at <= minute { found = report }
+  }
+
+  found.value
+}
+
+fn Model.charged(self, room: Int, minute: Int) -> Light {
+  var lux = 0, expected = 0, heard = 0
+  for device in @devices {
+    if device.room != room or not (device.from <= minute < device.until) { continue }
+    expected += 1
+    lux = max(lux, device.brightest.get(minute / 5) else continue)
+    heard += 1
+  }
+
+  if 0 < heard and heard == expected { return Light { lux, is_measured: true } }
+  Light { lux: max(lux, latest(@maximums, room, minute, first_maximum)), is_measured: false }
+}
+
+// The light that's expected in each hour of the week.
+fn Model.pattern(self, room: Int) -> List<Light> {
+  maximum = latest(@maximums, room, @now, first_maximum)
+  var hours = List.filled(168, List<Light>())
+  for minute in reverse @now - 4 * one_week..@now {
+    if latest(@maximums, room, minute, first_maximum) != maximum { break }
+    hours[hour_of_week(minute)].push(@charged(room, minute))
+  }
+
+  hours.map(hour => {
+    is_measured = hour.any(light => light.is_measured)
+    samples = hour.filter(light => light.is_measured == is_measured).map(light => light.lux)
+    lux = if samples.is_empty() { maximum } else { samples.sum().ceil_div(samples.size) }
+    Light { lux, is_measured }
+  })
+}
+
+fn Model.received(self, object: Int, minute: Int) -> Light {
+  place = latest(@moves, object, minute, storage)
+  is_covered = place == the_case and latest(@covers, the_case, minute, 0) == 1
+  if place == storage or is_covered { darkness } else { @charged(place % 2, minute) }
+}
+
+// An object's light in each minute. It's looked up again at every time that any record mentions.
+fn Model.past(self, object: Int, from: Int, until: Int) -> List<Light> {
+  var times = (@moves + @covers + @maximums).map(report => report.at) + [from, until]
+  for device in @devices {
+    times.extend([device.from, device.until])
+    for slot, _ in device.brightest { times.extend([slot * 5, slot * 5 + 5]) }
+  }
+
+  times = times.filter(at => from <= at <= until).sorted()
+  times.dedup()
+  var series = List<Light>()
+  for i in 1..times.size {
+    series.grow_by(times[i] - times[i - 1], @received(object, times[i - 1]))
+  }
+
+  series
+}
+
+// The reply to the move, or the retraction, that made this model out of `earlier`.
+pub fn Model.move_reply(self, earlier: Model, object: Int, at: Int) -> Text {
+  later_moves = @moves.filter(move => move.subject == object and move.at > at)
+  until = later_moves.map(move => move.at).min() else @now
+  "object=o{object} from={iso(at)} until={iso(until)}"
+    + " was={lux_hours(earlier.past(object, at, until))} {describe(@past(object, at, until))}"
+}
+
+// ## Forecasts
+
+// All that bears on one object's future. `past` has each minute of its allowance's years.
+pub data Exhibit {
+  name: Text,
+  now: Int,
+  place: Int,
+  past: List<Light>,
+  patterns: List<List<Light>>,
+  allowed: Int,
+}
+
+// Its allowance is `spare` lux-hours more than it has had, which may be negative.
+pub fn Model.exhibit(self, object: Int, years: Int, spare: Int) -> Exhibit {
+  past = @past(object, @now - years * one_year, @now)
+  allowed = max(lux_hours(past) + spare, 0)
+  place = latest(@moves, object, @now, storage)
+  Exhibit {
+    name: "o{object}",
+    now: @now,
+    place,
+    past,
+    patterns: [@pattern(0), @pattern(1)],
+    allowed,
+  }
+}
+
+pub fn Exhibit.status(self) -> Text {
+  "object={@name} place={place_name(@place)} allowance={@allowed} years={@past.size / one_year}"
+    + " remaining={@allowed - lux_hours(@past)} {describe(@past)}"
+}
+
+fn Exhibit.expected(self, place: Int, minute: Int) -> Light {
+  if place == storage { darkness } else { @patterns[place % 2][hour_of_week(minute)] }
+}
+
+pub data Plan { venue: Int, stored_from: Int, opening: Int, closing: Int }
+pub data Outlook { name: Text, leave: Int? = none, is_estimate: Bool = false, available: Int = 0 }
+
+// Follows a plan as far as the first minute of the exhibition that exceeds the allowance.
+fn Exhibit.follow(self, plan: Plan) -> Outlook {
+  var series = copy @past
+  for minute in @now..plan.stored_from { series.push(@expected(@place, minute)) }
+  series.grow_by(plan.opening - plan.stored_from, darkness)
+
+  var total = series.last_items(@past.size).sum(light => light.lux)
+  var is_estimate = series.last_items(@past.size).any(light => not light.is_measured)
+  available = @allowed - total.ceil_div(60)
+  for minute in plan.opening..plan.closing {
+    light = @expected(plan.venue, minute)
+    series.push(light)
+    total += light.lux - series[minute - @now].lux
+    if not light.is_measured { is_estimate = true }
+    if total > @allowed * 60 {
+      return Outlook { name: @name, leave: minute, is_estimate, available }
+    }
+  }
+
+  Outlook { name: @name, is_estimate, available }
+}
+
+pub fn Exhibit.rotation(self, until: Int) -> Outlook {
+  if @place == storage { return Outlook { name: @name } }
+  @follow(Plan { venue: @place, stored_from: @now, opening: @now, closing: until })
+}
+
+// The line for one object, or else for the group `pair`.
+pub fn verdict(members: [Outlook]) -> Text {
+  first = members.min_by(member => member.leave else Int.max_value()) else panic("no members")
+  leave = first.leave.map(iso) else "none"
+  estimate = if members.any(member => member.is_estimate) { "yes" } else { "no" }
+  answer = "leave={leave} estimate={estimate}"
+  if members.size == 1 { return "object={first.name} {answer}" }
+  if first.leave is none {
+    "group=pair {answer}"
+  } else {
+    "group=pair {answer} limited-by={first.name}"
+  }
+}
+
+// Each display is one object, or a group's members.
+pub fn due_reply(displays: [[Exhibit]], deadline: Int) -> Text {
+  due = displays.filter_map(members => {
+    outlooks = members.map(member => member.rotation(deadline + 1))
+    some((try outlooks.filter_map(outlook => outlook.leave).min(), verdict(outlooks)))
+  })
+
+  due.sorted().map(((_, line)) => line).join("\n")
+}
+
+pub fn fits_reply(members: [Exhibit], plan: Plan) -> Text {
+  outlooks = members.map(member => member.follow(plan))
+  fits = if outlooks.all(outlook => outlook.leave is none) { "yes" } else { "no" }
+  var reply = "fits={fits} {verdict(outlooks)}"
+  for i, member in members {
+    needed = List.filled_by(
+      plan.closing - plan.opening,
+      offset => member.expected(plan.venue, plan.opening + offset),
+    )
+    reply += "\nobject={member.name} available={outlooks[i].available} {describe(needed)}"
+  }
+
+  reply
+}
