@@ -2,8 +2,8 @@
 import random { Rng }
 import ./helpers { Museum }
 import ./model {
-  Device, Exhibit, Model, Plan, Report, due_reply, first_maximum, fits_reply, iso, one_day,
-  one_week, one_year, place_name, storage, the_case, verdict,
+  Device, Exhibit, Model, Plan, Report, due_reply, first_maximum, fits_reply, hour_of_week, iso,
+  one_day, one_week, one_year, place_name, storage, the_case, verdict,
 }
 
 const two_days = 2 * one_day
@@ -148,4 +148,58 @@ test "moves, totals and forecasts agree with a model, over a few crowded days" (
   })
 
   trial.check_forecasts(exhibits, reach: two_days)
+}
+
+// Adds a sensor that sees a different light in each opening hour. Of a thousand hours, it's silent
+// for about `lost_hours`.
+fn Trial.monitor(edit self, room: Int, from: Int, lost_hours: Int) {
+  sensor = @model.devices.size
+  @install(room, from, Int.max_value())
+  for hour in from.round_up(60) - 60..@model.now by 60 {
+    if @rng.below(1_000) < lost_hours { continue }
+    lux = if 10 <= hour_of_week(hour) % 24 < 18 { @rng.below(200) } else { 0 }
+    for at in hour..min(hour + 60, @model.now) by 5 { @hear(sensor, max(at, from), lux) }
+  }
+}
+
+// An allowance is for up to five years, and has up to about a year of display left in it.
+fn Trial.check_seasons(edit self) {
+  exhibits = List.filled_by(2, object => {
+    @move_at_random(object)
+    (years, spare) = (1 + @rng.below(5), @rng.below(300_000))
+    @allow(object, years, spare)
+  })
+
+  @check_forecasts(exhibits, reach: one_year / 2)
+}
+
+const start_of_2027 = 29_979_360
+
+test "they agree months ahead, after years of moves, outages and new lighting" (seed: u64) {
+  set_time_limit(5m)
+  var rng = random.new(seed)
+  now = start_of_2027 + rng.below(one_year)
+  var trial = Trial(rng, now, [Period(now - 6 * one_year, now), Period(now - one_year, now)])
+
+  trial.cover_at_random()
+  for room in 0..2 { trial.relight_at_random(room) }
+  for sensor, lost_hours in [100, 100, 900] {
+    from = now - trial.rng.below(5 * one_week)
+    trial.monitor(sensor % 2, from, lost_hours)
+  }
+
+  trial.check_seasons()
+}
+
+// With so few outages, many forecasts aren't estimates.
+test "they agree months ahead, in rooms that have been measured nearly throughout" (seed: u64) {
+  set_time_limit(5m)
+  var rng = random.new(seed)
+  now = start_of_2027 + rng.below(one_year)
+  opening = now - 5 * one_week
+  var trial = Trial(rng, now, [Period(opening, now)])
+
+  trial.cover_at_random()
+  for room in 0..2 { trial.monitor(room, opening, lost_hours: 1) }
+  trial.check_seasons()
 }
