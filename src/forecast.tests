@@ -63,6 +63,15 @@ test "an outage marks the forecast even if it's charged nothing" {
   expect museum.send("ROTATE quilt") == "object=quilt leave=none estimate=yes"
 }
 
+test "an hour that wasn't measured marks the forecast only if the object would reach it" {
+  var museum = Museum(["ROOM east 60", "SENSOR e1 east 2027-01-01", "OBJECT quilt 59 5"])
+  museum.shine("e1", "2027-01-25T00:00", "2027-01-25T01:00", 60)
+  museum.run(["MOVE quilt east now"])
+  expect museum.send("ROTATE quilt") == "object=quilt leave=2027-02-01T00:59-05:00 estimate=no"
+  museum.run(["ALLOW quilt 60 5"])
+  expect museum.send("ROTATE quilt") == "object=quilt leave=2027-02-01T01:00-05:00 estimate=yes"
+}
+
 test "the objects that are due are listed soonest first" {
   var museum = open_gallery(["OBJECT a 200 5", "OBJECT b 100 5", "OBJECT c 201 5"])
   museum.run(["MOVE a east now", "MOVE b east now", "MOVE c east now"])
