@@ -1,7 +1,7 @@
 // The light that a room is charged for, which is what its sensors measured or else an estimate.
-import ./minutes { Period }
+import ./minutes { Minute, Period }
 import ./readings { DayOfReadings }
-import ./state { State }
+import ./state { Sensor, State }
 import ./timeline { Span }
 import ./units { Lux, Name }
 
@@ -37,34 +37,103 @@ fn charge(heard: [Lux?], maximum: Lux) -> Level {
   level
 }
 
+// What each of these sensors that's in service reported for a minute's slot.
+spec fn heard_at(state: State, sensors: [(Name, Sensor)], minute: Minute) -> [Lux?] {
+  sensors.filter(entry => entry.1.is_in_service(minute)).map(entry => state.heard(entry.0, minute))
+}
+
 // A room's light throughout a period in the past.
 pub fn recorded(state: State, room: Name, period: Period) -> List<Span<Level>> {
+  // **A room's light.** Each minute is charged once, from the readings of all the sensors that were
+  // then in service, and the maximum that was then declared.
+  claim succeeds == state.rooms.has(room)
+  claim if succeeds { timeline.fills(result, period.start, period.end) }
+  claim if succeeds {
+    every level in result {
+      every minute in level.period.start..level.period.end {
+        level.value == charge(
+          heard_at(state, state.sensors_in(room), minute),
+          state.room(room).maximum.value_at(minute),
+        )
+      }
+    }
+  }
+
   maximum = state.room(room).maximum
   sensors = state.sensors_in(room)
   var levels = List<Span<Level>>(), start = period.start
   while start < period.end {
-    // Take as much as has one maximum, one set of sensors and one row of readings for each.
-    day = minutes.day_of(start)
-    declared = maximum.first_span(Period(start, period.end))
-    var end = min(declared.period.end, (day + 1) * minutes.day), rows = List<DayOfReadings>()
-    for (name, sensor) in sensors {
-      if sensor.is_in_service(start) { rows.push(state.readings_on(name, day)) }
-      if sensor.next_change(start) is some(change) { end = min(end, change) }
+    invariant start <= period.end and timeline.fills(levels, period.start, start)
+    invariant every level in levels {
+      every minute in level.period.start..level.period.end {
+        level.value == charge(heard_at(state, sensors, minute), maximum.value_at(minute))
+      }
     }
 
-    add_slots(edit levels, Period(start, end), rows, declared.value)
-    start = end
+    declared = maximum.first_span(Period(start, period.end))
+    rows = first_rows(state, sensors, declared.period)
+    spec count = levels.size
+    add_slots(edit levels, rows.period, rows.value, declared.value)
+    prove every level in levels[count..] {
+      start <= level.period.start and level.period.end <= rows.period.end
+    }
+
+    start = rows.period.end
   }
 
   levels
 }
 
+// Takes as much of a period as has one set of sensors, and one row of readings for each.
+fn first_rows(
+  state: State,
+  sensors: [(Name, Sensor)],
+  period: Period,
+) -> Span<List<DayOfReadings>> {
+  claim result.period.start == period.start and result.period.end <= period.end
+  claim every minute in result.period.start..result.period.end {
+    slots_at(result.value, minute) == heard_at(state, sensors, minute)
+  }
+
+  start = period.start
+  day = minutes.day_of(start)
+  var end = min(period.end, (day + 1) * minutes.day), rows = List<DayOfReadings>()
+  for done, (name, sensor) in sensors {
+    invariant start <= end <= min(period.end, (day + 1) * minutes.day)
+    invariant every minute in start..end {
+      slots_at(rows, minute) == heard_at(state, sensors[..done], minute)
+    }
+
+    if sensor.is_in_service(start) { rows.push(state.readings_on(name, day)) }
+    if sensor.next_change(start) is some(change) { end = min(end, change) }
+  }
+
+  Span { period: Period(start, end), value: rows }
+}
+
+spec fn slots_at(rows: [DayOfReadings], minute: Minute) -> [Lux?] {
+  rows.map(row => row.at(minute))
+}
+
 fn add_slots(edit levels: List<Span<Level>>, period: Period, rows: [DayOfReadings], maximum: Lux) {
+  claim (old levels).is_prefix_of(levels)
+  claim timeline.fills(levels[(old levels).size..], period.start, period.end)
+  claim every level in levels[(old levels).size..] {
+    period.start <= level.period.start and level.period.end <= period.end
+  }
+
+  claim every level in levels[(old levels).size..] {
+    every minute in level.period.start..level.period.end {
+      level.value == charge(slots_at(rows, minute), maximum)
+    }
+  }
+
   var heard = List<Lux?>(), start = period.start
   while start < period.end {
     end = if rows.is_empty() { period.end } else { min(readings.slot_end(start), period.end) }
     heard.clear()
     for row in rows { heard.push(row.at(start)) }
+    prove every minute in start..end { heard == slots_at(rows, minute) }
     levels.push(Span { period: Period(start, end), value: charge(heard, maximum) })
     start = end
   }

@@ -167,6 +167,10 @@ pub fn Sensor.next_change(self, after: Minute) -> Minute? {
 pub spec fn State.sensor_row(self, name: Name) -> Sensor? { @sensors.row(name) }
 
 pub fn State.sensors_in(self, room: Name) -> List<(Name, Sensor)> {
+  claim every entry: (Name, Sensor) {
+    result.has(entry) == (@sensor_row(entry.0) == entry.1 and entry.1.room == room)
+  }
+
   @sensors.all_with_key(it => it.room, room).to_list()
 }
 
@@ -190,6 +194,10 @@ pub spec fn State.heard(self, sensor: Name, minute: Minute) -> Lux? {
 pub spec fn State.has_same_readings(self, was: State) -> Bool { identical(@readings, was.readings) }
 
 pub fn State.readings_on(self, sensor: Name, day: Int) -> DayOfReadings {
+  claim every minute: Minute {
+    if minutes.day_of(minute) == day { result.at(minute) == @heard(sensor, minute) }
+  }
+
   @readings.get((sensor, day)) else DayOfReadings.new()
 }
 

@@ -8,6 +8,15 @@ pub data Change<T> { at: Minute, value: T }
 // A period in which nothing changed.
 pub data Span<T> { period: Period, value: T }
 
+// Whether the spans run from `start` to `end` with no gap and no overlap, so that each minute is
+// charged once. None of them is empty.
+pub spec fn fills<T: Copy>(spans: [Span<T>], start: Minute, end: Minute) -> Bool {
+  (spans.first()?.period.start else end) == start
+    and (spans.last()?.period.end else start) == end
+    and every i in 1..spans.size { spans[i - 1].period.end == spans[i].period.start }
+    and every span in spans { span.period.start < span.period.end }
+}
+
 pub type Timeline<T: Copy + Equal + Owned> {
   pub readonly initial: T,
   pub readonly changes: List<Change<T>> = [],
@@ -132,10 +141,7 @@ pub fn Timeline.first_span(self, period: Period) -> Span<T> {
 
 // Cuts a period at each change.
 pub fn Timeline.spans(self, period: Period) -> List<Span<T>> {
-  // The spans fill the period with no gap and no overlap, so each minute is charged once.
-  claim (result.first()?.period.start else period.end) == period.start
-  claim (result.last()?.period.end else period.start) == period.end
-  claim every i in 1..result.size { result[i - 1].period.end == result[i].period.start }
+  claim fills(result, period.start, period.end)
   claim every span in result { @agrees_with(span) }
 
   var spans = List<Span<T>>(), start = period.start
