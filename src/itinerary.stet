@@ -1,6 +1,6 @@
 // Joins an object's whereabouts to the light there.
 import ./dose { Dose }
-import ./minutes { Period }
+import ./minutes { Minute, Period }
 import ./state { Object, Place, State }
 import ./survey { Survey }
 import ./timeline { Span, Timeline }
@@ -9,27 +9,75 @@ import ./units { Lux, Name }
 // `lit_by` is the room whose light reaches the object. It's none in storage, and under a cover.
 pub data Stay { period: Period, place: Place, lit_by: Name? }
 
-// No stay is empty, and each begins as the one before it ends.
 pub type Itinerary { pub readonly stays: List<Stay> }
+  claim is_unbroken(@stays)
+
+// No stay is empty, and each begins as the one before it ends.
+spec fn is_unbroken(stays: [Stay]) -> Bool {
+  every stay in stays { stay.period.start < stay.period.end }
+    and every i in 1..stays.size { stays[i - 1].period.end == stays[i].period.start }
+}
+
+spec fn runs_between(stays: [Stay], start: Minute, end: Minute) -> Bool {
+  (stays.first()?.period.start else end) == start and (stays.last()?.period.end else start) == end
+}
+
+// The room whose light reached a place at that minute.
+spec fn source_of_light(state: State, place: Place, minute: Minute) -> Name? {
+  match place {
+    :storage => none
+    :room(name) => name
+    :case(name) => {
+      case = try state.cases.row(name)
+      if case.is_covered.value_at(minute) { none } else { case.room }
+    }
+  }
+}
+
+spec fn Stay.agrees_with(self, state: State, moves: Timeline<Place>) -> Bool {
+  every minute in @period.start..@period.end {
+    @place == moves.value_at(minute) and @lit_by == source_of_light(state, @place, minute)
+  }
+}
 
 pub fn recorded(state: State, object: Object, period: Period) -> Itinerary {
-  of_visits(state, object.moves.spans(period))
+  of_moves(state, object.moves, period)
 }
 
 pub fn in_one_place(state: State, place: Place, period: Period) -> Itinerary {
-  of_visits(state, Timeline(place).spans(period))
+  of_moves(state, Timeline(place), period)
 }
 
-fn of_visits(state: State, visits: [Span<Place>]) -> Itinerary {
+fn of_moves(state: State, moves: Timeline<Place>, period: Period) -> Itinerary {
+  // **The join.** Each minute is in one stay, which has the right place and the right room's light.
+  claim if succeeds { runs_between(result.stays, period.start, period.end) }
+  claim if succeeds {
+    every stay in result.stays { stay.agrees_with(state, moves) }
+  }
+
+  visits = moves.spans(period)
   var stays = List<Stay>()
-  for visit in visits {
+  for i, visit in visits {
+    invariant is_unbroken(stays)
+    invariant runs_between(stays, period.start, visits.get(i)?.period.start else period.end)
+    invariant every stay in stays { stay.agrees_with(state, moves) }
+
     place = visit.value
     match place {
       :storage => stays.push(Stay { period: visit.period, place, lit_by: none })
       :room(name) => stays.push(Stay { period: visit.period, place, lit_by: name })
       :case(name) => {
         case = state.case(name)
-        for covering in case.is_covered.spans(visit.period) {
+        coverings = case.is_covered.spans(visit.period)
+        for j, covering in coverings {
+          invariant is_unbroken(stays)
+          invariant runs_between(
+            stays,
+            period.start,
+            coverings.get(j)?.period.start else visit.period.end,
+          )
+          invariant every stay in stays { stay.agrees_with(state, moves) }
+
           lit_by: Name? = if covering.value { none } else { case.room }
           stays.push(Stay { period: covering.period, place, lit_by })
         }
@@ -55,6 +103,16 @@ pub fn Itinerary.plan(edit self, state: State, place: Place, period: Period) {
 
 // The parts of a period that the object spends in the light, each with its room.
 fn Itinerary.lit_during(self, period: Period) -> List<Span<Name>> {
+  claim every minute: Minute {
+    every room: Name {
+      is_lit = any stay in @stays { stay.period.has(minute) and stay.lit_by == room }
+      is_listed = any lit in result { lit.period.has(minute) and lit.value == room }
+      is_listed == (is_lit and period.has(minute))
+    }
+  }
+
+  claim every i in 1..result.size { result[i - 1].period.end <= result[i].period.start }
+
   var parts = List<Span<Name>>()
   first = @stays.partition_point(stay => stay.period.end <= period.start)
   for stay in @stays[first..] {

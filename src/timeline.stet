@@ -142,6 +142,10 @@ pub fn Timeline.first_span(self, period: Period) -> Span<T> {
 // Cuts a period at each change.
 pub fn Timeline.spans(self, period: Period) -> List<Span<T>> {
   claim fills(result, period.start, period.end)
+  claim every span in result {
+    period.start <= span.period.start and span.period.end <= period.end
+  }
+
   claim every span in result { @agrees_with(span) }
 
   var spans = List<Span<T>>(), start = period.start
