@@ -5,3 +5,4 @@ limits src/main.stet
   may listen on $--listen, $--sensors
   may read $BACKUP_SENT, /etc/localtime, /usr/share/zoneinfo
   may edit $DATA, data
+  nobody may use saved_state.Tx.skip_proof

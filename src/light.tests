@@ -38,6 +38,14 @@ test "the brightest sensor counts, and a silent one is an outage while it's in s
   expect museum.send(ask_for_an_hour) == "lux-hours=60 estimated=0 estimated-minutes=0"
 }
 
+test "readings outside a sensor's corrected dates are disregarded, but not lost" {
+  var museum = lit_gallery()
+  museum.run(["SENSOR e1 east 2027-01-01 2027-01-05T10:30"])
+  expect museum.send(ask_for_an_hour) == "lux-hours=125 estimated=100 estimated-minutes=30"
+  museum.run(["SENSOR e1 east 2027-01-01"])
+  expect museum.send(ask_for_an_hour) == "lux-hours=50 estimated=0 estimated-minutes=0"
+}
+
 test "an outage is charged at the maximum that was declared for that time" {
   var museum = Museum(["ROOM east 200", "MAXIMUM east 100 2027-01-05T10:30"])
   expect museum.send(ask_for_an_hour) == "lux-hours=150 estimated=150 estimated-minutes=60"

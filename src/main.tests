@@ -3,7 +3,7 @@ import codec
 import sha256
 import tasks
 import server/scenarios {
-  checkpoint, move_clock, set_disk_fault, power_loss, send_sigterm, start, udp_connect_to,
+  checkpoint, move_clock, set_disk_fault, power_loss, send_sigterm, start, udp_connect_to, wait,
   write_bytes,
 }
 
@@ -174,6 +174,20 @@ test "a confirmed room survives a power failure" {
   })
 }
 
+test "every kind of confirmed write survives a power failure" {
+  with_server(() => {
+    for i, (role, command) in every_command {
+      sign_in("writer-{i}", role)
+      expect send("writer-{i}", command).ends_with("OK")
+      records = read_records("writer-{i}")
+      power_loss()
+      start([])
+      sign_in("reader-{i}", role)
+      expect read_records("reader-{i}") == records
+    }
+  })
+}
+
 test "a refused request says why, and leaves the connection open" {
   with_server(() => {
     sign_in("ann", :conservator)
@@ -190,6 +204,16 @@ test "a line that's too long closes the connection" {
     reply = write_bytes("ann", "{"x".repeat(20_000)}\n", 1s)
     expect reply.bytes() == "ERR invalid: expected a shorter line\n"
     expect reply.is_closed()
+  })
+}
+
+test "a connection is closed after 15 minutes of silence" {
+  with_server(() => {
+    sign_in("ann", :conservator)
+    wait(14m)
+    expect send("ann", "ROOMS") == "OK"
+    wait(15m)
+    expect write_bytes("ann", "", 10s).is_closed()
   })
 }
 
@@ -247,6 +271,14 @@ test "a sensor is told why its reading was refused" {
     ]
     for (message, reply) in refusals { expect send_datagram("e1", signed(message)) == reply }
     expect send("ann", "SENSORS east").ends_with("heard=none\nOK")
+  })
+}
+
+test "a sensor's clock may be a minute fast" {
+  with_server(() => {
+    open_gallery()
+    ahead = start_seconds + 60
+    expect send_datagram("e1", signed("e1 {ahead} 48")) == "OK e1 {ahead}"
   })
 }
 
@@ -348,6 +380,15 @@ test "a sensor is asked to repeat a reading that can't be saved" {
     expect send_datagram("e1", signed("e1 {start_seconds} 40")) == "ERR down: send it again"
     set_disk_fault(:ok)
     expect send_datagram("e1", signed("e1 {start_seconds} 40")) == "OK e1 {start_seconds}"
+  })
+}
+
+test "a connection that stays open keeps up with the time" {
+  with_server(() => {
+    open_gallery_with_costume()
+    expect send("reg", "MOVE fan east now").ends_with("\nOK")
+    wait(6m)
+    expect send("reg", "STATUS fan").ends_with(" lux-hours=20 estimated=20 estimated-minutes=6\nOK")
   })
 }
 
