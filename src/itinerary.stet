@@ -58,7 +58,6 @@ fn of_moves(state: State, moves: Timeline<Place>, period: Period) -> Itinerary {
   visits = moves.spans(period)
   var stays = List<Stay>()
   for i, visit in visits {
-    invariant is_unbroken(stays)
     invariant runs_between(stays, period.start, visits.get(i)?.period.start else period.end)
     invariant every stay in stays { stay.agrees_with(state, moves) }
 

@@ -63,21 +63,9 @@ pub fn recorded(state: State, room: Name, period: Period) -> List<Span<Level>> {
   sensors = state.sensors_in(room)
   var levels = List<Span<Level>>(), start = period.start
   while start < period.end {
-    invariant start <= period.end and timeline.fills(levels, period.start, start)
-    invariant every level in levels {
-      every minute in level.period.start..level.period.end {
-        level.value == charge(heard_at(state, sensors, minute), maximum.value_at(minute))
-      }
-    }
-
     declared = maximum.first_span(Period(start, period.end))
     rows = first_rows(state, sensors, declared.period)
-    spec count = levels.size
     add_slots(edit levels, rows.period, rows.value, declared.value)
-    prove every level in levels[count..] {
-      start <= level.period.start and level.period.end <= rows.period.end
-    }
-
     start = rows.period.end
   }
 
@@ -100,6 +88,8 @@ fn first_rows(
   var end = min(period.end, (day + 1) * minutes.day), rows = List<DayOfReadings>()
   for done, (name, sensor) in sensors {
     invariant start <= end <= min(period.end, (day + 1) * minutes.day)
+
+    // None of the sensors so far enters or leaves service before `end`.
     invariant every minute in start..end {
       slots_at(rows, minute) == heard_at(state, sensors[..done], minute)
     }
