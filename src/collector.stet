@@ -55,6 +55,11 @@ fn handle_datagram(socket: net.Socket, key: Key, datagram: Datagram) {
   // Someone who doesn't have the key gets no reply, so they can't even learn a sensor's name.
   claim before Udp.reply(_, _, _) { keys.verify(key, _, _) returned some(_) }
 
+  // A sensor is never told to stop resending a reading that wasn't saved.
+  claim before Udp.reply(_, _, bytes) {
+    if bytes.starts_with("OK") { accept returned _ }
+  }
+
   message = signed_message(datagram.bytes, key) else return
   reply = accept(message) catch e {
     match e {
