@@ -29,6 +29,7 @@ SPEC.md is a short brief, so these were decided without its owner.
 - A reading can't be taken back, but it counts only within its sensor's dates. Shorten those to disregard a sensor that went wrong.
 - An object is in one group at most. A group's move, even a backdated one, applies to its present members, and to all of them or none.
 - A member can be moved on its own, and doesn't limit its group while it's in storage. `FITS` with a member's name asks about showing it alone.
+- A group's forecast is marked as an estimate if any member's own would be, even one that doesn't limit it.
 - Objects and groups share one set of names, and rooms and cases another. A name is up to 64 ASCII letters, digits, dots, dashes and underscores, and its case matters.
-- The quotas are 1,000 rooms, 100,000 cases, 100,000 objects, 100 sensors in a room, 200 objects in a group, and 50,000 reports about any one object, case or room. Light is at most 200,000 lux, and an allowance is for 1 to 100 years.
+- The quotas are 1,000 rooms, 100,000 cases, 100,000 objects, 100 sensors in a room (counting retired ones), 200 objects in a group, and 50,000 reports about any one object, case or room. A report can still be repeated or retracted at that limit. Light is at most 200,000 lux, and an allowance is for 1 to 100 years.
 - A connection that's silent for 15 minutes is closed.

@@ -78,15 +78,34 @@ A time is `now`, a date (meaning the midnight that begins it), `2027-01-31T14:30
 In a reply, `estimated` is the part of `lux-hours` that wasn't measured, and `estimate=yes` says that a forecast rests on some such light.
 
 ## What's proved
-Each of these is about one function or type. That the requests call them with the right values is only tested.
-- An object's moves are in order, with no two in one minute, and it's wherever the latest one put it.
-- Reporting or retracting a move changes its place from then until its next move, and at no other time. Cutting a period at its moves leaves no gap or overlap, and gives each piece the right place. The same goes for covers and maximums.
-- Given what each sensor in service reported, a room's light is an estimate exactly when one was silent or there's none, and is then no less than the maximum. Finding those readings is only tested.
+The proofs take Stet's libraries on trust, to check a token or a signature, and to save a change whole or not at all.
+
+**Access.** The records are reached only through a staff connection or a sensor's datagram, apart from the store's own upkeep. Staff can't add readings.
+- A request is run only after its connection has signed in with a valid token, and a command is saved only if it's for that token's role. Which role each command is for is only tested, for every command. Before sign-in, the only reply to a line is a fixed denial. The notices about a line that's too long and about too many connections are outside that proof, but can't read the records.
+- A reading is accepted only after its signature has been verified, and a datagram without a valid one gets no reply. The sensor, the minute and the lux are taken from the words that were signed.
+
+**Every write,** including any that's added later, keeps these rules. They're also checked before each save.
+- No room, case, sensor or object is removed, and no case or sensor changes rooms. No reading is lost or dimmed.
+- No move, covering or maximum is altered. A write adds or retracts at most one for each object, case or room.
+- No quota is exceeded, and no name is given to two places, or to an object and a group.
+
+**Each command and reading** changes just what it names. Parsing a command, and handing it or a reading to the store, are only tested.
+- A move is recorded for the object, or for every member of the group, and for no other. A retraction removes that report and keeps the rest. A report that's sent twice counts once.
+- A reading is taken exactly when it's within its sensor's dates, once it has been parsed and isn't in the future. Its five minutes keep the brighter of it and what they had, and nothing else changes.
+- Neither gets `OK` unless the store has said that it's saved.
+- A report about a known object, case or room is refused only if it contradicts another, or is over the quota. That whole commands are accepted when they're valid is only tested.
+
+**Light and forecasts.** Each of these is about one step. That the requests pass the right values from step to step is only tested.
+- An object's moves are in order, with no two in one minute, and it's wherever the latest one put it. Reporting or retracting a move changes its place from then until its next move, and at no other time. The same goes for covers and maximums.
+- Each past minute of an object is in exactly one stay. That has the right place, and is lit by that place's room unless it's storage or a covered case.
+- Each past minute of a room is charged once, at no less than any sensor then in service reported for those five minutes. It's an estimate exactly when one of them was silent or there was none, and is then no less than the maximum declared for that minute. Nothing more is charged.
+- Adding up those charges gives the exact total, estimated light and estimated minutes. Adding up the days and stays of a longer period, with sums that are remembered during a request, is only tested.
 - Given the light of each minute, the time to leave is the first minute that would overspend. Working out that light, and finding the day to look in, are only tested.
-- Given its members' times, a group's time is the earliest.
-- A datagram's reading is accepted only after its signature has been verified.
+- Given its members' forecasts, a group's time is the earliest, the member that's named has that time, and it's an estimate if any of theirs is.
 
 ## What's only tested
-Totals, rotations and exhibitions are compared with a minute-by-minute model, on random histories. Simulated crashes, power failures, disk faults and races show that confirmed writes are kept, that repeats count once and that a group moves whole. Sign-in, roles, parsing and clock changes have examples. Arithmetic is checked as it runs.
+The weekly pattern, the marking of a forecast as an estimate, and the wording of replies aren't proved. Whole replies to `MOVE`, `RETRACT MOVE`, `STATUS`, `ROTATE`, `DUE` and `FITS` are compared with a minute-by-minute model, on random histories of two objects. Its forecasts are for each alone and both as a group. They have allowances of one to five years, look ten years ahead, and cross Toronto's changes of the clocks.
 
-slow/largest.py fills the built server to its quotas, with ten years of daily readings from 199 sensors. There `DUE` takes about 2 seconds with 5,000 objects on display. With 100,000, it takes about 12 seconds, and the server reaches 900 MB.
+Simulated crashes, power failures, disk faults and races show that confirmed writes are kept, that repeats count once and that a group's move is saved whole or not at all. Each quota is tested at its edge, and each rule about writes is broken on purpose. Parsing has examples. Arithmetic is checked as it runs.
+
+slow/largest.py fills the built server to its quotas, with ten years of daily readings from 199 sensors, and checks that it refuses more. There `DUE` takes about 2 seconds with 5,000 objects on display. With 100,000, it takes about 12 seconds, and the server reaches 900 MB.
