@@ -86,7 +86,7 @@ The proofs take Stet's libraries on trust, to check a token or a signature, and 
 
 **Every write,** including any that's added later, keeps these rules. They're also checked before each save.
 - No room, case, sensor or object is removed, and no case or sensor changes rooms. No reading is lost or dimmed.
-- No move, covering or maximum is altered. A write adds or retracts at most one for each object, case or room.
+- No move, covering or maximum is altered. A write adds or retracts at most one for each existing object, case or room.
 - No quota is exceeded, and no name is given to two places, or to an object and a group.
 
 **Each command and reading** changes just what it names. Parsing a command, and handing it or a reading to the store, are only tested.
