@@ -320,20 +320,42 @@ test "a group's move that's refused for one member moves none" {
   })
 }
 
+const move_costume = "MOVE costume east 2027-02-28"
+
+// `reply` is what the registrar got for `move_costume`, if anything.
+fn check_costume_moved_whole(reply: Str) {
+  sign_in("again", :registrar)
+
+  // A move whose connection was lost may still be on its way to the disk, and land between two
+  // requests. So until it has had time to, the members are compared within one reply.
+  places = send("again", "STATUS costume")
+  expect places.count(" place=east ") == 2
+    or (places.count(" place=storage ") == 2 and not reply.ends_with("OK"))
+  wait(10s)
+
+  moved = "at=2027-02-28T00:00+00:00 place=east\nOK"
+  moves = send("again", "MOVES fan")
+  expect moves == moved or (moves == "OK" and not reply.ends_with("OK"))
+  expect send("again", "MOVES gown") == moves
+
+  expect send("again", move_costume).ends_with("\nOK")
+  expect send("again", "MOVES fan") == moved
+}
+
 test "whatever fails, a group moves whole or not at all, and a retry counts once" {
   set_time_limit(120s)
   with_server(() => {
     open_gallery_with_costume()
-    reply = simulate(() => send("reg", "MOVE costume east 2027-02-28"))
+    check_costume_moved_whole(simulate(() => send("reg", move_costume)))
+  })
+}
 
-    sign_in("again", :registrar)
-    moved = "at=2027-02-28T00:00+00:00 place=east\nOK"
-    moves = send("again", "MOVES fan")
-    expect moves == moved or (moves == "OK" and not reply.ends_with("OK"))
-    expect send("again", "MOVES gown") == moves
-
-    expect send("again", "MOVE costume east 2027-02-28").ends_with("\nOK")
-    expect send("again", "MOVES fan") == moved
+test "a group moves whole if its connection is reset while the disk is slow" {
+  faults = "random_fault(step, 1), random_fault(step, 2), random_fault(step, 7),"
+    + " order(4244665824), dice(792731)"
+  with_server(() => {
+    open_gallery_with_costume()
+    check_costume_moved_whole(simulate(replay: faults, () => send("reg", move_costume)))
   })
 }
 
