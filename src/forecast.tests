@@ -139,6 +139,19 @@ test "a group is taken to stay on display until the exhibition, unless it's to b
   expect museum.send("{ask} now").starts_with("fits=yes group=costume leave=none estimate=no\n")
 }
 
+test "an exhibition is judged by the light that one sensor measured while another was silent" {
+  var museum = Museum(["ROOM east 200", "SENSOR e1 east 2027-01-04", "SENSOR e2 east 2027-01-04"])
+  museum.run(["OBJECT quilt 50000 5"])
+  for sensor in ["e1", "e2"] { museum.shine(sensor, "2027-01-04", "2027-01-11", 20) }
+  museum.shine("e2", "2027-01-11", "now", 500)
+
+  // The four weeks averaged 380 lux, and the allowance is 131 hours and 34 minutes of that.
+  expect museum.send("FITS quilt east 2027-02-01 2027-03-01") == """
+    fits=no object=quilt leave=2027-02-06T11:34-05:00 estimate=yes
+    object=quilt available=50000 lux-hours=255360 estimated=255360 estimated-minutes=40320
+    """
+}
+
 test "an exhibition can use what will have expired by then" {
   var museum =
     open_gallery(["OBJECT quilt 2400 1", "MOVE quilt east 2027-01-25", "MOVE quilt storage now"])
