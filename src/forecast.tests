@@ -1,3 +1,4 @@
+import random
 import ./helpers { Museum, open_gallery }
 
 test "an object leaves in the minute that its allowance runs out" {
@@ -150,6 +151,36 @@ test "an exhibition is judged by the light that one sensor measured while anothe
     fits=no object=quilt leave=2027-02-06T11:34-05:00 estimate=yes
     object=quilt available=50000 lux-hours=255360 estimated=255360 estimated-minutes=40320
     """
+}
+
+// This knows nothing of how outages are treated. In each week, each sensor is heard for all of one
+// hour, some of it or none of it.
+test "whichever sensors were silent, a forecast has at least the light that was seen" (seed: u64) {
+  var rng = random.new(seed)
+  var museum = Museum(["ROOM east {rng.below(300)}", "OBJECT quilt 0 1"])
+  sensors: List<Name> = List.filled_by(1 + rng.below(3), i => "e{i}")
+  first_week = rng.below(4)
+  mondays = ["2027-01-04", "2027-01-11", "2027-01-18", "2027-01-25"]
+  for sensor in sensors { museum.run(["SENSOR {sensor} east {mondays[first_week]}"]) }
+
+  var brightest = Map<Text, Int>()
+  for monday in mondays[first_week..] {
+    for sensor in sensors {
+      (silence, usual_lux) = (rng.below(3), rng.below(500))
+      for minute in 0..60 by 5 {
+        if rng.below(2) < silence { continue }
+        (time, lux) = ("{monday}T10:{minute.zero_pad(2)}", usual_lux + rng.below(50))
+        museum.hear(sensor, time, lux)
+        brightest[time] = max(brightest.get(time) else 0, lux)
+      }
+    }
+  }
+
+  // If its allowance is less than the average that was seen, the quilt can't stay for that hour.
+  seen = brightest.values().sum()
+  if seen == 0 { return }
+  museum.run(["ALLOW quilt {(seen - 1) / brightest.size} 1"])
+  expect museum.send("FITS quilt east 2027-02-01T10:00 2027-02-01T11:00").starts_with("fits=no")
 }
 
 test "an exhibition can use what will have expired by then" {
