@@ -16,6 +16,7 @@ SPEC.md is a short brief, so these were decided without its owner.
 5. A group leaves when its most limited member must.
 6. Nothing that the server has confirmed is lost, and a reading or a move that's sent twice counts once.
 7. Only staff can see or change the records, and only the museum's sensors can add readings.
+8. Whichever sensors were silent, no hour of the weekly pattern is dimmer than the average of the brightest readings that were heard in it.
 
 ## Other rules
 - A year is 365¼ days. Times are kept to the minute, and seconds are dropped.

@@ -40,7 +40,7 @@ The reply is `OK name unix-seconds` once the reading is on disk, or `ERR …`. A
 ## How light is counted
 - **A room** is charged the brightest reading of each five minutes by the clock. If any of its sensors is silent for those five minutes, or it has none, it's charged its declared maximum, or what another sensor measured if that's more. That's marked as an estimate until the missing reading turns up.
 - **An object** is charged its room's light, to the minute. `storage` is dark, and so is a covered case. Its allowance is for any stretch of so many years.
-- **The future** follows the room's weekly pattern, which is the average that was measured in each local hour of the week over the last four weeks. An hour that wasn't measured is charged as an outage. Forecasts look ten years ahead, and take cases to be uncovered.
+- **The future** follows the room's weekly pattern, which is the average that was measured in each local hour of the week over the last four weeks. An hour that wasn't measured is charged as an outage. What the other sensors saw while one was silent can raise an hour, which is then an estimate, but can't lower it. Forecasts look ten years ahead, and take cases to be uncovered.
 
 ## Requests
 A connection begins with `LOGIN token`. A request is one line of words. Its reply is any number of lines of `key=value` and then `OK`, or else one line, `ERR word: explanation`. After `ERR down` or no reply, a write may have been saved, and it's safe to send it again if its time is written out, and not `now`. After any other `ERR`, nothing has changed.

@@ -5,7 +5,8 @@ import ./state { Sensor, State }
 import ./timeline { Span }
 import ./units { Lux, Name }
 
-pub data Level { lux: Lux, is_estimate: Bool }
+// `seen` is the brightest reading, if there was any. An estimate can have one too.
+pub data Level { lux: Lux, is_estimate: Bool, seen: Lux? = none }
 
 // `heard` has an item for each sensor that's in service, which is none if it was silent.
 fn charge(heard: [Lux?], maximum: Lux) -> Level {
@@ -22,18 +23,24 @@ fn charge(heard: [Lux?], maximum: Lux) -> Level {
   claim (result.is_estimate and result.lux == maximum)
     or any reading in heard { reading == result.lux }
 
+  // The brightest reading is kept for the weekly pattern, even if the maximum is what's charged.
+  claim result.seen is none or any reading in heard { reading == result.seen }
+  claim every reading in heard {
+    if reading is some(lux) { result.seen is some(seen) and seen >= lux }
+  }
+
   var level = Level { lux: 0, is_estimate: heard.is_empty() }
   for i, reading in heard {
-    invariant (level.lux == 0 and (i == 0 or level.is_estimate))
-      or any earlier in heard { earlier == level.lux }
+    invariant (level.seen is none and (i == 0 or level.is_estimate))
+      or (level.seen is not none and any earlier in heard { earlier == level.seen })
 
     match reading {
-      some(lux) => level.lux = max(level.lux, lux)
+      some(lux) => level.seen = max(level.seen else 0, lux)
       none => level.is_estimate = true
     }
   }
 
-  if level.is_estimate { level.lux = max(level.lux, maximum) }
+  level.lux = max(level.seen else 0, if level.is_estimate { maximum } else { 0 })
   level
 }
 

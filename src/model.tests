@@ -43,6 +43,10 @@ const darkness = Light { lux: 0, is_measured: true }
 
 fn lux_hours(series: [Light]) -> Int { series.sum(light => light.lux).ceil_div(60) }
 
+fn average(samples: [Int]) -> Int? {
+  if samples.is_empty() { none } else { samples.sum().ceil_div(samples.size) }
+}
+
 fn describe(series: [Light]) -> Text {
   outages = series.filter(light => not light.is_measured)
   "lux-hours={lux_hours(series)} estimated={lux_hours(outages)} estimated-minutes={outages.size}"
@@ -70,6 +74,16 @@ fn latest(reports: [Report], subject: Int, minute: Int, initial: Int) -> Int {
   found.value
 }
 
+// The brightest reading from the room's sensors that were in service.
+fn Model.seen(self, room: Int, minute: Int) -> Int? {
+  @devices
+    .filter_map(device => {
+      if device.room != room or not (device.from <= minute < device.until) { return none }
+      device.brightest.get(minute / 5)
+    })
+    .max()
+}
+
 fn Model.charged(self, room: Int, minute: Int) -> Light {
   var lux = 0, expected = 0, heard = 0
   for device in @devices {
@@ -86,16 +100,22 @@ fn Model.charged(self, room: Int, minute: Int) -> Light {
 // The light that's expected in each hour of the week.
 fn Model.pattern(self, room: Int) -> List<Light> {
   maximum = latest(@maximums, room, @now, first_maximum)
-  var hours = List.filled(168, List<Light>())
+  var hours = List.filled(168, List<Light>()), sightings = List.filled(168, List<Int>())
   for minute in reverse @now - 4 * one_week..@now {
     if latest(@maximums, room, minute, first_maximum) != maximum { break }
     hours[hour_of_week(minute)].push(@charged(room, minute))
+    if @seen(room, minute) is some(lux) { sightings[hour_of_week(minute)].push(lux) }
   }
 
-  hours.map(hour => {
+  List.filled_by(168, i => {
+    hour = hours[i]
     is_measured = hour.any(light => light.is_measured)
     samples = hour.filter(light => light.is_measured == is_measured).map(light => light.lux)
-    lux = if samples.is_empty() { maximum } else { samples.sum().ceil_div(samples.size) }
+    lux = average(samples) else maximum
+    if average(sightings[i]) is some(seen) and seen > lux {
+      return Light { lux: seen, is_measured: false }
+    }
+
     Light { lux, is_measured }
   })
 }

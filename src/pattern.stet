@@ -23,6 +23,34 @@ fn Average.lux(self) -> Lux? {
   if @minutes == 0 { none } else { @lux_minutes.ceil_div(@minutes) }
 }
 
+// One hour of the week, over the weeks that are remembered. Each minute is either `measured` or
+// `estimated`. It's also `seen` if any sensor was heard, at the brightest reading.
+type Hour {
+  measured: Average = Average {},
+  estimated: Average = Average {},
+  seen: Average = Average {},
+}
+
+fn Hour.add(edit self, level: Level, period: Period) {
+  edit charged = if level.is_estimate { @estimated } else { @measured }
+  charged.add(level.lux, period)
+  if level.seen is some(lux) { @seen.add(lux, period) }
+}
+
+fn Hour.expected(self, maximum: Lux) -> Level {
+  // **Silent sensors.** No outage makes an hour dimmer than the average of what was seen in it.
+  claim if @seen.minutes > 0 { result.lux * @seen.minutes >= @seen.lux_minutes }
+
+  // Anything but the average of the minutes in which every sensor was heard is an estimate.
+  claim result.is_estimate == (@measured.lux() != result.lux)
+
+  // An outage's charge says nothing about a room's habits, so it's used only for want of better.
+  measured = @measured.lux()
+  usual = measured else @estimated.lux() else maximum
+  lux = max(usual, @seen.lux() else 0)
+  Level { lux, is_estimate: measured != lux }
+}
+
 // The hour of the week in which a period starts, and as much of the period as is in that hour.
 fn first_hour(period: Period, clock: LocalClock) -> Span<Int> {
   position = clock.minute_of_week(period.start)
@@ -38,27 +66,18 @@ pub fn learn(state: State, room: Name, clock: LocalClock) -> Pattern {
   earlier_lighting = declared.spans(recent).last_where(span => span.value != maximum)
   since = earlier_lighting?.period.end else recent.start
 
-  var measured = List.filled(hours_per_week, Average {})
-  var estimated = List.filled(hours_per_week, Average {})
+  var hours = List.filled(hours_per_week, Hour {})
   for level in light.recorded(state, room, Period(since, clock.now)) {
-    edit averages = if level.value.is_estimate { estimated } else { measured }
-
     // While a room has no sensors, one level lasts for many hours.
     var start = level.period.start
     while start < level.period.end {
       hour = first_hour(Period(start, level.period.end), clock)
-      averages[hour.value].add(level.value.lux, hour.period)
+      hours[hour.value].add(level.value, hour.period)
       start = hour.period.end
     }
   }
 
-  // An outage says nothing about a room's habits, so it counts only if there's nothing better.
-  hours = List.filled_by(hours_per_week, hour => match measured[hour].lux() {
-    some(lux) => Level { lux, is_estimate: false }
-    none => Level { lux: estimated[hour].lux() else maximum, is_estimate: true }
-  })
-
-  Pattern { hours }
+  Pattern { hours: hours.map(hour => hour.expected(maximum)) }
 }
 
 // The light that's expected throughout a period.

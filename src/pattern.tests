@@ -36,16 +36,27 @@ test "a dead sensor doesn't hide that another measures more than the maximum" {
   var museum = gallery_heard_twice()
   museum.run(["MAXIMUM east 30 2026-01-01", "SENSOR e2 east 2026-01-01"])
 
-  // The four Mondays were charged 30, 30, 40 and 51.
-  expect pattern_of(museum).hours[monday_at_ten] == Level { lux: 38, is_estimate: true }
+  // The four Mondays were charged 30, 30, 40 and 51, but only the last two were seen.
+  expect pattern_of(museum).hours[monday_at_ten] == Level { lux: 46, is_estimate: true }
+}
+
+test "while one sensor is silent, another can raise a measured hour but not lower it" {
+  var museum = gallery_heard_twice()
+  museum.run(["SENSOR e2 east 2027-01-20"])
+  expect pattern_of(museum).hours[monday_at_ten] == Level { lux: 46, is_estimate: true }
+
+  // Now the Monday on which both were heard is the brighter one.
+  museum.run(["SENSOR e2 east 2026-01-01 2027-01-20"])
+  expect pattern_of(museum).hours[monday_at_ten] == Level { lux: 51, is_estimate: false }
 }
 
 test "the time before a room had sensors counts alike in every hour" {
-  var museum = Museum(["ROOM east 30", "SENSOR e1 east 2027-01-25", "SENSOR e2 east 2027-01-25"])
-  museum.shine("e1", "2027-01-25", "now", 110)
+  var museum = Museum(["ROOM east 100", "SENSOR e1 east 2027-01-18", "SENSOR e2 east 2027-01-18"])
+  museum.shine("e1", "2027-01-18", "2027-01-25", 0)
+  museum.shine("e1", "2027-01-25", "now", 180)
 
-  // The four weeks were charged 30, 30, 30 and 110.
-  for level in pattern_of(museum).hours { expect level == Level { lux: 50, is_estimate: true } }
+  // The four weeks were charged 100, 100, 100 and 180. What was seen averages only 90.
+  for level in pattern_of(museum).hours { expect level == Level { lux: 120, is_estimate: true } }
 }
 
 test "the pattern keeps to local hours after the clocks change" {
