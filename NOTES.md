@@ -7,6 +7,7 @@ SPEC.md is a short brief, so these were decided without its owner.
 - **Is it an outage when only one of a room's sensors is silent?** It is here, since the silent one may be the one by the window.
 - **Does a cover let any light through?** Here it lets none through. A filter or a sheer cover shouldn't be reported as one.
 - **Should a planned exhibition reserve light?** It doesn't here. Asking whether one fits saves nothing, so two plans for one object are each judged without the other.
+- **Should a sensor's dates cut off its readings to the minute?** They do so only to five minutes here, since only the brightest reading of those is saved. If a sensor sends 200,000 lux at 10:04, and is then retired as of 10:04, the four minutes before are still charged 13,333 lux-hours. The alternative is to save every minute, which takes five times the space.
 
 ## Rules that must always hold
 1. An object is in one place at a time.
@@ -27,7 +28,7 @@ SPEC.md is a short brief, so these were decided without its owner.
 - A room's first maximum holds for all earlier times. To correct it, declare another for 1970-01-01.
 - A change of maximum starts the room's weekly pattern afresh.
 - A case or a sensor stays in its room, so one that's moved takes a new name. Only groups can be removed.
-- A reading can't be taken back, but it counts only within its sensor's dates. Shorten those to disregard a sensor that went wrong.
+- A reading can't be taken back. It stands for its five minutes by the clock, as far as those are within its sensor's dates. So to disregard a sensor that went wrong at 10:34, retire it at 10:30.
 - An object is in one group at most. A group's move, even a backdated one, applies to its present members, and to all of them or none.
 - A member can be moved on its own, and doesn't limit its group while it's in storage. `FITS` with a member's name asks about showing it alone.
 - A group's forecast is marked as an estimate if any member's own would be, even one that doesn't limit it.

@@ -46,6 +46,15 @@ test "readings outside a sensor's corrected dates are disregarded, but not lost"
   expect museum.send(ask_for_an_hour) == "lux-hours=50 estimated=0 estimated-minutes=0"
 }
 
+test "a bad reading counts until its whole five minutes are outside the sensor's dates" {
+  var museum = lit_gallery()
+  museum.hear("e1", "2027-01-05T10:34", 6_050)
+  museum.run(["SENSOR e1 east 2027-01-01 2027-01-05T10:34"])
+  expect museum.send(ask_for_an_hour) == "lux-hours=515 estimated=87 estimated-minutes=26"
+  museum.run(["SENSOR e1 east 2027-01-01 2027-01-05T10:30"])
+  expect museum.send(ask_for_an_hour) == "lux-hours=125 estimated=100 estimated-minutes=30"
+}
+
 test "an outage is charged at the maximum that was declared for that time" {
   var museum = Museum(["ROOM east 200", "MAXIMUM east 100 2027-01-05T10:30"])
   expect museum.send(ask_for_an_hour) == "lux-hours=150 estimated=150 estimated-minutes=60"
