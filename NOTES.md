@@ -6,8 +6,12 @@ SPEC.md is a short brief, so these were decided without its owner.
 - **Is "an allowance over several years" a fixed term or a rolling window?** It's a rolling window here: so many lux-hours in any N years. With fixed terms, an object could be given two whole allowances back to back, on either side of a renewal.
 - **Is it an outage when only one of a room's sensors is silent?** It is here, since the silent one may be the one by the window.
 - **Does a cover let any light through?** Here it lets none through. A filter or a sheer cover shouldn't be reported as one.
-- **Should a planned exhibition reserve light?** It doesn't here. Asking whether one fits saves nothing, so two plans for one object are each judged without the other.
+- **Should a planned exhibition reserve light?** It doesn't here. Asking whether one fits saves nothing, so two plans for one object are each judged without the other. Both can be told that they fit when together they don't.
 - **Should a sensor's dates cut off its readings to the minute?** They do so only to five minutes here, since only the brightest reading of those is saved. If a sensor sends 200,000 lux at 10:04, and is then retired as of 10:04, the four minutes before are still charged 13,333 lux-hours. The alternative is to save every minute, which takes five times the space.
+- **Should a forecast expect an outage to go on?** It doesn't here, as long as some of each hour was measured in the last four weeks. A room whose only sensor was retired last week is forecast at its old 20 lux, with `estimate=no`, while it's being charged its maximum of 200. So is one whose sensor reports only hourly. The alternative is to forecast the charges, which is safer, but then one bad day would shorten exhibitions.
+- **Should `FITS` also judge the time before the opening?** It judges only the exhibition here. An object that would go far over its allowance where it is now still fits, if that light will have expired by the opening. Only `ROTATE` and `DUE` warn of it.
+- **Can a retired sensor go back into service?** Not here, since a sensor has one pair of dates, so it needs a new name. `SENSOR` with its old name and a later start is taken as a correction. Its earlier readings then stop counting, with no warning, until the dates are put back. The alternative is several periods for each sensor.
+- **Should a group's backdated move apply to a member that joined later?** It does here, since membership has no dates. A late report that the group went into storage also takes away the light that the newcomer had elsewhere since then. The reply shows it, and it can be retracted for that member.
 
 ## Rules that must always hold
 1. An object is in one place at a time.
