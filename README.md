@@ -100,11 +100,12 @@ The proofs take Stet's libraries on trust, to check a token or a signature, and 
 - Each past minute of an object is in exactly one stay. That has the right place, and is lit by that place's room unless it's storage or a covered case.
 - Each past minute of a room is charged once, at no less than any sensor then in service reported for those five minutes. It's an estimate exactly when one of them was silent or there was none, and is then no less than the maximum declared for that minute. Nothing more is charged.
 - Adding up those charges gives the exact total, estimated light and estimated minutes. Adding up the days and stays of a longer period, with sums that are remembered during a request, is only tested.
+- Given an hour's sums over the last four weeks, the weekly pattern is no dimmer than the average that the sensors saw, even while some were silent. It's an estimate unless it's the average of the minutes in which all were heard. Adding up those sums is only tested.
 - Given the light of each minute, the time to leave is the first minute that would overspend. Working out that light, and finding the day to look in, are only tested.
 - Given its members' forecasts, a group's time is the earliest, the member that's named has that time, and it's an estimate if any of theirs is.
 
 ## What's only tested
-The weekly pattern, the marking of a forecast as an estimate, and the wording of replies aren't proved. Whole replies to `MOVE`, `RETRACT MOVE`, `STATUS`, `ROTATE`, `DUE` and `FITS` are compared with a minute-by-minute model, on random histories of two objects. Its forecasts are for each alone and both as a group. They have allowances of one to five years, look ten years ahead, and cross Toronto's changes of the clocks.
+The rest of the weekly pattern, the marking of a forecast as an estimate, and the wording of replies aren't proved. Whole replies to `MOVE`, `RETRACT MOVE`, `STATUS`, `ROTATE`, `DUE` and `FITS` are compared with a minute-by-minute model, on random histories of two objects. Its forecasts are for each alone and both as a group. They have allowances of one to five years, look ten years ahead, and cross Toronto's changes of the clocks. Apart from the model, random outages show that a forecast has at least the light that was seen.
 
 Simulated crashes, power failures, disk faults and races show that confirmed writes are kept, that repeats count once and that a group's move is saved whole or not at all. Each quota is tested at its edge, and each rule about writes is broken on purpose. Parsing has examples. Arithmetic is checked as it runs.
 

@@ -20,6 +20,12 @@ fn Average.add(edit self, lux: Lux, period: Period) {
 }
 
 fn Average.lux(self) -> Lux? {
+  // It's rounded up, and by less than a lux.
+  claim (result is none) == (@minutes == 0)
+  claim if result is some(lux) and @minutes > 0 {
+    (lux - 1) * @minutes < @lux_minutes <= lux * @minutes
+  }
+
   if @minutes == 0 { none } else { @lux_minutes.ceil_div(@minutes) }
 }
 
