@@ -59,6 +59,8 @@ fn of_moves(state: State, moves: Timeline<Place>, period: Period) -> Itinerary {
   var stays = List<Stay>()
   for i, visit in visits {
     invariant runs_between(stays, period.start, visits.get(i)?.period.start else period.end)
+
+    // The stays of earlier visits are never touched again, so they remain right.
     invariant every stay in stays { stay.agrees_with(state, moves) }
 
     place = visit.value
