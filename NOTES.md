@@ -3,15 +3,9 @@
 ## Open questions
 SPEC.md is a short brief, so these were decided without its owner.
 
-- **Is "an allowance over several years" a fixed term or a rolling window?** It's a rolling window here: so many lux-hours in any N years. With fixed terms, an object could be given two whole allowances back to back, on either side of a renewal.
-- **Is it an outage when only one of a room's sensors is silent?** It is here, since the silent one may be the one by the window.
-- **Does a cover let any light through?** Here it lets none through. A filter or a sheer cover shouldn't be reported as one.
-- **Should a planned exhibition reserve light?** It doesn't here. Asking whether one fits saves nothing, so two plans for one object are each judged without the other. Both can be told that they fit when together they don't.
-- **Should a sensor's dates cut off its readings to the minute?** They do so only to five minutes here, since only the brightest reading of those is saved. If a sensor sends 200,000 lux at 10:04, and is then retired as of 10:04, the four minutes before are still charged 13,333 lux-hours. The alternative is to save every minute, which takes five times the space.
 - **Should a forecast expect an outage to go on?** It doesn't here, as long as some of each hour was measured in the last four weeks. A room whose only sensor was retired last week is forecast at its old 20 lux, with `estimate=no`, while it's being charged its maximum of 200. So is one whose sensor reports only hourly. The alternative is to forecast the charges, which is safer, but then one bad day would shorten exhibitions.
 - **Should `FITS` also judge the time before the opening?** It judges only the exhibition here. An object that would go far over its allowance where it is now still fits, if that light will have expired by the opening. Only `ROTATE` and `DUE` warn of it.
 - **Can a retired sensor go back into service?** Not here, since a sensor has one pair of dates, so it needs a new name. `SENSOR` with its old name and a later start is taken as a correction. Its earlier readings then stop counting, with no warning, until the dates are put back. The alternative is several periods for each sensor.
-- **Should a group's backdated move apply to a member that joined later?** It does here, since membership has no dates. A late report that the group went into storage also takes away the light that the newcomer had elsewhere since then. The reply shows it, and it can be retracted for that member.
 
 ## Rules that must always hold
 1. An object is in one place at a time.
@@ -24,6 +18,10 @@ SPEC.md is a short brief, so these were decided without its owner.
 8. Whichever sensors were silent, no hour of the weekly pattern is dimmer than the average of the brightest readings that were heard in it.
 
 ## Other rules
+- An allowance is for a rolling window: so many lux-hours in any N years, with no date on which it's renewed.
+- One silent sensor is an outage, even if the room's others are heard.
+- A cover lets no light through, so a filter or a sheer cover shouldn't be reported as one.
+- Asking `FITS` reserves nothing. Two plans for one object can each fit when together they don't.
 - A year is 365¼ days. Times are kept to the minute, and seconds are dropped.
 - Exposure is shown rounded up to a lux-hour, and what remains rounded down. What remains is negative for an object that has had too much.
 - Records are of the past, so a move, a covering, a maximum or a sensor can't be dated in the future. A reading may be a minute ahead of the server's clock.
@@ -32,8 +30,8 @@ SPEC.md is a short brief, so these were decided without its owner.
 - A room's first maximum holds for all earlier times. To correct it, declare another for 1970-01-01.
 - A change of maximum starts the room's weekly pattern afresh.
 - A case or a sensor stays in its room, so one that's moved takes a new name. Only groups can be removed.
-- A reading can't be taken back. It stands for its five minutes by the clock, as far as those are within its sensor's dates. So to disregard a sensor that went wrong at 10:34, retire it at 10:30.
-- An object is in one group at most. A group's move, even a backdated one, applies to its present members, and to all of them or none.
+- A reading can't be taken back, and a sensor's dates cut off its readings only to five minutes. A reading stands for its five minutes by the clock, as far as those are within the dates. So to disregard a sensor that went wrong at 10:34, retire it at 10:30.
+- An object is in one group at most. A group's move, even a backdated one, applies to its present members, whenever they joined, and to all of them or none.
 - A member can be moved on its own, and doesn't limit its group while it's in storage. `FITS` with a member's name asks about showing it alone.
 - A group's forecast is marked as an estimate if any member's own would be, even one that doesn't limit it.
 - Objects and groups share one set of names, and rooms and cases another. A name is up to 64 ASCII letters, digits, dots, dashes and underscores, and its case matters.
