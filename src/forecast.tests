@@ -190,6 +190,51 @@ test "an exhibition can use what will have expired by then" {
   expect museum.send("FITS quilt east 2028-02-07 2028-02-14").starts_with("fits=yes")
 }
 
+// The hall uses an allowance in ten days. The silk has just gone up, and the lace has had two.
+fn hall_with_silk() -> Museum {
+  var museum = Museum(["ROOM hall 50", "OBJECT silk 12000 1", "OBJECT lace 12000 1"])
+  museum.run(["MOVE lace hall {museum.day(-30)}", "MOVE lace storage {museum.day(-10)}"])
+  museum.run(["MOVE silk hall now"])
+  museum
+}
+
+test "a plan doesn't fit if the object overspends before it's stored" {
+  var museum = hall_with_silk()
+  ask = "FITS silk hall {museum.day(730)} {museum.day(735)}"
+  expect museum.send("{ask} {museum.day(10)}").starts_with("fits=yes")
+
+  too_late = each(museum.day(100), museum.day(10, and_minutes: 1))
+  expect museum.send("{ask} {too_late}") == """
+    fits=no object=silk leave={museum.day(10)} estimate=yes
+    object=silk available=12000 lux-hours=6000 estimated=6000 estimated-minutes=7200
+    """
+}
+
+test "an object that stays up until the opening may have to leave before it" {
+  var museum = hall_with_silk()
+  expect museum.send("FITS silk hall {museum.day(30)} {museum.day(35)}") == """
+    fits=no object=silk leave={museum.day(10)} estimate=yes
+    object=silk available=-24000 lux-hours=6000 estimated=6000 estimated-minutes=7200
+    """
+}
+
+test "a minute in storage never fails a plan" {
+  var museum = hall_with_silk()
+  expect museum.send("FITS lace hall {museum.day(730)} {museum.day(735)}").starts_with("fits=yes")
+  expect museum.send("FITS lace storage {museum.day(1)} {museum.day(2)}") == """
+    fits=yes object=lace leave=none estimate=no
+    object=lace available=-12000 lux-hours=0 estimated=0 estimated-minutes=0
+    """
+}
+
+test "a group's plan fails when its earliest member's does, even before the opening" {
+  var museum = hall_with_silk()
+  museum.run(["GROUP pair lace silk"])
+  reply = museum.send("FITS pair hall {museum.day(730)} {museum.day(735)} {museum.day(100)}")
+  expect reply.lines()[0]
+    == "fits=no group=pair leave={museum.day(10)} estimate=yes limited-by=silk"
+}
+
 test "an exhibition is in a known place, and has dates in order and in the future" {
   var museum = Museum(["ROOM east 50", "OBJECT quilt 100 5"])
   expect museum.send("FITS quilt north now 2027-03-01") fails :missing("place", "north")

@@ -2,6 +2,7 @@
 import zone
 import ./commands
 import ./local_clock { LocalClock }
+import ./minutes
 import ./protocol
 import ./queries
 import ./readings { Reading }
@@ -48,6 +49,11 @@ pub fn Museum.refusal(edit self, line: Str) -> Text? {
 
 pub fn Museum.run(edit self, lines: [Str]) {
   for line in lines { _ = @send(line) }
+}
+
+// The time that's so many days of 24 hours from now, and then so many minutes.
+pub fn Museum.day(self, days: Int, and_minutes: Int = 0) -> Text {
+  @clock.format(@clock.now + days * minutes.day + and_minutes)
 }
 
 pub fn Museum.hear(edit self, sensor: Name, time: Str, lux: Lux) {
