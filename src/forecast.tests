@@ -264,3 +264,56 @@ test "an object that leaves when it's told to has had no more than its allowance
   museum.clock.now = leave_at + 1
   expect museum.send("STATUS quilt").contains(" remaining=-1 ")
 }
+
+// Whether `STATUS` shows the quilt over its allowance once that minute has passed.
+fn is_over_after(edit museum: Museum, minute: Minute) -> Bool {
+  museum.clock.now = minute + 1
+  museum.send("STATUS quilt").contains(" remaining=-")
+}
+
+// This knows nothing of how plans are judged. It carries one out, and watches what's charged. Every
+// move is on a twelfth of a year, so a month's extremes are in its first minute and its last.
+test "an object that follows its plan first overspends out of storage when FITS said" (seed: u64) {
+  var rng = random.new(seed)
+  var museum = Museum(["ROOM dim {rng.below(5)}", "ROOM hall {rng.below(50)}", "CASE box hall"])
+  museum.run(["OBJECT quilt {rng.below(200_000)} 1"])
+  (now, month) = (museum.clock.now, minutes.year / 12)
+  places = ["storage", "dim", "hall", "box"]
+
+  past = List.filled_by(12, _ => places[rng.below(4)])
+  for age, place in past {
+    museum.run(["MOVE quilt {place} {museum.clock.format(now - (age + 1) * month)}"])
+  }
+
+  venue = places[rng.below(4)]
+  stored_from = now + rng.below(6) * month
+  opening = stored_from + rng.below(15) * month
+  closing = opening + (1 + rng.below(6)) * month
+  dates = [opening, closing, stored_from].map(minute => museum.clock.format(minute))
+  verdict = museum.send("FITS quilt {venue} {dates.join(" ")}")
+  leave_at = if verdict.starts_with("fits=yes") {
+    closing
+  } else {
+    museum.clock.parse(verdict.words().list()[2].trim_prefix("leave="))
+  }
+
+  for start in now..closing by month {
+    place = if start < stored_from { past[0] } else if start < opening { "storage" } else { venue }
+    museum.clock.now = start
+    museum.run(["MOVE quilt {place} now"])
+
+    end = min(start + month, leave_at)
+    if place != "storage" and start < end {
+      expect not is_over_after(edit museum, start)
+      expect not is_over_after(edit museum, end - 1)
+    }
+
+    if leave_at < start + month {
+      expect place != "storage"
+      expect is_over_after(edit museum, leave_at)
+      return
+    }
+  }
+
+  expect verdict.starts_with("fits=yes")
+}

@@ -189,28 +189,31 @@ fn Exhibit.expected(self, place: Int, minute: Int) -> Light {
 }
 
 pub data Plan { venue: Int, stored_from: Int, opening: Int, closing: Int }
-pub data Outlook { name: Text, leave: Int? = none, is_estimate: Bool = false, available: Int = 0 }
+pub data Outlook { name: Text, leave: Int? = none, is_estimate: Bool = false }
 
-// Follows a plan as far as the first minute of the exhibition that exceeds the allowance.
+fn Exhibit.planned_place(self, plan: Plan, minute: Int) -> Int {
+  if minute < plan.stored_from { @place } else if minute < plan.opening { storage } else { plan.venue }
+}
+
+// Follows a plan as far as the first minute out of storage that exceeds the allowance.
 fn Exhibit.follow(self, plan: Plan) -> Outlook {
-  var series = copy @past
-  for minute in @now..plan.stored_from { series.push(@expected(@place, minute)) }
-  series.grow_by(plan.opening - plan.stored_from, darkness)
-
-  var total = series.last_items(@past.size).sum(light => light.lux)
-  var is_estimate = series.last_items(@past.size).any(light => not light.is_measured)
-  available = @allowed - total.ceil_div(60)
-  for minute in plan.opening..plan.closing {
-    light = @expected(plan.venue, minute)
+  var series = copy @past, is_estimate = false
+  var total = series.sum(light => light.lux), estimates = series.count(light => not light.is_measured)
+  for minute in @now..plan.closing {
+    place = @planned_place(plan, minute)
+    (light, expiring) = (@expected(place, minute), series[minute - @now])
     series.push(light)
-    total += light.lux - series[minute - @now].lux
-    if not light.is_measured { is_estimate = true }
-    if total > @allowed * 60 {
-      return Outlook { name: @name, leave: minute, is_estimate, available }
+    total += light.lux - expiring.lux
+    if not light.is_measured { estimates += 1 }
+    if place != storage {
+      if estimates > 0 { is_estimate = true }
+      if total > @allowed * 60 { return Outlook { name: @name, leave: minute, is_estimate } }
     }
+
+    if not expiring.is_measured { estimates -= 1 }
   }
 
-  Outlook { name: @name, is_estimate, available }
+  Outlook { name: @name, is_estimate }
 }
 
 pub fn Exhibit.rotation(self, until: Int) -> Outlook {
@@ -243,15 +246,24 @@ pub fn due_reply(displays: [[Exhibit]], deadline: Int) -> Text {
 }
 
 pub fn fits_reply(members: [Exhibit], plan: Plan) -> Text {
-  outlooks = members.map(member => member.follow(plan))
-  fits = if outlooks.all(outlook => outlook.leave is none) { "yes" } else { "no" }
-  var reply = "fits={fits} {verdict(outlooks)}"
-  for i, member in members {
-    needed = List.filled_by(
-      plan.closing - plan.opening,
-      offset => member.expected(plan.venue, plan.opening + offset),
-    )
-    reply += "\nobject={member.name} available={outlooks[i].available} {describe(needed)}"
+  var outlooks = members.map(member => member.follow(plan))
+  leave = outlooks.filter_map(outlook => outlook.leave).min()
+
+  // No member's light after that minute makes the answer an estimate.
+  if leave is some(minute) and members.size > 1 {
+    outlooks = members.map(member => member.follow(Plan { ..plan, closing: minute + 1 }))
+  }
+
+  var reply = "fits={if leave is none { "yes" } else { "no" }} {verdict(outlooks)}"
+  for member in members {
+    var series = copy member.past
+    for minute in member.now..plan.closing {
+      series.push(member.expected(member.planned_place(plan, minute), minute))
+    }
+
+    needed = series.split_off(series.size - (plan.closing - plan.opening))
+    available = member.allowed - lux_hours(series.last_items(member.past.size))
+    reply += "\nobject={member.name} available={available} {describe(needed)}"
   }
 
   reply

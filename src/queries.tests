@@ -100,8 +100,8 @@ fn Trial.check_display(edit self, name: Str, members: [Exhibit], reach: Int) {
 
   opening = now + @rng.below(reach)
   closing = opening + 1 + @rng.below(reach)
-  var plan = Plan { venue: @rng.below(3), stored_from: opening, opening, closing }
-  request = "FITS {name} p{plan.venue} {iso(opening)} {iso(closing)}"
+  var plan = Plan { venue: @rng.below(4), stored_from: opening, opening, closing }
+  request = "FITS {name} {place_name(plan.venue)} {iso(opening)} {iso(closing)}"
   expect @museum.send(request) == fits_reply(members, plan)
   plan.stored_from -= @rng.below(opening - now + 1)
   expect @museum.send("{request} {iso(plan.stored_from)}") == fits_reply(members, plan)
