@@ -4,14 +4,13 @@
 SPEC.md is a short brief, so these were decided without its owner.
 
 - **Should a forecast expect an outage to go on?** It doesn't here, as long as some of each hour was measured in the last four weeks. A room whose only sensor was retired last week is forecast at its old 20 lux, with `estimate=no`, while it's being charged its maximum of 200. So is one whose sensor reports only hourly. The alternative is to forecast the charges, which is safer, but then one bad day would shorten exhibitions.
-- **Should `FITS` also judge the time before the opening?** It judges only the exhibition here. An object that would go far over its allowance where it is now still fits, if that light will have expired by the opening. Only `ROTATE` and `DUE` warn of it.
 - **Can a retired sensor go back into service?** Not here, since a sensor has one pair of dates, so it needs a new name. `SENSOR` with its old name and a later start is taken as a correction. Its earlier readings then stop counting, with no warning, until the dates are put back. The alternative is several periods for each sensor.
 
 ## Rules that must always hold
 1. An object is in one place at a time.
 2. A backdated move changes where the object was, and what it's charged, from then until its next move, and at no other time.
 3. A sensor outage is never charged at less than the room's declared maximum, and is always marked as an estimate.
-4. An object that leaves when it's told to stays within its allowance, if the room keeps to its weekly pattern. So does one in an exhibition that was said to fit.
+4. An object that leaves when it's told to stays within its allowance, if the room keeps to its weekly pattern. One that follows a plan that was said to fit is never over its allowance while out of storage, from now until the closing, if the rooms keep to their patterns.
 5. A group leaves when its most limited member must.
 6. Nothing that the server has confirmed is lost, and a reading or a move that's sent twice counts once.
 7. Only staff can see or change the records, and only the museum's sensors can add readings.
@@ -33,7 +32,8 @@ SPEC.md is a short brief, so these were decided without its owner.
 - A reading can't be taken back, and a sensor's dates cut off its readings only to five minutes. A reading stands for its five minutes by the clock, as far as those are within the dates. So to disregard a sensor that went wrong at 10:34, retire it at 10:30.
 - An object is in one group at most. A group's move, even a backdated one, applies to its present members, whenever they joined, and to all of them or none.
 - A member can be moved on its own, and doesn't limit its group while it's in storage. `FITS` with a member's name asks about showing it alone.
-- A group's forecast is marked as an estimate if any member's own would be, even one that doesn't limit it.
+- A group's forecast is marked as an estimate if any member's own would be, even one that doesn't limit it. For `FITS`, that goes only as far as the group's `leave`.
+- A minute overspends if the object is over its allowance at that minute's end. Estimated light that expires during the minute still marks the forecast.
 - Objects and groups share one set of names, and rooms and cases another. A name is up to 64 ASCII letters, digits, dots, dashes and underscores, and its case matters.
 - The quotas are 1,000 rooms, 100,000 cases, 100,000 objects, 100 sensors in a room (counting retired ones), 200 objects in a group, and 50,000 reports about any one object, case or room. A report can still be repeated or retracted at that limit. Light is at most 200,000 lux, and an allowance is for 1 to 100 years.
 - A connection that's silent for 15 minutes is closed.

@@ -69,13 +69,15 @@ A time is `now`, a date (meaning the midnight that begins it), `2027-01-31T14:30
 | `STATUS object-or-group` | what each object has had, and what remains |
 | `ROTATE object-or-group` | when it has to leave. It's `none` if it's in storage, or can stay for ten years. An object in a group gets the group's answer |
 | `DUE time` | all that has to leave by then, soonest first |
-| `FITS object-or-group place from until [stored-from]` | whether an exhibition fits, or else when it would have to close. Objects stay where they are until it opens, or until `stored-from` |
+| `FITS object-or-group place from until [stored-from]` | whether a planned exhibition fits, or else when the objects would have to leave. They stay where they are until it opens, or until `stored-from` |
 | `HISTORY object from until` | each stay, and its light |
 | `LIGHT room from until` | a room's total |
 | `PATTERN room` | its lux in each hour of the week, with a `*` on estimates |
 | `ROOMS`, `MAXIMUMS room`, `SENSORS room`, `MOVES object`, `COVERS case` | the records, and when each sensor was last heard |
 
 In a reply, `estimated` is the part of `lux-hours` that wasn't measured, and `estimate=yes` says that a forecast rests on some such light.
+
+`FITS` judges each minute from now until the closing that the plan has an object out of storage. `leave` is the first of those that would overspend, even if it's before the opening. A minute in storage never fails a plan, so an overexposed object can rest and then fit. `estimate=yes` says that estimated light counted against an allowance in some judged minute, up to and including `leave`.
 
 ## What's proved
 The proofs take Stet's libraries on trust, to check a token or a signature, and to save a change whole or not at all.
@@ -101,11 +103,12 @@ The proofs take Stet's libraries on trust, to check a token or a signature, and 
 - Each past minute of a room is charged once, at no less than any sensor then in service reported for those five minutes. It's an estimate exactly when one of them was silent or there was none, and is then no less than the maximum declared for that minute. Nothing more is charged.
 - Adding up those charges gives the exact total, estimated light and estimated minutes. Adding up the days and stays of a longer period, with sums that are remembered during a request, is only tested.
 - Given an hour's sums over the last four weeks, the weekly pattern is no dimmer than the average that the sensors saw, even while some were silent. It's an estimate unless it's the average of the minutes in which all were heard. Adding up those sums is only tested.
+- Given a plan's stays, the minutes that are picked to be judged are exactly those out of storage, in order. Laying out those stays is only tested.
 - Given the light of each minute, the time to leave is the first minute that would overspend. Working out that light, and finding the day to look in, are only tested.
-- Given its members' forecasts, a group's time is the earliest, the member that's named has that time, and it's an estimate if any of theirs is.
+- Given its members' forecasts, a group's time is the earliest, the member that's named has that time, and it's an estimate if any of theirs is. That `FITS` then leaves out the estimates after that time is only tested.
 
 ## What's only tested
-The rest of the weekly pattern, the marking of a forecast as an estimate, and the wording of replies aren't proved. Whole replies to `MOVE`, `RETRACT MOVE`, `STATUS`, `ROTATE`, `DUE` and `FITS` are compared with a minute-by-minute model, on random histories of two objects. Its forecasts are for each alone and both as a group. They have allowances of one to five years, look ten years ahead, and cross Toronto's changes of the clocks. Apart from the model, random outages show that a forecast has at least the light that was seen.
+The rest of the weekly pattern, the marking of a forecast as an estimate, and the wording of replies aren't proved. Whole replies to `MOVE`, `RETRACT MOVE`, `STATUS`, `ROTATE`, `DUE` and `FITS` are compared with a minute-by-minute model, on random histories of two objects. Its forecasts are for each alone and both as a group. They have allowances of one to five years, look ten years ahead, and cross Toronto's changes of the clocks. Apart from the model, random outages show that a forecast has at least the light that was seen. Random plans are also carried out, to show that an object first overspends out of storage just when `FITS` said.
 
 Simulated crashes, power failures, disk faults and races show that confirmed writes are kept, that repeats count once and that a group's move is saved whole or not at all. Each quota is tested at its edge, and each rule about writes is broken on purpose. Parsing has examples. Arithmetic is checked as it runs.
 

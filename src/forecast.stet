@@ -3,6 +3,7 @@ import ./allowance { Allowance }
 import ./dose { Dose, LuxMinutes }
 import ./itinerary { Itinerary }
 import ./minutes { Minute, Period }
+import ./state { Object, State }
 import ./survey { Survey }
 import ./units { Lux, Name }
 
@@ -68,22 +69,45 @@ pub fn rotation(edit survey: Survey, name: Name, until: Minute) -> Forecast {
 pub fn fit(edit survey: Survey, name: Name, exhibition: Exhibition) -> Fit {
   now = survey.clock.now
   object = survey.state.object(name)
-  Exhibition { place, period, stored_from } = exhibition
-
-  var route = itinerary.recorded(survey.state, object, object.allowance.window(now))
-  route.plan(survey.state, object.moves.value_at(now), Period(now, stored_from))
-  route.plan(survey.state, :storage, Period(stored_from, period.start))
-  route.plan(survey.state, survey.state.place(place), period)
+  period = exhibition.period
+  route = exhibition.route(survey.state, object, now)
 
   used = route.dose(edit survey, object.allowance.window(period.start))
   Fit {
     available: object.allowance.remaining(used.total),
     needed: route.dose(edit survey, period),
-    outlook: follow(edit survey, name, object.allowance, route, period),
+    outlook: follow(edit survey, name, object.allowance, route, Period(now, period.end)),
   }
 }
 
-// Follows a route through a period, as far as the first minute that would exceed the allowance.
+// The verdict on a group's plan, given the outlook that `fit` found for each of its members.
+pub fn fit_together(edit survey: Survey, members: [Forecast], exhibition: Exhibition) -> Forecast {
+  joint = together(members)
+  leave_at = joint.leave_at else return joint
+
+  // A member that could stay longer may meet its estimated light only after the group has left.
+  judged = Period(survey.clock.now, leave_at + 1)
+  is_estimate = members.any(member => {
+    if not member.is_estimate or member.leave_at == leave_at { return member.is_estimate }
+    object = survey.state.object(member.object)
+    route = exhibition.route(survey.state, object, judged.start)
+    follow(edit survey, member.object, object.allowance, route, judged).is_estimate
+  })
+
+  Forecast { ..joint, is_estimate }
+}
+
+// Where an object has been while its light still counts, and where it will be until the closing.
+fn Exhibition.route(self, state: State, object: Object, now: Minute) -> Itinerary {
+  var route = itinerary.recorded(state, object, object.allowance.window(now))
+  route.plan(state, object.moves.value_at(now), Period(now, @stored_from))
+  route.plan(state, :storage, Period(@stored_from, @period.start))
+  route.plan(state, state.place(@place), @period)
+  route
+}
+
+// Follows a route through a period, as far as the first minute out of storage that would exceed
+// the allowance.
 fn follow(
   edit survey: Survey,
   name: Name,
@@ -91,15 +115,20 @@ fn follow(
   route: Itinerary,
   period: Period,
 ) -> Forecast {
-  window = limit.window(period.start)
-  used = route.dose(edit survey, window)
-  var left = limit.lux_hours * minutes.hour - used.total
-  leave_at = search(edit survey, route, period, window.length(), edit left)
+  var is_estimate = false
+  for outing in route.out_of_storage(period) {
+    window = limit.window(outing.start)
+    used = route.dose(edit survey, window)
+    var left = limit.lux_hours * minutes.hour - used.total
+    leave_at = search(edit survey, route, outing, window.length(), edit left)
 
-  // The minute that would be one too many is part of what the answer rests on.
-  considered = Period(period.start, leave_at.map(minute => minute + 1) else period.end)
-  is_estimate = used.plus(route.dose(edit survey, considered)).estimated_minutes > 0
-  Forecast { object: name, leave_at, is_estimate }
+    // The minute that would be one too many is part of what the answer rests on.
+    considered = Period(outing.start, leave_at.map(minute => minute + 1) else outing.end)
+    if used.plus(route.dose(edit survey, considered)).estimated_minutes > 0 { is_estimate = true }
+    if leave_at is not none { return Forecast { object: name, leave_at, is_estimate } }
+  }
+
+  Forecast { object: name, leave_at: none, is_estimate }
 }
 
 // Finds the first minute that would overspend. `left` is what's left at the period's start, and if

@@ -133,7 +133,7 @@ test "a group is taken to stay on display until the exhibition, unless it's to b
   var museum = gallery_with_costume()
   ask = "FITS costume east 2027-02-03T10:00 2027-02-03T12:00"
   expect museum.send(ask) == """
-    fits=no group=costume leave=2027-02-03T10:00-05:00 estimate=no limited-by=gown
+    fits=no group=costume leave=2027-02-02T12:00-05:00 estimate=no limited-by=gown
     object=fan available=600 lux-hours=100 estimated=0 estimated-minutes=0
     object=gown available=-300 lux-hours=100 estimated=0 estimated-minutes=0
     """
@@ -233,6 +233,26 @@ test "a group's plan fails when its earliest member's does, even before the open
   reply = museum.send("FITS pair hall {museum.day(730)} {museum.day(735)} {museum.day(100)}")
   expect reply.lines()[0]
     == "fits=no group=pair leave={museum.day(10)} estimate=yes limited-by=silk"
+}
+
+test "estimated light marks a plan only if it still counts in a minute out of storage" {
+  var museum = open_gallery(["ROOM hall 50", "OBJECT quilt 9000 1"])
+  museum.run(["MOVE quilt hall 2027-01-30", "MOVE quilt east 2027-01-31"])
+  ask = "FITS quilt east 2029-01-01 2029-01-08"
+  expect museum.send("{ask} now").lines()[0] == "fits=yes object=quilt leave=none estimate=no"
+  expect museum.send("{ask} 2027-02-01T00:01").lines()[0]
+    == "fits=yes object=quilt leave=none estimate=yes"
+}
+
+test "a group's plan is an estimate only for light that counts by the time it has to leave" {
+  var museum = open_gallery(["ROOM hall 50", "OBJECT fan 9000 5", "OBJECT gown 100 5"])
+  museum.run(["GROUP costume fan gown", "MOVE gown east now"])
+  ask = "FITS costume hall 2027-03-01 2027-03-02"
+  verdict = "fits=no group=costume leave=2027-02-02T12:00-05:00"
+  expect museum.send(ask).lines()[0] == "{verdict} estimate=no limited-by=gown"
+
+  museum.run(["MOVE fan hall now"])
+  expect museum.send(ask).lines()[0] == "{verdict} estimate=yes limited-by=gown"
 }
 
 test "an exhibition is in a known place, and has dates in order and in the future" {

@@ -102,6 +102,27 @@ pub fn Itinerary.plan(edit self, state: State, place: Place, period: Period) {
   if period.length() > 0 { @stays.push(Stay { period, place, lit_by }) }
 }
 
+// The parts of a period that the object spends out of storage, in order.
+pub fn Itinerary.out_of_storage(self, period: Period) -> List<Period> {
+  // **Plans.** Every minute out of storage is judged, and no other.
+  claim every minute: Minute {
+    is_out = any stay in @stays { stay.period.has(minute) and stay.place is not :storage }
+    is_listed = any outing in result { outing.has(minute) }
+    is_listed == (is_out and period.has(minute))
+  }
+
+  claim every i in 1..result.size { result[i - 1].end <= result[i].start }
+
+  var outings = List<Period>()
+  first = @stays.partition_point(stay => stay.period.end <= period.start)
+  for stay in @stays[first..] {
+    overlap = stay.period.overlap(period) else break
+    if stay.place is not :storage { outings.push(overlap) }
+  }
+
+  outings
+}
+
 // The parts of a period that the object spends in the light, each with its room.
 fn Itinerary.lit_during(self, period: Period) -> List<Span<Name>> {
   claim every minute: Minute {

@@ -192,13 +192,20 @@ pub data Plan { venue: Int, stored_from: Int, opening: Int, closing: Int }
 pub data Outlook { name: Text, leave: Int? = none, is_estimate: Bool = false }
 
 fn Exhibit.planned_place(self, plan: Plan, minute: Int) -> Int {
-  if minute < plan.stored_from { @place } else if minute < plan.opening { storage } else { plan.venue }
+  if minute < plan.stored_from {
+    @place
+  } else if minute < plan.opening {
+    storage
+  } else {
+    plan.venue
+  }
 }
 
 // Follows a plan as far as the first minute out of storage that exceeds the allowance.
 fn Exhibit.follow(self, plan: Plan) -> Outlook {
   var series = copy @past, is_estimate = false
-  var total = series.sum(light => light.lux), estimates = series.count(light => not light.is_measured)
+  var total = series.sum(light => light.lux)
+  var estimates = series.count(light => not light.is_measured)
   for minute in @now..plan.closing {
     place = @planned_place(plan, minute)
     (light, expiring) = (@expected(place, minute), series[minute - @now])

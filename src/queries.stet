@@ -102,7 +102,7 @@ fn list_due(edit survey: Survey, deadline: Minute) -> List<Text> {
 fn check_fit(edit survey: Survey, display: Name, exhibition: Exhibition) -> List<Text> {
   members = survey.state.objects_named(display)
   fits = members.map(member => forecast.fit(edit survey, member, exhibition))
-  outlook = forecast.together(fits.map(fit => fit.outlook))
+  outlook = forecast.fit_together(edit survey, fits.map(fit => fit.outlook), exhibition)
 
   var lines: List<Text> = [
     "fits={yes_or_no(outlook.leave_at is none)} {describe(survey, display, outlook)}",
