@@ -1,3 +1,4 @@
+import zone { Zone }
 import ./helpers { Museum }
 
 const monday_at_ten = 10
@@ -65,4 +66,55 @@ test "the pattern keeps to local hours after the clocks change" {
   levels = pattern_of(museum).project(Period(start, start + 80), museum.clock)
   expect levels.map(level => (level.period.length(), Int(level.value.lux)))
     == [(15, 200), (60, 46), (5, 200)]
+}
+
+// ## Outages that go on
+
+// For 29 days, the only sensor has sent 20 lux in the first `heard` of every `cycle` five minutes.
+// The quilt has just gone up, and the clocks don't change.
+fn gallery_heard(heard: Int, cycle: Int) -> Museum {
+  var museum = Museum(["ROOM east 200", "SENSOR e1 east 2027-01-03", "OBJECT quilt 48000 5"])
+  museum.clock.zone = Zone.new_utc()
+  museum.run(["MOVE quilt east now"])
+  for slot in 0..29 * 288 {
+    if slot % cycle < heard {
+      museum.hear("e1", museum.day(-29, and_minutes: slot * 5), 20)
+    }
+  }
+
+  museum
+}
+
+fn Museum.expect_every_hour(edit self, level: Str) {
+  hours = "{level}{",{level}".repeat(23)}"
+  expect @send("PATTERN east").lines().count(line => line.ends_with(" lux={hours}")) == 7
+}
+
+test "a room whose sensor was retired is forecast at its maximum, until it has another" {
+  var museum = gallery_heard(1, cycle: 1)
+  museum.run(["SENSOR e1 east 2027-01-03 {each(museum.day(-7), museum.day(0))}"])
+  expect museum.send("ROTATE quilt") == "object=quilt leave={museum.day(10)} estimate=yes"
+  museum.expect_every_hour("200*")
+
+  museum.run(["SENSOR e2 east now"])
+  expect museum.send("ROTATE quilt") == "object=quilt leave={museum.day(100)} estimate=no"
+  museum.expect_every_hour("20")
+}
+
+test "a room whose sensor reports only hourly is forecast as it's charged" {
+  var museum = gallery_heard(1, cycle: 12)
+  expect museum.send("ROTATE quilt")
+    == "object=quilt leave={museum.day(0, and_minutes: 15_567)} estimate=yes"
+  museum.expect_every_hour("185*")
+}
+
+test "an outage is expected to go on if it took half of the time" {
+  (heard, cycle, level) = each((1, 2, "110*"), (2, 3, "20"))
+  var museum = gallery_heard(heard, cycle)
+  museum.expect_every_hour(level)
+}
+
+test "a day's outage last week is expected to be mended" {
+  var museum = gallery_heard(24 * 288, cycle: 25 * 288)
+  museum.expect_every_hour("20")
 }
