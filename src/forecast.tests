@@ -183,6 +183,46 @@ test "whichever sensors were silent, a forecast has at least the light that was 
   expect museum.send("FITS quilt east 2027-02-01T10:00 2027-02-01T11:00").starts_with("fits=no")
 }
 
+// Each sensor has a habit, which is what it sends from 10:00 to 11:00 on Mondays. They all keep it
+// up for another week, or else they've all been retired.
+test "if an outage goes on, its forecast has at least the light that's then charged" (seed: u64) {
+  var rng = random.new(seed)
+  var museum = Museum(["ROOM east {1 + rng.below(300)}", "OBJECT quilt 0 1"])
+  weeks = ["2027-01-04", "2027-01-11", "2027-01-18", "2027-01-25"]
+  mondays = weeks[rng.below(4)..]
+  retired = if rng.below(3) == 0 { museum.day(-rng.below(6)) } else { "" }
+
+  var habits = List<(Name, Text, Int)>()
+  for i in 0..1 + rng.below(3) {
+    museum.run(["SENSOR e{i} east {mondays[0]} {retired}"])
+    (silence, usual_lux) = (rng.below(12), rng.below(400))
+    for minute in 0..60 by 5 {
+      if rng.below(12) < silence { continue }
+      habits.push(("e{i}", "10:{minute.zero_pad(2)}", usual_lux + rng.below(50)))
+    }
+  }
+
+  for (sensor, time, lux) in habits {
+    for monday in mondays { museum.hear(sensor, "{monday}T{time}", lux) }
+  }
+
+  var later = copy museum
+  later.clock.now += minutes.day
+  if retired.is_empty() {
+    for (sensor, time, lux) in habits { later.hear(sensor, "2027-02-01T{time}", lux) }
+  }
+
+  hour = "2027-02-01T10:00 2027-02-01T11:00"
+  charges = later.send("LIGHT east {hour}")
+  numbers = charges.words().filter_map(word => word.cut('=').1?.to_int())
+  [lux_hours, _, estimated_minutes] = numbers else panic("LIGHT gives three numbers")
+  if estimated_minutes < 30 { return }
+
+  museum.run(["ALLOW quilt {lux_hours - 1} 1"])
+  verdict = museum.send("FITS quilt east {hour}")
+  expect verdict.starts_with("fits=no") and verdict.contains(" estimate=yes")
+}
+
 test "an exhibition can use what will have expired by then" {
   var museum =
     open_gallery(["OBJECT quilt 2400 1", "MOVE quilt east 2027-01-25", "MOVE quilt storage now"])

@@ -97,14 +97,21 @@ fn Model.charged(self, room: Int, minute: Int) -> Light {
   Light { lux: max(lux, latest(@maximums, room, minute, first_maximum)), is_measured: false }
 }
 
+fn Model.has_sensor(self, room: Int, minute: Int) -> Bool {
+  @devices.any(device => device.room == room and device.from <= minute < device.until)
+}
+
 // The light that's expected in each hour of the week.
 fn Model.pattern(self, room: Int) -> List<Light> {
   maximum = latest(@maximums, room, @now, first_maximum)
   var hours = List.filled(168, List<Light>()), sightings = List.filled(168, List<Int>())
+  var in_service = List.filled(168, List<Light>())
   for minute in reverse @now - 4 * one_week..@now {
     if latest(@maximums, room, minute, first_maximum) != maximum { break }
-    hours[hour_of_week(minute)].push(@charged(room, minute))
-    if @seen(room, minute) is some(lux) { sightings[hour_of_week(minute)].push(lux) }
+    (i, light) = (hour_of_week(minute), @charged(room, minute))
+    hours[i].push(light)
+    if @seen(room, minute) is some(lux) { sightings[i].push(lux) }
+    if @has_sensor(room, minute) { in_service[i].push(light) }
   }
 
   List.filled_by(168, i => {
@@ -112,11 +119,17 @@ fn Model.pattern(self, room: Int) -> List<Light> {
     is_measured = hour.any(light => light.is_measured)
     samples = hour.filter(light => light.is_measured == is_measured).map(light => light.lux)
     lux = average(samples) else maximum
-    if average(sightings[i]) is some(seen) and seen > lux {
-      return Light { lux: seen, is_measured: false }
+
+    // Each of these makes the hour an estimate, and at least that bright.
+    var floors = List<Int>()
+    if average(sightings[i]) is some(seen) and seen > lux { floors.push(seen) }
+    if not @has_sensor(room, @now) { floors.push(maximum) }
+    if average(in_service[i].map(light => light.lux)) is some(charged) {
+      outages = in_service[i].count(light => not light.is_measured)
+      if 2 * outages >= in_service[i].size { floors.push(charged) }
     }
 
-    Light { lux, is_measured }
+    Light { lux: max(lux, floors.max() else 0), is_measured: is_measured and floors.is_empty() }
   })
 }
 

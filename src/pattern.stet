@@ -65,6 +65,14 @@ fn first_hour(period: Period, clock: LocalClock) -> Span<Int> {
 }
 
 pub fn learn(state: State, room: Name, clock: LocalClock) -> Pattern {
+  // **No sensors.** While a room has none in service, it's never expected to be below its maximum,
+  // or to be measured.
+  claim if succeeds and not state.sensors_in(room).any(entry => entry.1.is_in_service(clock.now)) {
+    every level in result.hours {
+      level.is_estimate and level.lux >= state.room(room).maximum.value_at(clock.now)
+    }
+  }
+
   // A new maximum means that the room has been relit, so what came before is no guide.
   declared = state.room(room).maximum
   maximum = declared.value_at(clock.now)

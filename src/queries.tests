@@ -132,7 +132,8 @@ test "moves, totals and forecasts agree with a model, over a few crowded days" (
   for room in 0..2 { trial.relight_at_random(room) }
   for sensor in 0..3 {
     from = last_year + trial.rng.below(two_days)
-    until = last_week + trial.rng.below(2 * two_days)
+    retirement = last_week + trial.rng.below(2 * two_days)
+    until = if trial.rng.below(2) == 0 { retirement } else { Int.max_value() }
     trial.install(sensor % 2, from, until)
     for _ in 0..500 {
       (at, lux) = (trial.random_time(), trial.rng.below(150))
