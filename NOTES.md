@@ -3,7 +3,6 @@
 ## Open questions
 SPEC.md is a short brief, so these were decided without its owner.
 
-- **Should a forecast expect an outage to go on?** It doesn't here, as long as some of each hour was measured in the last four weeks. A room whose only sensor was retired last week is forecast at its old 20 lux, with `estimate=no`, while it's being charged its maximum of 200. So is one whose sensor reports only hourly. The alternative is to forecast the charges, which is safer, but then one bad day would shorten exhibitions.
 - **Can a retired sensor go back into service?** Not here, since a sensor has one pair of dates, so it needs a new name. `SENSOR` with its old name and a later start is taken as a correction. Its earlier readings then stop counting, with no warning, until the dates are put back. The alternative is several periods for each sensor.
 
 ## Rules that must always hold
@@ -15,6 +14,7 @@ SPEC.md is a short brief, so these were decided without its owner.
 6. Nothing that the server has confirmed is lost, and a reading or a move that's sent twice counts once.
 7. Only staff can see or change the records, and only the museum's sensors can add readings.
 8. Whichever sensors were silent, no hour of the weekly pattern is dimmer than the average of the brightest readings that were heard in it.
+9. A room with no sensor in service is never forecast below its maximum, or as measured.
 
 ## Other rules
 - An allowance is for a rolling window: so many lux-hours in any N years, with no date on which it's renewed.

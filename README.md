@@ -41,6 +41,10 @@ The reply is `OK name unix-seconds` once the reading is on disk, or `ERR …`. A
 - **A room** is charged the brightest reading of each five minutes by the clock. If any of its sensors is silent for those five minutes, or it has none, it's charged its declared maximum, or what another sensor measured if that's more. That's marked as an estimate until the missing reading turns up.
 - **An object** is charged its room's light, to the minute. `storage` is dark, and so is a covered case. Its allowance is for any stretch of so many years.
 - **The future** follows the room's weekly pattern, which is the average that was measured in each local hour of the week over the last four weeks. An hour that wasn't measured is charged as an outage. What the other sensors saw while one was silent can raise an hour, which is then an estimate, but can't lower it. Forecasts look ten years ahead, and take cases to be uncovered.
+- **An outage is expected to go on** in two cases. Each makes an hour of the pattern an estimate, and neither lowers it or changes a past charge.
+  - While a room has no sensor in service, every hour is at least its present maximum.
+  - Of the minutes that an hour is learned from, take those with a sensor in service. If half or more of them were outages, the hour is at least the average that they were all charged, rounded up.
+- **A shorter outage is expected to be mended.** The forecast keeps to what was measured, so until the sensor is mended, objects may be charged more than was forecast.
 
 ## Requests
 A connection begins with `LOGIN token`. A request is one line of words. Its reply is any number of lines of `key=value` and then `OK`, or else one line, `ERR word: explanation`. After `ERR down` or no reply, a write may have been saved, and it's safe to send it again if its time is written out, and not `now`. After any other `ERR`, nothing has changed.
@@ -102,13 +106,14 @@ The proofs take Stet's libraries on trust, to check a token or a signature, and 
 - Each past minute of an object is in exactly one stay. That has the right place, and is lit by that place's room unless it's storage or a covered case.
 - Each past minute of a room is charged once, at no less than any sensor then in service reported for those five minutes. It's an estimate exactly when one of them was silent or there was none, and is then no less than the maximum declared for that minute. Nothing more is charged.
 - Adding up those charges gives the exact total, estimated light and estimated minutes. Adding up the days and stays of a longer period, with sums that are remembered during a request, is only tested.
-- Given an hour's sums over the last four weeks, the weekly pattern is no dimmer than the average that the sensors saw, even while some were silent. It's an estimate unless it's the average of the minutes in which all were heard. Adding up those sums is only tested.
+- Given an hour's sums over the last four weeks, the weekly pattern is no dimmer than the average that the sensors saw, even while some were silent. If half or more of the minutes with a sensor in service were outages, it's no dimmer than the average charged for all of those minutes, and is an estimate. It's also an estimate unless it's the average of the minutes in which all were heard. Adding up those sums is only tested, and so is that an hour is raised no further.
+- While a room has no sensor in service, every hour of its pattern is an estimate, and at least its present maximum. Carrying the pattern into a forecast is only tested.
 - Given a plan's stays, the minutes that are picked to be judged are exactly those out of storage, in order. Laying out those stays is only tested.
 - Given the light of each minute, the time to leave is the first minute that would overspend. Working out that light, and finding the day to look in, are only tested.
 - Given its members' forecasts, a group's time is the earliest, the member that's named has that time, and it's an estimate if any of theirs is. That `FITS` then leaves out the estimates after that time is only tested.
 
 ## What's only tested
-The rest of the weekly pattern, the marking of a forecast as an estimate, and the wording of replies aren't proved. Whole replies to `MOVE`, `RETRACT MOVE`, `STATUS`, `ROTATE`, `DUE` and `FITS` are compared with a minute-by-minute model, on random histories of two objects. Its forecasts are for each alone and both as a group. They have allowances of one to five years, look ten years ahead, and cross Toronto's changes of the clocks. Apart from the model, random outages show that a forecast has at least the light that was seen. Random plans are also carried out, to show that an object first overspends out of storage just when `FITS` said.
+The rest of the weekly pattern, the marking of a forecast as an estimate, and the wording of replies aren't proved. Whole replies to `MOVE`, `RETRACT MOVE`, `STATUS`, `ROTATE`, `DUE` and `FITS` are compared with a minute-by-minute model, on random histories of two objects. Its forecasts are for each alone and both as a group. They have allowances of one to five years, look ten years ahead, and cross Toronto's changes of the clocks. Apart from the model, random outages show that a forecast has at least the light that was seen, and at least what a lasting outage goes on to be charged. Random plans are also carried out, to show that an object first overspends out of storage just when `FITS` said.
 
 Simulated crashes, power failures, disk faults and races show that confirmed writes are kept, that repeats count once and that a group's move is saved whole or not at all. Each quota is tested at its edge, and each rule about writes is broken on purpose. Parsing has examples. Arithmetic is checked as it runs.
 

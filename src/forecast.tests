@@ -65,7 +65,7 @@ test "an outage marks the forecast even if it's charged nothing" {
 }
 
 test "an hour that wasn't measured marks the forecast only if the object would reach it" {
-  var museum = Museum(["ROOM east 60", "SENSOR e1 east 2027-01-01", "OBJECT quilt 59 5"])
+  var museum = Museum(["ROOM east 60", "SENSOR e1 east 2027-01-25", "OBJECT quilt 59 5"])
   museum.shine("e1", "2027-01-25T00:00", "2027-01-25T01:00", 60)
   museum.run(["MOVE quilt east now"])
   expect museum.send("ROTATE quilt") == "object=quilt leave=2027-02-01T00:59-05:00 estimate=no"

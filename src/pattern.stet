@@ -29,32 +29,43 @@ fn Average.lux(self) -> Lux? {
   if @minutes == 0 { none } else { @lux_minutes.ceil_div(@minutes) }
 }
 
-// One hour of the week, over the weeks that are remembered. Each minute is either `measured` or
-// `estimated`. It's also `seen` if any sensor was heard, at the brightest reading.
+// One hour of the week, over the weeks that are remembered. A minute is `monitored` if a sensor was
+// in service, and `measured` too if all were heard. Both have what it was charged. It's `seen` if
+// any sensor was heard, at the brightest reading.
 type Hour {
+  monitored: Average = Average {},
   measured: Average = Average {},
-  estimated: Average = Average {},
   seen: Average = Average {},
 }
 
 fn Hour.add(edit self, level: Level, period: Period) {
-  edit charged = if level.is_estimate { @estimated } else { @measured }
-  charged.add(level.lux, period)
+  if level.has_sensor { @monitored.add(level.lux, period) }
+  if not level.is_estimate { @measured.add(level.lux, period) }
   if level.seen is some(lux) { @seen.add(lux, period) }
 }
 
-fn Hour.expected(self, maximum: Lux) -> Level {
-  // **Silent sensors.** No outage makes an hour dimmer than the average of what was seen in it.
+// `maximum` and `has_sensor` are about the room as it is now.
+fn Hour.expected(self, maximum: Lux, has_sensor: Bool) -> Level {
+  // **Silent sensors.** No outage makes an hour dimmer than the average of what was seen in it, or
+  // of what was measured.
   claim if @seen.minutes > 0 { result.lux * @seen.minutes >= @seen.lux_minutes }
+  claim if @measured.minutes > 0 { result.lux * @measured.minutes >= @measured.lux_minutes }
 
-  // Anything but the average of the minutes in which every sensor was heard is an estimate.
-  claim result.is_estimate == (@measured.lux() != result.lux)
+  // **Lasting outages.** If they took half of the time, the charges are expected to go on.
+  spec outage_minutes = @monitored.minutes - @measured.minutes
+  spec is_half_out = 0 < @monitored.minutes <= 2 * outage_minutes
+  claim if is_half_out { result.lux * @monitored.minutes >= @monitored.lux_minutes }
 
-  // An outage's charge says nothing about a room's habits, so it's used only for want of better.
+  // Anything but the average of the minutes in which every sensor was heard is an estimate too.
+  claim result.is_estimate == (not has_sensor or is_half_out or @measured.lux() != result.lux)
+
+  // A shorter outage is expected to be mended, and its charge says nothing about a room's habits.
   measured = @measured.lux()
-  usual = measured else @estimated.lux() else maximum
-  lux = max(usual, @seen.lux() else 0)
-  Level { lux, is_estimate: measured != lux }
+  var lux = max(measured else maximum, @seen.lux() else 0)
+  is_lasting = @monitored.minutes > 0 and 2 * @measured.minutes <= @monitored.minutes
+  if is_lasting and @monitored.lux() is some(charged) { lux = max(lux, charged) }
+  if not has_sensor { lux = max(lux, maximum) }
+  Level { lux, is_estimate: not has_sensor or is_lasting or measured != lux }
 }
 
 // The hour of the week in which a period starts, and as much of the period as is in that hour.
@@ -91,7 +102,8 @@ pub fn learn(state: State, room: Name, clock: LocalClock) -> Pattern {
     }
   }
 
-  Pattern { hours: hours.map(hour => hour.expected(maximum)) }
+  has_sensor = state.sensors_in(room).any(entry => entry.1.is_in_service(clock.now))
+  Pattern { hours: hours.map(hour => hour.expected(maximum, has_sensor)) }
 }
 
 // The light that's expected throughout a period.

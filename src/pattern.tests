@@ -5,7 +5,7 @@ const monday_at_ten = 10
 
 // January 18 and 25 are Mondays. The sensor is silent at all other times.
 fn gallery_heard_twice() -> Museum {
-  var museum = Museum(["ROOM east 200", "SENSOR e1 east 2026-01-01"])
+  var museum = Museum(["ROOM east 200", "SENSOR e1 east 2027-01-18"])
   museum.shine("e1", "2027-01-18T10:00", "2027-01-18T11:00", 40)
   museum.shine("e1", "2027-01-25T10:00", "2027-01-25T11:00", 51)
   museum
@@ -22,7 +22,8 @@ test "an hour is the average of what was measured, rounded up, or else the maxim
 
 test "readings from more than four weeks ago are left out" {
   var museum = gallery_heard_twice()
-  museum.shine("e1", "2026-12-28T10:00", "2026-12-28T11:00", 190)
+  museum.run(["SENSOR e0 east 2026-01-01 2027-01-01"])
+  museum.shine("e0", "2026-12-28T10:00", "2026-12-28T11:00", 190)
   expect pattern_of(museum).hours[monday_at_ten].lux == 46
 }
 
@@ -43,21 +44,21 @@ test "a dead sensor doesn't hide that another measures more than the maximum" {
 
 test "while one sensor is silent, another can raise a measured hour but not lower it" {
   var museum = gallery_heard_twice()
-  museum.run(["SENSOR e2 east 2027-01-20"])
+  museum.run(["SENSOR e2 east 2027-01-25T10:30"])
   expect pattern_of(museum).hours[monday_at_ten] == Level { lux: 46, is_estimate: true }
 
-  // Now the Monday on which both were heard is the brighter one.
-  museum.run(["SENSOR e2 east 2026-01-01 2027-01-20"])
-  expect pattern_of(museum).hours[monday_at_ten] == Level { lux: 51, is_estimate: false }
+  // Now the silent half hour is on the dimmer Monday.
+  museum.run(["SENSOR e2 east 2027-01-18 2027-01-18T10:30"])
+  expect pattern_of(museum).hours[monday_at_ten] == Level { lux: 48, is_estimate: false }
 }
 
-test "the time before a room had sensors counts alike in every hour" {
+test "the time before a room had sensors dilutes no hour of an outage" {
   var museum = Museum(["ROOM east 100", "SENSOR e1 east 2027-01-18", "SENSOR e2 east 2027-01-18"])
   museum.shine("e1", "2027-01-18", "2027-01-25", 0)
   museum.shine("e1", "2027-01-25", "now", 180)
 
-  // The four weeks were charged 100, 100, 100 and 180. What was seen averages only 90.
-  for level in pattern_of(museum).hours { expect level == Level { lux: 120, is_estimate: true } }
+  // The two weeks with sensors were charged 100 and 180. What was seen averages only 90.
+  for level in pattern_of(museum).hours { expect level == Level { lux: 140, is_estimate: true } }
 }
 
 test "the pattern keeps to local hours after the clocks change" {
@@ -117,4 +118,21 @@ test "an outage is expected to go on if it took half of the time" {
 test "a day's outage last week is expected to be mended" {
   var museum = gallery_heard(24 * 288, cycle: 25 * 288)
   museum.expect_every_hour("20")
+}
+
+test "an outage that took a minute less than half of the time is expected to be mended" {
+  var museum = gallery_heard_twice()
+  museum.run(["SENSOR e1 east 2027-01-04T10:01"])
+  expect pattern_of(museum).hours[monday_at_ten] == Level { lux: 46, is_estimate: false }
+
+  // The four Mondays were charged 200, 200, 40 and 51.
+  museum.run(["SENSOR e1 east 2026-01-01"])
+  expect pattern_of(museum).hours[monday_at_ten] == Level { lux: 123, is_estimate: true }
+}
+
+test "an outage that goes on doesn't lower an hour that was measured above the maximum" {
+  var museum = gallery_heard_twice()
+  museum.run(["MAXIMUM east 30 2026-01-01"])
+  museum.run([each("SENSOR e1 east 2026-01-01", "SENSOR e1 east 2027-01-18 now")])
+  expect pattern_of(museum).hours[monday_at_ten] == Level { lux: 46, is_estimate: true }
 }
