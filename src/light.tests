@@ -46,6 +46,23 @@ test "readings outside a sensor's corrected dates are disregarded, but not lost"
   expect museum.send(ask_for_an_hour) == "lux-hours=50 estimated=0 estimated-minutes=0"
 }
 
+test "a retired sensor can't go back into service, and keeps its readings" {
+  var museum = Museum(["ROOM west 20", "SENSOR w1 west 2026-12-01 2026-12-02"])
+  museum.shine("w1", "2026-12-01", "2026-12-02", 500)
+  refusal = museum.refusal("SENSOR w1 west {each("2026-12-20", "2026-12-02", "2026-12-20 now")}")
+  expect museum.send("LIGHT west 2026-12-01 2026-12-02")
+    == "lux-hours=12000 estimated=0 estimated-minutes=0"
+  expect refusal == "ERR conflict: w1 was retired, so it needs a new name to go back into service"
+  expect museum.refusal("SENSOR w1 west 2026-12-01") is none
+}
+
+test "a sensor that was retired as it was installed can be sent twice" {
+  var museum = Museum(["ROOM west 20"])
+  for _ in 0..2 {
+    expect museum.refusal("SENSOR w2 west 2026-12-05 2026-12-05") is none
+  }
+}
+
 test "a bad reading counts until its whole five minutes are outside the sensor's dates" {
   var museum = lit_gallery()
   museum.hear("e1", "2027-01-05T10:34", 6_050)
