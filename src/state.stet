@@ -78,6 +78,9 @@ pub State is saved_state.Stored {
 
     kept_sensors = tx.keeps_rule("a sensor stays in its room", keeps_sensors(before, after))
     proved require kept_sensors
+    kept_service =
+      tx.keeps_rule("a retired sensor doesn't start again", keeps_service(before, after))
+    proved require kept_service
     kept_readings = tx.keeps_rule("no reading is lost or dimmed", keeps_readings(before, after))
     proved require kept_readings
 

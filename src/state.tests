@@ -14,6 +14,7 @@ fn broken_by(make_edit: fn(edit State) fails Refusal) -> Text? {
     "CASE drawer east",
     "COVER drawer 2027-01-01T00:00Z",
     "SENSOR e1 east 2027-01-01T00:00Z",
+    "SENSOR w1 west 2026-12-01 2027-01-01T00:00Z",
     "OBJECT quilt 50000 5",
     "MOVE quilt east 2027-01-01T00:00Z",
     "GROUP bed quilt",
@@ -63,6 +64,12 @@ test "a sensor can't be removed or moved" {
   moved = Sensor { room: "west", installed: new_year, retired: none }
   expect broken_by(state => state.sensors.remove("e1")) == rule
   expect broken_by(state => state.sensors.put("e1", moved)) == rule
+}
+
+test "a retired sensor can't be given a start at its retirement or later" {
+  returned = Sensor { room: "west", installed: new_year + each(0, 1), retired: none }
+  expect broken_by(state => state.sensors.put("w1", returned))
+    == "a retired sensor doesn't start again"
 }
 
 test "a reading can't be removed, blanked or dimmed" {

@@ -31,6 +31,15 @@ fn keeps_sensors(before: State, after: State) -> Bool {
   })
 }
 
+// A sensor has one pair of dates, so a second period of service would hide the first's readings.
+fn keeps_service(before: State, after: State) -> Bool {
+  after.sensors.all_changes(before.sensors, (_, old_row, new_row) => {
+    was = old_row else return true
+    retired = was.retired else return true
+    new_row is some(sensor) and (sensor.installed == was.installed or sensor.installed < retired)
+  })
+}
+
 fn keeps_readings(before: State, after: State) -> Bool {
   after.readings.all_changes(before.readings, (_, old_row, new_row) => {
     was = old_row else return true
