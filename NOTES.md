@@ -1,9 +1,7 @@
 # Notes
 
 ## Open questions
-SPEC.md is a short brief, so these were decided without its owner.
-
-- **Can a retired sensor go back into service?** Not here, since a sensor has one pair of dates, so it needs a new name. `SENSOR` with its old name and a later start is taken as a correction. Its earlier readings then stop counting, with no warning, until the dates are put back. The alternative is several periods for each sensor.
+- **For a group, how far does the `estimate` of `FITS` look?** It stops at the group's `leave` here, since the owner's rule is "up to and including `leave`". `ROTATE` and `DUE` look as far as each member's own time, so they can say `estimate=yes` where `FITS` says `no`. The alternative is for `FITS` to do the same.
 
 ## Rules that must always hold
 1. An object is in one place at a time.
@@ -15,6 +13,7 @@ SPEC.md is a short brief, so these were decided without its owner.
 7. Only staff can see or change the records, and only the museum's sensors can add readings.
 8. Whichever sensors were silent, no hour of the weekly pattern is dimmer than the average of the brightest readings that were heard in it.
 9. A room with no sensor in service is never forecast below its maximum, or as measured.
+10. A sensor that's refused a return to service keeps its dates, and every charge is as before.
 
 ## Other rules
 - An allowance is for a rolling window: so many lux-hours in any N years, with no date on which it's renewed.
@@ -29,6 +28,7 @@ SPEC.md is a short brief, so these were decided without its owner.
 - A room's first maximum holds for all earlier times. To correct it, declare another for 1970-01-01.
 - A change of maximum starts the room's weekly pattern afresh.
 - A case or a sensor stays in its room, so one that's moved takes a new name. Only groups can be removed.
+- Only the retirement that's on record stops a sensor from starting again. Once that has been undone, a later start is a correction like any other.
 - A reading can't be taken back, and a sensor's dates cut off its readings only to five minutes. A reading stands for its five minutes by the clock, as far as those are within the dates. So to disregard a sensor that went wrong at 10:34, retire it at 10:30.
 - An object is in one group at most. A group's move, even a backdated one, applies to its present members, whenever they joined, and to all of them or none.
 - A member can be moved on its own, and doesn't limit its group while it's in storage. `FITS` with a member's name asks about showing it alone.

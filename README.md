@@ -37,6 +37,8 @@ A sensor sends `name unix-seconds lux signature` about once a minute, day and ni
 
 The reply is `OK name unix-seconds` once the reading is on disk, or `ERR …`. A datagram with a bad signature gets none. Readings may be repeated, and may come late and in any order, so a sensor can resend until it's acknowledged.
 
+**Readings outside a sensor's corrected dates stop counting,** with no warning, until the dates are put back. A retired sensor needs a new name to go back into service, so a `SENSOR` that changes its start to its retirement or later gets `ERR conflict`. Any other change of dates is a correction. To undo a retirement, send the same start with no `until`.
+
 ## How light is counted
 - **A room** is charged the brightest reading of each five minutes by the clock. If any of its sensors is silent for those five minutes, or it has none, it's charged its declared maximum, or what another sensor measured if that's more. That's marked as an estimate until the missing reading turns up.
 - **An object** is charged its room's light, to the minute. `storage` is dark, and so is a covered case. Its allowance is for any stretch of so many years.
@@ -92,6 +94,7 @@ The proofs take Stet's libraries on trust, to check a token or a signature, and 
 
 **Every write,** including any that's added later, keeps these rules. They're also checked before each save.
 - No room, case, sensor or object is removed, and no case or sensor changes rooms. No reading is lost or dimmed.
+- A retired sensor's start isn't changed to its retirement or later.
 - No move, covering or maximum is altered. A write adds or retracts at most one for each existing object, case or room.
 - No quota is exceeded, and no name is given to two places, or to an object and a group.
 
@@ -99,6 +102,7 @@ The proofs take Stet's libraries on trust, to check a token or a signature, and 
 - A move is recorded for the object, or for every member of the group, and for no other. A retraction removes that report and keeps the rest. A report that's sent twice counts once.
 - A reading is taken exactly when it's within its sensor's dates, once it has been parsed and isn't in the future. Its five minutes keep the brighter of it and what they had, and nothing else changes.
 - Neither gets `OK` unless the store has said that it's saved.
+- A sensor's dates can be changed in any way but for a new start at its retirement or later. A `SENSOR` that's refused changes no record.
 - A report about a known object, case or room is refused only if it contradicts another, or is over the quota. That whole commands are accepted when they're valid is only tested.
 
 **Light and forecasts.** Each of these is about one step. That the requests pass the right values from step to step is only tested.

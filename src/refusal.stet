@@ -11,6 +11,7 @@ pub type Refusal =
   | conflict(name: Name)
   | not_reported(name: Name)
   | grouped(object: Name, group: Name)
+  | retired(sensor: Name)
   | full(what: Text)
 
 // A word for programs to match, and then an explanation for people.
@@ -25,6 +26,8 @@ pub fn Refusal.reply(self) -> Text {
     :conflict(name) => "ERR conflict: {name} has another report for that minute, so retract it"
     :not_reported(name) => "ERR missing: {name} has no report for that minute"
     :grouped(object, group) => "ERR conflict: {object} is already in the group {group}"
+    :retired(sensor) =>
+      "ERR conflict: {sensor} was retired, so it needs a new name to go back into service"
     :full(what) => "ERR full: there's no room for more {what}"
   }
 }

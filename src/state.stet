@@ -177,11 +177,26 @@ pub fn State.sensors_in(self, room: Name) -> List<(Name, Sensor)> {
   @sensors.all_with_key(it => it.room, room).to_list()
 }
 
-// Adds a sensor, or changes its dates.
+// Adds a sensor, or corrects its dates.
 pub fn State.set_sensor(edit self, name: Name, sensor: Sensor) {
+  // A sensor that's refused keeps its dates, and every charge is as before.
+  claim if fails { identical(self, old self) }
+
+  // Every change of dates is a correction, except a new start at or after the retirement.
+  claim if (old self).sensor_row(name) is some(known) and known.room == sensor.room {
+    starts_again = sensor.installed != known.installed
+      and known.retired is some(retired)
+      and retired <= sensor.installed
+    succeeds == (@rooms.has(sensor.room) and not starts_again)
+  }
+
   _ = @room(sensor.room)
   if @sensors.get(name) is some(known) {
     if known.room != sensor.room { fail Refusal.exists(name) }
+    has_new_start = sensor.installed != known.installed
+    if has_new_start and known.retired is some(retired) and sensor.installed >= retired {
+      fail Refusal.retired(name)
+    }
   } else if @sensors.count_by(it => it.room, sensor.room) >= max_sensors {
     fail Refusal.full("sensors in {sensor.room}")
   }

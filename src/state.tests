@@ -142,7 +142,7 @@ test "a room has at most 100 sensors, counting retired ones, whose dates can sti
   var museum = Museum(["ROOM east 200", "ROOM west 50"])
   for i in 0..100 { museum.run(["SENSOR e{i} east 2026-01-01 2027-01-01"]) }
   expect museum.send("SENSOR extra east now") fails :full("sensors in east")
-  expect museum.send(each("SENSOR e0 east 2027-01-01", "SENSOR w0 west now")) == ""
+  expect museum.send(each("SENSOR e0 east 2026-12-31T23:59", "SENSOR w0 west now")) == ""
 }
 
 test "a group has at most 200 members" {
