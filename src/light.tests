@@ -76,9 +76,17 @@ test "an outage is charged at the maximum that was declared for that time" {
   var museum = Museum(["ROOM east 200", "MAXIMUM east 100 2027-01-05T10:30"])
   expect museum.send(ask_for_an_hour) == "lux-hours=150 estimated=150 estimated-minutes=60"
   expect museum.send("ROOMS") == "room=east maximum=100"
-  expect museum.send("MAXIMUMS east") == "at=2027-01-05T10:30-05:00 maximum=100"
+  expect museum.send("MAXIMUMS east")
+    == "at=none maximum=200\nat=2027-01-05T10:30-05:00 maximum=100"
   museum.run(["RETRACT MAXIMUM east 2027-01-05T10:30"])
   expect museum.send(ask_for_an_hour) == "lux-hours=200 estimated=200 estimated-minutes=60"
+}
+
+test "a room's maximums begin with the one that it was added with" {
+  var museum = Museum(["ROOM west 20"])
+  expect museum.send("MAXIMUMS west") == "at=none maximum=20"
+  museum.run(["MAXIMUM west 80 2026-12-10"])
+  expect museum.send("MAXIMUMS west") == "at=none maximum=20\nat=2026-12-10T00:00-05:00 maximum=80"
 }
 
 test "an unknown room and a backward period are refused" {
