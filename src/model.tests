@@ -74,6 +74,16 @@ fn latest(reports: [Report], subject: Int, minute: Int, initial: Int) -> Int {
   found.value
 }
 
+// Every maximum that the room has had, oldest first.
+pub fn Model.maximums_reply(self, room: Int) -> Text {
+  var reply = "at=none maximum={first_maximum}"
+  for report in @maximums.sorted_by(report => report.at) {
+    if report.subject == room { reply += "\nat={iso(report.at)} maximum={report.value}" }
+  }
+
+  reply
+}
+
 // The brightest reading from the room's sensors that were in service.
 fn Model.seen(self, room: Int, minute: Int) -> Int? {
   @devices

@@ -49,6 +49,7 @@ fn Trial.relight_at_random(edit self, room: Int) {
 
   for report in mistakes { @museum.run(["RETRACT MAXIMUM p{room} {iso(report.at)}"]) }
   @model.maximums += reports[mistakes.size..]
+  expect @museum.send("MAXIMUMS p{room}") == @model.maximums_reply(room)
 }
 
 fn Trial.check_move(edit self, move: Report) {
