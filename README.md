@@ -79,7 +79,7 @@ A time is `now`, a date (meaning the midnight that begins it), `2027-01-31T14:30
 | `HISTORY object from until` | each stay, and its light |
 | `LIGHT room from until` | a room's total |
 | `PATTERN room` | its lux in each hour of the week, with a `*` on estimates |
-| `ROOMS`, `MAXIMUMS room`, `SENSORS room`, `MOVES object`, `COVERS case` | the records, and when each sensor was last heard |
+| `ROOMS`, `MAXIMUMS room`, `SENSORS room`, `MOVES object`, `COVERS case` | the records, and when each sensor was last heard. `MAXIMUMS` begins with `at=none maximum=N`, for the one that the room was added with |
 
 In a reply, `estimated` is the part of `lux-hours` that wasn't measured, and `estimate=yes` says that a forecast rests on some such light.
 
@@ -117,7 +117,7 @@ The proofs take Stet's libraries on trust, to check a token or a signature, and 
 - Given its members' forecasts, a group's time is the earliest, the member that's named has that time, and it's an estimate if any of theirs is. That `FITS` then leaves out the estimates after that time is only tested.
 
 ## What's only tested
-The rest of the weekly pattern, the marking of a forecast as an estimate, and the wording of replies aren't proved. Whole replies to `MOVE`, `RETRACT MOVE`, `STATUS`, `ROTATE`, `DUE` and `FITS` are compared with a minute-by-minute model, on random histories of two objects. Its forecasts are for each alone and both as a group. They have allowances of one to five years, look ten years ahead, and cross Toronto's changes of the clocks. Apart from the model, random outages show that a forecast has at least the light that was seen, and at least what a lasting outage goes on to be charged. Random plans are also carried out, to show that an object first overspends out of storage just when `FITS` said.
+The rest of the weekly pattern, the marking of a forecast as an estimate, and the wording of replies aren't proved. Whole replies to `MOVE`, `RETRACT MOVE`, `MAXIMUMS`, `STATUS`, `ROTATE`, `DUE` and `FITS` are compared with a minute-by-minute model, on random histories of two objects. Its forecasts are for each alone and both as a group. They have allowances of one to five years, look ten years ahead, and cross Toronto's changes of the clocks. Apart from the model, random outages show that a forecast has at least the light that was seen, and at least what a lasting outage goes on to be charged. Random plans are also carried out, to show that an object first overspends out of storage just when `FITS` said.
 
 Simulated crashes, power failures, disk faults and races show that confirmed writes are kept, that repeats count once and that a group's move is saved whole or not at all. Each quota is tested at its edge, and each rule about writes is broken on purpose. Parsing has examples. Arithmetic is checked as it runs.
 

@@ -17,8 +17,11 @@ pub fn run(state: State, query: Query, clock: LocalClock) -> List<Text> {
   match query {
     :rooms => state.rooms.all()
       .map(row => "room={row.key()} maximum={row.value().maximum.value_at(clock.now)}")
-    :maximums(room) => state.room(room).maximum.changes
-      .map(change => "at={clock.format(change.at)} maximum={change.value}")
+    :maximums(room) => {
+      declared = state.room(room).maximum
+      ["at=none maximum={declared.initial}"]
+        + declared.changes.map(change => "at={clock.format(change.at)} maximum={change.value}")
+    }
     :moves(name) => state.object(name).moves.changes
       .map(move => "at={clock.format(move.at)} place={move.value.label()}")
     :covers(name) => state.case(name).is_covered.changes
