@@ -31,6 +31,7 @@ with Server() as server:
     conservator.ask_all(f"SENSOR s{i} r{room} {iso(NOW - 10 * YEAR)}" for i, room in enumerate(rooms))
     server.report((f"s{i}", at, 40) for at in range(NOW - 10 * YEAR, NOW, DAY) for i in range(len(rooms)))
 
+    conservator.ask_all(f"MAXIMUM r999 {50 + i % 2} {iso(NOW - i * 6000)}" for i in reversed(range(REPORTS)))
     registrar.ask_all(f"{['COVER', 'UNCOVER'][i % 2]} c0 {iso(NOW - i * 6000)}" for i in range(REPORTS))
     registrar.ask_all(f"MOVE o0 c{i % 2} {iso(NOW - i * 6000)}" for i in range(REPORTS))
     registrar.ask("GROUP suite " + " ".join(f"o{i}" for i in range(1, 201)))
@@ -54,6 +55,8 @@ with Server() as server:
         timed(f"STATUS {name}")
         timed(f"ROTATE {name}")
         timed(f"FITS {name} r1 now {iso(NOW + 10 * YEAR)}")
+        timed(f"FITS {name} r1 {iso(NOW + 9 * YEAR)} {iso(NOW + 10 * YEAR)} {iso(NOW + 8 * YEAR)}")
+    assert len(timed("MAXIMUMS r999")) == REPORTS + 1
     assert len(timed("MOVES o0")) == REPORTS
     assert len(timed("COVERS c0")) == REPORTS
     for request in ["HISTORY o0 1970-01-02 now", "LIGHT r0 1970-01-02 now", "PATTERN r0", "SENSORS r0", "ROOMS"]:
