@@ -121,4 +121,4 @@ The rest of the weekly pattern, the marking of a forecast as an estimate, and th
 
 Simulated crashes, power failures, disk faults and races show that confirmed writes are kept, that repeats count once and that a group's move is saved whole or not at all. Each quota is tested at its edge, and each rule about writes is broken on purpose. Parsing has examples. Arithmetic is checked as it runs.
 
-slow/largest.py fills the built server to its quotas, with ten years of daily readings from 199 sensors, and checks that it refuses more. There `DUE` takes about 2 seconds with 5,000 objects on display. With 100,000, it takes about 12 seconds, and the server reaches 900 MB.
+slow/largest.py fills the built server to its quotas, with ten years of daily readings from 199 sensors, and checks that it refuses more. There `DUE` takes about 2 seconds with 5,000 objects on display. With 100,000, it takes about 15 seconds, and the server reaches 900 MB.
