@@ -1,7 +1,8 @@
 # Notes
 
 ## Open questions
-- **For a group, how far does the `estimate` of `FITS` look?** It stops at the group's `leave` here, since the owner's rule is "up to and including `leave`". `ROTATE` and `DUE` look as far as each member's own time, so they can say `estimate=yes` where `FITS` says `no`. The alternative is for `FITS` to do the same.
+- **Do a stored object's bookings mark `ROTATE` as an estimate?** They don't here, since nothing is considered for an object that doesn't have to leave. So it gets `leave=none estimate=no`, and doesn't mark its group's answer. The alternative is `estimate=yes` whenever an unopened booking expects estimated light.
+- **Should `FITS` name an earlier show that overspends by itself?** A booked minute that overspends is `leave`, with no `for`, like any other that overspends. So a booking that has stopped fitting refuses every later plan, and only `BOOKINGS` says which it is. The alternative is to end that line with its `for=show`.
 
 ## Rules that must always hold
 1. An object is in one place at a time.
@@ -14,12 +15,18 @@
 8. Whichever sensors were silent, no hour of the weekly pattern is dimmer than the average of the brightest readings that were heard in it.
 9. A room with no sensor in service is never forecast below its maximum, or as measured.
 10. A sensor that's refused a return to service keeps its dates, and every charge is as before.
+11. No object is booked for two places at once, and accepting a booking never makes another stop fitting.
+12. An object that leaves when `ROTATE` says, and comes out again only for its unopened bookings, still has the light for each that fitted, if the rooms keep to their patterns.
+13. A refused `BOOK` changes nothing, and no booking changes what an object has been charged.
 
 ## Other rules
 - An allowance is for a rolling window: so many lux-hours in any N years, with no date on which it's renewed.
 - One silent sensor is an outage, even if the room's others are heard.
 - A cover lets no light through, so a filter or a sheer cover shouldn't be reported as one.
-- Asking `FITS` reserves nothing. Two plans for one object can each fit when together they don't.
+- Only `BOOK` reserves light. Two plans for one object can each get a yes from `FITS` until one is booked.
+- A booking has opened from the minute of its `from`. The part that has passed counts as the moves say, and not as it was booked.
+- A `BOOK` is an exact repeat if every object that it names already has that show, place and dates, even if its `stored-from` has since passed. Otherwise every member is judged, and a `from` that has passed must be the one that each of them has.
+- A report, a reading or a change of allowance that arrives while a `BOOK` is being judged counts as coming just after it.
 - A year is 365¼ days. Times are kept to the minute, and seconds are dropped.
 - Exposure is shown rounded up to a lux-hour, and what remains rounded down. What remains is negative for an object that has had too much.
 - Records are of the past, so a move, a covering, a maximum or a sensor can't be dated in the future. A reading may be a minute ahead of the server's clock.
@@ -32,8 +39,8 @@
 - A reading can't be taken back, and a sensor's dates cut off its readings only to five minutes. A reading stands for its five minutes by the clock, as far as those are within the dates. So to disregard a sensor that went wrong at 10:34, retire it at 10:30.
 - An object is in one group at most. A group's move, even a backdated one, applies to its present members, whenever they joined, and to all of them or none.
 - A member can be moved on its own, and doesn't limit its group while it's in storage. `FITS` with a member's name asks about showing it alone.
-- A group's forecast is marked as an estimate if any member's own would be, even one that doesn't limit it. For `FITS`, that goes only as far as the group's `leave`.
+- A group's forecast is marked as an estimate if any member's own would be, even one that doesn't limit it. For `FITS`, the judged minutes behind that stop at the group's `leave`, but all of its members' bookings count.
 - A minute overspends if the object is over its allowance at that minute's end. Estimated light that expires during the minute still marks the forecast.
 - Objects and groups share one set of names, and rooms and cases another. A name is up to 64 ASCII letters, digits, dots, dashes and underscores, and its case matters.
-- The quotas are 1,000 rooms, 100,000 cases, 100,000 objects, 100 sensors in a room (counting retired ones), 200 objects in a group, and 50,000 reports about any one object, case or room. A report can still be repeated or retracted at that limit. Light is at most 200,000 lux, and an allowance is for 1 to 100 years.
+- The quotas are 1,000 rooms, 100,000 cases, 100,000 objects, 100 sensors in a room (counting retired ones), 200 objects in a group, 20 bookings of an object, and 50,000 reports about any one object, case or room. A report can still be repeated or retracted at that limit. Light is at most 200,000 lux, and an allowance is for 1 to 100 years.
 - A connection that's silent for 15 minutes is closed.
