@@ -12,6 +12,7 @@ pub type Refusal =
   | not_reported(name: Name)
   | grouped(object: Name, group: Name)
   | retired(sensor: Name)
+  | booked(object: Name, show: Name)
   | full(what: Text)
 
 // A word for programs to match, and then an explanation for people.
@@ -28,6 +29,7 @@ pub fn Refusal.reply(self) -> Text {
     :grouped(object, group) => "ERR conflict: {object} is already in the group {group}"
     :retired(sensor) =>
       "ERR conflict: {sensor} was retired, so it needs a new name to go back into service"
+    :booked(object, show) => "ERR conflict: {object} is booked for {show} at that time"
     :full(what) => "ERR full: there's no room for more {what}"
   }
 }
