@@ -2,6 +2,7 @@
 part command_effects
 
 import ./minutes { Minute, Period }
+import ./proposal { Approval, Outdated }
 import ./protocol { Command }
 import ./state { Case, Object, Place, Room, State, max_reports }
 import ./units { Lux, Name }
@@ -38,11 +39,17 @@ pub inline fn run(edit state: State, command: Command, now: Minute) -> List<Revi
     :set_allowance(name, allowance) => state.set_allowance(name, allowance)
     :add_group(name, members) => state.add_group(name, members)
     :remove_group(name) => state.remove_group(name)
+    :book(approval) => book(edit state, approval, now)
     :move(name, place, at) => return change_moves(edit state, name, at, state.place(place), now)
     :retract_move(name, at) => return change_moves(edit state, name, at, none, now)
   }
 
   []
+}
+
+fn book(edit state: State, approval: Approval, now: Minute) {
+  if not approval.is_current(state, now) { fail Outdated {} }
+  for object, _ in approval.schedules { state.book(object, approval.booking, now) }
 }
 
 // Records the move of an object or a whole group, or retracts it if there's no destination.

@@ -3,6 +3,7 @@ import ./allowance { Allowance }
 import ./dose { Dose, LuxMinutes }
 import ./itinerary { Itinerary }
 import ./minutes { Minute, Period }
+import ./schedule { Schedule }
 import ./state { Object, State }
 import ./survey { Survey }
 import ./units { Lux, Name }
@@ -16,7 +17,8 @@ pub const horizon = 10 * minutes.year
 pub data Forecast { object: Name, leave_at: Minute?, is_estimate: Bool }
 
 // Until `stored_from`, an object stays where it is now. It then rests until the exhibition opens.
-pub data Exhibition { place: Name, period: Period, stored_from: Minute }
+// It's judged without any booking for the show that it `replaces`.
+pub data Exhibition { place: Name, period: Period, stored_from: Minute, replaces: Name? = none }
   where stored_from <= period.start
 
 // `available` is the lux-hours that will remain at the opening, and `needed` is for the whole run.
@@ -71,6 +73,7 @@ pub fn fit(edit survey: Survey, name: Name, exhibition: Exhibition) -> Fit {
   object = survey.state.object(name)
   period = exhibition.period
   route = exhibition.route(survey.state, object, now)
+  exhibition.other_shows(survey.state, name, now).check_free(name, period)
 
   used = route.dose(edit survey, object.allowance.window(period.start))
   Fit {
@@ -95,6 +98,11 @@ pub fn fit_together(edit survey: Survey, members: [Forecast], exhibition: Exhibi
   })
 
   Forecast { ..joint, is_estimate }
+}
+
+fn Exhibition.other_shows(self, state: State, object: Name, now: Minute) -> Schedule {
+  booked = state.schedule(object, now)
+  if @replaces is some(show) { booked.without(show) } else { booked }
 }
 
 // Where an object has been while its light still counts, and where it will be until the closing.

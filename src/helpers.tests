@@ -3,6 +3,7 @@ import zone
 import ./commands
 import ./local_clock { LocalClock }
 import ./minutes
+import ./proposal { Outdated }
 import ./protocol
 import ./queries
 import ./readings { Reading }
@@ -28,17 +29,19 @@ pub fn Museum.new(setup: [Str]) -> Museum {
 
 // Returns the reply without its `OK`.
 pub fn Museum.send(edit self, line: Str) -> Text {
+  command: protocol.Command = match protocol.parse(line, @clock) {
+    :query(query) => return queries.run(@state, query, @clock).join("\n")
+    :command(parsed) => parsed
+    :proposal(proposal) => :book(proposal.approve(@state, @clock))
+  }
+
   var draft = copy @state
-  lines = match protocol.parse(line, @clock) {
-    :command(command) => {
-      revisions = commands.run(edit draft, command, @clock.now)
-      queries.recalculate(draft, revisions, @clock)
-    }
-    :query(query) => queries.run(draft, query, @clock)
+  revisions = commands.run(edit draft, command, @clock.now) catch Outdated(_) {
+    panic("nothing has changed since the approval")
   }
 
   @state = draft
-  lines.join("\n")
+  queries.recalculate(@state, revisions, @clock).join("\n")
 }
 
 // Returns the `ERR` line, or none if the request is accepted.
@@ -48,7 +51,36 @@ pub fn Museum.refusal(edit self, line: Str) -> Text? {
 }
 
 pub fn Museum.run(edit self, lines: [Str]) {
-  for line in lines { _ = @send(line) }
+  for line in lines { _ = @send(@with_times(line)) }
+}
+
+// Returns the reply or the `ERR` line. In the request and in the reply, `d4` is four days of 24
+// hours after the museum was made, and `d4+90` is 90 minutes later.
+pub fn Museum.ask(edit self, line: Str) -> Text {
+  reply = @send(@with_times(line)) catch refusal { refusal.reply() }
+  reply.lines().map(fields => fields.words().map(field => @with_days(field)).join(" ")).join("\n")
+}
+
+pub fn Museum.go_to(edit self, time: Str) { @clock.now = @clock.parse(@with_times(time)) }
+
+const day_zero = 30_024_300  // 2027-02-01T00:00-05:00
+
+fn parse_days(word: Str) -> Int? {
+  (days, extra) = (try word.strip_prefix("d")).cut('+')
+  day_zero + (try days.to_int()) * minutes.day + (try (extra else "0").to_int())
+}
+
+fn Museum.with_times(self, line: Str) -> Text {
+  line.words().map(word => parse_days(word).map(at => @clock.format(at)) else "{word}").join(" ")
+}
+
+fn Museum.with_days(self, field: Str) -> Text {
+  (key, value) = field.cut('=')
+  time = value else return field
+  if key is not ("from" | "until" | "leave") or time == "none" { return field }
+  elapsed = @clock.parse(time) - day_zero
+  (days, extra) = (elapsed.floor_div(minutes.day), elapsed.floor_mod(minutes.day))
+  if extra == 0 { "{key}=d{days}" } else { "{key}=d{days}+{extra}" }
 }
 
 // The time that's so many days of 24 hours from now, and then so many minutes.
@@ -80,6 +112,13 @@ pub fn open_gallery(setup: [Str]) -> Museum {
     if day % 7 != 4 { museum.shine("e1", "{date}T10:00", "{date}T18:00", 50) }
   }
 
+  museum.run(setup)
+  museum
+}
+
+// The room `hall` has no sensors, and is charged 1,200 lux-hours a day.
+pub fn open_hall(setup: [Str]) -> Museum {
+  var museum = Museum(["ROOM hall 50"])
   museum.run(setup)
   museum
 }

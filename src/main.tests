@@ -78,6 +78,8 @@ const every_command: List<(staff.Role, Text)> = [
   (:conservator, "SENSOR e1 east 2027-01-01"),
   (:conservator, "SENSOR e1 east 2027-01-01 2027-02-01"),
   (:conservator, "OBJECT quilt 50000 5"),
+  (:conservator, "BOOK spring quilt east 2028-01-01 2028-01-02"),
+  (:conservator, "BOOK spring quilt east 2028-03-01 2028-03-02 now"),
   (:conservator, "ALLOW quilt 9 9"),
   (:registrar, "MOVE quilt east 2027-02-01"),
   (:registrar, "RETRACT MOVE quilt 2027-02-01"),
@@ -356,6 +358,21 @@ test "a group moves whole if its connection is reset while the disk is slow" {
   with_server(() => {
     open_gallery_with_costume()
     check_costume_moved_whole(simulate(replay: faults, () => send("reg", move_costume)))
+  })
+}
+
+test "when two conservators book a group for the same days at once, only one succeeds" {
+  with_server(() => {
+    open_gallery_with_costume()
+    shows = ["spring", "gala"]
+    for show in shows { sign_in(show, :conservator) }
+    replies = simulate(
+      only: [],
+      () => tasks.map(shows, show => send(show, "BOOK {show} costume west 2027-04-01 2027-04-02")),
+    )
+
+    winner = replies.find("OK") else panic("neither succeeded")
+    expect replies[1 - winner] == "ERR conflict: fan is booked for {shows[winner]} at that time"
   })
 }
 

@@ -3,11 +3,14 @@ import ./allowance { Allowance, LuxHours, Years }
 import ./forecast { Exhibition }
 import ./local_clock { LocalClock }
 import ./minutes { Minute, Period }
+import ./proposal { Approval, Proposal }
 import ./refusal { Refusal }
+import ./schedule { Booking }
 import ./state { Sensor }
 import ./units { Lux, Name }
 
-pub type Request = command(Command) | query(Query)
+// A proposal becomes a command once it has been approved.
+pub type Request = command(Command) | proposal(Proposal) | query(Query)
 
 pub type Command =
   | add_room(name: Name, maximum: Lux)
@@ -23,6 +26,7 @@ pub type Command =
   | retract_move(name: Name, at: Minute)
   | set_cover(case: Name, is_covered: Bool, at: Minute)
   | retract_cover(case: Name, at: Minute)
+  | book(Approval)
 
 pub type Query =
   | rooms
@@ -63,6 +67,7 @@ table usage(verb: Str) -> Str? {
   "GROUP"    => "GROUP name object..."
   "UNGROUP"  => "UNGROUP group"
   "FITS"     => "FITS object-or-group place from until [stored-from]"
+  "BOOK"     => "BOOK show object-or-group place from until [stored-from]"
   else       => none
 }
 
@@ -112,6 +117,10 @@ pub fn parse(line: [u8], clock: LocalClock) -> Request {
       :query(:fits(parse_name(name), parse_exhibition(place, from, until, from, clock)))
     ["FITS", name, place, from, until, stored] =>
       :query(:fits(parse_name(name), parse_exhibition(place, from, until, stored, clock)))
+    ["BOOK", show, name, place, from, until] =>
+      :proposal(parse_proposal(name, parse_booking(show, place, from, until, clock), none, clock))
+    ["BOOK", show, name, place, from, until, stored] =>
+      :proposal(parse_proposal(name, parse_booking(show, place, from, until, clock), stored, clock))
     [verb, ..] if usage(verb) is some(form) => fail Refusal.usage(form)
     else => fail Refusal.unknown_command
   }
@@ -170,6 +179,15 @@ fn parse_sensor(room: Str, from: Str, until: Str?, clock: LocalClock) -> Sensor 
   sensor
 }
 
+// With one date for both ends, a one-day event would fit any allowance.
+fn run_of(opening: Minute, closing: Minute) -> Period {
+  if opening == closing {
+    fail Refusal.invalid("an exhibition that ends after it begins")
+  }
+
+  period_of(opening, closing)
+}
+
 fn parse_exhibition(
   place: Str,
   from: Str,
@@ -177,13 +195,24 @@ fn parse_exhibition(
   stored: Str,
   clock: LocalClock,
 ) -> Exhibition {
-  period = period_of(parse_future(from, clock), parse_future(until, clock))
-
-  // With one date for both ends, a one-day event would fit any allowance.
-  if period.length() == 0 {
-    fail Refusal.invalid("an exhibition that ends after it begins")
-  }
-
+  period = run_of(parse_future(from, clock), parse_future(until, clock))
   rest = period_of(parse_future(stored, clock), period.start)
   Exhibition { place: parse_name(place), period, stored_from: rest.start }
+}
+
+// Whether `from` and `stored-from` may have passed depends on what's booked, so that's checked
+// later.
+fn parse_booking(show: Str, place: Str, from: Str, until: Str, clock: LocalClock) -> Booking {
+  period = run_of(clock.parse(from), parse_future(until, clock))
+  if place == "storage" { fail Refusal.invalid("a room or a case") }
+  Booking { show: parse_name(show), place: parse_name(place), period }
+}
+
+fn parse_proposal(name: Str, take booking: Booking, stored: Str?, clock: LocalClock) -> Proposal {
+  var stored_from = booking.remaining(clock.now).start
+  if stored is some(word) {
+    stored_from = period_of(clock.parse(word), stored_from).start
+  }
+
+  Proposal { display: parse_name(name), booking, stored_from }
 }

@@ -107,14 +107,16 @@ fn check_fit(edit survey: Survey, display: Name, exhibition: Exhibition) -> List
   fits = members.map(member => forecast.fit(edit survey, member, exhibition))
   outlook = forecast.fit_together(edit survey, fits.map(fit => fit.outlook), exhibition)
 
-  var lines: List<Text> = [
-    "fits={yes_or_no(outlook.leave_at is none)} {describe(survey, display, outlook)}",
-  ]
+  var lines: List<Text> = [describe_fit(survey, display, outlook)]
   for fit in fits {
     lines.push("object={fit.outlook.object} available={fit.available} {fit.needed.describe()}")
   }
 
   lines
+}
+
+pub fn describe_fit(survey: Survey, display: Name, outlook: Forecast) -> Text {
+  "fits={yes_or_no(outlook.leave_at is none)} {describe(survey, display, outlook)}"
 }
 
 fn describe(survey: Survey, display: Name, outlook: Forecast) -> Text {

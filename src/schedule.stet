@@ -9,6 +9,11 @@ const max_bookings = 20
 pub data Booking { show: Name, place: Name, period: Period }
   where place != "storage" and period.start < period.end
 
+// The part of a booking that's still to come.
+pub fn Booking.remaining(self, now: Minute) -> Period {
+  Period(max(@period.start, now), @period.end)
+}
+
 pub type Schedule { pub readonly bookings: List<Booking> = [] }
   // **One show at a time.** Each booking closes by the time that any later one opens.
   // allow(slow-guard): There are at most 20.

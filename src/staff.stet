@@ -41,7 +41,8 @@ pub fn role_for(command: Command) -> Role {
       | :add_case(..)
       | :set_sensor(..)
       | :add_object(..)
-      | :set_allowance(..) => :conservator
+      | :set_allowance(..)
+      | :book(..) => :conservator
     :move(..)
       | :retract_move(..)
       | :set_cover(..)

@@ -7,6 +7,7 @@ import ./allowance { Allowance }
 import ./minutes { Minute }
 import ./readings { DayOfReadings, Reading }
 import ./refusal { Refusal }
+import ./schedule { Booking, Schedule }
 import ./timeline { Timeline }
 import ./units { Lux, Name }
 
@@ -57,6 +58,9 @@ pub type State {
 
   // The key is a sensor and a day.
   readings: store.Table<(Name, Int), DayOfReadings, store.OnDisk> = store.Table(),
+
+  // The key is an object. A booking that has closed stays here until its row is next written.
+  schedules: store.Table<Name, Schedule> = store.Table(),
 }
 
 pub State is store.Tables
@@ -312,6 +316,19 @@ pub fn State.add_group(edit self, name: Name, members: Set<Name>) {
 pub fn State.remove_group(edit self, name: Name) {
   if not @groups.has(name) { fail Refusal.missing("group", name) }
   @groups.remove(name)
+}
+
+// ## Bookings
+
+pub fn State.schedule(self, object: Name, now: Minute) -> Schedule {
+  @schedules.read(object, saved => saved.as_of(now)) else Schedule()
+}
+
+// Replaces any booking that the object has for the same show.
+pub fn State.book(edit self, object: Name, booking: Booking, now: Minute) {
+  var revised = @schedule(object, now).without(booking.show)
+  revised.add(object, booking)
+  @schedules.put(object, revised)
 }
 
 // ## Reports

@@ -9,6 +9,7 @@ import server/store
 import ./commands { Revision }
 import ./local_clock { LocalClock }
 import ./minutes { Minute }
+import ./proposal { Outdated }
 import ./protocol { Command }
 import ./queries
 import ./refusal { Refusal }
@@ -76,15 +77,26 @@ fn respond(line: [u8], role: Role, clock: LocalClock) -> List<Text> {
     protocol.parse returned :query(_) or saved_state.Database.change returned _
   }
 
-  match protocol.parse(line, clock) {
-    :query(query) => store.read_state(database.state(), state => queries.run(state, query, clock))
-    :command(command) => {
-      needed = staff.role_for(command)
-      if role != needed { fail Refusal.forbidden(needed.name) }
-      revisions = save(command, clock.now)
-      store.read_state(database.state(), state => queries.recalculate(state, revisions, clock))
+  request = protocol.parse(line, clock)
+  loop {
+    command: Command = match request {
+      :query(query) =>
+        return store.read_state(database.state(), state => queries.run(state, query, clock))
+      :command(parsed) => parsed
+      :proposal(proposal) => {
+        check_role(role, :conservator)
+        :book(store.read_state(database.state(), state => proposal.approve(state, clock)))
+      }
     }
+
+    check_role(role, staff.role_for(command))
+    revisions = save(command, clock.now) catch Outdated(_) { continue }
+    return store.read_state(database.state(), state => queries.recalculate(state, revisions, clock))
   }
+}
+
+fn check_role(role: Role, needed: Role) {
+  if role != needed { fail Refusal.forbidden(needed.name) }
 }
 
 fn save(command: Command, now: Minute) -> List<Revision> {

@@ -1,0 +1,84 @@
+import ./helpers { Museum, open_hall }
+
+fn silk_booked_for_spring() -> Museum {
+  open_hall(["OBJECT silk 12000 1", "BOOK spring silk hall d100 d106"])
+}
+
+test "a booking neither moves nor charges its object" {
+  var museum = silk_booked_for_spring()
+  museum.go_to(each("d0", "d103", "d107"))
+  expect museum.send("STATUS silk")
+    == "object=silk place=storage allowance=12000 years=1 remaining=12000"
+      + " lux-hours=0 estimated=0 estimated-minutes=0"
+}
+
+test "a show that doesn't fit is refused with the verdict of FITS" {
+  var museum = open_hall(["OBJECT silk 12000 1", "MOVE silk hall now"])
+  expect museum.ask("BOOK spring silk hall d100 d106")
+    == "ERR unfit: fits=no object=silk leave=d10 estimate=yes"
+  expect museum.ask("BOOK spring silk hall d100 d106 d2") == ""
+}
+
+test "a plan can't overlap a member's booking" {
+  var museum = silk_booked_for_spring()
+  museum.run(["OBJECT lace 12000 1", "GROUP pair lace silk"])
+  request = "{each("FITS", "BOOK autumn")} {each("silk", "pair")} hall"
+  expect museum.ask("{request} {each("d105 d107", "d99 d100+1", "d1 d200")}")
+    == "ERR conflict: silk is booked for spring at that time"
+  expect not museum.ask("{request} {each("d106 d110", "d96 d100")}").starts_with("ERR")
+}
+
+test "booking a show again replaces the booking, and is judged without it" {
+  var museum = silk_booked_for_spring()
+  expect museum.ask("BOOK spring silk hall d103 d113") == ""
+  expect museum.ask("FITS silk storage d100 d103").starts_with("fits=yes")
+  expect museum.ask("FITS silk storage d112 d113").starts_with("ERR conflict")
+}
+
+test "an exact repeat is accepted, even if it no longer fits and its times have passed" {
+  var museum = open_hall(["OBJECT silk 12000 1", "BOOK spring silk hall d100 d106 d2"])
+  museum.run(["ALLOW silk 0 1"])
+  museum.go_to(each("d0", "d3", "d105"))
+  expect museum.ask("BOOK spring silk hall d100 d106 {each("", "d2", "now")}") == ""
+}
+
+test "a booking gets the errors of FITS, and can't be for storage" {
+  var museum = silk_booked_for_spring()
+  expect museum.ask("BOOK gala lace hall d1 d2")
+    == "ERR missing: there's no object or group called lace"
+  expect museum.ask("BOOK gala silk north d1 d2") == "ERR missing: there's no place called north"
+  expect museum.ask("BOOK gala silk hall d1").starts_with("ERR usage")
+  terms = each(
+    "storage d1 d2",
+    "hall d-1 d2",
+    "hall d1 d1",
+    "hall d2 d1",
+    "hall d1 d3 d2",
+    "hall d1 d3 d-1",
+    "hall d3650 d3653",
+  )
+  expect museum.ask("BOOK {each("gala", "spring")} silk {terms}").starts_with("ERR invalid")
+}
+
+test "a show may have the name of an object or a place" {
+  var museum = silk_booked_for_spring()
+  expect museum.ask("BOOK {each("silk", "hall", "storage")} silk hall d1 d2") == ""
+}
+
+test "a group keeps an opening that has passed only if every member has it" {
+  var museum = silk_booked_for_spring()
+  museum.run(["OBJECT lace 12000 1", "GROUP pair silk lace"])
+  museum.go_to("d101")
+  expect museum.ask("BOOK spring pair hall d100 d106").starts_with("ERR invalid")
+  expect museum.ask("BOOK spring silk hall d100 d111 {each("", "now")}") == ""
+}
+
+test "an object has at most 20 bookings, not counting those that have closed" {
+  var museum = open_hall(["OBJECT silk 99000 1"])
+  for i in 0..20 { museum.run(["BOOK s{i} silk hall d{i} d{i + 1}"]) }
+  expect museum.ask("BOOK extra silk hall d30 d31")
+    == "ERR full: there's no room for more bookings of silk"
+  expect museum.ask("BOOK s19 silk hall d19 d22") == ""
+  museum.go_to("d1")
+  expect museum.ask("BOOK extra silk hall d30 d31") == ""
+}
