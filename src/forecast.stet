@@ -3,9 +3,10 @@ import ./allowance { Allowance }
 import ./dose { Dose, LuxMinutes }
 import ./itinerary { Itinerary }
 import ./minutes { Minute, Period }
-import ./schedule { Schedule }
-import ./state { Object, State }
+import ./schedule { Booking }
+import ./state { Object, Place, State }
 import ./survey { Survey }
+import ./timeline { Span }
 import ./units { Lux, Name }
 
 // How far ahead a forecast looks.
@@ -16,8 +17,8 @@ pub const horizon = 10 * minutes.year
 // that wasn't measured, in the past or in the pattern.
 pub data Forecast { object: Name, leave_at: Minute?, is_estimate: Bool }
 
-// Until `stored_from`, an object stays where it is now. It then rests until the exhibition opens.
-// It's judged without any booking for the show that it `replaces`.
+// An object stays where it is now until `stored_from` or its first opening, and then rests between
+// shows. The exhibition is judged without any booking for the show that it `replaces`.
 pub data Exhibition { place: Name, period: Period, stored_from: Minute, replaces: Name? = none }
   where stored_from <= period.start
 
@@ -69,17 +70,13 @@ pub fn rotation(edit survey: Survey, name: Name, until: Minute) -> Forecast {
 }
 
 pub fn fit(edit survey: Survey, name: Name, exhibition: Exhibition) -> Fit {
-  now = survey.clock.now
-  object = survey.state.object(name)
   period = exhibition.period
-  route = exhibition.route(survey.state, object, now)
-  exhibition.other_shows(survey.state, name, now).check_free(name, period)
-
-  used = route.dose(edit survey, object.allowance.window(period.start))
+  plan = exhibition.plan(survey, name)
+  used = plan.route.dose(edit survey, plan.allowance.window(period.start))
   Fit {
-    available: object.allowance.remaining(used.total),
-    needed: route.dose(edit survey, period),
-    outlook: follow(edit survey, name, object.allowance, route, Period(now, period.end)),
+    available: plan.allowance.remaining(used.total),
+    needed: plan.route.dose(edit survey, period),
+    outlook: plan.follow_until(edit survey, period.end),
   }
 }
 
@@ -89,29 +86,61 @@ pub fn fit_together(edit survey: Survey, members: [Forecast], exhibition: Exhibi
   leave_at = joint.leave_at else return joint
 
   // A member that could stay longer may meet its estimated light only after the group has left.
-  judged = Period(survey.clock.now, leave_at + 1)
   is_estimate = members.any(member => {
     if not member.is_estimate or member.leave_at == leave_at { return member.is_estimate }
-    object = survey.state.object(member.object)
-    route = exhibition.route(survey.state, object, judged.start)
-    follow(edit survey, member.object, object.allowance, route, judged).is_estimate
+    plan = exhibition.plan(survey, member.object)
+    plan.follow_until(edit survey, leave_at + 1).is_estimate
   })
 
   Forecast { ..joint, is_estimate }
 }
 
-fn Exhibition.other_shows(self, state: State, object: Name, now: Minute) -> Schedule {
-  booked = state.schedule(object, now)
-  if @replaces is some(show) { booked.without(show) } else { booked }
+fn Exhibition.plan(self, survey: Survey, name: Name) -> Plan {
+  now = survey.clock.now
+  object = survey.state.object(name)
+  venue = survey.state.place(@place)
+  var others = survey.state.schedule(name, now)
+  if @replaces is some(show) { others = others.without(show) }
+  others.check_free(name, @period)
+
+  first_opening = others.bookings.first().map(booking => booking.remaining(now).start)
+  wait = Period(now, min(@stored_from, first_opening else @period.start))
+  visits = [
+    Span { period: wait, value: object.moves.value_at(now) },
+    Span { period: @period, value: venue },
+  ]
+  Plan(survey, name, object, visits, others.bookings)
 }
 
-// Where an object has been while its light still counts, and where it will be until the closing.
-fn Exhibition.route(self, state: State, object: Object, now: Minute) -> Itinerary {
-  var route = itinerary.recorded(state, object, object.allowance.window(now))
-  route.plan(state, object.moves.value_at(now), Period(now, @stored_from))
-  route.plan(state, :storage, Period(@stored_from, @period.start))
-  route.plan(state, state.place(@place), @period)
-  route
+// `route` is where an object has been while its light still counts, and then where it will be,
+// which is in storage apart from its `bookings` and some other visits.
+type Plan { object: Name, allowance: Allowance, bookings: List<Booking>, route: Itinerary }
+
+fn Plan.new(
+  survey: Survey,
+  name: Name,
+  object: Object,
+  visits: [Span<Place>],
+  bookings: [Booking],
+) -> Plan {
+  now = survey.clock.now
+  shows = bookings.map(booking => {
+    Span { period: booking.remaining(now), value: survey.state.place(booking.place) }
+  })
+
+  var route = itinerary.recorded(survey.state, object, object.allowance.window(now))
+  route.plan_visits(survey.state, visits + shows)
+  Plan { object: name, allowance: object.allowance, bookings, route }
+}
+
+fn Plan.follow_until(self, edit survey: Survey, end: Minute) -> Forecast {
+  outlook = follow(edit survey, @object, @allowance, @route, Period(survey.clock.now, end))
+  Forecast { ..outlook, is_estimate: outlook.is_estimate or @has_estimated_booking(edit survey) }
+}
+
+fn Plan.has_estimated_booking(self, edit survey: Survey) -> Bool {
+  now = survey.clock.now
+  @bookings.any(booking => @route.dose(edit survey, booking.remaining(now)).estimated_minutes > 0)
 }
 
 // Follows a route through a period, as far as the first minute out of storage that would exceed

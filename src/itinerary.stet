@@ -102,6 +102,15 @@ pub fn Itinerary.plan(edit self, state: State, place: Place, period: Period) {
   if period.length() > 0 { @stays.push(Stay { period, place, lit_by }) }
 }
 
+// Adds visits that are still to come, with the object stored before each. They can't overlap.
+pub fn Itinerary.plan_visits(edit self, state: State, visits: [Span<Place>]) {
+  for visit in visits.sorted_by(it => (it.period.start, it.period.end)) {
+    last = @stays.last() else panic("a route begins with its past")
+    @plan(state, :storage, Period(last.period.end, visit.period.start))
+    @plan(state, visit.value, visit.period)
+  }
+}
+
 // The parts of a period that the object spends out of storage, in order.
 pub fn Itinerary.out_of_storage(self, period: Period) -> List<Period> {
   // **Plans.** Every minute out of storage is judged, and no other.

@@ -1,4 +1,4 @@
-import ./helpers { Museum, open_hall }
+import ./helpers { Museum, open_gallery, open_hall }
 
 fn silk_booked_for_spring() -> Museum {
   open_hall(["OBJECT silk 12000 1", "BOOK spring silk hall d100 d106"])
@@ -81,4 +81,45 @@ test "an object has at most 20 bookings, not counting those that have closed" {
   expect museum.ask("BOOK s19 silk hall d19 d22") == ""
   museum.go_to("d1")
   expect museum.ask("BOOK extra silk hall d30 d31") == ""
+}
+
+test "two shows that would each fit can't both be booked" {
+  var museum = silk_booked_for_spring()
+  expect museum.ask("FITS silk hall d200 d206") == """
+    fits=no object=silk leave=d204 estimate=yes
+    object=silk available=4800 lux-hours=7200 estimated=7200 estimated-minutes=8640
+    """
+  expect museum.ask("BOOK autumn silk hall d200 d206")
+    == "ERR unfit: fits=no object=silk leave=d204 estimate=yes"
+}
+
+test "an object stays where it is until its first opening, and is stored between shows" {
+  var museum = open_hall(["OBJECT silk 12000 1", "MOVE silk hall now", "BOOK gala silk hall d2 d3"])
+  expect museum.ask("FITS silk hall d50 d51 {each("", "d2", "d40")}").contains(" available=8400 ")
+  expect museum.ask("FITS silk hall d50 d51 d1").contains(" available=9600 ")
+}
+
+test "an object is taken to be at a show that has opened, whatever moves are reported" {
+  var museum = silk_booked_for_spring()
+  museum.go_to("d104")
+  museum.run(["ROOM yard 9000", "MOVE silk {each("storage", "yard")} now"])
+  expect museum.ask("FITS silk hall d200 d208") == """
+    fits=yes object=silk leave=none estimate=yes
+    object=silk available=9600 lux-hours=9600 estimated=9600 estimated-minutes=11520
+    """
+}
+
+test "an earlier booking's minutes are judged too" {
+  var museum = silk_booked_for_spring()
+  museum.run(["ALLOW silk 6000 1"])
+  expect museum.ask("FITS silk hall d900 d901").lines()[0]
+    == "fits=no object=silk leave=d105 estimate=yes"
+}
+
+test "a booking that expects estimated light marks a plan, unless it's being replaced" {
+  var museum =
+    open_gallery(["ROOM vault 0", "OBJECT quilt 100 1", "BOOK far quilt vault d900 d901"])
+  verdict = "fits=no object=quilt leave=d1+720"
+  expect museum.ask("BOOK near quilt east d1 d2") == "ERR unfit: {verdict} estimate=yes"
+  expect museum.ask("BOOK far quilt east d1 d2") == "ERR unfit: {verdict} estimate=no"
 }
