@@ -25,6 +25,9 @@ pub data Exhibition { place: Name, period: Period, stored_from: Minute, replaces
 // `available` is the lux-hours that will remain at the opening, and `needed` is for the whole run.
 pub data Fit { available: Int, needed: Dose, outlook: Forecast }
 
+// `needed` is the light that a booking still has to come.
+pub data Prospect { object: Name, booking: Booking, fits: Bool, needed: Dose }
+
 // The forecast for a group, given one for each of its members.
 pub fn together(members: [Forecast]) -> Forecast {
   require not members.is_empty()
@@ -93,6 +96,20 @@ pub fn fit_together(edit survey: Survey, members: [Forecast], exhibition: Exhibi
   })
 
   Forecast { ..joint, is_estimate }
+}
+
+// How each of an object's bookings stands, if it's stored from now apart from them.
+pub fn prospects(edit survey: Survey, name: Name) -> List<Prospect> {
+  now = survey.clock.now
+  bookings = survey.state.schedule(name, now).bookings
+  if bookings.is_empty() { return [] }
+
+  plan = Plan(survey, name, survey.state.object(name), [], bookings)
+  bookings.map(booking => {
+    period = booking.remaining(now)
+    fits = follow(edit survey, name, plan.allowance, plan.route, period).leave_at is none
+    Prospect { object: name, booking, fits, needed: plan.route.dose(edit survey, period) }
+  })
 }
 
 fn Exhibition.plan(self, survey: Survey, name: Name) -> Plan {

@@ -95,6 +95,8 @@ const every_query: List<Text> = [
   "ROTATE quilt",
   "DUE 2028-01-01",
   "FITS quilt east 2028-01-01 2028-01-02",
+  "BOOKINGS",
+  "BOOKINGS quilt",
   "HISTORY quilt 2027-01-01 2027-03-01",
   "LIGHT east 2027-01-01 2027-03-01",
   "PATTERN east",
@@ -373,6 +375,21 @@ test "when two conservators book a group for the same days at once, only one suc
 
     winner = replies.find("OK") else panic("neither succeeded")
     expect replies[1 - winner] == "ERR conflict: fan is booked for {shows[winner]} at that time"
+  })
+}
+
+test "whatever fails, a group is booked whole or not at all, and a retry counts once" {
+  set_time_limit(120s)
+  with_server(() => {
+    open_gallery_with_costume()
+    request = "BOOK spring costume west 2027-04-01 2027-04-07"
+    reply = simulate(() => send("ann", request))
+
+    sign_in("again", :conservator)
+    booked = send("again", "BOOKINGS")
+    expect booked.count("show=spring ") == 2 or (booked == "OK" and reply != "OK")
+    expect send("again", request) == "OK"
+    expect send("again", "BOOKINGS").count("show=spring ") == 2
   })
 }
 

@@ -123,3 +123,62 @@ test "a booking that expects estimated light marks a plan, unless it's being rep
   expect museum.ask("BOOK near quilt east d1 d2") == "ERR unfit: {verdict} estimate=yes"
   expect museum.ask("BOOK far quilt east d1 d2") == "ERR unfit: {verdict} estimate=no"
 }
+
+test "bookings are listed by opening, then show, then object" {
+  var museum = silk_booked_for_spring()
+  museum.run(["OBJECT veil 9000 1", "OBJECT fan 9000 1", "GROUP pair veil fan", "CASE box hall"])
+  museum.run(["BOOK gala pair box d100 d101", "BOOK winter veil hall d9 d10"])
+  one_day = "fits=yes lux-hours=1200 estimated=1200 estimated-minutes=1440"
+  lines = [
+    "show=winter object=veil place=hall from=d9 until=d10 {one_day}",
+    "show=gala object=fan place=box from=d100 until=d101 {one_day}",
+    "show=gala object=veil place=box from=d100 until=d101 {one_day}",
+    "show=spring object=silk place=hall from=d100 until=d106 fits=yes"
+      + " lux-hours=7200 estimated=7200 estimated-minutes=8640",
+  ]
+  expect museum.ask("BOOKINGS") == lines.join("\n")
+  expect museum.ask("BOOKINGS pair") == lines[..3].join("\n")
+  expect museum.ask("BOOKINGS fan") == lines[1]
+  expect museum.ask("BOOKINGS gala") == "ERR missing: there's no object or group called gala"
+}
+
+test "a late report is accepted, and its booking stops fitting until it's shortened" {
+  var museum = open_hall(["OBJECT fan 12000 1", "BOOK summer fan hall d100 d106"])
+  museum.run(["MOVE fan hall d-20", "MOVE fan storage d-15"])
+  expect museum.ask("BOOK summer fan hall d100 d106") == ""
+  expect museum.ask("BOOK summer fan hall d100 d107")
+    == "ERR unfit: fits=no object=fan leave=d105 estimate=yes"
+  expect museum.ask("BOOKINGS fan").contains(" from=d100 until=d106 fits=no ")
+
+  expect museum.ask("BOOK summer fan hall d100 d105") == ""
+  expect museum.ask("BOOKINGS fan")
+    == "show=summer object=fan place=hall from=d100 until=d105 fits=yes"
+      + " lux-hours=6000 estimated=6000 estimated-minutes=7200"
+}
+
+test "a booking that has opened is judged from now, and ceases at its closing" {
+  var museum = open_hall(["OBJECT map 12000 1", "BOOK atlas map hall d0 d6"])
+  museum.go_to("d2")
+  expect museum.ask("BOOKINGS map").contains(" from=d0 until=d6 fits=yes lux-hours=4800 ")
+  expect museum.ask("STATUS map")
+    .contains(" place=storage allowance=12000 years=1 remaining=12000 ")
+  expect museum.ask("BOOK atlas map hall d0 d8") == ""
+  expect museum.ask("BOOKINGS map").contains(" from=d0 until=d8 fits=yes lux-hours=7200 ")
+  expect museum.ask("BOOK atlas map hall d1 d8").starts_with("ERR invalid")
+
+  museum.go_to("d8")
+  expect museum.ask(each("BOOKINGS map", "BOOKINGS")) == ""
+  expect museum.ask("BOOK atlas map hall d0 d9").starts_with("ERR invalid")
+}
+
+test "a group is booked whole or not at all, and each booking then belongs to its object" {
+  var museum = open_hall(["OBJECT gown 12000 1", "OBJECT veil 6000 1", "GROUP bride gown veil"])
+  expect museum.ask("BOOK wedding bride hall d100 d106")
+    == "ERR unfit: fits=no group=bride leave=d105 estimate=yes limited-by=veil"
+  expect museum.ask("BOOKINGS") == ""
+
+  museum.run(["BOOK wedding bride hall d100 d103", "UNGROUP bride"])
+  museum.run(["OBJECT fan 12000 1", "GROUP bride fan"])
+  expect museum.ask("BOOKINGS {each("gown", "veil")}").contains(" until=d103 fits=yes ")
+  expect museum.ask("BOOKINGS bride") == ""
+}

@@ -41,6 +41,7 @@ pub type Query =
   | rotate(name: Name)
   | due(deadline: Minute)
   | fits(name: Name, exhibition: Exhibition)
+  | bookings(name: Name?)
 
 table usage(verb: Str) -> Str? {
   "ROOM"     => "ROOM name maximum-lux"
@@ -68,6 +69,7 @@ table usage(verb: Str) -> Str? {
   "UNGROUP"  => "UNGROUP group"
   "FITS"     => "FITS object-or-group place from until [stored-from]"
   "BOOK"     => "BOOK show object-or-group place from until [stored-from]"
+  "BOOKINGS" => "BOOKINGS [object-or-group]"
   else       => none
 }
 
@@ -121,6 +123,8 @@ pub fn parse(line: [u8], clock: LocalClock) -> Request {
       :proposal(parse_proposal(name, parse_booking(show, place, from, until, clock), none, clock))
     ["BOOK", show, name, place, from, until, stored] =>
       :proposal(parse_proposal(name, parse_booking(show, place, from, until, clock), stored, clock))
+    ["BOOKINGS"] => :query(:bookings(none))
+    ["BOOKINGS", name] => :query(:bookings(parse_name(name)))
     [verb, ..] if usage(verb) is some(form) => fail Refusal.usage(form)
     else => fail Refusal.unknown_command
   }

@@ -1,7 +1,7 @@
 // The requests that only read.
 import ./commands { Revision }
 import ./dose
-import ./forecast { Exhibition, Forecast }
+import ./forecast { Exhibition, Forecast, Prospect }
 import ./itinerary
 import ./local_clock { LocalClock }
 import ./minutes { Minute, Period }
@@ -41,6 +41,7 @@ pub fn run(state: State, query: Query, clock: LocalClock) -> List<Text> {
     }
     :due(deadline) => list_due(edit survey, deadline)
     :fits(name, exhibition) => check_fit(edit survey, name, exhibition)
+    :bookings(name) => list_bookings(edit survey, state.objects_named_or_booked(name))
   }
 }
 
@@ -113,6 +114,16 @@ fn check_fit(edit survey: Survey, display: Name, exhibition: Exhibition) -> List
   }
 
   lines
+}
+
+fn list_bookings(edit survey: Survey, objects: [Name]) -> List<Text> {
+  var prospects = objects.flat_map(object => forecast.prospects(edit survey, object))
+  prospects.sort_by(it => (it.booking.period.start, it.booking.show[..], it.object[..]))
+  prospects.map(prospect => {
+    Prospect { object, booking, fits, needed } = prospect
+    terms = "place={booking.place} {survey.clock.format_period(booking.period)}"
+    "show={booking.show} object={object} {terms} fits={yes_or_no(fits)} {needed.describe()}"
+  })
 }
 
 pub fn describe_fit(survey: Survey, display: Name, outlook: Forecast) -> Text {

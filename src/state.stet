@@ -324,6 +324,11 @@ pub fn State.schedule(self, object: Name, now: Minute) -> Schedule {
   @schedules.read(object, saved => saved.as_of(now)) else Schedule()
 }
 
+// The objects that a name stands for, or with no name, all that may have a booking.
+pub fn State.objects_named_or_booked(self, name: Name?) -> List<Name> {
+  if name is some(display) { @objects_named(display) } else { @schedules.all().keys() }
+}
+
 // Replaces any booking that the object has for the same show.
 pub fn State.book(edit self, object: Name, booking: Booking, now: Minute) {
   var revised = @schedule(object, now).without(booking.show)
