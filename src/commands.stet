@@ -4,6 +4,7 @@ part command_effects
 import ./minutes { Minute, Period }
 import ./proposal { Approval, Outdated }
 import ./protocol { Command }
+import ./refusal { Refusal }
 import ./state { Case, Object, Place, Room, State, max_reports }
 import ./units { Lux, Name }
 
@@ -40,6 +41,7 @@ pub inline fn run(edit state: State, command: Command, now: Minute) -> List<Revi
     :add_group(name, members) => state.add_group(name, members)
     :remove_group(name) => state.remove_group(name)
     :book(approval) => book(edit state, approval, now)
+    :cancel(show, name) => cancel(edit state, show, name, now)
     :move(name, place, at) => return change_moves(edit state, name, at, state.place(place), now)
     :retract_move(name, at) => return change_moves(edit state, name, at, none, now)
   }
@@ -50,6 +52,15 @@ pub inline fn run(edit state: State, command: Command, now: Minute) -> List<Revi
 fn book(edit state: State, approval: Approval, now: Minute) {
   if not approval.is_current(state, now) { fail Outdated {} }
   for object, _ in approval.schedules { state.book(object, approval.booking, now) }
+}
+
+fn cancel(edit state: State, show: Name, name: Name?, now: Minute) {
+  var was_booked = false
+  for object in state.objects_named_or_booked(name) {
+    if state.cancel(object, show, now) { was_booked = true }
+  }
+
+  if not was_booked { fail Refusal.not_booked(show) }
 }
 
 // Records the move of an object or a whole group, or retracts it if there's no destination.

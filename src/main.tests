@@ -80,6 +80,9 @@ const every_command: List<(staff.Role, Text)> = [
   (:conservator, "OBJECT quilt 50000 5"),
   (:conservator, "BOOK spring quilt east 2028-01-01 2028-01-02"),
   (:conservator, "BOOK spring quilt east 2028-03-01 2028-03-02 now"),
+  (:conservator, "BOOK autumn quilt east 2028-09-01 2028-09-02"),
+  (:conservator, "CANCEL spring quilt"),
+  (:conservator, "CANCEL autumn"),
   (:conservator, "ALLOW quilt 9 9"),
   (:registrar, "MOVE quilt east 2027-02-01"),
   (:registrar, "RETRACT MOVE quilt 2027-02-01"),

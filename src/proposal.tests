@@ -182,3 +182,24 @@ test "a group is booked whole or not at all, and each booking then belongs to it
   expect museum.ask("BOOKINGS {each("gown", "veil")}").contains(" until=d103 fits=yes ")
   expect museum.ask("BOOKINGS bride") == ""
 }
+
+test "a show is canceled for all of its objects, or for those that are named" {
+  var museum = silk_booked_for_spring()
+  museum.run(["OBJECT lace 9000 1", "OBJECT fan 9000 1", "GROUP pair fan lace"])
+  museum.run(["BOOK spring lace hall d90 d91", "BOOK gala lace hall d1 d2"])
+  (name, left) = each(("", 0), ("silk", 1), ("pair", 1))
+  expect museum.ask("CANCEL spring {name}") == ""
+  expect museum.ask("BOOKINGS").count("show=spring ") == left
+  expect museum.ask("BOOKINGS {name}").count("show=spring ") == 0
+  expect museum.ask("BOOKINGS").count("show=gala ") == 1
+  expect museum.ask("CANCEL spring {name}") == "ERR missing: there's no such booking for spring"
+}
+
+test "a booking can be canceled until its closing" {
+  var museum = silk_booked_for_spring()
+  (time, reply) =
+    each(("d105+1439", ""), ("d106", "ERR missing: there's no such booking for spring"))
+  museum.go_to(time)
+  expect museum.ask("CANCEL spring lace") == "ERR missing: there's no object or group called lace"
+  expect museum.ask(each("CANCEL spring", "CANCEL spring silk")) == reply
+}

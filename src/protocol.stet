@@ -27,6 +27,7 @@ pub type Command =
   | set_cover(case: Name, is_covered: Bool, at: Minute)
   | retract_cover(case: Name, at: Minute)
   | book(Approval)
+  | cancel(show: Name, name: Name?)
 
 pub type Query =
   | rooms
@@ -70,6 +71,7 @@ table usage(verb: Str) -> Str? {
   "FITS"     => "FITS object-or-group place from until [stored-from]"
   "BOOK"     => "BOOK show object-or-group place from until [stored-from]"
   "BOOKINGS" => "BOOKINGS [object-or-group]"
+  "CANCEL"   => "CANCEL show [object-or-group]"
   else       => none
 }
 
@@ -123,6 +125,8 @@ pub fn parse(line: [u8], clock: LocalClock) -> Request {
       :proposal(parse_proposal(name, parse_booking(show, place, from, until, clock), none, clock))
     ["BOOK", show, name, place, from, until, stored] =>
       :proposal(parse_proposal(name, parse_booking(show, place, from, until, clock), stored, clock))
+    ["CANCEL", show] => :command(:cancel(parse_name(show), none))
+    ["CANCEL", show, name] => :command(:cancel(parse_name(show), parse_name(name)))
     ["BOOKINGS"] => :query(:bookings(none))
     ["BOOKINGS", name] => :query(:bookings(parse_name(name)))
     [verb, ..] if usage(verb) is some(form) => fail Refusal.usage(form)

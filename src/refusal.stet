@@ -13,6 +13,7 @@ pub type Refusal =
   | grouped(object: Name, group: Name)
   | retired(sensor: Name)
   | booked(object: Name, show: Name)
+  | not_booked(show: Name)
   | unfit(verdict: Text)
   | full(what: Text)
 
@@ -31,6 +32,7 @@ pub fn Refusal.reply(self) -> Text {
     :retired(sensor) =>
       "ERR conflict: {sensor} was retired, so it needs a new name to go back into service"
     :booked(object, show) => "ERR conflict: {object} is booked for {show} at that time"
+    :not_booked(show) => "ERR missing: there's no such booking for {show}"
     :unfit(verdict) => "ERR unfit: {verdict}"
     :full(what) => "ERR full: there's no room for more {what}"
   }

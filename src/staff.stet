@@ -42,7 +42,8 @@ pub fn role_for(command: Command) -> Role {
       | :set_sensor(..)
       | :add_object(..)
       | :set_allowance(..)
-      | :book(..) => :conservator
+      | :book(..)
+      | :cancel(..) => :conservator
     :move(..)
       | :retract_move(..)
       | :set_cover(..)

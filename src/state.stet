@@ -336,6 +336,14 @@ pub fn State.book(edit self, object: Name, booking: Booking, now: Minute) {
   @schedules.put(object, revised)
 }
 
+// Returns false if the object has no booking for that show.
+pub fn State.cancel(edit self, object: Name, show: Name, now: Minute) -> Bool {
+  current = @schedule(object, now)
+  if not current.bookings.any(booking => booking.show == show) { return false }
+  @schedules.put(object, current.without(show))
+  true
+}
+
 // ## Reports
 
 // A report that's repeated counts once, so it's safe to retry. One that contradicts another is
