@@ -3,6 +3,7 @@ import ./allowance { Allowance }
 import ./dose { Dose, LuxMinutes }
 import ./itinerary { Itinerary }
 import ./minutes { Minute, Period }
+import ./reserve { Routes }
 import ./schedule { Booking }
 import ./state { Object, Place, State }
 import ./survey { Survey }
@@ -14,8 +15,9 @@ pub const horizon = 10 * minutes.year
 
 // `leave_at` is none if the object can stay for the whole period that was asked about. For a group,
 // `object` is the member that has to leave first. `is_estimate` says that the answer rests on light
-// that wasn't measured, in the past or in the pattern.
-pub data Forecast { object: Name, leave_at: Minute?, is_estimate: Bool }
+// that wasn't measured, in the past or in the pattern. If a booking alone sets the time, `for_show`
+// is its show.
+pub data Forecast { object: Name, leave_at: Minute?, is_estimate: Bool, for_show: Name? = none }
 
 // An object stays where it is now until `stored_from` or its first opening, and then rests between
 // shows. The exhibition is judged without any booking for the show that it `replaces`.
@@ -39,7 +41,9 @@ pub fn together(members: [Forecast]) -> Forecast {
 
   // The group leaves only when the member that's named has to.
   claim any member in members {
-    member.object == result.object and member.leave_at == result.leave_at
+    member.object == result.object
+      and member.leave_at == result.leave_at
+      and member.for_show == result.for_show
   }
 
   claim result.is_estimate == any member in members { member.is_estimate }
@@ -79,7 +83,7 @@ pub fn fit(edit survey: Survey, name: Name, exhibition: Exhibition) -> Fit {
   Fit {
     available: plan.allowance.remaining(used.total),
     needed: plan.route.dose(edit survey, period),
-    outlook: plan.follow_until(edit survey, period.end),
+    outlook: plan.keep_reserve(edit survey, plan.follow_until(edit survey, period.end)),
   }
 }
 
@@ -129,9 +133,15 @@ fn Exhibition.plan(self, survey: Survey, name: Name) -> Plan {
   Plan(survey, name, object, visits, others.bookings)
 }
 
-// `route` is where an object has been while its light still counts, and then where it will be,
-// which is in storage apart from its `bookings` and some other visits.
-type Plan { object: Name, allowance: Allowance, bookings: List<Booking>, route: Itinerary }
+// `route` is where an object has been while its light still counts, and then where it will be.
+// That's in storage, apart from its `bookings` and the visits that are `unbooked`.
+type Plan {
+  object: Name,
+  allowance: Allowance,
+  bookings: List<Booking>,
+  route: Itinerary,
+  unbooked: Itinerary,
+}
 
 fn Plan.new(
   survey: Survey,
@@ -145,9 +155,25 @@ fn Plan.new(
     Span { period: booking.remaining(now), value: survey.state.place(booking.place) }
   })
 
-  var route = itinerary.recorded(survey.state, object, object.allowance.window(now))
+  past = object.allowance.window(now)
+  var route = itinerary.recorded(survey.state, object, past)
   route.plan_visits(survey.state, visits + shows)
-  Plan { object: name, allowance: object.allowance, bookings, route }
+  var unbooked = itinerary.in_one_place(survey.state, :storage, past)
+  unbooked.plan_visits(survey.state, visits)
+  Plan { object: name, allowance: object.allowance, bookings, route, unbooked }
+}
+
+// Brings a forecast forward to the first minute that robs a booking, if that's sooner.
+fn Plan.keep_reserve(self, edit survey: Survey, take outlook: Forecast) -> Forecast {
+  routes = Routes { whole: @route, unbooked: @unbooked }
+  robbed = @bookings.filter_map(booking => {
+    booked = booking.remaining(survey.clock.now)
+    reserve.first_robbing(edit survey, @allowance, routes, booked).map(at => (at, booking.show))
+  })
+
+  (minute, show) = robbed.min_by(((at, _)) => at) else return outlook
+  if outlook.leave_at is some(own) and own <= minute { return outlook }
+  Forecast { ..@follow_until(edit survey, minute + 1), leave_at: minute, for_show: show }
 }
 
 fn Plan.follow_until(self, edit survey: Survey, end: Minute) -> Forecast {

@@ -1,5 +1,5 @@
 // Joins an object's whereabouts to the light there.
-import ./dose { Dose }
+import ./dose { Dose, LuxMinutes }
 import ./minutes { Minute, Period }
 import ./state { Object, Place, State }
 import ./survey { Survey }
@@ -158,6 +158,34 @@ pub fn Itinerary.dose(self, edit survey: Survey, period: Period) -> Dose {
   var sum = Dose {}
   for lit in @lit_during(period) { sum = sum.plus(survey.dose(lit.value, lit.period)) }
   sum
+}
+
+// The minute in which a period's light first adds up to more than `limit`.
+pub fn Itinerary.first_over(
+  self,
+  edit survey: Survey,
+  period: Period,
+  limit: LuxMinutes,
+) -> Minute? {
+  if @dose(edit survey, period).total <= limit { return none }
+
+  var rest = period, left = limit
+  while rest.split() is some((earlier, later)) {
+    light = @dose(edit survey, earlier).total
+    if light > left {
+      rest = earlier
+    } else {
+      rest = later
+      left -= light
+    }
+  }
+
+  for offset, lux in @each_minute(edit survey, rest) {
+    left -= lux
+    if left < 0 { return rest.start + offset }
+  }
+
+  panic("a day's minutes add up to its dose")
 }
 
 pub fn Itinerary.each_minute(self, edit survey: Survey, period: Period) -> List<Lux> {

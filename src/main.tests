@@ -381,6 +381,22 @@ test "when two conservators book a group for the same days at once, only one suc
   })
 }
 
+test "when conservators book a group's light at once, it's promised only once" {
+  with_server(() => {
+    open_gallery_with_costume()
+    months = ["04", "05", "06"]
+    for month in months { sign_in(month, :conservator) }
+    replies = simulate(only: [], () => tasks.map(months, month => {
+      send(month, "BOOK s{month} costume west 2027-{month}-01 2027-{month}-04")
+    }))
+
+    // Each takes 3,600 of the 9,000 lux-hours.
+    expect replies.count(reply => reply == "OK") == 2
+    expect replies.count(reply => reply.starts_with("ERR unfit")) == 1
+    expect send("reg", "BOOKINGS").count(" fits=yes ") == 4
+  })
+}
+
 test "whatever fails, a group is booked whole or not at all, and a retry counts once" {
   set_time_limit(120s)
   with_server(() => {

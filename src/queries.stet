@@ -133,9 +133,10 @@ pub fn describe_fit(survey: Survey, display: Name, outlook: Forecast) -> Text {
 fn describe(survey: Survey, display: Name, outlook: Forecast) -> Text {
   leave = time_or_none(outlook.leave_at, survey.clock)
   answer = "leave={leave} estimate={yes_or_no(outlook.is_estimate)}"
-  if not survey.state.groups.has(display) { return "object={display} {answer}" }
+  reason = if outlook.for_show is some(show) { " for={show}" } else { "" }
+  if not survey.state.groups.has(display) { return "object={display} {answer}{reason}" }
   if outlook.leave_at is none { return "group={display} {answer}" }
-  "group={display} {answer} limited-by={outlook.object}"
+  "group={display} {answer} limited-by={outlook.object}{reason}"
 }
 
 fn time_or_none(time: Minute?, clock: LocalClock) -> Text {
