@@ -71,9 +71,23 @@ pub fn rotation(edit survey: Survey, name: Name, until: Minute) -> Forecast {
     return Forecast { object: name, leave_at: none, is_estimate: false }
   }
 
+  // The minute of the next opening is judged too, since a show is named only if it's the sole
+  // reason.
+  unopened = survey.state.schedule(name, now).bookings.filter(booking => now < booking.period.start)
+  stay = Period(now, min(until, unopened.first().map(next => next.period.start + 1) else until))
   var route = itinerary.recorded(survey.state, object, object.allowance.window(now))
-  route.plan(survey.state, place, Period(now, until))
-  follow(edit survey, name, object.allowance, route, Period(now, until))
+  route.plan(survey.state, place, stay)
+  var outlook = follow(edit survey, name, object.allowance, route, stay)
+
+  next = unopened.first() else return outlook
+  if outlook.leave_at is none and stay.has(next.period.start) {
+    outlook = Forecast { ..outlook, leave_at: next.period.start, for_show: next.show }
+  }
+
+  visit = Span { period: Period(now, outlook.leave_at else until), value: place }
+  plan = Plan(survey, name, object, [visit], unopened)
+  if plan.has_estimated_booking(edit survey) { outlook.is_estimate = true }
+  plan.keep_reserve(edit survey, outlook)
 }
 
 pub fn fit(edit survey: Survey, name: Name, exhibition: Exhibition) -> Fit {
