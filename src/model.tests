@@ -177,7 +177,11 @@ pub fn Model.move_reply(self, earlier: Model, object: Int, at: Int) -> Text {
 
 // ## Forecasts
 
-// All that bears on one object's future. `past` has each minute of its allowance's years.
+// A booking for the show `show{id}`.
+pub data Show { id: Int, place: Int, from: Int, until: Int }
+
+// All that bears on one object's future. `past` has each minute of its allowance's years, and
+// `shows` has its bookings that haven't closed, by opening.
 pub data Exhibit {
   name: Text,
   now: Int,
@@ -185,6 +189,7 @@ pub data Exhibit {
   past: List<Light>,
   patterns: List<List<Light>>,
   allowed: Int,
+  shows: List<Show> = [],
 }
 
 // Its allowance is `spare` lux-hours more than it has had, which may be negative.
@@ -212,10 +217,16 @@ fn Exhibit.expected(self, place: Int, minute: Int) -> Light {
 }
 
 pub data Plan { venue: Int, stored_from: Int, opening: Int, closing: Int }
-pub data Outlook { name: Text, leave: Int? = none, is_estimate: Bool = false }
+pub data Outlook { name: Text, leave: Int? = none, is_estimate: Bool = false, show: Int? = none }
+
+fn Exhibit.booked_place(self, minute: Int) -> Int? {
+  @shows.first_where(show => show.from <= minute < show.until)?.place
+}
 
 fn Exhibit.planned_place(self, plan: Plan, minute: Int) -> Int {
-  if minute < plan.stored_from {
+  if @booked_place(minute) is some(place) {
+    place
+  } else if minute < plan.stored_from and @shows.all(show => minute < show.from) {
     @place
   } else if minute < plan.opening {
     storage
@@ -224,9 +235,60 @@ fn Exhibit.planned_place(self, plan: Plan, minute: Int) -> Int {
   }
 }
 
-// Follows a plan as far as the first minute out of storage that exceeds the allowance.
+fn Exhibit.still_to_come(self, show: Show) -> List<Light> {
+  from = max(show.from, @now)
+  List.filled_by(show.until - from, i => @expected(show.place, from + i))
+}
+
+fn Exhibit.has_estimated_show(self) -> Bool {
+  @shows.any(show => @still_to_come(show).any(light => not light.is_measured))
+}
+
+// Item i is the light of the first i minutes, from the start of `past`, if the object is stored
+// from now apart from its bookings.
+fn Exhibit.running_totals(self) -> List<Int> {
+  var totals: List<Int> = [0]
+  for i, light in @past { totals.push(totals[i] + light.lux) }
+  for minute in @now..(@shows.last()?.until else @now) {
+    totals.push(totals[totals.size - 1] + @expected(@booked_place(minute) else storage, minute).lux)
+  }
+
+  totals
+}
+
+// The first minute of a plan that robs, and the first show to open that it robs.
+fn Exhibit.robbery(self, plan: Plan) -> (Int, Int)? {
+  last_show = try @shows.last()
+  (stored, years) = (@running_totals(), @past.size)
+  var planned = copy stored[..years + 1]
+
+  // With the object stored after one minute, a later booked minute's total is a part that depends
+  // only on the first, plus a part that depends only on the second. `worst` has each show's
+  // greatest second part, among the minutes in which the first still counts.
+  var worst = @shows.map(_ => Int.min_value() / 2), next = @shows.map(show => show.from)
+  for minute in @now..min(plan.closing, last_show.from) {
+    (lux, end) = (@expected(@planned_place(plan, minute), minute).lux, planned.size)
+    planned.push(planned[end - 1] + lux)
+    if lux == 0 or @booked_place(minute) is not none { continue }
+
+    for i, show in @shows {
+      if show.from <= minute { continue }
+      while next[i] < min(show.until, minute + years) {
+        next[i] += 1
+        worst[i] = max(worst[i], stored[next[i] - @now + years] - planned[next[i] - @now])
+      }
+
+      if planned[end] - stored[end] + worst[i] > @allowed * 60 { return (minute, show.id) }
+    }
+  }
+
+  none
+}
+
+// Follows a plan as far as the first minute out of storage that exceeds the allowance or robs.
 fn Exhibit.follow(self, plan: Plan) -> Outlook {
-  var series = copy @past, is_estimate = false
+  robbery = @robbery(plan)
+  var series = copy @past, is_estimate = @has_estimated_show()
   var total = series.sum(light => light.lux)
   var estimates = series.count(light => not light.is_measured)
   for minute in @now..plan.closing {
@@ -238,6 +300,9 @@ fn Exhibit.follow(self, plan: Plan) -> Outlook {
     if place != storage {
       if estimates > 0 { is_estimate = true }
       if total > @allowed * 60 { return Outlook { name: @name, leave: minute, is_estimate } }
+      if robbery is some((at, show)) and at == minute {
+        return Outlook { name: @name, leave: minute, is_estimate, show }
+      }
     }
 
     if not expiring.is_measured { estimates -= 1 }
@@ -246,9 +311,24 @@ fn Exhibit.follow(self, plan: Plan) -> Outlook {
   Outlook { name: @name, is_estimate }
 }
 
+fn Exhibit.stay(self, until: Int) -> Outlook {
+  @follow(Plan { venue: @place, stored_from: @now, opening: @now, closing: until })
+}
+
 pub fn Exhibit.rotation(self, until: Int) -> Outlook {
   if @place == storage { return Outlook { name: @name } }
-  @follow(Plan { venue: @place, stored_from: @now, opening: @now, closing: until })
+  booked = Exhibit { ..self, shows: @shows.filter(show => show.from > @now) }
+  next = booked.shows.first_where(show => show.from < until) else return booked.stay(until)
+  before_opening = booked.stay(next.from)
+  if before_opening.leave is not none { return before_opening }
+
+  unbooked = Exhibit { ..self, shows: [] }.stay(next.from + 1)
+  Outlook {
+    name: @name,
+    leave: next.from,
+    is_estimate: before_opening.is_estimate or unbooked.is_estimate,
+    show: if unbooked.leave is none { next.id } else { none },
+  }
 }
 
 // The line for one object, or else for the group `pair`.
@@ -257,11 +337,12 @@ pub fn verdict(members: [Outlook]) -> Text {
   leave = first.leave.map(iso) else "none"
   estimate = if members.any(member => member.is_estimate) { "yes" } else { "no" }
   answer = "leave={leave} estimate={estimate}"
-  if members.size == 1 { return "object={first.name} {answer}" }
+  reason = first.show.map(id => " for=show{id}") else ""
+  if members.size == 1 { return "object={first.name} {answer}{reason}" }
   if first.leave is none {
     "group=pair {answer}"
   } else {
-    "group=pair {answer} limited-by={first.name}"
+    "group=pair {answer} limited-by={first.name}{reason}"
   }
 }
 
@@ -276,6 +357,14 @@ pub fn due_reply(displays: [[Exhibit]], deadline: Int) -> Text {
 }
 
 pub fn fits_reply(members: [Exhibit], plan: Plan) -> Text {
+  for member in members {
+    for show in member.shows {
+      if show.from < plan.closing and plan.opening < show.until {
+        return "ERR conflict: {member.name} is booked for show{show.id} at that time"
+      }
+    }
+  }
+
   var outlooks = members.map(member => member.follow(plan))
   leave = outlooks.filter_map(outlook => outlook.leave).min()
 
@@ -297,4 +386,24 @@ pub fn fits_reply(members: [Exhibit], plan: Plan) -> Text {
   }
 
   reply
+}
+
+pub fn bookings_reply(members: [Exhibit]) -> Text {
+  var lines = List<(Int, Text)>()
+  for member in members {
+    (totals, years) = (member.running_totals(), member.past.size)
+    for show in member.shows {
+      var fits = "yes"
+      for minute in max(show.from, member.now)..show.until {
+        expired = minute + 1 - member.now
+        if totals[expired + years] - totals[expired] > member.allowed * 60 { fits = "no" }
+      }
+
+      line = "show=show{show.id} object={member.name} place={place_name(show.place)}"
+        + " from={iso(show.from)} until={iso(show.until)} fits={fits}"
+      lines.push((show.from, "{line} {describe(member.still_to_come(show))}"))
+    }
+  }
+
+  lines.sorted().map(((_, line)) => line).join("\n")
 }

@@ -2,8 +2,8 @@
 import random { Rng }
 import ./helpers { Museum }
 import ./model {
-  Device, Exhibit, Model, Plan, Report, due_reply, first_maximum, fits_reply, hour_of_week, iso,
-  one_day, one_week, one_year, place_name, storage, the_case, verdict,
+  Device, Exhibit, Model, Plan, Report, Show, bookings_reply, due_reply, first_maximum, fits_reply,
+  hour_of_week, iso, one_day, one_week, one_year, place_name, storage, the_case, verdict,
 }
 
 const two_days = 2 * one_day
@@ -103,14 +103,40 @@ fn Trial.check_display(edit self, name: Str, members: [Exhibit], reach: Int) {
   closing = opening + 1 + @rng.below(reach)
   var plan = Plan { venue: @rng.below(4), stored_from: opening, opening, closing }
   request = "FITS {name} {place_name(plan.venue)} {iso(opening)} {iso(closing)}"
-  expect @museum.send(request) == fits_reply(members, plan)
+  expect @reply_to(request) == fits_reply(members, plan)
   plan.stored_from -= @rng.below(opening - now + 1)
-  expect @museum.send("{request} {iso(plan.stored_from)}") == fits_reply(members, plan)
+  expect @reply_to("{request} {iso(plan.stored_from)}") == fits_reply(members, plan)
+  expect @museum.send("BOOKINGS {name}") == bookings_reply(members)
+}
+
+fn Trial.reply_to(edit self, request: Str) -> Text {
+  @museum.send(request) catch refusal { refusal.reply() }
+}
+
+// Books up to two shows in each stretch, of which the first may have begun. That's done earlier and
+// with light to spare, so they needn't fit now.
+fn Trial.book_at_random(edit self, edit exhibit: Exhibit, stretches: [Period]) {
+  @museum.clock.now = stretches[0].start
+  @museum.run(["ALLOW {exhibit.name} 1000000000 1"])
+  for i, stretch in stretches {
+    times =
+      Set.of(List.filled_by(5, _ => stretch.start + @rng.below(stretch.length()))).keys().sorted()
+    for gap in Set.of(List.filled_by(@rng.below(3), _ => @rng.below(times.size - 1))) {
+      show = Show { id: 4 * i + gap, place: @rng.below(3), from: times[gap], until: times[gap + 1] }
+      terms = "{place_name(show.place)} {iso(show.from)} {iso(show.until)}"
+      @museum.run(["BOOK show{show.id} {exhibit.name} {terms}"])
+      if show.until > @model.now { exhibit.shows.push(show) }
+    }
+  }
+
+  exhibit.shows.sort_by(show => show.from)
+  @museum.clock.now = @model.now
+  @museum.run(["ALLOW {exhibit.name} {exhibit.allowed} {exhibit.past.size / one_year}"])
 }
 
 // Asks about each object, and then about the two as a group. `reach` is how far ahead `DUE` looks,
 // and the most that an exhibition is away or lasts.
-fn Trial.check_forecasts(edit self, exhibits: [Exhibit], reach: Int) {
+fn Trial.check_displays(edit self, exhibits: [Exhibit], reach: Int) {
   deadline = @model.now + reach
   for i in 0..2 { @check_display("o{i}", exhibits[i..i + 1], reach) }
   expect @museum.send("DUE {iso(deadline)}") == due_reply([exhibits[..1], exhibits[1..]], deadline)
@@ -118,6 +144,21 @@ fn Trial.check_forecasts(edit self, exhibits: [Exhibit], reach: Int) {
   @museum.run(["GROUP pair o0 o1"])
   @check_display("pair", exhibits, reach)
   expect @museum.send("DUE {iso(deadline)}") == due_reply([exhibits], deadline)
+  @museum.run(["UNGROUP pair"])
+}
+
+// Asks without bookings, and then with some that are soon and some as today's light expires.
+fn Trial.check_forecasts(edit self, take exhibits: List<Exhibit>, reach: Int) {
+  @check_displays(exhibits, reach)
+  now = @model.now
+  for edit exhibit in exhibits {
+    expiry = now + exhibit.past.size
+    soon = Period(now - reach / 2, min(now + 4 * reach, expiry - reach / 2))
+    later = Period(max(soon.end, expiry - 8 * reach), expiry + 2 * reach)
+    @book_at_random(edit exhibit, [soon, later])
+  }
+
+  @check_displays(exhibits, reach)
 }
 
 // Reports are about two stretches of two days. The light of the first is about to expire, and that

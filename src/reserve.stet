@@ -32,15 +32,9 @@ pub fn first_robbing(
   if unbooked == 0 { return none }
 
   excess = routes.whole.dose(edit survey, window).total - limit.lux_hours * minutes.hour
+  opening = Balance { excess, unbooked }
   var shortfall = 0
-  _ = search(
-    edit survey,
-    routes,
-    booked,
-    window.length(),
-    Balance { excess, unbooked },
-    edit shortfall,
-  )
+  _ = search(edit survey, routes, booked, window.length(), opening, edit shortfall)
   routes.unbooked.first_over(edit survey, window, unbooked - shortfall)
 }
 
