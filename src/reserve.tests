@@ -1,3 +1,4 @@
+import random { Rng }
 import ./helpers { Museum, open_gallery, open_hall }
 
 fn silk_booked_for_spring() -> Museum {
@@ -120,4 +121,90 @@ test "a booking that expects estimated light marks a rotation, unless the object
   expect museum.ask("ROTATE quilt") == "object=quilt leave=none estimate=no"
   museum.run(["MOVE quilt east now"])
   expect museum.ask(each("ROTATE quilt", "DUE d2")) == "object=quilt leave=d1+720 estimate=yes"
+}
+
+// ## Promises
+// These know nothing of how a minute robs. They watch what `BOOKINGS` and `STATUS` say.
+
+const places = ["vault", "dim", "hall", "box"]
+
+// The quilt has had some light in the last year, and is out of storage.
+fn random_museum(edit rng: Rng) -> Museum {
+  var museum = open_hall(["ROOM vault 0", "ROOM dim {rng.below(9)}", "CASE box hall"])
+  museum.run(["OBJECT quilt {rng.below(300_000)} 1"])
+  for day in -360..0 by 60 {
+    museum.run(["MOVE quilt {places[rng.below(4)]} d{day}"])
+    museum.run(["MOVE quilt storage d{day + 1 + rng.below(30)}"])
+  }
+
+  museum.run(["MOVE quilt {places[rng.below(4)]} now"])
+  museum
+}
+
+fn random_request(edit rng: Rng) -> Text {
+  opening = rng.below(600)
+  closing = opening + 1 + rng.below(90)
+  stored_from = if rng.below(4) == 0 { "" } else { "now" }
+  "BOOK s{rng.below(6)} quilt {places[rng.below(4)]} d{opening} d{closing} {stored_from}"
+}
+
+fn field(line: Str, key: Str) -> Text {
+  line.words().filter_map(word => word.strip_prefix("{key}=")).first() else panic("it has no {key}")
+}
+
+fn Museum.fitting(edit self) -> List<Text> {
+  @ask("BOOKINGS").lines().filter(line => line.contains(" fits=yes ")).map(line => "{line}")
+}
+
+test "accepting a booking never makes another stop fitting, and a refusal changes nothing" (
+  seed: u64,
+) {
+  var rng = random.new(seed)
+  var museum = random_museum(edit rng)
+  for day in 0..60 by 3 {
+    museum.go_to("d{day}")
+    (listed, fitted, charges) =
+      (museum.ask("BOOKINGS"), museum.fitting(), museum.ask("STATUS quilt"))
+    request = random_request(edit rng)
+    if museum.ask(request) == "" {
+      own = "show={request.words().list()[1]} "
+      fitting = museum.fitting()
+      expect fitting.count(line => line.starts_with(own)) == 1
+      expect fitted.all(line => line.starts_with(own) or fitting.has(line))
+    } else {
+      expect museum.ask("BOOKINGS") == listed
+    }
+
+    expect museum.ask("STATUS quilt") == charges
+  }
+}
+
+test "an object that leaves when it's told to has the light for each booking that fitted" (
+  seed: u64,
+) {
+  var rng = random.new(seed)
+  var museum = random_museum(edit rng)
+  for _ in 0..10 { _ = museum.ask(random_request(edit rng)) }
+  museum.go_to("d0+1")
+  promised = museum.fitting().filter(line => field(line, "from") != "d0")
+  if promised.is_empty() { return }
+
+  museum.go_to(field(museum.ask("ROTATE quilt"), "leave"))
+  museum.run(["MOVE quilt storage now"])
+  for line in museum.ask("BOOKINGS").lines() {
+    if field(line, "from") == "d0" { continue }
+    museum.go_to(field(line, "from"))
+    _ = museum.refusal("RETRACT MOVE quilt now")  // It may have only just been stored.
+    museum.run(["MOVE quilt {field(line, "place")} now"])
+
+    opening = museum.clock.now
+    museum.go_to(field(line, "until"))
+    closing = museum.clock.now
+    for time in opening..=closing by minutes.day {
+      museum.clock.now = max(time, opening + 1)
+      expect not (promised.has(line) and museum.send("STATUS quilt").contains(" remaining=-"))
+    }
+
+    museum.run(["MOVE quilt storage now"])
+  }
 }
