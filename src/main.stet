@@ -36,6 +36,9 @@ claim never uses saved_state.Database.change except [talk.save, collector.save]
 claim never uses talk.save except [talk.respond]
 claim never uses state.State.add_reading except [collector.accept]
 
+// Canceling a show can rewrite the schedules of 100,000 objects, which take up to 3.5 KB each.
+const store_options = saved_state.Options { max_change_bytes: 512 << 20 }
+
 data Options is cli.Cli {
   listen: net.Address,   // where staff connect, over TCP
   sensors: net.Address,  // where sensors send their readings, over UDP
@@ -73,7 +76,7 @@ fn main() {
   sensor_key = collector.key_from_env()
   time_zone = zone.local(system.time_zone()) catch e { fail config.exit_error(2, "{e}") }
   _serving = serving.begin()
-  with saved_state.Store = saved_state_disk.open(database) {
+  with saved_state.Store = saved_state_disk.open(database, store_options) {
     database.upkeep().run(() => serve(options, members, sensor_key, time_zone))
   }
 }

@@ -1,0 +1,56 @@
+#!/usr/bin/env python3
+"""Gives 100,000 objects 20 bookings each, with the longest names, and times the heaviest requests."""
+import pathlib
+import random
+import sys
+import time
+
+sys.path.insert(0, str(pathlib.Path(__file__).resolve().parent.parent / "test"))
+from gallery import DAY, NOW, Server, iso
+
+ROOMS, OBJECTS, GROUP_SIZE, SHOWS = 1_000, 100_000, 200, 20
+GROUPS = OBJECTS // GROUP_SIZE
+random.seed(1)
+
+
+def name(kind, number):
+    return f"{kind}{number:063}"
+
+
+with Server() as server:
+    conservator, registrar = server.sign_in("conservator"), server.sign_in("registrar")
+
+    def timed(request):
+        """Returns the number of lines in the reply."""
+        start = time.monotonic()
+        conservator.socket.sendall(f"{request}\n".encode())
+        count = 0
+        while (line := conservator.replies.readline()) != "OK\n":
+            assert line and not line.startswith("ERR"), line or "the connection was closed"
+            count += 1
+        print(f"{time.monotonic() - start:6.2f} s {count:7} lines  {request[:24]}", flush=True)
+        return count
+
+    conservator.ask_all(f"ROOM {name('r', i)} 50" for i in range(ROOMS))
+    conservator.ask_all(f"OBJECT {name('o', i)} {random.randrange(450_000, 600_000)} 5" for i in range(OBJECTS))
+    for group in range(GROUPS):
+        members = (name("o", group * GROUP_SIZE + i) for i in range(GROUP_SIZE))
+        registrar.ask(f"GROUP g{group} {' '.join(members)}")
+
+    # Each group has its own dates, and each show takes 36,000 lux-hours.
+    for show in range(SHOWS):
+        for group in range(GROUPS):
+            opening = NOW + (100 + 180 * show) * DAY + group * 60
+            place = name("r", random.randrange(ROOMS))
+            conservator.ask(f"BOOK {name('s', show)} g{group} {place} {iso(opening)} {iso(opening + 30 * DAY)}")
+    extra = f"BOOK extra g0 {name('r', 0)} {iso(NOW + 2 * DAY)} {iso(NOW + 3 * DAY)}"
+    assert conservator.refusal(extra).startswith("ERR full")
+
+    server.crash()
+    conservator, registrar = server.sign_in("conservator"), server.sign_in("registrar")
+    registrar.ask_all(f"MOVE g{group} {name('r', group)} now" for group in range(GROUPS))
+    assert timed("BOOKINGS") == OBJECTS * SHOWS
+    assert timed(f"DUE {iso(NOW + 3650 * DAY)}") == GROUPS
+    timed(f"CANCEL {name('s', 0)}")
+    assert timed("BOOKINGS g0") == GROUP_SIZE * (SHOWS - 1)
+    timed(extra)
