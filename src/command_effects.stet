@@ -76,6 +76,46 @@ spec fn is_object_right(before: State, after: State, command: Command, name: Nam
   }
 }
 
+spec fn is_schedule_right(
+  before: State,
+  after: State,
+  command: Command,
+  name: Name,
+  now: Minute,
+) -> Bool {
+  (old_row, new_row) = (before.schedule_row(name), after.schedule_row(name))
+  match command {
+    :book(approval) if approval.schedules.has(name) =>
+      is_rebooked(old_row, new_row, approval.booking.show, approval.booking, now)
+    :cancel(show, named) if is_among(before, named, name) =>
+      is_rebooked(old_row, new_row, show, none, now)
+    else => new_row == old_row
+  }
+}
+
+// Whether `booking` is now an object's only one for that show, and its other shows are as they
+// were. Those that have closed no longer exist.
+spec fn is_rebooked(
+  old_row: Schedule?,
+  new_row: Schedule?,
+  show: Name,
+  booking: Booking?,
+  now: Minute,
+) -> Bool {
+  every other: Booking {
+    was_booked = old_row is some(was) and was.bookings.has(other)
+    is_booked = new_row is some(revised) and revised.bookings.has(other)
+    if now < other.period.end {
+      is_booked == if other.show == show { booking == other } else { was_booked }
+    }
+  }
+}
+
+// With no name, every object is meant.
+spec fn is_among(state: State, name: Name?, object: Name) -> Bool {
+  if name is some(display) { stands_for(state, display, object) } else { true }
+}
+
 spec fn place_named(state: State, name: Name) -> Place? {
   if name == "storage" { return :storage }
   if state.rooms.row(name) is not none { return :room(name) }

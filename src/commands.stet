@@ -5,6 +5,7 @@ import ./minutes { Minute, Period }
 import ./proposal { Approval, Outdated }
 import ./protocol { Command }
 import ./refusal { Refusal }
+import ./schedule { Booking, Schedule }
 import ./state { Case, Object, Place, Room, State, max_reports }
 import ./units { Lux, Name }
 
@@ -23,6 +24,7 @@ pub inline fn run(edit state: State, command: Command, now: Minute) -> List<Revi
         and is_sensor_right(old state, state, command, name)
         and is_group_right(old state, state, command, name)
         and is_object_right(old state, state, command, name)
+        and is_schedule_right(old state, state, command, name, now)
     }
   }
 
@@ -50,13 +52,60 @@ pub inline fn run(edit state: State, command: Command, now: Minute) -> List<Revi
 }
 
 fn book(edit state: State, approval: Approval, now: Minute) {
+  // **Races.** An approval is saved only if each object's bookings are still those that were
+  // judged.
+  claim if succeeds {
+    every object: Name {
+      if approval.schedules.get(object) is some(judged) {
+        (old state).schedule(object, now) == judged
+      }
+    }
+  }
+
+  claim state.differs_only_in_schedules(old state)
+  claim if succeeds {
+    every object: Name {
+      is_schedule_right(old state, state, :book(approval), object, now)
+    }
+  }
+
   if not approval.is_current(state, now) { fail Outdated {} }
-  for object, _ in approval.schedules { state.book(object, approval.booking, now) }
+  for object, _ in approval.schedules {
+    invariant state.differs_only_in_schedules(old state)
+    invariant every other: Name {
+      (old_row, new_row) = ((old state).schedule_row(other), state.schedule_row(other))
+      if approval.schedules.has(other) and not _rest.has(other) {
+        is_rebooked(old_row, new_row, approval.booking.show, approval.booking, now)
+      } else {
+        new_row == old_row
+      }
+    }
+
+    state.book(object, approval.booking, now)
+  }
 }
 
 fn cancel(edit state: State, show: Name, name: Name?, now: Minute) {
+  claim state.differs_only_in_schedules(old state)
+  claim if succeeds {
+    every object: Name {
+      is_schedule_right(old state, state, :cancel(show, name), object, now)
+    }
+  }
+
   var was_booked = false
-  for object in state.objects_named_or_booked(name) {
+  objects = state.objects_named_or_booked(name)
+  for done, object in objects {
+    invariant state.differs_only_in_schedules(old state)
+    invariant every other: Name {
+      (old_row, new_row) = ((old state).schedule_row(other), state.schedule_row(other))
+      if objects[..done].has(other) {
+        is_rebooked(old_row, new_row, show, none, now)
+      } else {
+        new_row == old_row
+      }
+    }
+
     if state.cancel(object, show, now) { was_booked = true }
   }
 
@@ -72,6 +121,7 @@ fn change_moves(
   now: Minute,
 ) -> List<Revision> {
   claim state.differs_only_in_objects(old state)
+  claim state.objects.size() == (old state).objects.size()
   claim if succeeds {
     every object: Name {
       (old_row, new_row) = ((old state).objects.row(object), state.objects.row(object))
@@ -87,6 +137,7 @@ fn change_moves(
   var revisions = List<Revision>()
   for done, object in members {
     invariant state.differs_only_in_objects(old state)
+    invariant state.objects.size() == (old state).objects.size()
     invariant every other: Name {
       (old_row, new_row) = ((old state).objects.row(other), state.objects.row(other))
       if members[..done].has(other) {

@@ -21,6 +21,19 @@ pub type Approval { pub readonly booking: Booking, pub readonly schedules: Map<N
 pub data Outdated {}
 
 pub fn Proposal.approve(self, state: State, clock: LocalClock) -> Approval {
+  // **Booking.** It's for just the objects that were named, and the terms that were asked for.
+  claim if succeeds {
+    result.booking == @booking and every object: Name {
+      result.schedules.has(object) == state.objects_named(@display).has(object)
+    }
+  }
+
+  // Unless they all have that very booking, the verdict of `FITS` was yes.
+  claim if succeeds {
+    every object in state.objects_named(@display) { state.is_booked(object, @booking, clock.now) }
+      or any forecast.fit_together returned verdict { verdict.leave_at is none }
+  }
+
   members = state.objects_named(@display)
   schedules = Map.of(members, member => (member, state.schedule(member, clock.now)))
   is_repeat = schedules.all((_, schedule) => schedule.bookings.has(@booking))

@@ -320,7 +320,22 @@ pub fn State.remove_group(edit self, name: Name) {
 
 // ## Bookings
 
+pub spec fn State.schedule_row(self, object: Name) -> Schedule? { @schedules.row(object) }
+
+pub spec fn State.is_booked(self, object: Name, booking: Booking, now: Minute) -> Bool {
+  @schedule_row(object) is some(saved) and saved.bookings.has(booking) and now < booking.period.end
+}
+
+pub spec fn State.differs_only_in_schedules(self, was: State) -> Bool {
+  identical(self, State { ..was, schedules: @schedules })
+    and @schedules.has_same_origin(was.schedules)
+}
+
 pub fn State.schedule(self, object: Name, now: Minute) -> Schedule {
+  claim every booking: Booking {
+    result.bookings.has(booking) == @is_booked(object, booking, now)
+  }
+
   @schedules.read(object, saved => saved.as_of(now)) else Schedule()
 }
 
