@@ -366,6 +366,23 @@ test "a group moves whole if its connection is reset while the disk is slow" {
   })
 }
 
+test "a booking is still there after a restart, and has charged nothing" {
+  with_server(() => {
+    sign_in("ann", :conservator)
+    (from, until) = ("2027-06-09T09:00+00:00", "2027-06-15T09:00+00:00")
+    for request in ["ROOM hall 50", "OBJECT silk 12000 1"] { expect send("ann", request) == "OK" }
+    expect send("ann", "BOOK spring silk hall {from} {until}") == "OK"
+    send_sigterm()
+    start([])
+
+    sign_in("reg", :registrar)
+    expect send("reg", "BOOKINGS silk")
+      == "show=spring object=silk place=hall from={from} until={until} fits=yes"
+        + " lux-hours=7200 estimated=7200 estimated-minutes=8640\nOK"
+    expect send("reg", "STATUS silk").contains(" remaining=12000 ")
+  })
+}
+
 test "when two conservators book a group for the same days at once, only one succeeds" {
   with_server(() => {
     open_gallery_with_costume()
