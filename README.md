@@ -1,6 +1,6 @@
 # Museum Light Allowance
 
-A server that collects gallery light readings, follows objects through their moves, totals each one's exposure and forecasts when it should return to storage. Sensors talk to it over UDP, and staff over TCP. NOTES.md has the open questions and the finer rules.
+A server that collects gallery light readings, follows objects through their moves, totals each one's exposure and forecasts when it should return to storage, keeping light for the shows that it's booked for. Sensors talk to it over UDP, and staff over TCP. NOTES.md has the open questions and the finer rules.
 
 ## Running it
 
@@ -62,6 +62,8 @@ A time is `now`, a date (meaning the midnight that begins it), `2027-01-31T14:30
 | `SENSOR name room from [until]` | add a sensor, correct its dates or retire it |
 | `OBJECT name lux-hours years` | add an object, in storage |
 | `ALLOW object lux-hours years` | change its allowance |
+| `BOOK show object-or-group place from until [stored-from]` | book an exhibition, if `FITS` would say yes. If not, the reply is `ERR unfit: ` and the first line of `FITS` |
+| `CANCEL show [object-or-group]` | remove a show's bookings, or just those objects'. It's `ERR missing` if there are none |
 
 | Registrars write | To |
 |-|-|
@@ -75,7 +77,8 @@ A time is `now`, a date (meaning the midnight that begins it), `2027-01-31T14:30
 | `STATUS object-or-group` | what each object has had, and what remains |
 | `ROTATE object-or-group` | when it has to leave. It's `none` if it's in storage, or can stay for ten years. An object in a group gets the group's answer |
 | `DUE time` | all that has to leave by then, soonest first |
-| `FITS object-or-group place from until [stored-from]` | whether a planned exhibition fits, or else when the objects would have to leave. They stay where they are until it opens, or until `stored-from` |
+| `FITS object-or-group place from until [stored-from]` | whether a planned exhibition fits, or else when the objects would have to leave. They stay where they are until `stored-from` or their first opening, and are stored between shows |
+| `BOOKINGS [object-or-group]` | all bookings or just those objects', by opening, then show, then object, each with the light that's still to come |
 | `HISTORY object from until` | each stay, and its light |
 | `LIGHT room from until` | a room's total |
 | `PATTERN room` | its lux in each hour of the week, with a `*` on estimates |
@@ -83,7 +86,21 @@ A time is `now`, a date (meaning the midnight that begins it), `2027-01-31T14:30
 
 In a reply, `estimated` is the part of `lux-hours` that wasn't measured, and `estimate=yes` says that a forecast rests on some such light.
 
-`FITS` judges each minute from now until the closing that the plan has an object out of storage. `leave` is the first of those that would overspend, even if it's before the opening. A minute in storage never fails a plan, so an overexposed object can rest and then fit. `estimate=yes` says that estimated light counted against an allowance in some judged minute, up to and including `leave`.
+`FITS` judges each minute from now until the closing that the plan has an object out of storage. `leave` is the first of those that would overspend or rob a booking, even if it's before the opening. A minute in storage never fails a plan, so an overexposed object can rest and then fit. `estimate=yes` says that estimated light counted against an allowance in some judged minute, up to and including `leave`.
+
+## Bookings
+A booking keeps light for a show. It never moves or charges anything, so registrars still report the moves, and no report, reading or change of allowance is refused because of one. **So a booking can stop fitting.** `BOOKINGS` then says `fits=no`, which means that one of its remaining minutes would overspend, even with the object stored from now apart from its bookings.
+
+- Shows have their own set of names, and may have many objects, with different places and dates. `storage` can't be booked, and an object has at most 20 bookings. At its `until`, a booking ceases to exist.
+- A group books its present members, all or none. Each booking then belongs to its object.
+- Booking an object for the same show again replaces its booking, and is judged without the old one. It may keep a `from` that has passed, and is then judged from now. An exact repeat always gets `OK`.
+
+A minute **robs** a booking if its light would count in a later minute of that booking that overspends, supposing the object were stored right afterwards, apart from its bookings. Dark minutes and booked minutes never rob.
+
+- **`FITS`** takes an object to be in the booked place for the rest of each booking, whatever moves are reported, and `available` counts that light. A plan that overlaps a member's booking gets `ERR conflict`, but back to back is fine.
+- **`ROTATE` and `DUE`** consider only bookings that haven't opened. An object out of storage has to leave at the first minute that overspends or robs, or else at its next opening, even in the same place.
+
+In all three, the line ends with `for=show` when a booking alone sets `leave`. If several are robbed, that's the first to open, and for a group it's the `limited-by` member's. `estimate` is also `yes` if any booking that's considered expects estimated light.
 
 ## What's proved
 The proofs take Stet's libraries on trust, to check a token or a signature, and to save a change whole or not at all.
@@ -105,6 +122,11 @@ The proofs take Stet's libraries on trust, to check a token or a signature, and 
 - A sensor's dates can be changed in any way but for a new start at its retirement or later. A `SENSOR` that's refused changes no record.
 - A report about a known object, case or room is refused only if it contradicts another, or is over the quota. That whole commands are accepted when they're valid is only tested.
 
+**Bookings.**
+- No object has two bookings for the same minute, or more than 20.
+- A `BOOK` is approved for just the objects that it names, and only if they all have that booking already, or the function that gives `FITS` its verdict said yes. That it's asked about the right plan is only tested.
+- An approval is saved only if those objects' bookings haven't changed since. It becomes each one's only booking for that show, and `CANCEL` removes just the ones that it names. Neither changes any other booking that hasn't closed, or any other record, so neither changes a charge. No other command changes a booking.
+
 **Light and forecasts.** Each of these is about one step. That the requests pass the right values from step to step is only tested.
 - An object's moves are in order, with no two in one minute, and it's wherever the latest one put it. Reporting or retracting a move changes its place from then until its next move, and at no other time. The same goes for covers and maximums.
 - Each past minute of an object is in exactly one stay. That has the right place, and is lit by that place's room unless it's storage or a covered case.
@@ -114,11 +136,14 @@ The proofs take Stet's libraries on trust, to check a token or a signature, and 
 - While a room has no sensor in service, every hour of its pattern is an estimate, and at least its present maximum. Carrying the pattern into a forecast is only tested.
 - Given a plan's stays, the minutes that are picked to be judged are exactly those out of storage, in order. Laying out those stays is only tested.
 - Given the light of each minute, the time to leave is the first minute that would overspend. Working out that light, and finding the day to look in, are only tested.
-- Given its members' forecasts, a group's time is the earliest, the member that's named has that time, and it's an estimate if any of theirs is. That `FITS` then leaves out the estimates after that time is only tested.
+- Given the light of each minute in a day of a booking, the unbooked light to give up is the least that leaves each of those minutes within the allowance, or with none of that light counting in it. Finding the days to look in, and the minute at which that light begins, are only tested.
+- Given its members' forecasts, a group's time is the earliest, the member that's named has that time and that show, and it's an estimate if any of theirs is. That `FITS` then leaves out the estimates after that time is only tested.
 
 ## What's only tested
-The rest of the weekly pattern, the marking of a forecast as an estimate, and the wording of replies aren't proved. Whole replies to `MOVE`, `RETRACT MOVE`, `MAXIMUMS`, `STATUS`, `ROTATE`, `DUE` and `FITS` are compared with a minute-by-minute model, on random histories of two objects. Its forecasts are for each alone and both as a group. They have allowances of one to five years, look ten years ahead, and cross Toronto's changes of the clocks. Apart from the model, random outages show that a forecast has at least the light that was seen, and at least what a lasting outage goes on to be charged. Random plans are also carried out, to show that an object first overspends out of storage just when `FITS` said.
+The rest of the weekly pattern, the marking of a forecast as an estimate, and the wording of replies aren't proved. Whole replies to `MOVE`, `RETRACT MOVE`, `MAXIMUMS`, `STATUS`, `ROTATE`, `DUE`, `FITS` and `BOOKINGS` are compared with a minute-by-minute model, on random histories of two objects. Its forecasts are for each alone and both as a group, with and without bookings. They have allowances of one to five years, look ten years ahead, and cross Toronto's changes of the clocks. Apart from the model, random outages show that a forecast has at least the light that was seen, and at least what a lasting outage goes on to be charged. Random plans are also carried out, to show that an object first overspends out of storage just when `FITS` said. Random bookings show that accepting one never makes another stop fitting, that a refusal changes nothing, and that an object that leaves when `ROTATE` says has the light for each that fitted.
 
-Simulated crashes, power failures, disk faults and races show that confirmed writes are kept, that repeats count once and that a group's move is saved whole or not at all. Each quota is tested at its edge, and each rule about writes is broken on purpose. Parsing has examples. Arithmetic is checked as it runs.
+Simulated crashes, power failures, disk faults and races show that confirmed writes are kept, that repeats count once, that a group's move or booking is saved whole or not at all, and that conservators who book at once can't promise the same light twice. Each quota is tested at its edge, and each rule about writes is broken on purpose. Parsing has examples. Arithmetic is checked as it runs.
 
 slow/largest.py fills the built server to its quotas, with ten years of daily readings from 199 sensors, and checks that it refuses more. There `DUE` takes about 2 seconds with 5,000 objects on display. With 100,000, it takes about 15 seconds, and the server reaches 900 MB.
+
+slow/bookings.py gives each of 100,000 objects 20 bookings. There a ten-year `DUE` takes about 3 seconds. Listing them all takes about 18, and the server reaches 2.6 GB. Canceling a show that they all share holds up other writes for about 2 seconds.
