@@ -144,6 +144,6 @@ The rest of the weekly pattern, the marking of a forecast as an estimate, and th
 
 Simulated crashes, power failures, disk faults and races show that confirmed writes are kept, that repeats count once, that a group's move or booking is saved whole or not at all, and that conservators who book at once can't promise the same light twice. Each quota is tested at its edge, and each rule about writes is broken on purpose. Parsing has examples. Arithmetic is checked as it runs.
 
-slow/largest.py fills the built server to its quotas, with ten years of daily readings from 199 sensors, and checks that it refuses more. There `DUE` takes about 2 seconds with 5,000 objects on display. With 100,000, it takes about 15 seconds, and the server reaches 900 MB.
+slow/largest.py fills the built server to its quotas, with ten years of daily readings from 199 sensors, and checks that it refuses more. There `DUE` takes about 2 seconds with 5,000 objects on display. With 100,000, it takes about 15 seconds, and the server reaches 900 MB. A `BOOK` for the largest group with the longest history takes up to 15 seconds, and sensors are answered meanwhile.
 
 slow/bookings.py gives each of 100,000 objects 20 bookings. There a ten-year `DUE` takes about 3 seconds. Listing them all takes about 18, and the server reaches 2.6 GB. Canceling a show that they all share holds up other writes for about 2 seconds.

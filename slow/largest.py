@@ -16,9 +16,9 @@ random.seed(1)
 with Server() as server:
     conservator, registrar = server.sign_in("conservator"), server.sign_in("registrar")
 
-    def timed(request):
+    def timed(request, client=registrar):
         start = time.monotonic()
-        lines = registrar.ask(request)
+        lines = client.ask(request)
         print(f"{time.monotonic() - start:6.2f} s {len(lines):7} lines  {request}", flush=True)
         return lines
 
@@ -41,15 +41,18 @@ with Server() as server:
     for request in ["COVER c0 1999-01-01", "MOVE o0 r0 1999-01-01"]:
         assert registrar.refusal(request).startswith("ERR full")
 
-    # Sensors are answered promptly while the heaviest move is being recalculated.
-    with ThreadPoolExecutor() as pool:
-        move = pool.submit(timed, "MOVE suite c0 1970-01-02")
-        while not move.done():
-            sent = time.monotonic()
-            server.report([("s0", NOW, 40)])
-            assert time.monotonic() - sent < 1
-            time.sleep(0.1)
-        move.result()
+    def timed_beside_sensors(request, client):
+        """Checks that sensors are answered promptly while a heavy write is being worked out."""
+        with ThreadPoolExecutor() as pool:
+            write = pool.submit(timed, request, client)
+            while not write.done():
+                sent = time.monotonic()
+                server.report([("s0", NOW, 40)])
+                assert time.monotonic() - sent < 1
+                time.sleep(0.1)
+            write.result()
+
+    timed_beside_sensors("MOVE suite c0 1970-01-02", registrar)
 
     for name in ["o0", "suite"]:
         timed(f"STATUS {name}")
@@ -61,6 +64,16 @@ with Server() as server:
     assert len(timed("COVERS c0")) == REPORTS
     for request in ["HISTORY o0 1970-01-02 now", "LIGHT r0 1970-01-02 now", "PATTERN r0", "SENSORS r0", "ROOMS"]:
         timed(request)
+
+    # The largest group, with the longest history, has all the bookings that it may.
+    conservator.ask_all(f"ALLOW o{i} {40_000_000 + i} 100" for i in range(1, 201))
+    for show in reversed(range(20)):
+        opening = NOW + 5 * YEAR + show * 90 * DAY
+        timed_beside_sensors(f"BOOK s{show} suite r1 {iso(opening)} {iso(opening + 80 * DAY)} now", conservator)
+    assert len(timed("BOOKINGS suite")) == 200 * 20
+    timed("ROTATE suite")
+    timed(f"FITS suite r1 {iso(NOW + 10 * YEAR - DAY)} {iso(NOW + 10 * YEAR)}")
+    timed("CANCEL s0 suite", conservator)
     timed("RETRACT MOVE suite 1970-01-02")
 
     def display(objects, rooms):
