@@ -25,6 +25,7 @@
 - A cover lets no light through, so a filter or a sheer cover shouldn't be reported as one.
 - Only `BOOK` reserves light. Two plans for one object can each get a yes from `FITS` until one is booked.
 - A booking has opened from the minute of its `from`. The part that has passed counts as the moves say, and not as it was booked.
+- There's no `for` if the minute at `leave` would overspend anyway, even if it also robs or is an opening.
 - A `BOOK` is an exact repeat if every object that it names already has that show, place and dates, even if its `stored-from` has since passed. Otherwise every member is judged, and a `from` that has passed must be the one that each of them has.
 - A report, a reading or a change of allowance that arrives while a `BOOK` is being judged counts as coming just after it.
 - A year is 365¼ days. Times are kept to the minute, and seconds are dropped.
@@ -34,7 +35,7 @@
 - A report that contradicts another for the same minute is refused until that one is retracted.
 - A room's first maximum holds for all earlier times. To correct it, declare another for 1970-01-01.
 - A change of maximum starts the room's weekly pattern afresh.
-- A case or a sensor stays in its room, so one that's moved takes a new name. Only groups can be removed.
+- A case or a sensor stays in its room, so one that's moved takes a new name. Only groups and bookings can be removed.
 - Only the retirement that's on record stops a sensor from starting again. Once that has been undone, a later start is a correction like any other.
 - A reading can't be taken back, and a sensor's dates cut off its readings only to five minutes. A reading stands for its five minutes by the clock, as far as those are within the dates. So to disregard a sensor that went wrong at 10:34, retire it at 10:30.
 - An object is in one group at most. A group's move, even a backdated one, applies to its present members, whenever they joined, and to all of them or none.
