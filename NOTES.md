@@ -1,8 +1,8 @@
 # Notes
 
 ## Open questions
-- **Do a stored object's bookings mark `ROTATE` as an estimate?** They don't here, since nothing is considered for an object that doesn't have to leave. So it gets `leave=none estimate=no`, and doesn't mark its group's answer. The alternative is `estimate=yes` whenever an unopened booking expects estimated light.
-- **Should `FITS` name an earlier show that overspends by itself?** A booked minute that overspends is `leave`, with no `for`, like any other that overspends. So a booking that has stopped fitting refuses every later plan, and only `BOOKINGS` says which it is. The alternative is to end that line with its `for=show`.
+- **May `RESCHEDULE` take another show's light?** The ticket moves a show even if an object won't have the light for *it*, and says nothing of the object's other shows. Here a booking on new dates comes under rule 11, so a move that would turn another show's `fits=yes` into `fits=no` gets `ERR unfit`, until one of the two bookings is shortened or canceled. The alternative is to keep that half of rule 11 for `BOOK` alone. The show would then move, and its reply wouldn't say what the other had lost.
+- **What should `RESCHEDULE` do if an object is booked for another show on the new dates?** The ticket lists no such refusal, but rule 11 forbids the overlap, and rules 14 and 15 leave no way to make room. So it gets `ERR conflict`, as `BOOK` does, even if both are in the same place.
 
 ## Rules that must always hold
 1. An object is in one place at a time.
@@ -18,6 +18,9 @@
 11. No object is booked for two places at once, and accepting a booking never makes another stop fitting.
 12. An object that leaves when `ROTATE` says, and comes out again only for its unopened bookings, still has the light for each that fitted, if the rooms keep to their patterns.
 13. A refused `BOOK` changes nothing, and no booking changes what an object has been charged.
+14. A show moves whole or not at all, and a refused `RESCHEDULE` changes nothing.
+15. Each booking of a show that moves keeps its object, place and length. No other show's dates change, and no charge does.
+16. The same `RESCHEDULE` sent twice moves the show once.
 
 ## Other rules
 - An allowance is for a rolling window: so many lux-hours in any N years, with no date on which it's renewed.
@@ -25,9 +28,12 @@
 - A cover lets no light through, so a filter or a sheer cover shouldn't be reported as one.
 - Only `BOOK` reserves light. Two plans for one object can each get a yes from `FITS` until one is booked.
 - A booking has opened from the minute of its `from`. The part that has passed counts as the moves say, and not as it was booked.
-- There's no `for` if the minute at `leave` would overspend anyway, even if it also robs or is an opening.
+- There's no `for` if the minute at `leave` would overspend anyway, even if it also robs, is an opening or is booked.
+- A stored object's `ROTATE` is `leave=none estimate=no`, whatever its bookings expect, and it doesn't mark its group's answer.
 - A `BOOK` is an exact repeat if every object that it names already has that show, place and dates, even if its `stored-from` has since passed. Otherwise every member is judged, and a `from` that has passed must be the one that each of them has.
-- A report, a reading or a change of allowance that arrives while a `BOOK` is being judged counts as coming just after it.
+- A show can be moved to `now`, and has then opened.
+- A `RESCHEDULE` with several faults gets the first of `ERR invalid`, `ERR conflict` and `ERR unfit`, and names the first such object by name. Another show's booking that already didn't fit never causes `ERR unfit`.
+- A report, a reading or a change of allowance that arrives while a `BOOK` or a `RESCHEDULE` is being judged counts as coming just after it.
 - A year is 365¼ days. Times are kept to the minute, and seconds are dropped.
 - Exposure is shown rounded up to a lux-hour, and what remains rounded down. What remains is negative for an object that has had too much.
 - Records are of the past, so a move, a covering, a maximum or a sensor can't be dated in the future. A reading may be a minute ahead of the server's clock.
