@@ -14,6 +14,10 @@ pub fn Booking.remaining(self, now: Minute) -> Period {
   Period(max(@period.start, now), @period.end)
 }
 
+fn Booking.shifted(self, delay: Int) -> Booking {
+  Booking { ..self, period: Period(@period.start + delay, @period.end + delay) }
+}
+
 pub type Schedule { pub readonly bookings: List<Booking> = [] }
   // **One show at a time.** Each booking closes by the time that any later one opens.
   // allow(slow-guard): There are at most 20.
@@ -65,4 +69,14 @@ pub fn Schedule.add(edit self, object: Name, booking: Booking) {
   if @bookings.size >= max_bookings { fail Refusal.full("bookings of {object}") }
   position = @bookings.partition_point(other => other.period.end <= booking.period.start)
   @bookings.insert(position, booking)
+}
+
+// Makes one show so many minutes later, or earlier if `delay` is negative.
+pub fn Schedule.shifted(self, object: Name, show: Name, delay: Int) -> Schedule {
+  var revised = @without(show)
+  for booking in @bookings {
+    if booking.show == show { revised.add(object, booking.shifted(delay)) }
+  }
+
+  revised
 }

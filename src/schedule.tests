@@ -27,3 +27,14 @@ test "a booking lasts until its closing" {
   expect three_seasons().as_of(19).shows() == "spring summer autumn"
   expect three_seasons().as_of(20).shows() == "summer autumn"
 }
+
+test "a shifted show may pass others, or overlap its own old dates" {
+  expect three_seasons().shifted("silk", "spring", 30).shows() == "summer autumn spring"
+  expect three_seasons().shifted("silk", "spring", -1).bookings
+    == [in_hall("spring", 9, 19), in_hall("summer", 20, 30), in_hall("autumn", 30, 40)]
+}
+
+test "a shifted show can't share a minute with another" {
+  expect three_seasons().shifted("silk", "spring", 1) fails :booked("silk", "summer")
+  expect three_seasons().shifted("silk", "spring", 29) fails :booked("silk", "autumn")
+}
