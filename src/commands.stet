@@ -5,6 +5,7 @@ import ./minutes { Minute, Period }
 import ./proposal { Approval, Outdated }
 import ./protocol { Command }
 import ./refusal { Refusal }
+import ./rescheduling { Shift }
 import ./schedule { Booking, Schedule }
 import ./state { Case, Object, Place, Room, State, max_reports }
 import ./units { Lux, Name }
@@ -43,6 +44,7 @@ pub inline fn run(edit state: State, command: Command, now: Minute) -> List<Revi
     :add_group(name, members) => state.add_group(name, members)
     :remove_group(name) => state.remove_group(name)
     :book(approval) => book(edit state, approval, now)
+    :reschedule(shift) => reschedule(edit state, shift, now)
     :cancel(show, name) => cancel(edit state, show, name, now)
     :move(name, place, at) => return change_moves(edit state, name, at, state.place(place), now)
     :retract_move(name, at) => return change_moves(edit state, name, at, none, now)
@@ -83,6 +85,13 @@ fn book(edit state: State, approval: Approval, now: Minute) {
 
     state.book(object, approval.booking, now)
   }
+}
+
+fn reschedule(edit state: State, shift: Shift, now: Minute) {
+  if not shift.is_current(state, now) { fail Outdated {} }
+  if shift.delay == 0 { return }
+
+  for object, _ in shift.schedules { state.shift(object, shift.show, shift.delay, now) }
 }
 
 fn cancel(edit state: State, show: Name, name: Name?, now: Minute) {

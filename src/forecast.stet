@@ -4,7 +4,7 @@ import ./dose { Dose, LuxMinutes }
 import ./itinerary { Itinerary }
 import ./minutes { Minute, Period }
 import ./reserve { Routes }
-import ./schedule { Booking }
+import ./schedule { Booking, Schedule }
 import ./state { Object, Place, State }
 import ./survey { Survey }
 import ./timeline { Span }
@@ -117,9 +117,9 @@ pub fn fit_together(edit survey: Survey, members: [Forecast], exhibition: Exhibi
 }
 
 // How each of an object's bookings stands, if it's stored from now apart from them.
-pub fn prospects(edit survey: Survey, name: Name) -> List<Prospect> {
+pub fn prospects(edit survey: Survey, name: Name, schedule: Schedule) -> List<Prospect> {
   now = survey.clock.now
-  bookings = survey.state.schedule(name, now).bookings
+  bookings = schedule.bookings
   if bookings.is_empty() { return [] }
 
   plan = Plan(survey, name, survey.state.object(name), [], bookings)

@@ -33,6 +33,7 @@ pub fn Museum.send(edit self, line: Str) -> Text {
     :query(query) => return queries.run(@state, query, @clock).join("\n")
     :command(parsed) => parsed
     :proposal(proposal) => :book(proposal.approve(@state, @clock))
+    :rescheduling(rescheduling) => :reschedule(rescheduling.approve(@state, @clock))
   }
 
   var draft = copy @state
@@ -41,6 +42,7 @@ pub fn Museum.send(edit self, line: Str) -> Text {
   }
 
   @state = draft
+  if command is :reschedule(shift) { return shift.reply.join("\n") }
   queries.recalculate(@state, revisions, @clock).join("\n")
 }
 

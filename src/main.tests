@@ -81,6 +81,7 @@ const every_command: List<(staff.Role, Text)> = [
   (:conservator, "BOOK spring quilt east 2028-01-01 2028-01-02"),
   (:conservator, "BOOK spring quilt east 2028-03-01 2028-03-02 now"),
   (:conservator, "BOOK autumn quilt east 2028-09-01 2028-09-02"),
+  (:conservator, "RESCHEDULE autumn 2028-10-01"),
   (:conservator, "CANCEL spring quilt"),
   (:conservator, "CANCEL autumn"),
   (:conservator, "ALLOW quilt 9 9"),
@@ -426,6 +427,40 @@ test "whatever fails, a group is booked whole or not at all, and a retry counts 
     expect booked.count("show=spring ") == 2 or (booked == "OK" and reply != "OK")
     expect send("again", request) == "OK"
     expect send("again", "BOOKINGS").count("show=spring ") == 2
+  })
+}
+
+test "a show has its new dates after a restart, and the same request gets the same reply" {
+  with_server(() => {
+    sign_in("ann", :conservator)
+    for request in [
+      "ROOM hall 50",
+      "OBJECT silk 12000 1",
+      "OBJECT lace 12000 1",
+      "BOOK spring silk hall 2027-06-09T09:00 2027-06-15T09:00",
+      "BOOK spring lace hall 2027-06-12T09:00 2027-06-17T09:00",
+    ] {
+      expect send("ann", request) == "OK"
+    }
+
+    postpone = "RESCHEDULE spring 2027-07-09T09:00"
+    sign_in("reg", :registrar)
+    for request in [postpone, "RESCHEDULE winter now"] {
+      expect send("reg", request) == "ERR forbidden: only a conservator may do that"
+    }
+
+    reply = "show=spring object=silk place=hall"
+      + " from=2027-07-09T09:00+00:00 until=2027-07-15T09:00+00:00"
+      + " fits=yes lux-hours=7200 estimated=7200 estimated-minutes=8640\n"
+      + "show=spring object=lace place=hall"
+      + " from=2027-07-12T09:00+00:00 until=2027-07-17T09:00+00:00"
+      + " fits=yes lux-hours=6000 estimated=6000 estimated-minutes=7200\nOK"
+    expect send("ann", postpone) == reply
+    send_sigterm()
+    start([])
+
+    sign_in("again", :conservator)
+    for request in ["BOOKINGS", postpone, "BOOKINGS"] { expect send("again", request) == reply }
   })
 }
 

@@ -17,7 +17,7 @@ pub data Proposal { display: Name, booking: Booking, stored_from: Minute }
 // judged.
 pub type Approval { pub readonly booking: Booking, pub readonly schedules: Map<Name, Schedule> }
 
-// An object's bookings have changed since the approval, so the proposal has to be judged again.
+// An object's bookings have changed since the approval, so the request has to be judged again.
 pub data Outdated {}
 
 pub fn Proposal.approve(self, state: State, clock: LocalClock) -> Approval {

@@ -5,12 +5,13 @@ import ./local_clock { LocalClock }
 import ./minutes { Minute, Period }
 import ./proposal { Approval, Proposal }
 import ./refusal { Refusal }
+import ./rescheduling { Rescheduling, Shift }
 import ./schedule { Booking }
 import ./state { Sensor }
 import ./units { Lux, Name }
 
-// A proposal becomes a command once it has been approved.
-pub type Request = command(Command) | proposal(Proposal) | query(Query)
+// A proposal or a rescheduling becomes a command once it has been approved.
+pub type Request = command(Command) | proposal(Proposal) | rescheduling(Rescheduling) | query(Query)
 
 pub type Command =
   | add_room(name: Name, maximum: Lux)
@@ -27,6 +28,7 @@ pub type Command =
   | set_cover(case: Name, is_covered: Bool, at: Minute)
   | retract_cover(case: Name, at: Minute)
   | book(Approval)
+  | reschedule(Shift)
   | cancel(show: Name, name: Name?)
 
 pub type Query =
@@ -45,34 +47,35 @@ pub type Query =
   | bookings(name: Name?)
 
 table usage(verb: Str) -> Str? {
-  "ROOM"     => "ROOM name maximum-lux"
-  "ROOMS"    => "ROOMS"
-  "OBJECT"   => "OBJECT name lux-hours years"
-  "MOVE"     => "MOVE object-or-group place time"
-  "MOVES"    => "MOVES object"
-  "RETRACT"  => "RETRACT MOVE|COVER|MAXIMUM name time"
-  "CASE"     => "CASE name room"
-  "COVER"    => "COVER case time"
-  "UNCOVER"  => "UNCOVER case time"
-  "COVERS"   => "COVERS case"
-  "SENSOR"   => "SENSOR name room from [until]"
-  "SENSORS"  => "SENSORS room"
-  "MAXIMUM"  => "MAXIMUM room lux time"
-  "MAXIMUMS" => "MAXIMUMS room"
-  "LIGHT"    => "LIGHT room from until"
-  "HISTORY"  => "HISTORY object from until"
-  "ALLOW"    => "ALLOW object lux-hours years"
-  "STATUS"   => "STATUS object-or-group"
-  "PATTERN"  => "PATTERN room"
-  "ROTATE"   => "ROTATE object-or-group"
-  "DUE"      => "DUE time"
-  "GROUP"    => "GROUP name object..."
-  "UNGROUP"  => "UNGROUP group"
-  "FITS"     => "FITS object-or-group place from until [stored-from]"
-  "BOOK"     => "BOOK show object-or-group place from until [stored-from]"
-  "BOOKINGS" => "BOOKINGS [object-or-group]"
-  "CANCEL"   => "CANCEL show [object-or-group]"
-  else       => none
+  "ROOM"       => "ROOM name maximum-lux"
+  "ROOMS"      => "ROOMS"
+  "OBJECT"     => "OBJECT name lux-hours years"
+  "MOVE"       => "MOVE object-or-group place time"
+  "MOVES"      => "MOVES object"
+  "RETRACT"    => "RETRACT MOVE|COVER|MAXIMUM name time"
+  "CASE"       => "CASE name room"
+  "COVER"      => "COVER case time"
+  "UNCOVER"    => "UNCOVER case time"
+  "COVERS"     => "COVERS case"
+  "SENSOR"     => "SENSOR name room from [until]"
+  "SENSORS"    => "SENSORS room"
+  "MAXIMUM"    => "MAXIMUM room lux time"
+  "MAXIMUMS"   => "MAXIMUMS room"
+  "LIGHT"      => "LIGHT room from until"
+  "HISTORY"    => "HISTORY object from until"
+  "ALLOW"      => "ALLOW object lux-hours years"
+  "STATUS"     => "STATUS object-or-group"
+  "PATTERN"    => "PATTERN room"
+  "ROTATE"     => "ROTATE object-or-group"
+  "DUE"        => "DUE time"
+  "GROUP"      => "GROUP name object..."
+  "UNGROUP"    => "UNGROUP group"
+  "FITS"       => "FITS object-or-group place from until [stored-from]"
+  "BOOK"       => "BOOK show object-or-group place from until [stored-from]"
+  "BOOKINGS"   => "BOOKINGS [object-or-group]"
+  "CANCEL"     => "CANCEL show [object-or-group]"
+  "RESCHEDULE" => "RESCHEDULE show time"
+  else         => none
 }
 
 pub fn parse(line: [u8], clock: LocalClock) -> Request {
@@ -125,6 +128,8 @@ pub fn parse(line: [u8], clock: LocalClock) -> Request {
       :proposal(parse_proposal(name, parse_booking(show, place, from, until, clock), none, clock))
     ["BOOK", show, name, place, from, until, stored] =>
       :proposal(parse_proposal(name, parse_booking(show, place, from, until, clock), stored, clock))
+    ["RESCHEDULE", show, time] =>
+      :rescheduling(Rescheduling { show: parse_name(show), opening: clock.parse(time) })
     ["CANCEL", show] => :command(:cancel(parse_name(show), none))
     ["CANCEL", show, name] => :command(:cancel(parse_name(show), parse_name(name)))
     ["BOOKINGS"] => :query(:bookings(none))

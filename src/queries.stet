@@ -117,11 +117,18 @@ fn check_fit(edit survey: Survey, display: Name, exhibition: Exhibition) -> List
 }
 
 fn list_bookings(edit survey: Survey, objects: [Name]) -> List<Text> {
-  var prospects = objects.flat_map(object => forecast.prospects(edit survey, object))
+  prospects = objects.flat_map(object => {
+    forecast.prospects(edit survey, object, survey.state.schedule(object, survey.clock.now))
+  })
+
+  describe_bookings(prospects, survey.clock)
+}
+
+pub fn describe_bookings(take prospects: List<Prospect>, clock: LocalClock) -> List<Text> {
   prospects.sort_by(it => (it.booking.period.start, it.booking.show[..], it.object[..]))
   prospects.map(prospect => {
     Prospect { object, booking, fits, needed } = prospect
-    terms = "place={booking.place} {survey.clock.format_period(booking.period)}"
+    terms = "place={booking.place} {clock.format_period(booking.period)}"
     "show={booking.show} object={object} {terms} fits={yes_or_no(fits)} {needed.describe()}"
   })
 }

@@ -40,6 +40,10 @@ pub fn Schedule.as_of(self, now: Minute) -> Schedule {
   Schedule { bookings: @bookings.filter(booking => now < booking.period.end) }
 }
 
+pub fn Schedule.has_show(self, show: Name, now: Minute) -> Bool {
+  @bookings.any(booking => booking.show == show and now < booking.period.end)
+}
+
 pub fn Schedule.without(self, show: Name) -> Schedule {
   claim every booking: Booking {
     result.bookings.has(booking) == (@bookings.has(booking) and booking.show != show)

@@ -43,6 +43,7 @@ pub fn role_for(command: Command) -> Role {
       | :add_object(..)
       | :set_allowance(..)
       | :book(..)
+      | :reschedule(..)
       | :cancel(..) => :conservator
     :move(..)
       | :retract_move(..)

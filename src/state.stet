@@ -344,11 +344,21 @@ pub fn State.objects_named_or_booked(self, name: Name?) -> List<Name> {
   if name is some(display) { @objects_named(display) } else { @schedules.all().keys() }
 }
 
+pub fn State.objects_booked_for(self, show: Name, now: Minute) -> List<Name> {
+  @schedules.all().keys().filter(object => {
+    @schedules.read(object, saved => saved.has_show(show, now)) == true
+  })
+}
+
 // Replaces any booking that the object has for the same show.
 pub fn State.book(edit self, object: Name, booking: Booking, now: Minute) {
   var revised = @schedule(object, now).without(booking.show)
   revised.add(object, booking)
   @schedules.put(object, revised)
+}
+
+pub fn State.shift(edit self, object: Name, show: Name, delay: Int, now: Minute) {
+  @schedules.put(object, @schedule(object, now).shifted(object, show, delay))
 }
 
 // Returns false if the object has no booking for that show.

@@ -87,10 +87,15 @@ fn respond(line: [u8], role: Role, clock: LocalClock) -> List<Text> {
         check_role(role, :conservator)
         :book(store.read_state(database.state(), state => proposal.approve(state, clock)))
       }
+      :rescheduling(rescheduling) => {
+        check_role(role, :conservator)
+        :reschedule(store.read_state(database.state(), state => rescheduling.approve(state, clock)))
+      }
     }
 
     check_role(role, staff.role_for(command))
     revisions = save(command, clock.now) catch Outdated(_) { continue }
+    if command is :reschedule(shift) { return shift.reply }
     return store.read_state(database.state(), state => queries.recalculate(state, revisions, clock))
   }
 }

@@ -1,0 +1,67 @@
+// Decides whether a `RESCHEDULE` is accepted, and what its reply is. As for a `BOOK`, that only
+// reads, and the change then checks that it's still up to date.
+import ./forecast { Prospect }
+import ./local_clock { LocalClock }
+import ./minutes { Minute }
+import ./queries
+import ./refusal { Refusal }
+import ./schedule { Schedule }
+import ./state { State }
+import ./survey { Survey }
+import ./units { Name }
+
+// `opening` is to be the show's earliest.
+pub data Rescheduling { show: Name, opening: Minute }
+
+// An approved rescheduling. `delay` is in minutes, and is negative for an earlier date. `schedules`
+// has each of the show's objects, with the bookings that it had when it was judged. The `reply` is
+// worked out from those too, since someone else may change the show as soon as it's saved.
+pub type Shift {
+  pub readonly show: Name,
+  pub readonly delay: Int,
+  pub readonly schedules: Map<Name, Schedule>,
+  pub readonly reply: List<Text>,
+}
+
+pub fn Rescheduling.approve(self, state: State, clock: LocalClock) -> Shift {
+  objects = state.objects_booked_for(@show, clock.now)
+  schedules = Map.of(objects, object => (object, state.schedule(object, clock.now)))
+  delay = @delay(schedules, clock.now)
+
+  var survey = Survey(state, clock), moved = List<Prospect>()
+  for object, schedule in schedules {
+    prospects = forecast.prospects(edit survey, object, schedule.shifted(object, @show, delay))
+    moved.append(prospects.filter(prospect => prospect.booking.show == @show))
+  }
+
+  Shift { show: @show, delay, schedules, reply: queries.describe_bookings(moved, clock) }
+}
+
+// How far the show has to move. It fails if the dates don't allow that.
+fn Rescheduling.delay(self, schedules: Map<Name, Schedule>, now: Minute) -> Int {
+  var openings = List<Minute>(), last_closing = now
+  for _, schedule in schedules {
+    for booking in schedule.bookings {
+      if booking.show != @show { continue }
+      openings.push(booking.period.start)
+      last_closing = max(last_closing, booking.period.end)
+    }
+  }
+
+  earliest = openings.min() else fail Refusal.not_booked(@show)
+  delay = @opening - earliest
+  if delay == 0 { return 0 }
+
+  if earliest <= now { fail Refusal.invalid("a show that hasn't opened") }
+  if @opening < now { fail Refusal.invalid("a time that hasn't passed") }
+  if last_closing + delay > now + forecast.horizon {
+    fail Refusal.invalid("a show that closes in the next ten years")
+  }
+
+  delay
+}
+
+pub fn Shift.is_current(self, state: State, now: Minute) -> Bool {
+  state.objects_booked_for(@show, now).all(object => @schedules.has(object))
+    and @schedules.all((object, schedule) => state.schedule(object, now) == schedule)
+}
