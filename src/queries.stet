@@ -126,11 +126,13 @@ fn list_bookings(edit survey: Survey, objects: [Name]) -> List<Text> {
 
 pub fn describe_bookings(take prospects: List<Prospect>, clock: LocalClock) -> List<Text> {
   prospects.sort_by(it => (it.booking.period.start, it.booking.show[..], it.object[..]))
-  prospects.map(prospect => {
-    Prospect { object, booking, fits, needed } = prospect
-    terms = "place={booking.place} {clock.format_period(booking.period)}"
-    "show={booking.show} object={object} {terms} fits={yes_or_no(fits)} {needed.describe()}"
-  })
+  prospects.map(prospect => describe_booking(prospect, clock))
+}
+
+pub fn describe_booking(prospect: Prospect, clock: LocalClock) -> Text {
+  Prospect { object, booking, fits, needed } = prospect
+  terms = "place={booking.place} {clock.format_period(booking.period)}"
+  "show={booking.show} object={object} {terms} fits={yes_or_no(fits)} {needed.describe()}"
 }
 
 pub fn describe_fit(survey: Survey, display: Name, outlook: Forecast) -> Text {

@@ -28,9 +28,13 @@ pub fn Rescheduling.approve(self, state: State, clock: LocalClock) -> Shift {
   schedules = Map.of(objects, object => (object, state.schedule(object, clock.now)))
   delay = @delay(schedules, clock.now)
 
+  // Every object is checked for an overlap before any light is added up.
+  for object, schedule in schedules { _ = schedule.shifted(object, @show, delay) }
+
   var survey = Survey(state, clock), moved = List<Prospect>()
   for object, schedule in schedules {
     prospects = forecast.prospects(edit survey, object, schedule.shifted(object, @show, delay))
+    @check_others(edit survey, object, schedule, prospects)
     moved.append(prospects.filter(prospect => prospect.booking.show == @show))
   }
 
@@ -59,6 +63,26 @@ fn Rescheduling.delay(self, schedules: Map<Name, Schedule>, now: Minute) -> Int 
   }
 
   delay
+}
+
+// The show that moves may be short of light, but it mustn't make another stop fitting. `schedule`
+// is from before the move, and `prospects` are for after it.
+fn Rescheduling.check_others(
+  self,
+  edit survey: Survey,
+  object: Name,
+  schedule: Schedule,
+  prospects: [Prospect],
+) {
+  unfit = prospects.filter(prospect => prospect.booking.show != @show and not prospect.fits)
+  if unfit.is_empty() { return }
+
+  before = forecast.prospects(edit survey, object, schedule)
+  for prospect in unfit {
+    if before.any(was => was.booking == prospect.booking and was.fits) {
+      fail Refusal.unfit(queries.describe_booking(prospect, survey.clock))
+    }
+  }
 }
 
 pub fn Shift.is_current(self, state: State, now: Minute) -> Bool {

@@ -1,3 +1,4 @@
+import random { Rng }
 import ./helpers { Museum, open_hall }
 
 // Each object is in storage, and is allowed ten days in the hall in a year.
@@ -134,4 +135,133 @@ test "a show can't move onto the rest of one that has opened" {
     "RESCHEDULE spring now",
     "ERR conflict: silk is booked for gala at that time",
   )
+}
+
+// The silk has the light for both of its shows only if they're about a year apart.
+fn silk_booked_twice() -> Museum {
+  var museum = staggered_spring()
+  museum.run(["BOOK far silk hall d700 d706"])
+  museum
+}
+
+test "a show can't take the light of another that fits" {
+  var museum = silk_booked_twice()
+  robbed = line_for("far", "silk", 700, 706, fits: "no")
+  museum.expect_refusal("RESCHEDULE spring d600", "ERR unfit: {robbed}")
+
+  museum.run([each("BOOK far silk hall d700 d704", "CANCEL far")])
+  expect museum.ask("RESCHEDULE spring d600").count(" fits=yes ") == 2
+}
+
+test "a show may go short because another has the light first" {
+  var museum = silk_booked_twice()
+  expect museum.ask("RESCHEDULE spring d800").lines()[0]
+    == line_for("spring", "silk", 800, 806, fits: "no")
+  expect museum.ask("BOOKINGS").lines()[0] == line_for("far", "silk", 700, 706)
+}
+
+test "a booking that already doesn't fit doesn't stop another show from moving" {
+  var museum = silk_booked_twice()
+  museum.run(["ALLOW silk 7000 1"])
+  expect museum.ask("RESCHEDULE spring d600").lines()[0]
+    == line_for("spring", "silk", 600, 606, fits: "no")
+}
+
+test "an overlap is reported before another object's lack of light" {
+  var museum = staggered_spring()
+  museum.run(["BOOK far lace hall d700 d706", "BOOK gala silk hall d600 d601"])
+  expect museum.ask("RESCHEDULE spring d600").starts_with("ERR conflict: silk ")
+  expect museum.ask("RESCHEDULE spring d601").starts_with("ERR unfit: show=far object=lace ")
+}
+
+// ## A model
+// It moves a show in a plain list, and books that list in a new museum to see what would fit.
+
+data Entry { show: Text, object: Text, place: Text, from: Int, until: Int }
+
+fn Entry.request(self) -> Text { "BOOK {@show} {@object} {@place} d{@from} d{@until}" }
+
+fn Entry.overlaps(self, other: Entry) -> Bool {
+  @object == other.object and @show != other.show and @from < other.until and other.from < @until
+}
+
+// They're booked with light to spare, so they needn't fit.
+fn museum_with(entries: [Entry], today: Int) -> Museum {
+  var museum = open_hall(["ROOM dim 20", "OBJECT lace 9000000 1", "OBJECT silk 9000000 1"])
+  for entry in entries {
+    museum.go_to("d{min(entry.from, today)}")
+    museum.run([entry.request()])
+  }
+
+  museum.run(["ALLOW lace 40000 1", "ALLOW silk 30000 1"])
+  museum.go_to("d{today}")
+  museum
+}
+
+fn listing(entries: [Entry], today: Int) -> List<Text> {
+  var museum = museum_with(entries, today)
+  museum.ask("BOOKINGS").lines().map(line => "{line}")
+}
+
+type Outcome = accepted(List<Entry>) | refused(word: Text)
+
+fn outcome_of(entries: [Entry], today: Int, show: Str, opening: Int) -> Outcome {
+  earliest = entries.filter(entry => entry.show == show).map(entry => entry.from).min()
+    else return :refused("missing")
+  if earliest == opening { return :accepted(entries) }
+  if earliest <= today or opening < today { return :refused("invalid") }
+
+  moved = entries.map(entry => {
+    days = if entry.show == show { opening - earliest } else { 0 }
+    Entry { ..entry, from: entry.from + days, until: entry.until + days }
+  })
+
+  if moved.any(entry => entry.until > today + 3_652) { return :refused("invalid") }
+  if moved.any(entry => moved.any(other => entry.overlaps(other))) { return :refused("conflict") }
+
+  fitted = listing(entries, today).filter(line => line.contains(" fits=yes "))
+  after = listing(moved, today)
+  if fitted.all(line => line.starts_with("show={show} ") or after.has(line)) {
+    :accepted(moved)
+  } else {
+    :refused("unfit")
+  }
+}
+
+fn random_entries(edit rng: Rng) -> List<Entry> {
+  var entries = List<Entry>()
+  for show in 0..4 {
+    for object in ["lace", "silk"] {
+      if rng.below(4) == 0 { continue }
+      (place, from) = (["hall", "dim"][rng.below(2)], 250 * show + rng.below(60))
+      entries.push(Entry { show: "s{show}", object, place, from, until: from + 1 + rng.below(40) })
+    }
+  }
+
+  entries
+}
+
+test "random shows move as the model says, and never make another stop fitting" (seed: u64) {
+  var rng = random.new(seed)
+  var entries = random_entries(edit rng)
+  var museum = museum_with(entries, 0)
+  for today in 0..100 by 10 {
+    museum.go_to("d{today}")
+    entries.retain(entry => today < entry.until)
+    show = "s{rng.below(4)}"
+    opening = if rng.below(8) == 0 { 3_600 + rng.below(100) } else { rng.below(900) }
+    request = "RESCHEDULE {show} d{opening}"
+    reply = museum.ask(request)
+    match outcome_of(entries, today, show, opening) {
+      :refused(word) => expect reply.starts_with("ERR {word}: ")
+      :accepted(moved) => {
+        entries = moved
+        own = listing(entries, today).filter(line => line.starts_with("show={show} "))
+        expect reply == own.join("\n")
+      }
+    }
+
+    expect museum.ask(request) == reply
+    expect museum.ask("BOOKINGS") == listing(entries, today).join("\n")
+  }
 }
