@@ -464,6 +464,71 @@ test "a show has its new dates after a restart, and the same request gets the sa
   })
 }
 
+// The show takes 7,200 of each member's 9,000 lux-hours in five years.
+fn open_gallery_with_spring() {
+  open_gallery_with_costume()
+  expect send("ann", "BOOK spring costume west 2027-04-01 2027-04-07") == "OK"
+}
+
+// Each request is from a different conservator.
+fn send_at_once(requests: [Str]) -> List<Text> {
+  for i in 0..requests.size { sign_in("racer-{i}", :conservator) }
+  simulate(only: [], () => tasks.map_index(requests.size, i => send("racer-{i}", requests[i])))
+}
+
+test "when conservators move a show at once, each sees the date that they asked for" {
+  with_server(() => {
+    open_gallery_with_spring()
+    dates = ["2027-05-01", each("2027-05-01", "2027-06-01")]
+    replies = send_at_once(["RESCHEDULE spring {dates[0]}", "RESCHEDULE spring {dates[1]}"])
+    for i, date in dates { expect replies[i].count(" from={date}T00:00") == 2 }
+    expect replies.has(send("reg", "BOOKINGS"))
+  })
+}
+
+test "when a show is moved while another is booked, only one gets the days or the light" {
+  with_server(() => {
+    open_gallery_with_spring()
+    (month, refusal) = each(("2034-01", "ERR conflict"), ("2034-02", "ERR unfit"))
+    replies =
+      send_at_once(["RESCHEDULE spring 2034-01-01", "BOOK gala gown west {month}-01 {month}-07"])
+
+    winner = replies.find_where(reply => reply.ends_with("OK")) else panic("neither succeeded")
+    expect replies[1 - winner].starts_with(refusal)
+    expect not send("reg", "BOOKINGS").contains(" fits=no ")
+  })
+}
+
+test "when an object joins a show as it's moved, it moves too or is booked afterwards" {
+  with_server(() => {
+    open_gallery_with_spring()
+    expect send("ann", "OBJECT veil 9000 5") == "OK"
+    replies =
+      send_at_once(["RESCHEDULE spring 2027-05-01", "BOOK spring veil west 2027-04-01 2027-04-07"])
+
+    expect replies.all(reply => reply.ends_with("OK"))
+    month = if replies[0].contains(" object=veil ") { "05" } else { "04" }
+    expect send("reg", "BOOKINGS veil").contains(" from=2027-{month}-01T")
+    expect send("reg", "BOOKINGS costume").count(" from=2027-05-01T") == 2
+  })
+}
+
+test "whatever fails, a show moves whole or not at all, and a retry moves it once" {
+  set_time_limit(120s)
+  with_server(() => {
+    open_gallery_with_spring()
+    (request, before) = ("RESCHEDULE spring 2027-05-01", send("reg", "BOOKINGS"))
+    after = before.replace("2027-04-", "2027-05-")
+    reply = simulate(() => send("ann", request))
+
+    sign_in("again", :conservator)
+    booked = send("again", "BOOKINGS")
+    expect booked == after or (booked == before and not reply.ends_with("OK"))
+    expect send("again", request) == after
+    expect send("again", "BOOKINGS") == after
+  })
+}
+
 const ask_for_ten_minutes = "LIGHT east 2027-03-01T08:50 2027-03-01T09:00"
 
 test "readings that arrive at once are all kept, and a repeat counts once" {

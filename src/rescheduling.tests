@@ -1,5 +1,7 @@
 import random { Rng }
+import ./commands
 import ./helpers { Museum, open_hall }
+import ./proposal { Outdated }
 
 // Each object is in storage, and is allowed ten days in the hall in a year.
 fn hall_with(objects: Str, setup: [Str]) -> Museum {
@@ -172,6 +174,24 @@ test "an overlap is reported before another object's lack of light" {
   museum.run(["BOOK far lace hall d700 d706", "BOOK gala silk hall d600 d601"])
   expect museum.ask("RESCHEDULE spring d600").starts_with("ERR conflict: silk ")
   expect museum.ask("RESCHEDULE spring d601").starts_with("ERR unfit: show=far object=lace ")
+}
+
+test "a move isn't saved if the show or its objects' bookings have changed since it was judged" {
+  var museum = staggered_spring()
+  rescheduling = Rescheduling {
+    show: "spring",
+    opening: museum.clock.parse(museum.day(each(100, 130))),
+  }
+
+  shift = rescheduling.approve(museum.state, museum.clock)
+  change = each(
+    "BOOK spring fan hall d1 d2",
+    "BOOK gala silk hall d1 d2",
+    "CANCEL spring lace",
+    "RESCHEDULE spring d130",
+  )
+  museum.run(["OBJECT fan 12000 1", change])
+  expect commands.run(edit museum.state, :reschedule(shift), museum.clock.now) fails Outdated {}
 }
 
 // ## A model
