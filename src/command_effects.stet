@@ -87,6 +87,8 @@ spec fn is_schedule_right(
   match command {
     :book(approval) if approval.schedules.has(name) =>
       is_rebooked(old_row, new_row, approval.booking.show, approval.booking, now)
+    :reschedule(shift) if shift.delay != 0 and shift.schedules.has(name) =>
+      is_shifted(old_row, new_row, shift.show, shift.delay, now)
     :cancel(show, named) if is_among(before, named, name) =>
       is_rebooked(old_row, new_row, show, none, now)
     else => new_row == old_row
@@ -108,6 +110,24 @@ spec fn is_rebooked(
     if now < other.period.end {
       is_booked == if other.show == show { booking == other } else { was_booked }
     }
+  }
+}
+
+// Whether an object's booking for that show is `delay` minutes later, and its other shows are as
+// they were. Those that had closed are gone.
+spec fn is_shifted(
+  old_row: Schedule?,
+  new_row: Schedule?,
+  show: Name,
+  delay: Int,
+  now: Minute,
+) -> Bool {
+  every booking: Booking {
+    is_booked = new_row is some(revised) and revised.bookings.has(booking)
+    is_booked
+      == (old_row is some(saved) and any was in saved.bookings {
+        now < was.period.end and booking.is_shift_of(was, if was.show == show { delay } else { 0 })
+      })
   }
 }
 

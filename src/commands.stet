@@ -88,10 +88,41 @@ fn book(edit state: State, approval: Approval, now: Minute) {
 }
 
 fn reschedule(edit state: State, shift: Shift, now: Minute) {
+  // **Whole shows.** A shift is saved only if it has every object that's now in the show, and
+  // their bookings are still those that were judged.
+  claim if succeeds {
+    every object: Name {
+      booked = (old state).schedule(object, now)
+      match shift.schedules.get(object) {
+        some(judged) => booked == judged
+        none => every booking in booked.bookings { booking.show != shift.show }
+      }
+    }
+  }
+
+  claim state.differs_only_in_schedules(old state)
+  claim if succeeds {
+    every object: Name {
+      is_schedule_right(old state, state, :reschedule(shift), object, now)
+    }
+  }
+
   if not shift.is_current(state, now) { fail Outdated {} }
   if shift.delay == 0 { return }
 
-  for object, _ in shift.schedules { state.shift(object, shift.show, shift.delay, now) }
+  for object, _ in shift.schedules {
+    invariant state.differs_only_in_schedules(old state)
+    invariant every other: Name {
+      (old_row, new_row) = ((old state).schedule_row(other), state.schedule_row(other))
+      if shift.schedules.has(other) and not _rest.has(other) {
+        is_shifted(old_row, new_row, shift.show, shift.delay, now)
+      } else {
+        new_row == old_row
+      }
+    }
+
+    state.shift(object, shift.show, shift.delay, now)
+  }
 }
 
 fn cancel(edit state: State, show: Name, name: Name?, now: Minute) {

@@ -2,7 +2,7 @@
 // reads, and the change then checks that it's still up to date.
 import ./forecast { Prospect }
 import ./local_clock { LocalClock }
-import ./minutes { Minute }
+import ./minutes { Minute, Period }
 import ./queries
 import ./refusal { Refusal }
 import ./schedule { Schedule }
@@ -26,7 +26,7 @@ pub type Shift {
 pub fn Rescheduling.approve(self, state: State, clock: LocalClock) -> Shift {
   objects = state.objects_booked_for(@show, clock.now)
   schedules = Map.of(objects, object => (object, state.schedule(object, clock.now)))
-  delay = @delay(schedules, clock.now)
+  delay = @delay(@periods(schedules), clock.now)
 
   // Every object is checked for an overlap before any light is added up.
   for object, schedule in schedules { _ = schedule.shifted(object, @show, delay) }
@@ -41,24 +41,40 @@ pub fn Rescheduling.approve(self, state: State, clock: LocalClock) -> Shift {
   Shift { show: @show, delay, schedules, reply: queries.describe_bookings(moved, clock) }
 }
 
-// How far the show has to move. It fails if the dates don't allow that.
-fn Rescheduling.delay(self, schedules: Map<Name, Schedule>, now: Minute) -> Int {
-  var openings = List<Minute>(), last_closing = now
-  for _, schedule in schedules {
-    for booking in schedule.bookings {
-      if booking.show != @show { continue }
-      openings.push(booking.period.start)
-      last_closing = max(last_closing, booking.period.end)
-    }
+// The dates of each of the show's bookings.
+fn Rescheduling.periods(self, schedules: Map<Name, Schedule>) -> List<Period> {
+  schedules.filter_map((_, schedule) => {
+    schedule.bookings.first_where(booking => booking.show == @show)?.period
+  })
+}
+
+// How far a show with those dates has to move.
+fn Rescheduling.delay(self, periods: [Period], now: Minute) -> Int {
+  // **New dates.** The earliest opening becomes the one that was asked for.
+  claim if succeeds {
+    (any period in periods { period.start + result == @opening })
+      and every period in periods { period.start + result >= @opening }
   }
 
-  earliest = openings.min() else fail Refusal.not_booked(@show)
+  // A show that already opens then stays where it is. Any other moves exactly when none of it has
+  // opened, and all of its new dates are in the next ten years.
+  claim every first in periods {
+    is_earliest = every period in periods { first.start <= period.start }
+    closes_in_time = every period in periods {
+      period.end - first.start + @opening <= now + 10 * minutes.year
+    }
+
+    can_move = now < first.start and now <= @opening and closes_in_time
+    if is_earliest { succeeds == (first.start == @opening or can_move) }
+  }
+
+  earliest = periods.map(period => period.start).min() else fail Refusal.not_booked(@show)
   delay = @opening - earliest
   if delay == 0 { return 0 }
 
   if earliest <= now { fail Refusal.invalid("a show that hasn't opened") }
   if @opening < now { fail Refusal.invalid("a time that hasn't passed") }
-  if last_closing + delay > now + forecast.horizon {
+  if periods.any(period => period.end + delay > now + forecast.horizon) {
     fail Refusal.invalid("a show that closes in the next ten years")
   }
 

@@ -18,6 +18,14 @@ fn Booking.shifted(self, delay: Int) -> Booking {
   Booking { ..self, period: Period(@period.start + delay, @period.end + delay) }
 }
 
+// The same show, place and length, but `delay` minutes later.
+pub spec fn Booking.is_shift_of(self, was: Booking, delay: Int) -> Bool {
+  @show == was.show
+    and @place == was.place
+    and @period.start == was.period.start + delay
+    and @period.end - @period.start == was.period.end - was.period.start
+}
+
 pub type Schedule { pub readonly bookings: List<Booking> = [] }
   // **One show at a time.** Each booking closes by the time that any later one opens.
   // allow(slow-guard): There are at most 20.
@@ -77,8 +85,28 @@ pub fn Schedule.add(edit self, object: Name, booking: Booking) {
 
 // Makes one show so many minutes later, or earlier if `delay` is negative.
 pub fn Schedule.shifted(self, object: Name, show: Name, delay: Int) -> Schedule {
+  claim if succeeds {
+    every booking: Booking {
+      result.bookings.has(booking)
+        == if booking.show == show {
+          any was in @bookings { booking.is_shift_of(was, delay) }
+        } else {
+          @bookings.has(booking)
+        }
+    }
+  }
+
   var revised = @without(show)
-  for booking in @bookings {
+  for done, booking in @bookings {
+    invariant every other: Booking {
+      revised.bookings.has(other)
+        == if other.show == show {
+          any was in @bookings[..done] { other.is_shift_of(was, delay) }
+        } else {
+          @bookings.has(other)
+        }
+    }
+
     if booking.show == show { revised.add(object, booking.shifted(delay)) }
   }
 

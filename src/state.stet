@@ -345,6 +345,12 @@ pub fn State.objects_named_or_booked(self, name: Name?) -> List<Name> {
 }
 
 pub fn State.objects_booked_for(self, show: Name, now: Minute) -> List<Name> {
+  claim every object: Name {
+    result.has(object)
+      == (@schedule_row(object) is some(saved)
+        and any booking in saved.bookings { booking.show == show and now < booking.period.end })
+  }
+
   @schedules.all().keys().filter(object => {
     @schedules.read(object, saved => saved.has_show(show, now)) == true
   })
