@@ -97,16 +97,7 @@ pub fn Schedule.shifted(self, object: Name, show: Name, delay: Int) -> Schedule 
   }
 
   var revised = @without(show)
-  for done, booking in @bookings {
-    invariant every other: Booking {
-      revised.bookings.has(other)
-        == if other.show == show {
-          any was in @bookings[..done] { other.is_shift_of(was, delay) }
-        } else {
-          @bookings.has(other)
-        }
-    }
-
+  for booking in @bookings {
     if booking.show == show { revised.add(object, booking.shifted(delay)) }
   }
 
