@@ -51,6 +51,12 @@ with Server() as server:
     registrar.ask_all(f"MOVE g{group} {name('r', group)} now" for group in range(GROUPS))
     assert timed("BOOKINGS") == OBJECTS * SHOWS
     assert timed(f"DUE {iso(NOW + 3650 * DAY)}") == GROUPS
+
+    # Every object is in this show. The second time is a repeat.
+    for _ in range(2):
+        assert timed(f"RESCHEDULE {name('s', 0)} {iso(NOW + 50 * DAY)}") == OBJECTS
+    assert conservator.refusal(f"RESCHEDULE {name('s', 0)} {iso(NOW + 280 * DAY)}").startswith("ERR conflict")
     timed(f"CANCEL {name('s', 0)}")
     assert timed("BOOKINGS g0") == GROUP_SIZE * (SHOWS - 1)
     timed(extra)
+    assert timed(f"RESCHEDULE extra {iso(NOW + 4 * DAY)}") == GROUP_SIZE

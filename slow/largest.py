@@ -70,6 +70,7 @@ with Server() as server:
     for show in reversed(range(20)):
         opening = NOW + 5 * YEAR + show * 90 * DAY
         timed_beside_sensors(f"BOOK s{show} suite r1 {iso(opening)} {iso(opening + 80 * DAY)} now", conservator)
+    timed_beside_sensors(f"RESCHEDULE s0 {iso(NOW + 4 * YEAR)}", conservator)
     assert len(timed("BOOKINGS suite")) == 200 * 20
     timed("ROTATE suite")
     timed(f"FITS suite r1 {iso(NOW + 10 * YEAR - DAY)} {iso(NOW + 10 * YEAR)}")
