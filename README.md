@@ -63,6 +63,7 @@ A time is `now`, a date (meaning the midnight that begins it), `2027-01-31T14:30
 | `OBJECT name lux-hours years` | add an object, in storage |
 | `ALLOW object lux-hours years` | change its allowance |
 | `BOOK show object-or-group place from until [stored-from]` | book an exhibition, if `FITS` would say yes. If not, the reply is `ERR unfit: ` and the first line of `FITS` |
+| `RESCHEDULE show time` | move a whole show, so that its earliest opening is `time`. The reply is its lines, as `BOOKINGS` would now give them |
 | `CANCEL show [object-or-group]` | remove a show's bookings, or just those objects'. It's `ERR missing` if there are none |
 
 | Registrars write | To |
@@ -102,6 +103,18 @@ A minute **robs** a booking if its light would count in a later minute of that b
 
 In all three, the line ends with `for=show` when a booking alone sets `leave`. If several are robbed, that's the first to open, and for a group it's the `limited-by` member's. `estimate` is also `yes` if any booking that's considered expects estimated light.
 
+### Moving a show
+`RESCHEDULE` shifts all of a show's bookings by the same number of minutes, earlier or later, even across a change of the clocks. Those that have closed play no part. **The show moves even if an object won't have the light for it,** so look for `fits=no` in the reply. If its earliest opening is already `time`, nothing changes and you get its lines, even if it has opened. Otherwise it's refused, and none of it moves, in these cases:
+
+| Reply | When |
+|-|-|
+| `ERR missing` | the show has no bookings |
+| `ERR invalid` | one of its bookings has opened, `time` has passed, or a booking would close more than ten years from now |
+| `ERR conflict` | one of its objects is booked for another show on the new dates. The reply names both |
+| `ERR unfit` | another show's booking fits now, and would stop fitting. The reply ends with the line that `BOOKINGS` would then give for it |
+
+After either of the last two, move, shorten or cancel one of the two bookings, and ask again.
+
 ## What's proved
 The proofs take Stet's libraries on trust, to check a token or a signature, and to save a change whole or not at all.
 
@@ -125,7 +138,10 @@ The proofs take Stet's libraries on trust, to check a token or a signature, and 
 **Bookings.**
 - No object has two bookings for the same minute, or more than 20.
 - A `BOOK` is approved for just the objects that it names, and only if they all have that booking already, or the function that gives `FITS` its verdict said yes. That it's asked about the right plan is only tested.
-- An approval is saved only if those objects' bookings haven't changed since. It becomes each one's only booking for that show, and `CANCEL` removes just the ones that it names. Neither changes any other booking that hasn't closed, or any other record, so neither changes a charge. No other command changes a booking.
+- An approval is saved only if those objects' bookings haven't changed since. It becomes each one's only booking for that show, and `CANCEL` removes just the ones that it names. Neither changes any other booking that hasn't closed, or any other record, so neither changes a charge.
+- Given the dates of a show's bookings, the shift that's worked out makes the earliest opening `time`. Those dates are accepted exactly when it already is, or when none has opened and the new ones are all in the next ten years. Gathering them, and passing the shift on, are only tested.
+- A `RESCHEDULE` is saved only if it has every object in the show, and their bookings haven't changed since it was judged. Each of the show's bookings shifts by the same number of minutes, and keeps its object, place and length. It changes no other booking that hasn't closed, and no other record, so no charge. A shift of no minutes changes nothing.
+- No other command changes a booking.
 
 **Light and forecasts.** Each of these is about one step. That the requests pass the right values from step to step is only tested.
 - An object's moves are in order, with no two in one minute, and it's wherever the latest one put it. Reporting or retracting a move changes its place from then until its next move, and at no other time. The same goes for covers and maximums.
@@ -140,10 +156,10 @@ The proofs take Stet's libraries on trust, to check a token or a signature, and 
 - Given its members' forecasts, a group's time is the earliest, the member that's named has that time and that show, and it's an estimate if any of theirs is. That `FITS` then leaves out the estimates after that time is only tested.
 
 ## What's only tested
-The rest of the weekly pattern, the marking of a forecast as an estimate, and the wording of replies aren't proved. Whole replies to `MOVE`, `RETRACT MOVE`, `MAXIMUMS`, `STATUS`, `ROTATE`, `DUE`, `FITS` and `BOOKINGS` are compared with a minute-by-minute model, on random histories of two objects. Its forecasts are for each alone and both as a group, with and without bookings. They have allowances of one to five years, look ten years ahead, and cross Toronto's changes of the clocks. Apart from the model, random outages show that a forecast has at least the light that was seen, and at least what a lasting outage goes on to be charged. Random plans are also carried out, to show that an object first overspends out of storage just when `FITS` said. Random bookings show that accepting one never makes another stop fitting, that a refusal changes nothing, and that an object that leaves when `ROTATE` says has the light for each that fitted.
+The rest of the weekly pattern, the marking of a forecast as an estimate, and the wording of replies aren't proved. Whole replies to `MOVE`, `RETRACT MOVE`, `MAXIMUMS`, `STATUS`, `ROTATE`, `DUE`, `FITS` and `BOOKINGS` are compared with a minute-by-minute model, on random histories of two objects. Its forecasts are for each alone and both as a group, with and without bookings. They have allowances of one to five years, look ten years ahead, and cross Toronto's changes of the clocks. Apart from the model, random outages show that a forecast has at least the light that was seen, and at least what a lasting outage goes on to be charged. Random plans are also carried out, to show that an object first overspends out of storage just when `FITS` said. Random bookings show that accepting one never makes another stop fitting, that a refusal changes nothing, and that an object that leaves when `ROTATE` says has the light for each that fitted. Random `RESCHEDULE`s are compared with booking the new dates afresh, to show that the reply is right, that no other show stops fitting, and that a refusal or a repeat changes nothing.
 
-Simulated crashes, power failures, disk faults and races show that confirmed writes are kept, that repeats count once, that a group's move or booking is saved whole or not at all, and that conservators who book at once can't promise the same light twice. Each quota is tested at its edge, and each rule about writes is broken on purpose. Parsing has examples. Arithmetic is checked as it runs.
+Simulated crashes, power failures, disk faults and races show that confirmed writes are kept, that repeats count once, that a group's move or booking, or a show's new dates, are saved whole or not at all, and that conservators who book or reschedule at once can't promise the same light twice. Each quota is tested at its edge, and each rule about writes is broken on purpose. Parsing has examples. Arithmetic is checked as it runs.
 
-slow/largest.py fills the built server to its quotas, with ten years of daily readings from 199 sensors, and checks that it refuses more. There `DUE` takes about 2 seconds with 5,000 objects on display. With 100,000, it takes about 15 seconds, and the server reaches 900 MB. A `BOOK` for the largest group with the longest history takes up to 15 seconds, and sensors are answered meanwhile.
+slow/largest.py fills the built server to its quotas, with ten years of daily readings from 199 sensors, and checks that it refuses more. There `DUE` takes about 2 seconds with 5,000 objects on display. With 100,000, it takes about 15 seconds, and the server reaches 900 MB. A `BOOK` or a `RESCHEDULE` for the largest group with the longest history takes 15 to 25 seconds, and sensors are answered meanwhile.
 
-slow/bookings.py gives each of 100,000 objects 20 bookings. There a ten-year `DUE` takes about 3 seconds. Listing them all takes about 18, and the server reaches 2.6 GB. Canceling a show that they all share holds up other writes for about 2 seconds.
+slow/bookings.py gives each of 100,000 objects 20 bookings. There a ten-year `DUE` takes about 3 seconds. Listing them all takes about 18, and the server reaches 2.6 GB. Canceling a show that they all share holds up other writes for about 2 seconds. Moving it takes 8 to 10, and other writes wait only while it's saved. Moving a show of 200 takes 0.2.
