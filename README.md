@@ -118,32 +118,34 @@ After either of the last two, move, shorten or cancel one of the two bookings, a
 ## What's proved
 The proofs take Stet's libraries on trust, to check a token or a signature, and to save a change whole or not at all.
 
+Unless a rule below says otherwise, four things are only tested: that a request is read correctly, that a valid one isn't refused, that each step hands the right values to the next, and that the reply shows the right answer.
+
 **Access.** The records are reached only through a staff connection or a sensor's datagram, apart from the store's own upkeep. Staff can't add readings.
 - A request is run only after its connection has signed in with a valid token, and a command is saved only if it's for that token's role. Which role each command is for is only tested, for every command. Before sign-in, the only reply to a line is a fixed denial. The notices about a line that's too long and about too many connections are outside that proof, but can't read the records.
 - A reading is accepted only after its signature has been verified, and a datagram without a valid one gets no reply. The sensor, the minute and the lux are taken from the words that were signed.
 
 **Every write,** including any that's added later, keeps these rules. They're also checked before each save.
-- No room, case, sensor or object is removed, and no case or sensor changes rooms. No reading is lost or dimmed.
+- No room, case, sensor or object is removed, and no case or sensor changes rooms. No saved reading is lost or dimmed, though one stops counting if it's outside its sensor's corrected dates.
 - A retired sensor's start isn't changed to its retirement or later.
 - No move, covering or maximum is altered. A write adds or retracts at most one for each existing object, case or room.
 - No quota is exceeded, and no name is given to two places, or to an object and a group.
 
-**Each command and reading** changes just what it names. Parsing a command, and handing it or a reading to the store, are only tested.
+**Each command and reading** changes just what it names, and gets `OK` only after the store has said that it's saved.
 - A move is recorded for the object, or for every member of the group, and for no other. A retraction removes that report and keeps the rest. A report that's sent twice counts once.
-- A reading is taken exactly when it's within its sensor's dates, once it has been parsed and isn't in the future. Its five minutes keep the brighter of it and what they had, and nothing else changes.
-- Neither gets `OK` unless the store has said that it's saved.
-- A sensor's dates can be changed in any way but for a new start at its retirement or later. A `SENSOR` that's refused changes no record.
-- A report about a known object, case or room is refused only if it contradicts another, or is over the quota. That whole commands are accepted when they're valid is only tested.
+- A well-formed reading that isn't in the future is taken exactly when it's within its sensor's dates. Its five minutes keep the brighter of it and what they had, and nothing else changes.
+- A sensor can be given any other past dates, except a new start at its retirement or later. A `SENSOR` that's refused changes no record.
+- The records of an object, case or room refuse a report only if it contradicts another, or is over the quota.
 
-**Bookings.**
+**Bookings.** These rules are about dates and records. Whether a booking has enough light is only tested. That includes each `fits=yes` or `fits=no`, and that a `BOOK` or a `RESCHEDULE` never makes another booking stop fitting.
 - No object has two bookings for the same minute, or more than 20.
-- A `BOOK` is approved for just the objects that it names, and only if they all have that booking already, or the function that gives `FITS` its verdict said yes. That it's asked about the right plan is only tested.
-- An approval is saved only if those objects' bookings haven't changed since. It becomes each one's only booking for that show, and `CANCEL` removes just the ones that it names. Neither changes any other booking that hasn't closed, or any other record, so neither changes a charge.
-- Given the dates of a show's bookings, the shift that's worked out makes the earliest opening `time`. Those dates are accepted exactly when it already is, or when none has opened and the new ones are all in the next ten years. Gathering them, and passing the shift on, are only tested.
-- A `RESCHEDULE` is saved only if it has every object in the show, and their bookings haven't changed since it was judged. Each of the show's bookings shifts by the same number of minutes, and keeps its object, place and length. It changes no other booking that hasn't closed, and no other record, so no charge. A shift of no minutes changes nothing.
-- No other command changes a booking.
+- A `BOOK` is for just the objects that it names. Unless it's an exact repeat, it's approved only after a yes from the check that `FITS` uses. It becomes each object's only booking for that show.
+- `CANCEL` removes just the bookings that it names.
+- `RESCHEDULE` works out the shift that makes the earliest opening `time`. If that would move the show, its dates are invalid exactly when some of it has opened, or they aren't all in the next ten years. Finding the show's present dates is only tested, and so is when valid dates get `ERR conflict` or `ERR unfit`.
+- A show moves whole. All of its bookings shift by the same number of minutes, and each keeps its object, place and length. A shift of no minutes changes nothing.
+- A `BOOK` or a `RESCHEDULE` is judged first, and saved only if its objects' bookings are still those that it noted then. That it notes the ones it judged is only tested.
+- These three commands change no other booking that hasn't closed, and no other record, so they change no charge. No other command changes a booking.
 
-**Light and forecasts.** Each of these is about one step. That the requests pass the right values from step to step is only tested.
+**Light and forecasts.** Each of these is about one step, so no whole answer to `STATUS`, `ROTATE`, `DUE` or `FITS` is proved.
 - An object's moves are in order, with no two in one minute, and it's wherever the latest one put it. Reporting or retracting a move changes its place from then until its next move, and at no other time. The same goes for covers and maximums.
 - Each past minute of an object is in exactly one stay. That has the right place, and is lit by that place's room unless it's storage or a covered case.
 - Each past minute of a room is charged once, at no less than any sensor then in service reported for those five minutes. It's an estimate exactly when one of them was silent or there was none, and is then no less than the maximum declared for that minute. Nothing more is charged.
@@ -151,8 +153,8 @@ The proofs take Stet's libraries on trust, to check a token or a signature, and 
 - Given an hour's sums over the last four weeks, the weekly pattern is no dimmer than the average that the sensors saw, even while some were silent. If half or more of the minutes with a sensor in service were outages, it's no dimmer than the average charged for all of those minutes, and is an estimate. It's also an estimate unless it's the average of the minutes in which all were heard. Adding up those sums is only tested, and so is that an hour is raised no further.
 - While a room has no sensor in service, every hour of its pattern is an estimate, and at least its present maximum. Carrying the pattern into a forecast is only tested.
 - Given a plan's stays, the minutes that are picked to be judged are exactly those out of storage, in order. Laying out those stays is only tested.
-- Given the light of each minute, the time to leave is the first minute that would overspend. Working out that light, and finding the day to look in, are only tested.
-- Given the light of each minute in a day of a booking, the unbooked light to give up is the least that leaves each of those minutes within the allowance, or with none of that light counting in it. Finding the days to look in, and the minute at which that light begins, are only tested.
+- Given what remains at the start of a day, and the light of each minute, the first minute that would overspend is found. Working out those amounts and finding the day are only tested, and so is leaving sooner for a booking.
+- For one day of a booking, given the light of each minute, an object gives up just enough earlier, unbooked light that the day isn't robbed. Finding the days to look in, and turning that amount into a time to leave, are only tested.
 - Given its members' forecasts, a group's time is the earliest, the member that's named has that time and that show, and it's an estimate if any of theirs is. That `FITS` then leaves out the estimates after that time is only tested.
 
 ## What's only tested
