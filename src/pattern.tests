@@ -136,3 +136,41 @@ test "an outage that goes on doesn't lower an hour that was measured above the m
   museum.run([each("SENSOR e1 east 2026-01-01", "SENSOR e1 east 2027-01-18 now")])
   expect pattern_of(museum).hours[monday_at_ten] == Level { lux: 46, is_estimate: true }
 }
+
+// ## Rooms that have been dark
+
+// The only sensor has read 0 for 29 days.
+fn dark_room(maximum: Lux) -> Museum {
+  var museum = Museum(["ROOM east {maximum}", "SENSOR e1 east d-29", "OBJECT silk 12000 1"])
+  museum.shine("e1", museum.day(-29), "now", 0)
+  museum
+}
+
+test "a room that's dark for a refit is forecast at its maximum, and charged nothing" {
+  var museum = dark_room(maximum: 200)
+  expect museum.ask("FITS silk east d30 d330").lines()[0]
+    == "fits=no object=silk leave=d32+720 estimate=yes"
+  museum.expect_every_hour("200*")
+  expect museum.ask("LIGHT east d-2 d-1") == "lux-hours=0 estimated=0 estimated-minutes=0"
+  expect museum.ask("BOOK long silk east d30 d330").starts_with("ERR unfit")
+  expect museum.ask("BOOK short silk east d30 d32") == ""
+  expect museum.ask("BOOKINGS")
+    .ends_with(" fits=yes lux-hours=9600 estimated=9600 estimated-minutes=2880")
+}
+
+test "any light at all is taken as a room's pattern, until its maximum changes" {
+  var museum = dark_room(maximum: 200)
+  museum.hear("e1", museum.day(-3), 12)
+  friday_at_midnight = 4 * 24
+  for i, level in pattern_of(museum).hours {
+    expect level == Level { lux: if i == friday_at_midnight { 1 } else { 0 }, is_estimate: false }
+  }
+
+  museum.run(["MAXIMUM east 150 d-2"])
+  museum.expect_every_hour("150*")
+}
+
+test "a room that's declared to be dark is measured as dark" {
+  var museum = dark_room(maximum: 0)
+  museum.expect_every_hour("0")
+}
