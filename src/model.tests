@@ -124,6 +124,10 @@ fn Model.pattern(self, room: Int) -> List<Light> {
     if @has_sensor(room, minute) { in_service[i].push(light) }
   }
 
+  if maximum > 0 and sightings.all(hour => hour.sum() == 0) {
+    return List.filled(168, Light { lux: maximum, is_measured: false })
+  }
+
   List.filled_by(168, i => {
     hour = hours[i]
     is_measured = hour.any(light => light.is_measured)
@@ -141,6 +145,12 @@ fn Model.pattern(self, room: Int) -> List<Light> {
 
     Light { lux: max(lux, floors.max() else 0), is_measured: is_measured and floors.is_empty() }
   })
+}
+
+pub fn Model.pattern_reply(self, room: Int) -> Text {
+  hours = @pattern(room).map(light => "{light.lux}{if light.is_measured { "" } else { "*" }}")
+  days = ["mon", "tue", "wed", "thu", "fri", "sat", "sun"]
+  List.filled_by(7, i => "day={days[i]} lux={hours[24 * i..24 * (i + 1)].join(",")}").join("\n")
 }
 
 fn Model.received(self, object: Int, minute: Int) -> Light {

@@ -84,6 +84,11 @@ pub fn learn(state: State, room: Name, clock: LocalClock) -> Pattern {
     }
   }
 
+  // **Dark rooms.** One that may be lit is never expected to be dark all week.
+  claim if succeeds and state.room(room).maximum.value_at(clock.now) > 0 {
+    any level in result.hours { level.lux > 0 }
+  }
+
   // A new maximum means that the room has been relit, so what came before is no guide.
   declared = state.room(room).maximum
   maximum = declared.value_at(clock.now)

@@ -246,3 +246,35 @@ test "they agree months ahead, in rooms that have been measured nearly throughou
   for room in 0..2 { trial.monitor(room, opening, lost_hours: 1) }
   trial.check_seasons()
 }
+
+// Whatever light there is may be too old to count, or from before a change of maximum, or may have
+// been seen during another sensor's outage.
+test "they agree on the pattern of a room that has seen little light, or none" (seed: u64) {
+  set_time_limit(120s)
+  var rng = random.new(seed)
+  now = start_of_2027 + rng.below(one_year)
+  var trial = Trial(rng, now, [Period(now - 5 * one_week, now)])
+
+  for sensor in 0..1 + trial.rng.below(2) {
+    from = if trial.rng.below(2) == 0 { now - 5 * one_week } else { trial.random_time() }
+    until = from + 1 + trial.rng.below(20 * one_week)
+    trial.install(0, from, until)
+    silence = trial.rng.below(3)
+    for at in from..now by 5 {
+      if trial.rng.below(4) >= silence { trial.hear(sensor, at, 0) }
+    }
+
+    if trial.rng.below(3) == 0 {
+      (at, lux) = (trial.random_time(), 1 + trial.rng.below(150))
+      trial.hear(sensor, at, lux)
+    }
+  }
+
+  if trial.rng.below(2) == 0 {
+    report = Report { subject: 0, at: trial.random_time(), value: 50 * trial.rng.below(4) }
+    trial.museum.run(["MAXIMUM p0 {report.value} {iso(report.at)}"])
+    trial.model.maximums.push(report)
+  }
+
+  expect trial.museum.send("PATTERN p0") == trial.model.pattern_reply(0)
+}
