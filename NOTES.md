@@ -21,6 +21,7 @@
 14. A show moves whole or not at all, and a refused `RESCHEDULE` changes nothing.
 15. Each booking of a show that moves keeps its object, place and length. No other show's dates change, and no charge does.
 16. The same `RESCHEDULE` sent twice moves the show once.
+17. A room whose maximum is above 0 is never forecast to be dark all week.
 
 ## Other rules
 - An allowance is for a rolling window: so many lux-hours in any N years, with no date on which it's renewed.
@@ -40,7 +41,6 @@
 - A local time that the clocks skip or repeat is refused unless it has an offset.
 - A report that contradicts another for the same minute is refused until that one is retracted.
 - A room's first maximum holds for all earlier times. To correct it, declare another for 1970-01-01.
-- A change of maximum starts the room's weekly pattern afresh.
 - A case or a sensor stays in its room, so one that's moved takes a new name. Only groups and bookings can be removed.
 - Only the retirement that's on record stops a sensor from starting again. Once that has been undone, a later start is a correction like any other.
 - A reading can't be taken back, and a sensor's dates cut off its readings only to five minutes. A reading stands for its five minutes by the clock, as far as those are within the dates. So to disregard a sensor that went wrong at 10:34, retire it at 10:30.

@@ -43,6 +43,7 @@ The reply is `OK name unix-seconds` once the reading is on disk, or `ERR …`. A
 - **A room** is charged the brightest reading of each five minutes by the clock. If any of its sensors is silent for those five minutes, or it has none, it's charged its declared maximum, or what another sensor measured if that's more. That's marked as an estimate until the missing reading turns up.
 - **An object** is charged its room's light, to the minute. `storage` is dark, and so is a covered case. Its allowance is for any stretch of so many years.
 - **The future** follows the room's weekly pattern, which is the average that was measured in each local hour of the week over the last four weeks. An hour that wasn't measured is charged as an outage. What the other sensors saw while one was silent can raise an hour, which is then an estimate, but can't lower it. Forecasts look ten years ahead, and take cases to be uncovered.
+- **A dark room is expected to be lit again,** as after a refit. If its present maximum is above 0, and no sensor saw any light in the minutes that its pattern is learned from, every hour of the pattern is that maximum, as an estimate. Past charges don't change. **Any light at all, even a work lamp, is taken as the room's pattern,** and a change of maximum starts the pattern afresh.
 - **An outage is expected to go on** in two cases. Each makes an hour of the pattern an estimate, and neither lowers it or changes a past charge.
   - While a room has no sensor in service, every hour is at least its present maximum.
   - Of the minutes that an hour is learned from, take those with a sensor in service. If half or more of them were outages, the hour is at least the average that they were all charged, rounded up.
@@ -152,13 +153,14 @@ Unless a rule below says otherwise, four things are only tested: that a request 
 - Adding up those charges gives the exact total, estimated light and estimated minutes. Adding up the days and stays of a longer period, with sums that are remembered during a request, is only tested.
 - Given an hour's sums over the last four weeks, the weekly pattern is no dimmer than the average that the sensors saw, even while some were silent. If half or more of the minutes with a sensor in service were outages, it's no dimmer than the average charged for all of those minutes, and is an estimate. It's also an estimate unless it's the average of the minutes in which all were heard. Adding up those sums is only tested, and so is that an hour is raised no further.
 - While a room has no sensor in service, every hour of its pattern is an estimate, and at least its present maximum. Carrying the pattern into a forecast is only tested.
+- While a room's maximum is above 0, some hour of its pattern is above 0. That a dark room gets its maximum in every hour is only tested.
 - Given a plan's stays, the minutes that are picked to be judged are exactly those out of storage, in order. Laying out those stays is only tested.
 - Given what remains at the start of a day, and the light of each minute, the first minute that would overspend is found. Working out those amounts and finding the day are only tested, and so is leaving sooner for a booking.
 - For one day of a booking, given the light of each minute, an object gives up just enough earlier, unbooked light that the day isn't robbed. Finding the days to look in, and turning that amount into a time to leave, are only tested.
 - Given its members' forecasts, a group's time is the earliest, the member that's named has that time and that show, and it's an estimate if any of theirs is. That `FITS` then leaves out the estimates after that time is only tested.
 
 ## What's only tested
-The rest of the weekly pattern, the marking of a forecast as an estimate, and the wording of replies aren't proved. Whole replies to `MOVE`, `RETRACT MOVE`, `MAXIMUMS`, `STATUS`, `ROTATE`, `DUE`, `FITS` and `BOOKINGS` are compared with a minute-by-minute model, on random histories of two objects. Its forecasts are for each alone and both as a group, with and without bookings. They have allowances of one to five years, look ten years ahead, and cross Toronto's changes of the clocks. Apart from the model, random outages show that a forecast has at least the light that was seen, and at least what a lasting outage goes on to be charged. Random plans are also carried out, to show that an object first overspends out of storage just when `FITS` said. Random bookings show that accepting one never makes another stop fitting, that a refusal changes nothing, and that an object that leaves when `ROTATE` says has the light for each that fitted. Random `RESCHEDULE`s are compared with booking the new dates afresh, to show that the reply is right, that no other show stops fitting, and that a refusal or a repeat changes nothing.
+The rest of the weekly pattern, the marking of a forecast as an estimate, and the wording of replies aren't proved. Whole replies to `MOVE`, `RETRACT MOVE`, `MAXIMUMS`, `STATUS`, `ROTATE`, `DUE`, `FITS` and `BOOKINGS` are compared with a minute-by-minute model, on random histories of two objects. Its forecasts are for each alone and both as a group, with and without bookings. They have allowances of one to five years, look ten years ahead, and cross Toronto's changes of the clocks. `PATTERN` is compared with it in rooms that have seen little light, or none. Apart from the model, random outages show that a forecast has at least the light that was seen, and at least what a lasting outage goes on to be charged. Random plans are also carried out, to show that an object first overspends out of storage just when `FITS` said. Random bookings show that accepting one never makes another stop fitting, that a refusal changes nothing, and that an object that leaves when `ROTATE` says has the light for each that fitted. Random `RESCHEDULE`s are compared with booking the new dates afresh, to show that the reply is right, that no other show stops fitting, and that a refusal or a repeat changes nothing.
 
 Simulated crashes, power failures, disk faults and races show that confirmed writes are kept, that repeats count once, that a group's move or booking, or a show's new dates, are saved whole or not at all, and that conservators who book or reschedule at once can't promise the same light twice. Each quota is tested at its edge, and each rule about writes is broken on purpose. Parsing has examples. Arithmetic is checked as it runs.
 

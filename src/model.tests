@@ -149,8 +149,9 @@ fn Model.pattern(self, room: Int) -> List<Light> {
 
 pub fn Model.pattern_reply(self, room: Int) -> Text {
   hours = @pattern(room).map(light => "{light.lux}{if light.is_measured { "" } else { "*" }}")
+  week = hours[4 * 24..] + hours[..4 * 24]  // The model's weeks begin on Thursday.
   days = ["mon", "tue", "wed", "thu", "fri", "sat", "sun"]
-  List.filled_by(7, i => "day={days[i]} lux={hours[24 * i..24 * (i + 1)].join(",")}").join("\n")
+  List.filled_by(7, i => "day={days[i]} lux={week[24 * i..24 * (i + 1)].join(",")}").join("\n")
 }
 
 fn Model.received(self, object: Int, minute: Int) -> Light {

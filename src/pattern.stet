@@ -107,6 +107,11 @@ pub fn learn(state: State, room: Name, clock: LocalClock) -> Pattern {
     }
   }
 
+  // A room that has been dark throughout, as for a refit, says nothing of how it will be lit.
+  if maximum > 0 and not hours.any(hour => hour.seen.lux() is some(lux) and lux > 0) {
+    return Pattern { hours: List.filled(hours_per_week, Level { lux: maximum, is_estimate: true }) }
+  }
+
   has_sensor = state.sensors_in(room).any(entry => entry.1.is_in_service(clock.now))
   Pattern { hours: hours.map(hour => hour.expected(maximum, has_sensor)) }
 }
