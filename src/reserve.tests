@@ -123,6 +123,51 @@ test "a booking that expects estimated light marks a rotation, unless the object
   expect museum.ask(each("ROTATE quilt", "DUE d2")) == "object=quilt leave=d1+720 estimate=yes"
 }
 
+// ## Open shows
+
+// The quilt is on show until d6, and autumn has been moved to where it doesn't fit.
+fn quilt_on_show() -> Museum {
+  var museum = open_hall(["ROOM annex 50", "CASE box hall", "OBJECT quilt 12000 1"])
+  museum.run(["BOOK spring quilt hall d0 d6", "BOOK autumn quilt hall d500 d508"])
+  museum.run(["MOVE quilt hall d0"])
+  expect museum.ask("ROTATE quilt") == "object=quilt leave=d10 estimate=yes"
+  expect museum.ask("RESCHEDULE autumn d100").contains(" fits=no ")
+  museum
+}
+
+fn Museum.correct_move(edit self, place: Str) {
+  @run(["RETRACT MOVE quilt d0", "MOVE quilt {place} d0"])
+}
+
+test "an open show isn't cut short for a later one, whether or not the object is in a case" {
+  var museum = quilt_on_show()
+  museum.correct_move(each("hall", "box"))
+  expect museum.ask(each("ROTATE quilt", "DUE d6"))
+    == "object=quilt leave=d6 estimate=yes for=autumn"
+  expect museum.ask("DUE d5") == ""
+  expect museum.ask("BOOKINGS").lines().map(line => field(line, "fits")) == ["yes", "no"]
+}
+
+test "a show that's booked in a case is open in all of that room" {
+  var museum = quilt_on_show()
+  museum.run(["CASE drawer hall", "CANCEL autumn", "BOOK spring quilt drawer d0 d6"])
+  museum.run(["BOOK autumn quilt hall d500 d508", "RESCHEDULE autumn d100"])
+  museum.correct_move(each("hall", "box", "drawer"))
+  expect museum.ask("ROTATE quilt") == "object=quilt leave=d6 estimate=yes for=autumn"
+}
+
+test "an open show doesn't keep an object in another room" {
+  var museum = quilt_on_show()
+  museum.correct_move("annex")
+  expect museum.ask("ROTATE quilt") == "object=quilt leave=d2 estimate=yes for=autumn"
+}
+
+test "an object leaves an open show in the minute that would overspend" {
+  var museum = quilt_on_show()
+  museum.run(["ALLOW quilt 6000 1"])
+  expect museum.ask("ROTATE quilt") == "object=quilt leave=d5 estimate=yes"
+}
+
 // ## Promises
 // These know nothing of how a minute robs. They watch what `BOOKINGS` and `STATUS` say.
 
