@@ -192,7 +192,7 @@ pub fn Model.move_reply(self, earlier: Model, object: Int, at: Int) -> Text {
 pub data Show { id: Int, place: Int, from: Int, until: Int }
 
 // All that bears on one object's future. `past` has each minute of its allowance's years, and
-// `shows` has its bookings that haven't closed, by opening.
+// `shows` has its bookings that haven't closed, by opening. No minute robs before `on_show_until`.
 pub data Exhibit {
   name: Text,
   now: Int,
@@ -201,6 +201,7 @@ pub data Exhibit {
   patterns: List<List<Light>>,
   allowed: Int,
   shows: List<Show> = [],
+  on_show_until: Int = 0,
 }
 
 // Its allowance is `spare` lux-hours more than it has had, which may be negative.
@@ -280,7 +281,7 @@ fn Exhibit.robbery(self, plan: Plan) -> (Int, Int)? {
   for minute in @now..min(plan.closing, last_show.from) {
     (lux, end) = (@expected(@planned_place(plan, minute), minute).lux, planned.size)
     planned.push(planned[end - 1] + lux)
-    if lux == 0 or @booked_place(minute) is not none { continue }
+    if lux == 0 or @booked_place(minute) is not none or minute < @on_show_until { continue }
 
     for i, show in @shows {
       if show.from <= minute { continue }
@@ -328,7 +329,13 @@ fn Exhibit.stay(self, until: Int) -> Outlook {
 
 pub fn Exhibit.rotation(self, until: Int) -> Outlook {
   if @place == storage { return Outlook { name: @name } }
-  booked = Exhibit { ..self, shows: @shows.filter(show => show.from > @now) }
+  open_here = @shows.first_where(show => show.from <= @now and show.place % 2 == @place % 2)
+  booked = Exhibit {
+    ..self,
+    shows: @shows.filter(show => show.from > @now),
+    on_show_until: open_here?.until else 0,
+  }
+
   next = booked.shows.first_where(show => show.from < until) else return booked.stay(until)
   before_opening = booked.stay(next.from)
   if before_opening.leave is not none { return before_opening }

@@ -197,6 +197,10 @@ fn field(line: Str, key: Str) -> Text {
   line.words().filter_map(word => word.strip_prefix("{key}=")).first() else panic("it has no {key}")
 }
 
+fn lux_hours_in(line: Str) -> Int {
+  field(line, "lux-hours").to_int() else panic("it's a number")
+}
+
 fn Museum.fitting(edit self) -> List<Text> {
   @ask("BOOKINGS").lines().filter(line => line.contains(" fits=yes ")).map(line => "{line}")
 }
@@ -224,13 +228,8 @@ test "accepting a booking never makes another stop fitting, and a refusal change
   }
 }
 
-test "an object that leaves when it's told to has the light for each booking that fitted" (
-  seed: u64,
-) {
-  var rng = random.new(seed)
-  var museum = random_museum(edit rng)
-  for _ in 0..10 { _ = museum.ask(random_request(edit rng)) }
-  museum.go_to("d0+1")
+// Stores the quilt when it's told to leave, and then takes it to each show that didn't open at d0.
+fn expect_light_for_later_shows(edit museum: Museum) {
   promised = museum.fitting().filter(line => field(line, "from") != "d0")
   if promised.is_empty() { return }
 
@@ -252,4 +251,37 @@ test "an object that leaves when it's told to has the light for each booking tha
 
     museum.run(["MOVE quilt storage now"])
   }
+}
+
+test "an object that leaves when it's told to has the light for each booking that fitted" (
+  seed: u64,
+) {
+  var rng = random.new(seed)
+  var museum = random_museum(edit rng)
+  for _ in 0..10 { _ = museum.ask(random_request(edit rng)) }
+  museum.go_to("d0+1")
+  expect_light_for_later_shows(edit museum)
+}
+
+// The shows are booked with light to spare. The allowance is then cut to about what the open one
+// needs, so any of them may have stopped fitting.
+test "an object stays for an open show that fits, and keeps the light of later ones" (seed: u64) {
+  var rng = random.new(seed)
+  var museum = random_museum(edit rng)
+  (place, venue) =
+    [("dim", "dim"), ("hall", "hall"), ("hall", "box"), ("box", "hall")][rng.below(4)]
+  closing = 1 + rng.below(90)
+  museum.correct_move(place)
+  museum.run(["ALLOW quilt 1000000 1", "BOOK open quilt {venue} d0 d{closing}"])
+  needed = lux_hours_in(museum.ask("STATUS quilt")) + lux_hours_in(museum.ask("BOOKINGS"))
+  for _ in 0..6 { _ = museum.ask(random_request(edit rng)) }
+  museum.run(["ALLOW quilt {needed * (75 + rng.below(100)) / 100} 1"])
+  museum.go_to("d0+1")
+
+  leave = field(museum.ask("ROTATE quilt"), "leave")
+  if museum.fitting().any(line => field(line, "show") == "open") and leave != "none" {
+    expect leave.trim_prefix("d").cut('+').0.to_int() is some(day) and day >= closing
+  }
+
+  expect_light_for_later_shows(edit museum)
 }
