@@ -100,9 +100,9 @@ A booking keeps light for a show. It never moves or charges anything, so registr
 A minute **robs** a booking if its light would count in a later minute of that booking that overspends, supposing the object were stored right afterwards, apart from its bookings. Dark minutes and booked minutes never rob.
 
 - **`FITS`** takes an object to be in the booked place for the rest of each booking, whatever moves are reported, and `available` counts that light. A plan that overlaps a member's booking gets `ERR conflict`, but back to back is fine.
-- **`ROTATE` and `DUE`** consider only bookings that haven't opened. An object out of storage has to leave at the first minute that overspends or robs, or else at its next opening, even in the same place.
+- **`ROTATE` and `DUE`** keep light only for bookings that haven't opened. An object out of storage has to leave at the first minute that overspends or robs, or else at its next opening, even in the same place. While it's in the room of its open booking, in a case or not, that booking's remaining minutes never rob. Their light still counts, and one that overspends still sets `leave`.
 
-In all three, the line ends with `for=show` when a booking alone sets `leave`. If several are robbed, that's the first to open, and for a group it's the `limited-by` member's. `estimate` is also `yes` if any booking that's considered expects estimated light.
+In all three, the line ends with `for=show` when a booking alone sets `leave`. If several are robbed, that's the first to open, and for a group it's the `limited-by` member's. `estimate` is also `yes` if any booking that light is kept for expects estimated light.
 
 ### Moving a show
 `RESCHEDULE` shifts all of a show's bookings by the same number of minutes, earlier or later, even across a change of the clocks. Those that have closed play no part. **The show moves even if an object won't have the light for it,** so look for `fits=no` in the reply. If its earliest opening is already `time`, nothing changes and you get its lines, even if it has opened. Otherwise it's refused, and none of it moves, in these cases:
@@ -160,7 +160,7 @@ Unless a rule below says otherwise, four things are only tested: that a request 
 - Given its members' forecasts, a group's time is the earliest, the member that's named has that time and that show, and it's an estimate if any of theirs is. That `FITS` then leaves out the estimates after that time is only tested.
 
 ## What's only tested
-The rest of the weekly pattern, the marking of a forecast as an estimate, and the wording of replies aren't proved. Whole replies to `MOVE`, `RETRACT MOVE`, `MAXIMUMS`, `STATUS`, `ROTATE`, `DUE`, `FITS` and `BOOKINGS` are compared with a minute-by-minute model, on random histories of two objects. Its forecasts are for each alone and both as a group, with and without bookings. They have allowances of one to five years, look ten years ahead, and cross Toronto's changes of the clocks. `PATTERN` is compared with it in rooms that have seen little light, or none. Apart from the model, random outages show that a forecast has at least the light that was seen, and at least what a lasting outage goes on to be charged. Random plans are also carried out, to show that an object first overspends out of storage just when `FITS` said. Random bookings show that accepting one never makes another stop fitting, that a refusal changes nothing, and that an object that leaves when `ROTATE` says has the light for each that fitted. Random `RESCHEDULE`s are compared with booking the new dates afresh, to show that the reply is right, that no other show stops fitting, and that a refusal or a repeat changes nothing.
+The rest of the weekly pattern, the marking of a forecast as an estimate, and the wording of replies aren't proved. Whole replies to `MOVE`, `RETRACT MOVE`, `MAXIMUMS`, `STATUS`, `ROTATE`, `DUE`, `FITS` and `BOOKINGS` are compared with a minute-by-minute model, on random histories of two objects. Its forecasts are for each alone and both as a group, with and without bookings. They have allowances of one to five years, look ten years ahead, and cross Toronto's changes of the clocks. `PATTERN` is compared with it in rooms that have seen little light, or none. Apart from the model, random outages show that a forecast has at least the light that was seen, and at least what a lasting outage goes on to be charged. Random plans are also carried out, to show that an object first overspends out of storage just when `FITS` said. Random bookings show that accepting one never makes another stop fitting, that a refusal changes nothing, that an object that leaves when `ROTATE` says has the light for each that fitted, and that it's never sent out of an open show that fits. Random `RESCHEDULE`s are compared with booking the new dates afresh, to show that the reply is right, that no other show stops fitting, and that a refusal or a repeat changes nothing.
 
 Simulated crashes, power failures, disk faults and races show that confirmed writes are kept, that repeats count once, that a group's move or booking, or a show's new dates, are saved whole or not at all, and that conservators who book or reschedule at once can't promise the same light twice. Each quota is tested at its edge, and each rule about writes is broken on purpose. Parsing has examples. Arithmetic is checked as it runs.
 

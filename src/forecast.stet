@@ -73,7 +73,8 @@ pub fn rotation(edit survey: Survey, name: Name, until: Minute) -> Forecast {
 
   // The minute of the next opening is judged too, since a show is named only if it's the sole
   // reason.
-  unopened = survey.state.schedule(name, now).bookings.filter(booking => now < booking.period.start)
+  schedule = survey.state.schedule(name, now)
+  unopened = schedule.bookings.filter(booking => now < booking.period.start)
   stay = Period(now, min(until, unopened.first().map(next => next.period.start + 1) else until))
   var route = itinerary.recorded(survey.state, object, object.allowance.window(now))
   route.plan(survey.state, place, stay)
@@ -84,10 +85,19 @@ pub fn rotation(edit survey: Survey, name: Name, until: Minute) -> Forecast {
     outlook = Forecast { ..outlook, leave_at: next.period.start, for_show: next.show }
   }
 
-  visit = Span { period: Period(now, outlook.leave_at else until), value: place }
-  plan = Plan(survey, name, object, [visit], unopened)
+  end = outlook.leave_at else until
+  closing = min(on_show_until(survey.state, schedule, place, now), end)
+  on_show = Span { period: Period(now, closing), value: place }
+  visit = Span { period: Period(closing, end), value: place }
+  plan = Plan(survey, name, object, [visit], unopened, [on_show])
   if plan.has_estimated_booking(edit survey) { outlook.is_estimate = true }
   plan.keep_reserve(edit survey, outlook)
+}
+
+// The closing of an object's open booking, if that's in the room of `place`, or else `now`.
+fn on_show_until(state: State, schedule: Schedule, place: Place, now: Minute) -> Minute {
+  open = schedule.bookings.first_where(booking => booking.period.has(now)) else return now
+  if state.room_of(state.place(open.place)) == state.room_of(place) { open.period.end } else { now }
 }
 
 pub fn fit(edit survey: Survey, name: Name, exhibition: Exhibition) -> Fit {
@@ -148,7 +158,7 @@ fn Exhibition.plan(self, survey: Survey, name: Name) -> Plan {
 }
 
 // `route` is where an object has been while its light still counts, and then where it will be.
-// That's in storage, apart from its `bookings` and the visits that are `unbooked`.
+// That's in storage, apart from its `bookings` and its visits. `unbooked` has those that can rob.
 type Plan {
   object: Name,
   allowance: Allowance,
@@ -157,12 +167,14 @@ type Plan {
   unbooked: Itinerary,
 }
 
+// The light of a visit that's `on_show` counts, but it never robs.
 fn Plan.new(
   survey: Survey,
   name: Name,
   object: Object,
   visits: [Span<Place>],
   bookings: [Booking],
+  on_show: [Span<Place>] = [],
 ) -> Plan {
   now = survey.clock.now
   shows = bookings.map(booking => {
@@ -171,7 +183,7 @@ fn Plan.new(
 
   past = object.allowance.window(now)
   var route = itinerary.recorded(survey.state, object, past)
-  route.plan_visits(survey.state, visits + shows)
+  route.plan_visits(survey.state, on_show + visits + shows)
   var unbooked = itinerary.in_one_place(survey.state, :storage, past)
   unbooked.plan_visits(survey.state, visits)
   Plan { object: name, allowance: object.allowance, bookings, route, unbooked }

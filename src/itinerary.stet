@@ -93,12 +93,7 @@ fn of_moves(state: State, moves: Timeline<Place>, period: Period) -> Itinerary {
 pub fn Itinerary.plan(edit self, state: State, place: Place, period: Period) {
   require @stays.last()?.period.end == period.start
 
-  lit_by: Name? = match place {
-    :storage => none
-    :room(name) => name
-    :case(name) => state.case(name).room
-  }
-
+  lit_by = state.room_of(place)
   if period.length() > 0 { @stays.push(Stay { period, place, lit_by }) }
 }
 

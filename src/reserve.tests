@@ -107,7 +107,7 @@ test "if a booking doesn't fit, its object can stay only in the dark" {
   expect museum.ask("ROTATE print") == "object=print leave=d0 estimate=yes for=winter"
 }
 
-test "a rotation ignores a booking that has opened, and keeps the light of later ones" {
+test "a rotation ignores a booking that has opened elsewhere, and keeps the light of later ones" {
   var museum = silk_booked_for_spring()
   museum.run(["ROOM yard 100", "BOOK autumn silk hall d200 d202"])
   museum.go_to("d100")

@@ -115,6 +115,14 @@ pub fn State.place(self, name: Name) -> Place {
   @find_place(name) else fail Refusal.missing("place", name)
 }
 
+pub fn State.room_of(self, place: Place) -> Name? {
+  match place {
+    :storage => none
+    :room(name) => name
+    :case(name) => @case(name).room
+  }
+}
+
 pub fn State.room(self, name: Name) -> Room {
   @rooms.get(name) else fail Refusal.missing("room", name)
 }
