@@ -248,8 +248,12 @@ fn search(
 ) -> Minute? {
   expiring = Period(period.start - lifetime, period.end - lifetime)
   added = route.dose(edit survey, period).total
-  if added <= left {
-    left += route.dose(edit survey, expiring).total - added
+  net = added - route.dose(edit survey, expiring).total
+
+  // The totals often settle it. They don't when light expires about as fast as it's added.
+  if added <= left
+      or (net <= left and route.greatest_rise(edit survey, period, lifetime, floor: left) <= left) {
+    left -= net
     return none
   }
 

@@ -268,6 +268,18 @@ fn Exhibit.running_totals(self) -> List<Int> {
   totals
 }
 
+// The least allowance, in lux-hours, that would let it stay where it is until then.
+pub fn Exhibit.needs(self, until: Int) -> Int {
+  var series = copy @past, total = @past.sum(light => light.lux), greatest = 0
+  for minute in @now..until {
+    series.push(@expected(@place, minute))
+    total += series[series.size - 1].lux - series[minute - @now].lux
+    greatest = max(greatest, total)
+  }
+
+  greatest.ceil_div(60)
+}
+
 // The first minute of a plan that robs, and the first show to open that it robs.
 fn Exhibit.robbery(self, plan: Plan) -> (Int, Int)? {
   last_show = try @shows.last()

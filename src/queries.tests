@@ -247,6 +247,35 @@ test "they agree months ahead, in rooms that have been measured nearly throughou
   trial.check_seasons()
 }
 
+// Each object has just the light to stay where it is, or a little less. Its show is in that room.
+test "they agree for objects that only just keep to their allowances" (seed: u64) {
+  set_time_limit(5m)
+  var rng = random.new(seed)
+  now = start_of_2027 + rng.below(one_year)
+  var trial = Trial(rng, now, [Period(now - 5 * one_week, now)])
+  trial.monitor(0, now - 5 * one_week, lost_hours: 1)
+
+  deadline = now + 2 * one_year
+  exhibits = List.filled_by(2, object => {
+    trial.check_move(Report { subject: object, at: trial.random_time(), value: 0 })
+    var exhibit = trial.model.exhibit(object, years: 1, spare: 0)
+    if trial.rng.below(2) == 0 {
+      from = now + 1 + trial.rng.below(one_year)
+      exhibit.shows = [Show { id: object, place: 0, from, until: deadline }]
+      trial.museum.run(["ALLOW o{object} 1000000000 1"])
+      trial.museum.run(["BOOK show{object} o{object} p0 {iso(from)} {iso(deadline)}"])
+    }
+
+    exhibit.allowed = exhibit.needs(deadline) - trial.rng.below(2) * trial.rng.below(200)
+    trial.museum.run(["ALLOW o{object} {exhibit.allowed} 1"])
+    exhibit
+  })
+
+  expect trial.museum.send("BOOKINGS") == bookings_reply(exhibits)
+  expect trial.museum.send("DUE {iso(deadline)}")
+    == due_reply([exhibits[..1], exhibits[1..]], deadline)
+}
+
 // Whatever light there is may be too old to count, or from before a change of maximum, or may have
 // been seen during another sensor's outage.
 test "they agree on the pattern of a room that has seen little light, or none" (seed: u64) {

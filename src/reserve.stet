@@ -59,6 +59,16 @@ fn search(
   shortfall = max(shortfall, end.shortfall())
   if at_most.shortfall() <= shortfall { return end }
 
+  // If every minute has enough unbooked light, the shortfall is just the greatest excess.
+  if end.unbooked > shortfall {
+    floor = shortfall - start.excess
+    greatest = start.excess + routes.whole.greatest_rise(edit survey, period, lifetime, floor)
+    if greatest <= end.unbooked {
+      shortfall = greatest
+      return end
+    }
+  }
+
   if period.split() is some((earlier, later)) {
     // allow(may-not-terminate): Each split is on a lower bit of the day's number.
     middle = search(edit survey, routes, earlier, lifetime, start, edit shortfall)

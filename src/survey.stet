@@ -1,18 +1,24 @@
 // Adds up rooms' light for the length of one request. It remembers its sums, because many objects
 // share a room. No sum is ever saved, so a late report can't leave one out of date.
-import ./dose { Dose }
+import ./dose { Dose, LuxMinutes }
 import ./light { Level }
 import ./local_clock { LocalClock }
 import ./minutes { Period }
 import ./pattern { Pattern }
+import ./rise { Rise }
 import ./state { State }
 import ./timeline { Span }
-import ./units { Name }
+import ./units { Lux, Name }
+
+// The room whose light is being added, and the room whose light of `lifetime` minutes earlier is
+// expiring. Either is none for darkness.
+pub data Turnover { added: Name?, expiring: Name?, lifetime: Int }
 
 pub type Survey {
   pub readonly state: read State,
   pub readonly clock: read LocalClock,
   doses: Map<Name, Map<Period, Dose>> = Map(),
+  rises: Map<Turnover, Map<Period, Rise>> = Map(),
   patterns: Map<Name, Pattern> = Map(),
 }
 
@@ -45,4 +51,45 @@ pub fn Survey.dose(edit self, room: Name, period: Period) -> Dose {
 
   @doses.get_or_insert(room, Map()).put(period, sum)
   sum
+}
+
+// A rise that's settled for `floor`. It looks no closer than that takes, so only an object with
+// less to spare than those before it has more to work out.
+pub fn Survey.rise(edit self, turnover: Turnover, period: Period, floor: LuxMinutes) -> Rise {
+  expiring = Period(period.start - turnover.lifetime, period.end - turnover.lifetime)
+  known = @remembered_rise(turnover, period)
+    else rise.of_totals(@total(turnover.added, period), @total(turnover.expiring, expiring))
+  if known.is_settled(floor) { return known }
+
+  closer = match period.split() {
+    some((earlier, later)) => {
+      raised_floor = max(floor, known.at_least)
+
+      // allow(may-not-terminate): Each split is on a lower bit of the day's number.
+      first = @rise(turnover, earlier, raised_floor)
+      first.then(@rise(turnover, later, first.next_floor(raised_floor)))
+    }
+    none => rise.of_minutes(
+      @each_minute(turnover.added, period),
+      @each_minute(turnover.expiring, expiring),
+    )
+  }
+
+  @rises.get_or_insert(turnover, Map()).put(period, closer)
+  closer
+}
+
+fn Survey.remembered_rise(self, turnover: Turnover, period: Period) -> Rise? {
+  (try @rises.get(turnover)).get(period)
+}
+
+fn Survey.total(edit self, lit_by: Name?, period: Period) -> LuxMinutes {
+  if lit_by is some(room) { @dose(room, period).total } else { 0 }
+}
+
+fn Survey.each_minute(edit self, lit_by: Name?, period: Period) -> List<Lux> {
+  room = lit_by else return List.filled(period.length(), 0)
+  var series = List<Lux>()
+  for level in @levels(room, period) { series.grow_by(level.period.length(), level.value.lux) }
+  series
 }
