@@ -167,6 +167,8 @@ Simulated crashes, power failures, disk faults and races show that confirmed wri
 
 test/tight.py has 5,000 objects that only just keep to their allowances, on display or booked for ten years. There `DUE`, `BOOK`, `BOOKINGS` and `RESCHEDULE` each take a fraction of a second, or `DUE` about 2 with a mix of rooms, years and nightly covers. Objects share that work if they have the same room and the same years, and otherwise each such room adds nearly a tenth of a second.
 
+When the store compacts its files, a request that's still reading starts again, once, and so takes longer. slow/compaction.py shows that. One that takes a minute or more can still get `ERR down`.
+
 slow/largest.py fills the built server to its quotas, with ten years of daily readings from 199 sensors, and checks that it refuses more. There `DUE` takes about 2 seconds with 5,000 objects on display. With 100,000, it takes about 15 seconds, and the server reaches 900 MB. A `BOOK` or a `RESCHEDULE` for the largest group with the longest history takes 15 to 25 seconds, and sensors are answered meanwhile.
 
 slow/bookings.py gives each of 100,000 objects 20 bookings. There a ten-year `DUE` takes about 3 seconds. Listing them all takes about 18, and the server reaches 2.6 GB. Canceling a show that they all share holds up other writes for about 2 seconds. Moving it takes 8 to 10, and other writes wait only while it's saved. Moving a show of 200 takes 0.2.

@@ -14,6 +14,7 @@ import server/http
 import server/listener
 import server/saved_state
 import server/saved_state_disk
+import server/store
 import ./collector
 import ./staff { Staff }
 import ./state { database }
@@ -35,6 +36,9 @@ claim never uses collector.accept except [collector.handle_datagram]
 claim never uses saved_state.Database.change except [talk.save, collector.save]
 claim never uses talk.save except [talk.respond]
 claim never uses state.State.add_reading except [collector.accept]
+
+// Every request's read goes through the one function that starts it again after a compaction.
+claim never uses store.read_state except [talk.read_records]
 
 // Canceling a show can rewrite the schedules of 100,000 objects, which take up to 3.5 KB each.
 const store_options = saved_state.Options { max_change_bytes: 512 << 20 }

@@ -3,6 +3,7 @@ import error
 import net
 import zone { Zone }
 import server/listener
+import server/marks
 import server/rules
 import server/saved_state
 import server/store
@@ -14,7 +15,7 @@ import ./protocol { Command }
 import ./queries
 import ./refusal { Refusal }
 import ./staff { Role, Staff }
-import ./state { database }
+import ./state { State, database }
 
 const max_line_size = 16_384
 const denial = "ERR denied: begin with LOGIN and a staff token\n"
@@ -80,23 +81,32 @@ fn respond(line: [u8], role: Role, clock: LocalClock) -> List<Text> {
   request = protocol.parse(line, clock)
   loop {
     command: Command = match request {
-      :query(query) =>
-        return store.read_state(database.state(), state => queries.run(state, query, clock))
+      :query(query) => return read_records(state => queries.run(state, query, clock))
       :command(parsed) => parsed
       :proposal(proposal) => {
         check_role(role, :conservator)
-        :book(store.read_state(database.state(), state => proposal.approve(state, clock)))
+        :book(read_records(state => proposal.approve(state, clock)))
       }
       :rescheduling(rescheduling) => {
         check_role(role, :conservator)
-        :reschedule(store.read_state(database.state(), state => rescheduling.approve(state, clock)))
+        :reschedule(read_records(state => rescheduling.approve(state, clock)))
       }
     }
 
     check_role(role, staff.role_for(command))
     revisions = save(command, clock.now) catch Outdated(_) { continue }
     if command is :reschedule(shift) { return shift.reply }
-    return store.read_state(database.state(), state => queries.recalculate(state, revisions, clock))
+    return read_records(state => queries.recalculate(state, revisions, clock))
+  }
+}
+
+// When the store compacts its files, it takes the state away from a read that's still going on.
+// Nothing is wrong then, so the read starts again, once.
+fn read_records<T: Copy + Owned>(
+  answer: pure fn(State) -> T fails Refusal allowing marks.Rows,
+) -> T {
+  store.read_state(database.state(), answer) catch error.Error { status: 503, .. } {
+    store.read_state(database.state(), answer)
   }
 }
 
