@@ -87,3 +87,19 @@ test "a name is up to 64 ASCII letters, digits, dots, dashes and underscores" {
     expect museum.send("OBJECT {name} 1 1") fails :invalid(_)
   }
 }
+
+test "a group's move can be retracted only if all of its members made it" {
+  var museum =
+    Museum(["ROOM hall 50", "ROOM annex 50", "OBJECT hat 12000 1", "OBJECT shoe 12000 1"])
+  museum.run(["MOVE hat hall d-9", "MOVE shoe annex d-9", "GROUP pair hat shoe"])
+  expect museum.ask("RETRACT MOVE pair d-9")
+    == "ERR conflict: the members of pair moved to different places in that minute"
+  expect museum.ask("STATUS pair").count(" lux-hours=10800 ") == 2
+
+  museum.run(["RETRACT MOVE shoe d-9"])
+  expect museum.ask("RETRACT MOVE pair d-9") == "ERR missing: shoe has no report for that minute"
+
+  museum.run(["MOVE shoe hall d-9", "RETRACT MOVE pair d-9"])
+  expect museum.ask("STATUS pair").count(" place=storage ") == 2
+  expect museum.ask("STATUS pair").count(" lux-hours=0 ") == 2
+}
