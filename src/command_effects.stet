@@ -151,6 +151,21 @@ spec fn stands_for(state: State, name: Name, object: Name) -> Bool {
   }
 }
 
+// Whether all of the objects that `name` stands for have the same report for the minute `at`.
+spec fn moved_together(state: State, name: Name, at: Minute) -> Bool {
+  every one: Name {
+    every other: Name {
+      if stands_for(state, name, one) and stands_for(state, name, other) {
+        move_at(state, one, at) == move_at(state, other, at)
+      }
+    }
+  }
+}
+
+spec fn move_at(state: State, object: Name, at: Minute) -> Place? {
+  (try state.objects.row(object)).moves.report_at(at)
+}
+
 // Whether an object's report for the minute `at` is now `destination`, and that's all that changed.
 spec fn is_moved(old_row: Object?, new_row: Object?, at: Minute, destination: Place?) -> Bool {
   old_row is some(was)

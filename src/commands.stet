@@ -29,6 +29,9 @@ pub inline fn run(edit state: State, command: Command, now: Minute) -> List<Revi
     }
   }
 
+  // **Retractions.** The moves that one takes back were all to the same place.
+  claim if succeeds and command is :retract_move(name, at) { moved_together(old state, name, at) }
+
   claim state.has_same_readings(old state)
 
   match command {
@@ -172,6 +175,8 @@ fn change_moves(
       }
     }
   }
+
+  claim if succeeds and destination is none { moved_together(old state, name, at) }
 
   members = state.objects_named(name)
   var revisions = List<Revision>()

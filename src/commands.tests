@@ -103,3 +103,23 @@ test "a group's move can be retracted only if all of its members made it" {
   expect museum.ask("STATUS pair").count(" place=storage ") == 2
   expect museum.ask("STATUS pair").count(" lux-hours=0 ") == 2
 }
+
+// A member's move for that minute is to one of these places, or else it has none.
+test "a group's retraction takes back one move that all of its members share, or nothing" {
+  var museum = Museum(["ROOM hall 50", "CASE box hall"])
+  places = List.filled_by(3, _ => each("", "storage", "hall", "box"))
+  for i, place in places {
+    museum.run(["OBJECT o{i} 1 1", "MOVE o{i} hall d-20"])
+    if place != "" { museum.run(["MOVE o{i} {place} d-9"]) }
+  }
+
+  museum.run(["GROUP trio o0 o1 o2"])
+  before = List.filled_by(3, i => museum.ask("MOVES o{i}"))
+  reply = museum.ask("RETRACT MOVE trio d-9")
+  expect reply.starts_with("ERR missing") == places.has("")
+  expect reply.starts_with("ERR conflict") == (not places.has("") and Set.of(places).size > 1)
+  for i, moves in before {
+    expect museum.ask("MOVES o{i}")
+      == if reply.starts_with("ERR") { moves } else { moves.lines()[0] }
+  }
+}
