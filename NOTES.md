@@ -46,6 +46,7 @@
 - Only the retirement that's on record stops a sensor from starting again. Once that has been undone, a later start is a correction like any other.
 - A reading can't be taken back, and a sensor's dates cut off its readings only to five minutes. A reading stands for its five minutes by the clock, as far as those are within the dates. So to disregard a sensor that went wrong at 10:34, retire it at 10:30.
 - An object is in one group at most. A group's move, even a backdated one, applies to its present members, whenever they joined, and to all of them or none.
+- Members' moves to one place in one minute count as the group's for `RETRACT MOVE`, even if each was reported alone. A case isn't the same place as its room.
 - A member can be moved on its own, and doesn't limit its group while it's in storage. `FITS` with a member's name asks about showing it alone.
 - A group's forecast is marked as an estimate if any member's own would be, even one that doesn't limit it. For `FITS`, the judged minutes behind that stop at the group's `leave`, but all of its members' bookings count.
 - A minute overspends if the object is over its allowance at that minute's end. Estimated light that expires during the minute still marks the forecast.

@@ -71,7 +71,7 @@ A time is `now`, a date (meaning the midnight that begins it), `2027-01-31T14:30
 |-|-|
 | `MOVE object-or-group place time` | report a move to a room, a case or `storage`. The reply has the period that this affects, what that `was` charged, and what it's charged now |
 | `COVER case time`, `UNCOVER case time` | report a covering |
-| `RETRACT MOVE object-or-group time`, `RETRACT COVER case time` | take back any of those |
+| `RETRACT MOVE object-or-group time`, `RETRACT COVER case time` | take back any of those. For a group, it's `ERR missing` if a member has no move for that minute, and otherwise `ERR conflict` if they aren't all to the same place |
 | `GROUP name object...`, `UNGROUP group` | say which objects are displayed together |
 
 | All staff ask | For |
@@ -132,7 +132,7 @@ Unless a rule below says otherwise, four things are only tested: that a request 
 - No quota is exceeded, and no name is given to two places, or to an object and a group.
 
 **Each command and reading** changes just what it names, and gets `OK` only after the store has said that it's saved.
-- A move is recorded for the object, or for every member of the group, and for no other. A retraction removes that report and keeps the rest. A report that's sent twice counts once.
+- A move is recorded for the object, or for every member of the group, and for no other. A retraction removes that report and keeps the rest, and a group's is accepted only if its members' moves were all to the same place. A report that's sent twice counts once.
 - A well-formed reading that isn't in the future is taken exactly when it's within its sensor's dates. Its five minutes keep the brighter of it and what they had, and nothing else changes.
 - A sensor can be given any other past dates, except a new start at its retirement or later. A `SENSOR` that's refused changes no record.
 - The records of an object, case or room refuse a report only if it contradicts another, or is over the quota.

@@ -178,6 +178,7 @@ fn change_moves(
 
   claim if succeeds and destination is none { moved_together(old state, name, at) }
 
+  if destination is none { check_moved_together(state, name, at) }
   members = state.objects_named(name)
   var revisions = List<Revision>()
   for done, object in members {
@@ -208,4 +209,17 @@ fn change_moves(
   }
 
   revisions
+}
+
+// Moves to different places weren't the group's, even if they were in the same minute.
+fn check_moved_together(state: State, name: Name, at: Minute) {
+  claim if succeeds { moved_together(state, name, at) }
+
+  places = state.objects_named(name).map(member => {
+    moves = state.object(member).moves
+    if not moves.changes_at(at) { fail Refusal.not_reported(member) }
+    moves.value_at(at)
+  })
+
+  if places.any(place => place != places[0]) { fail Refusal.moved_apart(name) }
 }

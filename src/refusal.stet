@@ -10,6 +10,7 @@ pub type Refusal =
   | missing(kind: Text, name: Name)
   | conflict(name: Name)
   | not_reported(name: Name)
+  | moved_apart(group: Name)
   | grouped(object: Name, group: Name)
   | retired(sensor: Name)
   | booked(object: Name, show: Name)
@@ -28,6 +29,8 @@ pub fn Refusal.reply(self) -> Text {
     :missing(kind, name) => "ERR missing: there's no {kind} called {name}"
     :conflict(name) => "ERR conflict: {name} has another report for that minute, so retract it"
     :not_reported(name) => "ERR missing: {name} has no report for that minute"
+    :moved_apart(group) =>
+      "ERR conflict: the members of {group} moved to different places in that minute"
     :grouped(object, group) => "ERR conflict: {object} is already in the group {group}"
     :retired(sensor) =>
       "ERR conflict: {sensor} was retired, so it needs a new name to go back into service"
