@@ -100,6 +100,26 @@ test "a group leaves when its most limited member must, whichever name is asked 
     == "group=costume leave=2027-02-02T12:00-05:00 estimate=no limited-by=gown"
 }
 
+test "a near deadline doesn't drop the mark of a member's later estimate" {
+  var museum = Museum(["ROOM east 50", "ROOM west 50", "OBJECT gown 1200 1", "OBJECT veil 12000 1"])
+  museum.go_to("d4")  // It's a Friday, and west's sensor has been silent on Tuesdays.
+  museum.run(["SENSOR e1 east d-25", "SENSOR w1 west d-25"])
+  museum.shine("e1", museum.day(-29), "now", 50)
+  for day in -29..0 {
+    if day.floor_mod(7) != 4 { museum.shine("w1", museum.day(day), museum.day(day + 1), 50) }
+  }
+
+  museum.run(["MOVE gown east now", "MOVE veil west now", "GROUP bride gown veil"])
+  expect museum.ask(each("ROTATE bride", "DUE {museum.day(2)}", "DUE {museum.day(7)}"))
+    == "group=bride leave=d5 estimate=yes limited-by=gown"
+}
+
+test "an object that can stay for just ten years isn't due at their end" {
+  var museum = Museum(["ROOM dim 10", "OBJECT quilt 876600 11", "MOVE quilt dim now"])
+  expect museum.send("ROTATE quilt") == "object=quilt leave=none estimate=yes"
+  expect museum.send("DUE {museum.day(0, and_minutes: horizon)}") == ""
+}
+
 test "a member in storage doesn't limit the others" {
   var museum = gallery_with_costume()
   museum.run(["MOVE gown storage 2027-01-31T18:00", "RETRACT MOVE gown now"])
