@@ -397,3 +397,40 @@ test "an object that follows its plan first overspends out of storage when FITS 
 
   expect verdict.starts_with("fits=yes")
 }
+
+// This knows nothing of how a forecast is made. Both rooms are measured, but for one day of the
+// week in west. Some objects have bookings, which may have opened or have stopped fitting.
+test "the time given to DUE chooses among the lines of ROTATE, and changes none" (seed: u64) {
+  var rng = random.new(seed)
+  var museum = Museum(["ROOM east 50", "ROOM west 50", "SENSOR e1 east d-7", "SENSOR w1 west d-7"])
+  silent_day = rng.below(7) - 7
+  for day in -7..0 {
+    museum.shine("e1", museum.day(day), museum.day(day + 1), rng.below(50))
+    if day != silent_day { museum.shine("w1", museum.day(day), museum.day(day + 1), 20) }
+  }
+
+  places = ["east", "west", "storage"]
+  for i in 0..7 {
+    museum.run(["OBJECT o{i} 1000000 1", "MOVE o{i} {places[rng.below(3)]} now"])
+    for show in 0..rng.below(3) {
+      from = 6 * show + rng.below(3)
+      museum.run(["BOOK s{show} o{i} {places[rng.below(2)]} d{from} d{from + 1 + rng.below(3)}"])
+    }
+
+    museum.run(["ALLOW o{i} {rng.below(6_000)} 1"])
+  }
+
+  museum.run(["GROUP trio o0 o1 o2", "GROUP pair o3 o4"])
+  due = ["trio", "pair", "o5", "o6"].filter_map(display => {
+    line = museum.send("ROTATE {display}")
+    leave = line.words().list()[1].trim_prefix("leave=")
+    if leave == "none" { none } else { some((museum.clock.parse(leave), line)) }
+  })
+
+  for (leave, _) in due {
+    for deadline in [max(leave - 1, museum.clock.now), leave, leave + rng.below(minutes.week)] {
+      lines = due.sorted().filter(((at, _)) => at <= deadline).map(((_, line)) => line)
+      expect museum.send("DUE {museum.clock.format(deadline)}") == lines.join("\n")
+    }
+  }
+}

@@ -339,7 +339,8 @@ fn Exhibit.stay(self, until: Int) -> Outlook {
   @follow(Plan { venue: @place, stored_from: @now, opening: @now, closing: until })
 }
 
-pub fn Exhibit.rotation(self, until: Int) -> Outlook {
+pub fn Exhibit.rotation(self) -> Outlook {
+  until = @now + 10 * one_year
   if @place == storage { return Outlook { name: @name } }
   open_here = @shows.first_where(show => show.from <= @now and show.place % 2 == @place % 2)
   booked = Exhibit {
@@ -376,11 +377,11 @@ pub fn verdict(members: [Outlook]) -> Text {
   }
 }
 
-// Each display is one object, or a group's members.
-pub fn due_reply(displays: [[Exhibit]], deadline: Int) -> Text {
-  due = displays.filter_map(members => {
-    outlooks = members.map(member => member.rotation(deadline + 1))
-    some((try outlooks.filter_map(outlook => outlook.leave).min(), verdict(outlooks)))
+// Each display has the rotation of one object, or those of a group's members.
+pub fn due_reply(displays: [[Outlook]], deadline: Int) -> Text {
+  due = displays.filter_map(outlooks => {
+    leave = try outlooks.filter_map(outlook => outlook.leave).min()
+    if leave <= deadline { some((leave, verdict(outlooks))) } else { none }
   })
 
   due.sorted().map(((_, line)) => line).join("\n")

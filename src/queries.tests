@@ -96,8 +96,6 @@ fn Trial.allow(edit self, object: Int, years: Int, spare: Int) -> Exhibit {
 fn Trial.check_display(edit self, name: Str, members: [Exhibit], reach: Int) {
   now = @model.now
   expect @museum.send("STATUS {name}") == members.map(member => member.status()).join("\n")
-  expect @museum.send("ROTATE {name}")
-    == verdict(members.map(member => member.rotation(now + 10 * one_year)))
 
   opening = now + @rng.below(reach)
   closing = opening + 1 + @rng.below(reach)
@@ -138,12 +136,18 @@ fn Trial.book_at_random(edit self, edit exhibit: Exhibit, stretches: [Period]) {
 // and the most that an exhibition is away or lasts.
 fn Trial.check_displays(edit self, exhibits: [Exhibit], reach: Int) {
   deadline = @model.now + reach
-  for i in 0..2 { @check_display("o{i}", exhibits[i..i + 1], reach) }
-  expect @museum.send("DUE {iso(deadline)}") == due_reply([exhibits[..1], exhibits[1..]], deadline)
+  outlooks = exhibits.map(exhibit => exhibit.rotation())
+  for i in 0..2 {
+    @check_display("o{i}", exhibits[i..i + 1], reach)
+    expect @museum.send("ROTATE o{i}") == verdict(outlooks[i..i + 1])
+  }
+
+  expect @museum.send("DUE {iso(deadline)}") == due_reply([outlooks[..1], outlooks[1..]], deadline)
 
   @museum.run(["GROUP pair o0 o1"])
   @check_display("pair", exhibits, reach)
-  expect @museum.send("DUE {iso(deadline)}") == due_reply([exhibits], deadline)
+  expect @museum.send("ROTATE pair") == verdict(outlooks)
+  expect @museum.send("DUE {iso(deadline)}") == due_reply([outlooks], deadline)
   @museum.run(["UNGROUP pair"])
 }
 
@@ -272,8 +276,9 @@ test "they agree for objects that only just keep to their allowances" (seed: u64
   })
 
   expect trial.museum.send("BOOKINGS") == bookings_reply(exhibits)
+  outlooks = exhibits.map(exhibit => exhibit.rotation())
   expect trial.museum.send("DUE {iso(deadline)}")
-    == due_reply([exhibits[..1], exhibits[1..]], deadline)
+    == due_reply([outlooks[..1], outlooks[1..]], deadline)
 }
 
 // Whatever light there is may be too old to count, or from before a change of maximum, or may have
