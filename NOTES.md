@@ -23,6 +23,7 @@
 16. The same `RESCHEDULE` sent twice moves the show once.
 17. A room whose maximum is above 0 is never forecast to be dark all week.
 18. An object in the room of an open booking that fits is never told to leave before it closes, except with its group. If it leaves when it's told, it still has the light for each later booking that fitted.
+19. Each line of `DUE` is the line that `ROTATE` gives.
 
 ## Other rules
 - An allowance is for a rolling window: so many lux-hours in any N years, with no date on which it's renewed.

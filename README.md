@@ -78,7 +78,7 @@ A time is `now`, a date (meaning the midnight that begins it), `2027-01-31T14:30
 |-|-|
 | `STATUS object-or-group` | what each object has had, and what remains |
 | `ROTATE object-or-group` | when it has to leave. It's `none` if it's in storage, or can stay for ten years. An object in a group gets the group's answer |
-| `DUE time` | all that has to leave by then, soonest first |
+| `DUE time` | all that has to leave by then, soonest first, each with the line that `ROTATE` gives |
 | `FITS object-or-group place from until [stored-from]` | whether a planned exhibition fits, or else when the objects would have to leave. They stay where they are until `stored-from` or their first opening, and are stored between shows |
 | `BOOKINGS [object-or-group]` | all bookings or just those objects', by opening, then show, then object, each with the light that's still to come |
 | `HISTORY object from until` | each stay, and its light |
@@ -158,7 +158,7 @@ Unless a rule below says otherwise, four things are only tested: that a request 
 - Given what remains at the start of a day, and the light of each minute, the first minute that would overspend is found. Working out those amounts and finding the day are only tested, and so is leaving sooner for a booking.
 - The bounds that let a forecast skip a period hold for each of its minutes, whether they come from its totals, its minutes or its two halves. Remembering them for other objects during a request is only tested.
 - For one day of a booking, given the light of each minute, an object gives up just enough earlier, unbooked light that the day isn't robbed. Finding the days to look in, and turning that amount into a time to leave, are only tested.
-- Given its members' forecasts, a group's time is the earliest, the member that's named has that time and that show, and it's an estimate if any of theirs is. That `FITS` then leaves out the estimates after that time is only tested.
+- Given its members' forecasts, a group's time is the earliest, the member that's named has that time and that show, and it's an estimate if any of theirs is. That `FITS` then leaves out the estimates after that time is only tested, and so is that each line of `DUE` is `ROTATE`'s.
 
 ## What's only tested
 The rest of the weekly pattern, the marking of a forecast as an estimate, and the wording of replies aren't proved. Whole replies to `MOVE`, `RETRACT MOVE`, `MAXIMUMS`, `STATUS`, `ROTATE`, `DUE`, `FITS` and `BOOKINGS` are compared with a minute-by-minute model, on random histories of two objects. Its forecasts are for each alone and both as a group, with and without bookings. They have allowances of one to five years, look ten years ahead, and cross Toronto's changes of the clocks. `PATTERN` is compared with it in rooms that have seen little light, or none, and `DUE` and `BOOKINGS` for objects that only just keep to their allowances. Apart from the model, random outages show that a forecast has at least the light that was seen, and at least what a lasting outage goes on to be charged. Random plans are also carried out, to show that an object first overspends out of storage just when `FITS` said. Random bookings show that accepting one never makes another stop fitting, that a refusal changes nothing, that an object that leaves when `ROTATE` says has the light for each that fitted, and that it's never sent out of an open show that fits. Random `RESCHEDULE`s are compared with booking the new dates afresh, to show that the reply is right, that no other show stops fitting, and that a refusal or a repeat changes nothing.

@@ -62,8 +62,30 @@ fn Forecast.leaves_before(self, other: Forecast) -> Bool {
   own < others
 }
 
+// When one object, or a group's members, have to leave where they are now.
+pub fn rotation(edit survey: Survey, members: [Name]) -> Forecast {
+  until = survey.clock.now + horizon
+  together(members.map(member => rotation_before(edit survey, member, until)))
+}
+
+// The same forecast, or none unless they have to leave by `deadline`. A near one is quicker.
+pub fn due(edit survey: Survey, members: [Name], deadline: Minute) -> Forecast? {
+  until = min(deadline + 1, survey.clock.now + horizon)
+  outlooks = members.map(member => rotation_before(edit survey, member, until))
+  joint = together(outlooks)
+  if joint.leave_at is none { return none }
+  if joint.is_estimate { return joint }
+
+  // A member that could stay longer may meet its estimated light only after the deadline.
+  is_estimate = outlooks.any(outlook => {
+    outlook.leave_at is none and rotation(edit survey, [outlook.object]).is_estimate
+  })
+
+  Forecast { ..joint, is_estimate }
+}
+
 // When an object has to leave the place where it is now, if that's before `until`.
-pub fn rotation(edit survey: Survey, name: Name, until: Minute) -> Forecast {
+fn rotation_before(edit survey: Survey, name: Name, until: Minute) -> Forecast {
   now = survey.clock.now
   object = survey.state.object(name)
   place = object.moves.value_at(now)

@@ -36,7 +36,7 @@ pub fn run(state: State, query: Query, clock: LocalClock) -> List<Text> {
     :status(name) => state.objects_named(name).map(member => status(edit survey, member))
     :rotate(name) => {
       display = state.group_of(name) else name
-      outlook = rotation(edit survey, display, clock.now + forecast.horizon)
+      outlook = forecast.rotation(edit survey, state.objects_named(display))
       [describe(survey, display, outlook)]
     }
     :due(deadline) => list_due(edit survey, deadline)
@@ -86,16 +86,11 @@ fn status(edit survey: Survey, name: Name) -> Text {
 }
 
 // A display is a group or a single object.
-fn rotation(edit survey: Survey, display: Name, until: Minute) -> Forecast {
-  members = survey.state.objects_named(display)
-  forecast.together(members.map(member => forecast.rotation(edit survey, member, until)))
-}
-
 fn list_due(edit survey: Survey, deadline: Minute) -> List<Text> {
   ungrouped = survey.state.objects.all().keys().filter(name => survey.state.group_of(name) is none)
   var due = List<(Minute, Text)>()
   for display in survey.state.groups.all().keys() + ungrouped {
-    outlook = rotation(edit survey, display, deadline + 1)
+    outlook = forecast.due(edit survey, survey.state.objects_named(display), deadline) else continue
     if outlook.leave_at is some(minute) { due.push((minute, describe(survey, display, outlook))) }
   }
 
