@@ -1,8 +1,7 @@
 # Notes
 
 ## Open questions
-- **May `RESCHEDULE` take another show's light?** The ticket moves a show even if an object won't have the light for *it*, and says nothing of the object's other shows. Here a booking on new dates comes under rule 11, so a move that would turn another show's `fits=yes` into `fits=no` gets `ERR unfit`, until one of the two bookings is shortened or canceled. The alternative is to keep that half of rule 11 for `BOOK` alone. The show would then move, and its reply wouldn't say what the other had lost.
-- **What should `RESCHEDULE` do if an object is booked for another show on the new dates?** The ticket lists no such refusal, but rule 11 forbids the overlap, and rules 14 and 15 leave no way to make room. So it gets `ERR conflict`, as `BOOK` does, even if both are in the same place.
+None.
 
 ## Rules that must always hold
 1. An object is in one place at a time.
