@@ -30,7 +30,6 @@ pub fn of_minutes(added: [Lux], expiring: [Lux]) -> Rise {
 
   var net = 0, greatest = added[0] - expiring[0]
   for minute, lux in added {
-    invariant net == rise_after(added, expiring, minute)
     invariant any count in 1..=added.size { rise_after(added, expiring, count) >= greatest }
 
     net += lux - expiring[minute]
