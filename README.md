@@ -165,7 +165,7 @@ The rest of the weekly pattern, the marking of a forecast as an estimate, and th
 
 Simulated crashes, power failures, disk faults and races show that confirmed writes are kept, that repeats count once, that a group's move or booking, or a show's new dates, are saved whole or not at all, and that conservators who book or reschedule at once can't promise the same light twice. Each quota is tested at its edge, and each rule about writes is broken on purpose. Parsing has examples. Arithmetic is checked as it runs.
 
-test/tight.py has 5,000 objects that only just keep to their allowances, on display or booked for ten years. There `DUE`, `BOOK`, `BOOKINGS` and `RESCHEDULE` each take a fraction of a second, or `DUE` about 2 with a mix of rooms, years and nightly covers. Objects share that work if they have the same room and the same years, and otherwise each such room adds nearly a tenth of a second.
+test/tight.py has 5,000 objects that only just keep to their allowances, on display or booked for ten years. There `DUE`, `BOOK`, `BOOKINGS` and `RESCHEDULE` each take a fraction of a second, or `DUE` about 2 with a mix of rooms, years and nightly covers. That's because objects share the work if they've been in the same rooms and their allowances have the same years. Each room that's lit so closely adds nearly a tenth of a second, so 100 of them take about 7.
 
 When the store compacts its files, a request that's still reading starts again, once, and so takes longer. slow/compaction.py shows that. One that takes a minute or more can still get `ERR down`.
 
