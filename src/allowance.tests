@@ -27,14 +27,13 @@ test "light stops counting once it's older than the allowance's years" {
   var museum = museum_with_quilt()
   museum.run(["ALLOW quilt 50000 1"])
   expect museum.send("STATUS quilt").contains(" remaining=50000 ")
-  museum.clock.now = museum.clock.parse("2027-01-06T06:00")
+  museum.go_to("2027-01-06T06:00")
   expect museum.send("STATUS quilt").contains(" remaining=38000 ")
 }
 
 test "an allowance is for a known object, and for 1 to 100 years" {
   var museum = museum_with_quilt()
-  expect museum.send("ALLOW shawl 100 5") fails :missing("object", "shawl")
-  expect museum.send(
-    "ALLOW quilt {each("100 0", "100 101", "-1 5", "1000000000001 5")}"
-  ) fails :invalid(_)
+  expect museum.send("ALLOW shawl 100 5") == "ERR missing: there's no object called shawl"
+  terms = each("100 0", "100 101", "-1 5", "1000000000001 5")
+  expect museum.send("ALLOW quilt {terms}").starts_with("ERR invalid: ")
 }

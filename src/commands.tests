@@ -20,7 +20,8 @@ test "a backdated move affects the time until the next move" {
 test "a move can be sent twice, but not contradicted until it's retracted" {
   var museum = museum_with_quilt()
   museum.run(["MOVE quilt east 2027-01-01"])
-  expect museum.send("MOVE quilt west 2027-01-01") fails :conflict("quilt")
+  expect museum.send("MOVE quilt west 2027-01-01")
+    == "ERR conflict: quilt has another report for that minute, so retract it"
   expect museum.send("MOVES quilt") == "at=2027-01-01T00:00-05:00 place=east"
 
   museum.run(["RETRACT MOVE quilt 2027-01-01", "MOVE quilt west 2027-01-01"])
@@ -29,30 +30,32 @@ test "a move can be sent twice, but not contradicted until it's retracted" {
 
 test "a move has to be of a known object to a known place, and to have happened" {
   var museum = museum_with_quilt()
-  expect museum.send("MOVE shawl east now") fails :missing("object or group", "shawl")
-  expect museum.send("MOVE quilt north now") fails :missing("place", "north")
-  expect museum.send("MOVE quilt west 2027-02-01T00:01") fails :invalid(_)
-  expect museum.send("RETRACT MOVE quilt 2027-01-02") fails :not_reported("quilt")
+  expect museum.send("MOVE shawl east now")
+    == "ERR missing: there's no object or group called shawl"
+  expect museum.send("MOVE quilt north now") == "ERR missing: there's no place called north"
+  expect museum.send("MOVE quilt west 2027-02-01T00:01").starts_with("ERR invalid: ")
+  expect museum.send("RETRACT MOVE quilt 2027-01-02")
+    == "ERR missing: quilt has no report for that minute"
 }
 
 test "a name can't be used twice" {
   var museum = museum_with_quilt()
-  expect museum.send(each("ROOM storage 50", "ROOM east 50", "OBJECT quilt 50000 5")) fails :exists(
-    _
-  )
+  expect museum.send(each("ROOM storage 50", "ROOM east 50", "OBJECT quilt 50000 5"))
+    .starts_with("ERR exists: ")
 }
 
 test "a case stands in a room, and has a name that no other place has" {
   var museum = museum_with_quilt()
   museum.run(["CASE drawer east", "MOVE quilt drawer now"])
-  expect museum.send(each("CASE west east", "ROOM drawer 50")) fails :exists(_)
-  expect museum.send("CASE box drawer") fails :missing("room", "drawer")
+  expect museum.send(each("CASE west east", "ROOM drawer 50")).starts_with("ERR exists: ")
+  expect museum.send("CASE box drawer") == "ERR missing: there's no room called drawer"
 }
 
 test "a case's coverings can be reported in any order, and corrected" {
   var museum = Museum(["ROOM east 200", "CASE drawer east"])
   museum.run(["UNCOVER drawer 2027-01-09", "COVER drawer 2027-01-02", "COVER drawer 2027-01-20"])
-  expect museum.send("COVER drawer 2027-01-09") fails :conflict("drawer")
+  expect museum.send("COVER drawer 2027-01-09")
+    == "ERR conflict: drawer has another report for that minute, so retract it"
 
   museum.run(["RETRACT COVER drawer 2027-01-20"])
   expect museum.send("COVERS drawer") == """
@@ -64,19 +67,21 @@ test "a case's coverings can be reported in any order, and corrected" {
 test "a group has a name of its own, and members that are in no other" {
   var museum = museum_with_quilt()
   museum.run(["OBJECT sham 100 5", "GROUP bed quilt quilt"])
+  expect museum.send("STATUS bed").starts_with("object=quilt ")
   expect museum.send("STATUS bed") == museum.send("STATUS quilt")
-  expect museum.send(each("GROUP quilt sham", "GROUP bed sham", "OBJECT bed 1 1")) fails :exists(_)
-  expect museum.send("GROUP cot sham quilt") fails :grouped("quilt", "bed")
-  expect museum.send("GROUP cot sham bed") fails :missing("object", "bed")
-  expect museum.send("GROUP cot") fails :usage(_)
-  expect museum.send("UNGROUP quilt") fails :missing("group", "quilt")
+  expect museum.send(each("GROUP quilt sham", "GROUP bed sham", "OBJECT bed 1 1"))
+    .starts_with("ERR exists: ")
+  expect museum.send("GROUP cot sham quilt") == "ERR conflict: quilt is already in the group bed"
+  expect museum.send("GROUP cot sham bed") == "ERR missing: there's no object called bed"
+  expect museum.send("GROUP cot").starts_with("ERR usage: ")
+  expect museum.send("UNGROUP quilt") == "ERR missing: there's no group called quilt"
 }
 
 test "a report about an unknown room or case is refused" {
   var museum = museum_with_quilt()
-  expect museum.refusal(each("MAXIMUM north 9 now", "RETRACT MAXIMUM north now", "MAXIMUMS north"))
+  expect museum.send(each("MAXIMUM north 9 now", "RETRACT MAXIMUM north now", "MAXIMUMS north"))
     == "ERR missing: there's no room called north"
-  expect museum.refusal(each("COVER east now", "RETRACT COVER east now", "COVERS east"))
+  expect museum.send(each("COVER east now", "RETRACT COVER east now", "COVERS east"))
     == "ERR missing: there's no case called east"
 }
 
@@ -84,7 +89,7 @@ test "a name is up to 64 ASCII letters, digits, dots, dashes and underscores" {
   var museum = museum_with_quilt()
   for name in ["Quilt", "1987.12-3_a", "x".repeat(64)] { museum.run(["OBJECT {name} 1 1"]) }
   for name in ["x".repeat(65), "métis", "a=b"] {
-    expect museum.send("OBJECT {name} 1 1") fails :invalid(_)
+    expect museum.send("OBJECT {name} 1 1").starts_with("ERR invalid: ")
   }
 }
 

@@ -1,5 +1,5 @@
 import random
-import ./helpers { Museum, open_gallery }
+import ./helpers { Museum, field, number, open_gallery }
 
 test "an object leaves in the minute that its allowance runs out" {
   var museum = open_gallery(["OBJECT quilt 3225 5", "MOVE quilt east 2027-01-25"])
@@ -80,7 +80,7 @@ test "the objects that are due are listed soonest first" {
     object=b leave=2027-02-02T12:00-05:00 estimate=no
     object=a leave=2027-02-02T14:00-05:00 estimate=no
     """
-  expect museum.send(each("DUE 2027-01-31", "DUE 2037-02-02")) fails :invalid(_)
+  expect museum.send(each("DUE 2027-01-31", "DUE 2037-02-02")).starts_with("ERR invalid: ")
 }
 
 // The gown has the larger allowance, but last week left it only 100 lux-hours.
@@ -104,20 +104,20 @@ test "a near deadline doesn't drop the mark of a member's later estimate" {
   var museum = Museum(["ROOM east 50", "ROOM west 50", "OBJECT gown 1200 1", "OBJECT veil 12000 1"])
   museum.go_to("d4")  // It's a Friday, and west's sensor has been silent on Tuesdays.
   museum.run(["SENSOR e1 east d-25", "SENSOR w1 west d-25"])
-  museum.shine("e1", museum.day(-29), "now", 50)
-  for day in -29..0 {
-    if day.floor_mod(7) != 4 { museum.shine("w1", museum.day(day), museum.day(day + 1), 50) }
+  museum.shine("e1", "d-25", "now", 50)
+  for day in -25..4 {
+    if day.floor_mod(7) != 1 { museum.shine("w1", "d{day}", "d{day + 1}", 50) }
   }
 
   museum.run(["MOVE gown east now", "MOVE veil west now", "GROUP bride gown veil"])
-  expect museum.ask(each("ROTATE bride", "DUE {museum.day(2)}", "DUE {museum.day(7)}"))
+  expect museum.ask(each("ROTATE bride", "DUE d6", "DUE d11"))
     == "group=bride leave=d5 estimate=yes limited-by=gown"
 }
 
 test "an object that can stay for just ten years isn't due at their end" {
   var museum = Museum(["ROOM dim 10", "OBJECT quilt 876600 11", "MOVE quilt dim now"])
   expect museum.send("ROTATE quilt") == "object=quilt leave=none estimate=yes"
-  expect museum.send("DUE {museum.day(0, and_minutes: horizon)}") == ""
+  expect museum.send("DUE d0+{horizon}") == ""
 }
 
 test "a member in storage doesn't limit the others" {
@@ -210,7 +210,7 @@ test "if an outage goes on, its forecast has at least the light that's then char
   var museum = Museum(["ROOM east {1 + rng.below(300)}", "OBJECT quilt 0 1"])
   weeks = ["2027-01-04", "2027-01-11", "2027-01-18", "2027-01-25"]
   mondays = weeks[rng.below(4)..]
-  retired = if rng.below(3) == 0 { museum.day(-rng.below(6)) } else { "" }
+  retired = if rng.below(3) == 0 { "d{-rng.below(6)}" } else { "" }
 
   var habits = List<(Name, Text, Int)>()
   for i in 0..1 + rng.below(3) {
@@ -227,18 +227,16 @@ test "if an outage goes on, its forecast has at least the light that's then char
   }
 
   var later = copy museum
-  later.clock.now += minutes.day
+  later.go_to("d1")
   if retired.is_empty() {
     for (sensor, time, lux) in habits { later.hear(sensor, "2027-02-01T{time}", lux) }
   }
 
   hour = "2027-02-01T10:00 2027-02-01T11:00"
   charges = later.send("LIGHT east {hour}")
-  numbers = charges.words().filter_map(word => word.cut('=').1?.to_int())
-  [lux_hours, _, estimated_minutes] = numbers else panic("LIGHT gives three numbers")
-  if estimated_minutes < 30 { return }
+  if number(charges, "estimated-minutes") < 30 { return }
 
-  museum.run(["ALLOW quilt {lux_hours - 1} 1"])
+  museum.run(["ALLOW quilt {number(charges, "lux-hours") - 1} 1"])
   verdict = museum.send("FITS quilt east {hour}")
   expect verdict.starts_with("fits=no") and verdict.contains(" estimate=yes")
 }
@@ -253,35 +251,35 @@ test "an exhibition can use what will have expired by then" {
 // The hall uses an allowance in ten days. The silk has just gone up, and the lace has had two.
 fn hall_with_silk() -> Museum {
   var museum = Museum(["ROOM hall 50", "OBJECT silk 12000 1", "OBJECT lace 12000 1"])
-  museum.run(["MOVE lace hall {museum.day(-30)}", "MOVE lace storage {museum.day(-10)}"])
+  museum.run(["MOVE lace hall d-30", "MOVE lace storage d-10"])
   museum.run(["MOVE silk hall now"])
   museum
 }
 
 test "a plan doesn't fit if the object overspends before it's stored" {
   var museum = hall_with_silk()
-  ask = "FITS silk hall {museum.day(730)} {museum.day(735)}"
-  expect museum.send("{ask} {museum.day(10)}").starts_with("fits=yes")
+  ask = "FITS silk hall d730 d735"
+  expect museum.send("{ask} d10").starts_with("fits=yes")
 
-  too_late = each(museum.day(100), museum.day(10, and_minutes: 1))
-  expect museum.send("{ask} {too_late}") == """
-    fits=no object=silk leave={museum.day(10)} estimate=yes
+  too_late = each("d100", "d10+1")
+  expect museum.ask("{ask} {too_late}") == """
+    fits=no object=silk leave=d10 estimate=yes
     object=silk available=12000 lux-hours=6000 estimated=6000 estimated-minutes=7200
     """
 }
 
 test "an object that stays up until the opening may have to leave before it" {
   var museum = hall_with_silk()
-  expect museum.send("FITS silk hall {museum.day(30)} {museum.day(35)}") == """
-    fits=no object=silk leave={museum.day(10)} estimate=yes
+  expect museum.ask("FITS silk hall d30 d35") == """
+    fits=no object=silk leave=d10 estimate=yes
     object=silk available=-24000 lux-hours=6000 estimated=6000 estimated-minutes=7200
     """
 }
 
 test "a minute in storage never fails a plan" {
   var museum = hall_with_silk()
-  expect museum.send("FITS lace hall {museum.day(730)} {museum.day(735)}").starts_with("fits=yes")
-  expect museum.send("FITS lace storage {museum.day(1)} {museum.day(2)}") == """
+  expect museum.send("FITS lace hall d730 d735").starts_with("fits=yes")
+  expect museum.send("FITS lace storage d1 d2") == """
     fits=yes object=lace leave=none estimate=no
     object=lace available=-12000 lux-hours=0 estimated=0 estimated-minutes=0
     """
@@ -290,9 +288,8 @@ test "a minute in storage never fails a plan" {
 test "a group's plan fails when its earliest member's does, even before the opening" {
   var museum = hall_with_silk()
   museum.run(["GROUP pair lace silk"])
-  reply = museum.send("FITS pair hall {museum.day(730)} {museum.day(735)} {museum.day(100)}")
-  expect reply.lines()[0]
-    == "fits=no group=pair leave={museum.day(10)} estimate=yes limited-by=silk"
+  reply = museum.ask("FITS pair hall d730 d735 d100")
+  expect reply.lines()[0] == "fits=no group=pair leave=d10 estimate=yes limited-by=silk"
 }
 
 test "estimated light marks a plan only if it still counts in a minute out of storage" {
@@ -317,7 +314,8 @@ test "a group's plan is an estimate only for light that counts by the time it ha
 
 test "an exhibition is in a known place, and has dates in order and in the future" {
   var museum = Museum(["ROOM east 50", "OBJECT quilt 100 5"])
-  expect museum.send("FITS quilt north now 2027-03-01") fails :missing("place", "north")
+  expect museum.send("FITS quilt north now 2027-03-01")
+    == "ERR missing: there's no place called north"
   dates = each(
     "2027-01-01 2027-03-01",
     "2027-03-01 2027-03-01",
@@ -325,13 +323,13 @@ test "an exhibition is in a known place, and has dates in order and in the futur
     "2027-03-01 2027-04-01 2027-03-02",
     "now 2040-01-01",
   )
-  expect museum.send("FITS quilt east {dates}") fails :invalid(_)
+  expect museum.send("FITS quilt east {dates}").starts_with("ERR invalid: ")
 }
 
 test "an object that leaves when it's told to has had no more than its allowance" {
   var museum =
     open_gallery(["OBJECT quilt {each(2400, 2401, 2800, 3999)} 5", "MOVE quilt east 2027-01-25"])
-  leave_at = museum.clock.parse(museum.send("ROTATE quilt").words().list()[1].trim_prefix("leave="))
+  leave_at = museum.minute(field(museum.send("ROTATE quilt"), "leave"))
 
   // The coming week turns out like the last four.
   museum.shine("e1", "2027-02-01", "2027-02-08", 0)
@@ -348,7 +346,7 @@ test "an object that leaves when it's told to has had no more than its allowance
 // Whether `STATUS` shows the quilt over its allowance once that minute has passed.
 fn is_over_after(edit museum: Museum, minute: Minute) -> Bool {
   museum.clock.now = minute + 1
-  museum.send("STATUS quilt").contains(" remaining=-")
+  number(museum.send("STATUS quilt"), "remaining") < 0
 }
 
 // This knows nothing of how plans are judged. It carries one out, and watches what's charged. Every
@@ -374,7 +372,7 @@ test "an object that follows its plan first overspends out of storage when FITS 
   leave_at = if verdict.starts_with("fits=yes") {
     closing
   } else {
-    museum.clock.parse(verdict.words().list()[2].trim_prefix("leave="))
+    museum.minute(field(verdict, "leave"))
   }
 
   for start in now..closing by month {
@@ -405,8 +403,8 @@ test "the time given to DUE chooses among the lines of ROTATE, and changes none"
   var museum = Museum(["ROOM east 50", "ROOM west 50", "SENSOR e1 east d-7", "SENSOR w1 west d-7"])
   silent_day = rng.below(7) - 7
   for day in -7..0 {
-    museum.shine("e1", museum.day(day), museum.day(day + 1), rng.below(50))
-    if day != silent_day { museum.shine("w1", museum.day(day), museum.day(day + 1), 20) }
+    museum.shine("e1", "d{day}", "d{day + 1}", rng.below(50))
+    if day != silent_day { museum.shine("w1", "d{day}", "d{day + 1}", 20) }
   }
 
   places = ["east", "west", "storage"]
@@ -423,8 +421,8 @@ test "the time given to DUE chooses among the lines of ROTATE, and changes none"
   museum.run(["GROUP trio o0 o1 o2", "GROUP pair o3 o4"])
   due = ["trio", "pair", "o5", "o6"].filter_map(display => {
     line = museum.send("ROTATE {display}")
-    leave = line.words().list()[1].trim_prefix("leave=")
-    if leave == "none" { none } else { some((museum.clock.parse(leave), line)) }
+    leave = field(line, "leave")
+    if leave == "none" { none } else { some((museum.minute(leave), line)) }
   })
 
   for (leave, _) in due {

@@ -1,8 +1,11 @@
 // A museum for tests, which runs requests on a State with no server and no disk.
+//
+// Wherever it takes a time, `d4` is four days of 24 hours after the museum was made, and `d4+90` is
+// 90 minutes later. That doesn't change as its clock moves.
 import zone
 import ./commands
 import ./local_clock { LocalClock }
-import ./minutes
+import ./minutes { Minute }
 import ./proposal { Outdated }
 import ./protocol
 import ./queries
@@ -27,8 +30,27 @@ pub fn Museum.new(setup: [Str]) -> Museum {
   museum
 }
 
-// Returns the reply without its `OK`.
+// Returns the reply without its `OK`, or else the `ERR` line.
 pub fn Museum.send(edit self, line: Str) -> Text {
+  request = line.words().map(word => parse_days(word).map(at => @clock.format(at)) else "{word}")
+  @respond(request.join(" ")) catch refusal { refusal.reply() }
+}
+
+// The same as `send`, but the reply's times are written like `d4`.
+pub fn Museum.ask(edit self, line: Str) -> Text {
+  reply = @send(line)
+  reply.lines().map(fields => fields.words().map(word => @with_days(word)).join(" ")).join("\n")
+}
+
+// Sends requests that all have to be accepted.
+pub fn Museum.run(edit self, lines: [Str]) {
+  for line in lines {
+    reply = @send(line)
+    expect not reply.starts_with("ERR")
+  }
+}
+
+fn Museum.respond(edit self, line: Str) -> Text {
   command: protocol.Command = match protocol.parse(line, @clock) {
     :query(query) => return queries.run(@state, query, @clock).join("\n")
     :command(parsed) => parsed
@@ -46,58 +68,41 @@ pub fn Museum.send(edit self, line: Str) -> Text {
   queries.recalculate(@state, revisions, @clock).join("\n")
 }
 
-// Returns the `ERR` line, or none if the request is accepted.
-pub fn Museum.refusal(edit self, line: Str) -> Text? {
-  _ = @send(line) catch refusal { return refusal.reply() }
-  none
+// The value of a key in a line of a reply.
+pub fn field(line: Str, key: Str) -> Text {
+  line.words().filter_map(word => word.strip_prefix("{key}=")).first() else panic("it has no {key}")
 }
 
-pub fn Museum.run(edit self, lines: [Str]) {
-  for line in lines { _ = @send(@with_times(line)) }
-}
+pub fn number(line: Str, key: Str) -> Int { field(line, key).to_int() else panic("it's a number") }
 
-// Returns the reply or the `ERR` line. In the request and in the reply, `d4` is four days of 24
-// hours after the museum was made, and `d4+90` is 90 minutes later.
-pub fn Museum.ask(edit self, line: Str) -> Text {
-  reply = @send(@with_times(line)) catch refusal { refusal.reply() }
-  reply.lines().map(fields => fields.words().map(field => @with_days(field)).join(" ")).join("\n")
-}
+pub fn Museum.minute(self, time: Str) -> Minute { parse_days(time) else @clock.parse(time) }
 
-pub fn Museum.go_to(edit self, time: Str) { @clock.now = @clock.parse(@with_times(time)) }
+pub fn Museum.go_to(edit self, time: Str) { @clock.now = @minute(time) }
 
 const day_zero = 30_024_300  // 2027-02-01T00:00-05:00
 
-fn parse_days(word: Str) -> Int? {
+fn parse_days(word: Str) -> Minute? {
   (days, extra) = (try word.strip_prefix("d")).cut('+')
   day_zero + (try days.to_int()) * minutes.day + (try (extra else "0").to_int())
 }
 
-fn Museum.with_times(self, line: Str) -> Text {
-  line.words().map(word => parse_days(word).map(at => @clock.format(at)) else "{word}").join(" ")
-}
-
-fn Museum.with_days(self, field: Str) -> Text {
-  (key, value) = field.cut('=')
-  time = value else return field
-  if key is not ("from" | "until" | "leave") or time == "none" { return field }
+fn Museum.with_days(self, word: Str) -> Text {
+  (key, value) = word.cut('=')
+  time = value else return word
+  if key is not ("from" | "until" | "leave") or time == "none" { return word }
   elapsed = @clock.parse(time) - day_zero
   (days, extra) = (elapsed.floor_div(minutes.day), elapsed.floor_mod(minutes.day))
   if extra == 0 { "{key}=d{days}" } else { "{key}=d{days}+{extra}" }
 }
 
-// The time that's so many days of 24 hours from now, and then so many minutes.
-pub fn Museum.day(self, days: Int, and_minutes: Int = 0) -> Text {
-  @clock.format(@clock.now + days * minutes.day + and_minutes)
-}
-
 pub fn Museum.hear(edit self, sensor: Name, time: Str, lux: Lux) {
-  @state.add_reading(Reading { sensor, at: @clock.parse(time), lux })
+  @state.add_reading(Reading { sensor, at: @minute(time), lux })
 }
 
 // Has a sensor report the same level in every slot of a period.
 pub fn Museum.shine(edit self, sensor: Name, from: Str, until: Str, lux: Lux) {
-  var at = @clock.parse(from)
-  end = @clock.parse(until)
+  var at = @minute(from)
+  end = @minute(until)
   while at < end {
     @state.add_reading(Reading { sensor, at, lux })
     at = readings.slot_end(at)

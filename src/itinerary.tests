@@ -18,6 +18,7 @@ test "a backdated move recalculates the time until the next move, and no other" 
   museum.run(["MOVE quilt east 2027-01-01", "MOVE quilt drawer 2027-01-21"])
   unaffected = each("HISTORY quilt 2026-01-01 2027-01-11", "HISTORY quilt 2027-01-21 now")
   before = museum.send(unaffected)
+  expect before.starts_with("from=")
 
   affected = "object=quilt from=2027-01-11T00:00-05:00 until=2027-01-21T00:00-05:00"
   expect museum.send("MOVE quilt west 2027-01-11")

@@ -49,17 +49,17 @@ test "readings outside a sensor's corrected dates are disregarded, but not lost"
 test "a retired sensor can't go back into service, and keeps its readings" {
   var museum = Museum(["ROOM west 20", "SENSOR w1 west 2026-12-01 2026-12-02"])
   museum.shine("w1", "2026-12-01", "2026-12-02", 500)
-  refusal = museum.refusal("SENSOR w1 west {each("2026-12-20", "2026-12-02", "2026-12-20 now")}")
+  refusal = museum.send("SENSOR w1 west {each("2026-12-20", "2026-12-02", "2026-12-20 now")}")
   expect museum.send("LIGHT west 2026-12-01 2026-12-02")
     == "lux-hours=12000 estimated=0 estimated-minutes=0"
   expect refusal == "ERR conflict: w1 was retired, so it needs a new name to go back into service"
-  expect museum.refusal("SENSOR w1 west 2026-12-01") is none
+  expect museum.send("SENSOR w1 west 2026-12-01") == ""
 }
 
 test "a sensor that was retired as it was installed can be sent twice" {
   var museum = Museum(["ROOM west 20"])
   for _ in 0..2 {
-    expect museum.refusal("SENSOR w2 west 2026-12-05 2026-12-05") is none
+    expect museum.send("SENSOR w2 west 2026-12-05 2026-12-05") == ""
   }
 }
 
@@ -91,6 +91,6 @@ test "a room's maximums begin with the one that it was added with" {
 
 test "an unknown room and a backward period are refused" {
   var museum = lit_gallery()
-  expect museum.send("LIGHT north now now") fails :missing("room", "north")
-  expect museum.send("LIGHT east now 2027-01-01") fails :invalid(_)
+  expect museum.send("LIGHT north now now") == "ERR missing: there's no room called north"
+  expect museum.send("LIGHT east now 2027-01-01").starts_with("ERR invalid: ")
 }

@@ -78,9 +78,7 @@ fn gallery_heard(heard: Int, cycle: Int) -> Museum {
   museum.clock.zone = Zone.new_utc()
   museum.run(["MOVE quilt east now"])
   for slot in 0..29 * 288 {
-    if slot % cycle < heard {
-      museum.hear("e1", museum.day(-29, and_minutes: slot * 5), 20)
-    }
+    if slot % cycle < heard { museum.hear("e1", "d-29+{slot * 5}", 20) }
   }
 
   museum
@@ -93,19 +91,18 @@ fn Museum.expect_every_hour(edit self, level: Str) {
 
 test "a room whose sensor was retired is forecast at its maximum, until it has another" {
   var museum = gallery_heard(1, cycle: 1)
-  museum.run(["SENSOR e1 east 2027-01-03 {each(museum.day(-7), museum.day(0))}"])
-  expect museum.send("ROTATE quilt") == "object=quilt leave={museum.day(10)} estimate=yes"
+  museum.run(["SENSOR e1 east 2027-01-03 {each("d-7", "d0")}"])
+  expect museum.ask("ROTATE quilt") == "object=quilt leave=d10 estimate=yes"
   museum.expect_every_hour("200*")
 
   museum.run(["SENSOR e2 east now"])
-  expect museum.send("ROTATE quilt") == "object=quilt leave={museum.day(100)} estimate=no"
+  expect museum.ask("ROTATE quilt") == "object=quilt leave=d100 estimate=no"
   museum.expect_every_hour("20")
 }
 
 test "a room whose sensor reports only hourly is forecast as it's charged" {
   var museum = gallery_heard(1, cycle: 12)
-  expect museum.send("ROTATE quilt")
-    == "object=quilt leave={museum.day(0, and_minutes: 15_567)} estimate=yes"
+  expect museum.ask("ROTATE quilt") == "object=quilt leave=d10+1167 estimate=yes"
   museum.expect_every_hour("185*")
 }
 
@@ -142,7 +139,7 @@ test "an outage that goes on doesn't lower an hour that was measured above the m
 // The only sensor has read 0 for 29 days.
 fn dark_room(maximum: Lux) -> Museum {
   var museum = Museum(["ROOM east {maximum}", "SENSOR e1 east d-29", "OBJECT silk 12000 1"])
-  museum.shine("e1", museum.day(-29), "now", 0)
+  museum.shine("e1", "d-29", "now", 0)
   museum
 }
 
@@ -160,7 +157,7 @@ test "a room that's dark for a refit is forecast at its maximum, and charged not
 
 test "any light at all is taken as a room's pattern, until its maximum changes" {
   var museum = dark_room(maximum: 200)
-  museum.hear("e1", museum.day(-3), 12)
+  museum.hear("e1", "d-3", 12)
   friday_at_midnight = 4 * 24
   for i, level in pattern_of(museum).hours {
     expect level == Level { lux: if i == friday_at_midnight { 1 } else { 0 }, is_estimate: false }

@@ -101,14 +101,10 @@ fn Trial.check_display(edit self, name: Str, members: [Exhibit], reach: Int) {
   closing = opening + 1 + @rng.below(reach)
   var plan = Plan { venue: @rng.below(4), stored_from: opening, opening, closing }
   request = "FITS {name} {place_name(plan.venue)} {iso(opening)} {iso(closing)}"
-  expect @reply_to(request) == fits_reply(members, plan)
+  expect @museum.send(request) == fits_reply(members, plan)
   plan.stored_from -= @rng.below(opening - now + 1)
-  expect @reply_to("{request} {iso(plan.stored_from)}") == fits_reply(members, plan)
+  expect @museum.send("{request} {iso(plan.stored_from)}") == fits_reply(members, plan)
   expect @museum.send("BOOKINGS {name}") == bookings_reply(members)
-}
-
-fn Trial.reply_to(edit self, request: Str) -> Text {
-  @museum.send(request) catch refusal { refusal.reply() }
 }
 
 // Books up to two shows in each stretch, of which the first may have begun. That's done earlier and

@@ -28,8 +28,8 @@ test "a reading has to come from a sensor that was in service" {
 test "a sensor's dates can be corrected, but it can't take its readings to another room" {
   var museum = Museum(["ROOM east 200", "ROOM west 50", "SENSOR e1 east now"])
   museum.run(["SENSOR e1 east 2027-01-01"])
-  expect museum.send("SENSOR e1 west now") fails :exists("e1")
-  expect museum.send("SENSOR e1 east now 2027-01-01") fails :invalid(_)
+  expect museum.send("SENSOR e1 west now") == "ERR exists: the name e1 is taken"
+  expect museum.send("SENSOR e1 east now 2027-01-01").starts_with("ERR invalid: ")
   expect museum.send("SENSORS east")
     == "sensor=e1 from=2027-01-01T00:00-05:00 until=none heard=none"
 }

@@ -178,10 +178,7 @@ test "an overlap is reported before another object's lack of light" {
 
 test "a move isn't saved if the show or its objects' bookings have changed since it was judged" {
   var museum = staggered_spring()
-  rescheduling = Rescheduling {
-    show: "spring",
-    opening: museum.clock.parse(museum.day(each(100, 130))),
-  }
+  rescheduling = Rescheduling { show: "spring", opening: museum.minute(each("d100", "d130")) }
 
   shift = rescheduling.approve(museum.state, museum.clock)
   change = each(

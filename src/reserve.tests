@@ -1,5 +1,5 @@
 import random { Rng }
-import ./helpers { Museum, open_gallery, open_hall }
+import ./helpers { Museum, field, number, open_gallery, open_hall }
 
 fn silk_booked_for_spring() -> Museum {
   open_hall(["OBJECT silk 12000 1", "BOOK spring silk hall d100 d106"])
@@ -193,14 +193,6 @@ fn random_request(edit rng: Rng) -> Text {
   "BOOK s{rng.below(6)} quilt {places[rng.below(4)]} d{opening} d{closing} {stored_from}"
 }
 
-fn field(line: Str, key: Str) -> Text {
-  line.words().filter_map(word => word.strip_prefix("{key}=")).first() else panic("it has no {key}")
-}
-
-fn lux_hours_in(line: Str) -> Int {
-  field(line, "lux-hours").to_int() else panic("it's a number")
-}
-
 fn Museum.fitting(edit self) -> List<Text> {
   @ask("BOOKINGS").lines().filter(line => line.contains(" fits=yes ")).map(line => "{line}")
 }
@@ -238,7 +230,7 @@ fn expect_light_for_later_shows(edit museum: Museum) {
   for line in museum.ask("BOOKINGS").lines() {
     if field(line, "from") == "d0" { continue }
     museum.go_to(field(line, "from"))
-    _ = museum.refusal("RETRACT MOVE quilt now")  // It may have only just been stored.
+    _ = museum.send("RETRACT MOVE quilt now")  // It may have only just been stored.
     museum.run(["MOVE quilt {field(line, "place")} now"])
 
     opening = museum.clock.now
@@ -246,7 +238,7 @@ fn expect_light_for_later_shows(edit museum: Museum) {
     closing = museum.clock.now
     for time in opening..=closing by minutes.day {
       museum.clock.now = max(time, opening + 1)
-      expect not (promised.has(line) and museum.send("STATUS quilt").contains(" remaining=-"))
+      if promised.has(line) { expect number(museum.send("STATUS quilt"), "remaining") >= 0 }
     }
 
     museum.run(["MOVE quilt storage now"])
@@ -273,7 +265,8 @@ test "an object stays for an open show that fits, and keeps the light of later o
   closing = 1 + rng.below(90)
   museum.correct_move(place)
   museum.run(["ALLOW quilt 1000000 1", "BOOK open quilt {venue} d0 d{closing}"])
-  needed = lux_hours_in(museum.ask("STATUS quilt")) + lux_hours_in(museum.ask("BOOKINGS"))
+  needed =
+    number(museum.ask("STATUS quilt"), "lux-hours") + number(museum.ask("BOOKINGS"), "lux-hours")
   for _ in 0..6 { _ = museum.ask(random_request(edit rng)) }
   museum.run(["ALLOW quilt {needed * (75 + rng.below(100)) / 100} 1"])
   museum.go_to("d0+1")

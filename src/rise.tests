@@ -9,8 +9,8 @@ const places = ["storage", "east", "east", "box", "hall"]
 // `east` has had a different light in every few hours of the last ten days, and `box` is in it.
 fn restless_museum(edit rng: Rng) -> Museum {
   var museum = Museum(["ROOM east 40", "ROOM hall 25", "CASE box east", "SENSOR e1 east d-10"])
-  for start in -10 * minutes.day..0 by 200 {
-    museum.shine("e1", museum.day(0, start), museum.day(0, start + 200), rng.below(50))
+  for start in 0..10 * minutes.day by 200 {
+    museum.shine("e1", "d-10+{start}", "d-10+{start + 200}", rng.below(50))
   }
 
   for day in -10..0 {

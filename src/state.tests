@@ -124,24 +124,25 @@ fn State.put_object(edit self, name: Name, reports: Int = 0) {
 test "there are at most 1,000 rooms" {
   var museum = Museum([])
   for i in 0..1_000 { museum.run(["ROOM r{i} 50"]) }
-  expect museum.refusal("ROOM extra 50") == "ERR full: there's no room for more rooms"
+  expect museum.send("ROOM extra 50") == "ERR full: there's no room for more rooms"
 }
 
 test "there are at most 100,000 cases and 100,000 objects" {
   var museum = Museum(["ROOM east 200"])
   for i in 0..99_999 { museum.state.put_case("c{i}") }
   museum.run(["CASE drawer east"])
-  expect museum.send("CASE extra east") fails :full("cases")
+  expect museum.send("CASE extra east") == "ERR full: there's no room for more cases"
 
   for i in 0..99_999 { museum.state.put_object("o{i}") }
   museum.run(["OBJECT quilt 1 1"])
-  expect museum.send("OBJECT extra 1 1") fails :full("objects")
+  expect museum.send("OBJECT extra 1 1") == "ERR full: there's no room for more objects"
 }
 
 test "a room has at most 100 sensors, counting retired ones, whose dates can still be corrected" {
   var museum = Museum(["ROOM east 200", "ROOM west 50"])
   for i in 0..100 { museum.run(["SENSOR e{i} east 2026-01-01 2027-01-01"]) }
-  expect museum.send("SENSOR extra east now") fails :full("sensors in east")
+  expect museum.send("SENSOR extra east now")
+    == "ERR full: there's no room for more sensors in east"
   expect museum.send(each("SENSOR e0 east 2026-12-31T23:59", "SENSOR w0 west now")) == ""
 }
 
@@ -149,7 +150,8 @@ test "a group has at most 200 members" {
   var museum = Museum([])
   names = List.filled_by(201, i => "o{i}")
   for name in names { museum.run(["OBJECT {name} 1 1"]) }
-  expect museum.send("GROUP suite {names.join(" ")}") fails :full("members in suite")
+  expect museum.send("GROUP suite {names.join(" ")}")
+    == "ERR full: there's no room for more members in suite"
   expect museum.send("GROUP suite {names[1..].join(" ")} o1") == ""
 }
 
@@ -163,7 +165,7 @@ test "a full history refuses a new report, but not a repeat or a retraction" {
   (last_to_fit, extra) = ("{verb} {name} {value} 2027-01-31", "{verb} {name} {value} now")
 
   museum.run([last_to_fit, last_to_fit])
-  expect museum.refusal(extra) == "ERR full: there's no room for more reports about {name}"
+  expect museum.send(extra) == "ERR full: there's no room for more reports about {name}"
   museum.run(["RETRACT {verb} {name} 2027-01-31", extra])
 }
 
