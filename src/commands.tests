@@ -1,11 +1,11 @@
-import ./helpers { Museum }
+import ./helpers { Museum, open_hall }
 
-fn museum_with_quilt() -> Museum {
+fn quilt_in_east() -> Museum {
   Museum(["ROOM east 200", "ROOM west 50", "OBJECT quilt 50000 5", "MOVE quilt east 2027-01-01"])
 }
 
 test "a backdated move affects the time until the next move" {
-  var museum = museum_with_quilt()
+  var museum = quilt_in_east()
   museum.run(["MOVE quilt storage 2027-01-21"])
   expect museum.send("MOVE quilt west 2027-01-11")
     == "object=quilt from=2027-01-11T00:00-05:00 until=2027-01-21T00:00-05:00"
@@ -18,7 +18,7 @@ test "a backdated move affects the time until the next move" {
 }
 
 test "a move can be sent twice, but not contradicted until it's retracted" {
-  var museum = museum_with_quilt()
+  var museum = quilt_in_east()
   museum.run(["MOVE quilt east 2027-01-01"])
   expect museum.send("MOVE quilt west 2027-01-01")
     == "ERR conflict: quilt has another report for that minute, so retract it"
@@ -29,7 +29,7 @@ test "a move can be sent twice, but not contradicted until it's retracted" {
 }
 
 test "a move has to be of a known object to a known place, and to have happened" {
-  var museum = museum_with_quilt()
+  var museum = quilt_in_east()
   expect museum.send("MOVE shawl east now")
     == "ERR missing: there's no object or group called shawl"
   expect museum.send("MOVE quilt north now") == "ERR missing: there's no place called north"
@@ -39,13 +39,13 @@ test "a move has to be of a known object to a known place, and to have happened"
 }
 
 test "a name can't be used twice" {
-  var museum = museum_with_quilt()
+  var museum = quilt_in_east()
   expect museum.send(each("ROOM storage 50", "ROOM east 50", "OBJECT quilt 50000 5"))
     .starts_with("ERR exists: ")
 }
 
 test "a case stands in a room, and has a name that no other place has" {
-  var museum = museum_with_quilt()
+  var museum = quilt_in_east()
   museum.run(["CASE drawer east", "MOVE quilt drawer now"])
   expect museum.send(each("CASE west east", "ROOM drawer 50")).starts_with("ERR exists: ")
   expect museum.send("CASE box drawer") == "ERR missing: there's no room called drawer"
@@ -65,7 +65,7 @@ test "a case's coverings can be reported in any order, and corrected" {
 }
 
 test "a group has a name of its own, and members that are in no other" {
-  var museum = museum_with_quilt()
+  var museum = quilt_in_east()
   museum.run(["OBJECT sham 100 5", "GROUP bed quilt quilt"])
   expect museum.send("STATUS bed").starts_with("object=quilt ")
   expect museum.send("STATUS bed") == museum.send("STATUS quilt")
@@ -78,7 +78,7 @@ test "a group has a name of its own, and members that are in no other" {
 }
 
 test "a report about an unknown room or case is refused" {
-  var museum = museum_with_quilt()
+  var museum = quilt_in_east()
   expect museum.send(each("MAXIMUM north 9 now", "RETRACT MAXIMUM north now", "MAXIMUMS north"))
     == "ERR missing: there's no room called north"
   expect museum.send(each("COVER east now", "RETRACT COVER east now", "COVERS east"))
@@ -86,7 +86,7 @@ test "a report about an unknown room or case is refused" {
 }
 
 test "a name is up to 64 ASCII letters, digits, dots, dashes and underscores" {
-  var museum = museum_with_quilt()
+  var museum = quilt_in_east()
   for name in ["Quilt", "1987.12-3_a", "x".repeat(64)] { museum.run(["OBJECT {name} 1 1"]) }
   for name in ["x".repeat(65), "métis", "a=b"] {
     expect museum.send("OBJECT {name} 1 1").starts_with("ERR invalid: ")
@@ -94,8 +94,7 @@ test "a name is up to 64 ASCII letters, digits, dots, dashes and underscores" {
 }
 
 test "a group's move can be retracted only if all of its members made it" {
-  var museum =
-    Museum(["ROOM hall 50", "ROOM annex 50", "OBJECT hat 12000 1", "OBJECT shoe 12000 1"])
+  var museum = open_hall("hat shoe", ["ROOM annex 50"])
   museum.run(["MOVE hat hall d-9", "MOVE shoe annex d-9", "GROUP pair hat shoe"])
   expect museum.ask("RETRACT MOVE pair d-9")
     == "ERR conflict: the members of pair moved to different places in that minute"

@@ -1,5 +1,5 @@
 import random
-import ./helpers { Museum, field, number, open_gallery }
+import ./helpers { Museum, field, number, open_gallery, open_hall }
 
 test "an object leaves in the minute that its allowance runs out" {
   var museum = open_gallery(["OBJECT quilt 3225 5", "MOVE quilt east 2027-01-25"])
@@ -248,16 +248,13 @@ test "an exhibition can use what will have expired by then" {
   expect museum.send("FITS quilt east 2028-02-07 2028-02-14").starts_with("fits=yes")
 }
 
-// The hall uses an allowance in ten days. The silk has just gone up, and the lace has had two.
-fn hall_with_silk() -> Museum {
-  var museum = Museum(["ROOM hall 50", "OBJECT silk 12000 1", "OBJECT lace 12000 1"])
-  museum.run(["MOVE lace hall d-30", "MOVE lace storage d-10"])
-  museum.run(["MOVE silk hall now"])
-  museum
+// The silk has just gone up, and the lace has had twice its allowance.
+fn silk_up_and_lace_resting() -> Museum {
+  open_hall("silk lace", ["MOVE lace hall d-30", "MOVE lace storage d-10", "MOVE silk hall now"])
 }
 
 test "a plan doesn't fit if the object overspends before it's stored" {
-  var museum = hall_with_silk()
+  var museum = silk_up_and_lace_resting()
   ask = "FITS silk hall d730 d735"
   expect museum.send("{ask} d10").starts_with("fits=yes")
 
@@ -269,7 +266,7 @@ test "a plan doesn't fit if the object overspends before it's stored" {
 }
 
 test "an object that stays up until the opening may have to leave before it" {
-  var museum = hall_with_silk()
+  var museum = silk_up_and_lace_resting()
   expect museum.ask("FITS silk hall d30 d35") == """
     fits=no object=silk leave=d10 estimate=yes
     object=silk available=-24000 lux-hours=6000 estimated=6000 estimated-minutes=7200
@@ -277,7 +274,7 @@ test "an object that stays up until the opening may have to leave before it" {
 }
 
 test "a minute in storage never fails a plan" {
-  var museum = hall_with_silk()
+  var museum = silk_up_and_lace_resting()
   expect museum.send("FITS lace hall d730 d735").starts_with("fits=yes")
   expect museum.send("FITS lace storage d1 d2") == """
     fits=yes object=lace leave=none estimate=no
@@ -286,7 +283,7 @@ test "a minute in storage never fails a plan" {
 }
 
 test "a group's plan fails when its earliest member's does, even before the opening" {
-  var museum = hall_with_silk()
+  var museum = silk_up_and_lace_resting()
   museum.run(["GROUP pair lace silk"])
   reply = museum.ask("FITS pair hall d730 d735 d100")
   expect reply.lines()[0] == "fits=no group=pair leave=d10 estimate=yes limited-by=silk"

@@ -123,9 +123,13 @@ pub fn open_gallery(setup: [Str]) -> Museum {
   museum
 }
 
-// The room `hall` has no sensors, and is charged 1,200 lux-hours a day.
-pub fn open_hall(setup: [Str]) -> Museum {
+// The room `hall` has no sensors, and is charged 1,200 lux-hours a day. Each of the `objects` is in
+// storage, and is allowed ten days of that in a year.
+pub fn open_hall(objects: Str, setup: [Str] = []) -> Museum {
   var museum = Museum(["ROOM hall 50"])
+  for object in objects.words() { museum.run(["OBJECT {object} 12000 1"]) }
   museum.run(setup)
   museum
 }
+
+pub fn silk_booked_for_spring() -> Museum { open_hall("silk", ["BOOK spring silk hall d100 d106"]) }

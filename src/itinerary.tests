@@ -1,7 +1,7 @@
 import ./helpers { Museum }
 
 // East gives 1,200 lux-hours a day. West has no sensor, so it's charged 2,400.
-fn museum_with_quilt() -> Museum {
+fn quilt_never_shown() -> Museum {
   var museum = Museum([
     "ROOM east 200",
     "ROOM west 100",
@@ -14,7 +14,7 @@ fn museum_with_quilt() -> Museum {
 }
 
 test "a backdated move recalculates the time until the next move, and no other" {
-  var museum = museum_with_quilt()
+  var museum = quilt_never_shown()
   museum.run(["MOVE quilt east 2027-01-01", "MOVE quilt drawer 2027-01-21"])
   unaffected = each("HISTORY quilt 2026-01-01 2027-01-11", "HISTORY quilt 2027-01-21 now")
   before = museum.send(unaffected)
@@ -29,7 +29,7 @@ test "a backdated move recalculates the time until the next move, and no other" 
 }
 
 test "a cover shades an object only while it's in that case" {
-  var museum = museum_with_quilt()
+  var museum = quilt_never_shown()
   museum.run([
     "MOVE quilt drawer 2027-01-02",
     "MOVE quilt east 2027-01-05",

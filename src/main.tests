@@ -40,6 +40,12 @@ fn sign_in(connection: Str, role: staff.Role) {
   expect send(connection, "LOGIN token-of-a-{role.name}") == "OK"
 }
 
+// Each request is from a different member of staff in that role.
+fn send_at_once(role: staff.Role, requests: [Text]) -> List<Text> {
+  for i in 0..requests.size { sign_in("racer-{i}", role) }
+  simulate(only: [], () => tasks.map_index(requests.size, i => send("racer-{i}", requests[i])))
+}
+
 fn signed(message: Str, secret: Str = sensor_secret) -> Text {
   "{message} {codec.hex(sha256.hmac(secret, message).to_send())}"
 }
@@ -50,7 +56,7 @@ fn send_datagram(sender: Str, datagram: [u8]) -> Text {
 }
 
 // Signs Ann in, and has her set up a room with one sensor.
-fn open_gallery() {
+fn set_up_east() {
   sign_in("ann", :conservator)
   for request in ["ROOM east 200", "SENSOR e1 east 2027-01-01"] {
     expect send("ann", request) == "OK"
@@ -238,7 +244,7 @@ test "a shutdown doesn't wait for an idle client" {
 
 test "an acknowledged reading survives a power failure" {
   with_server(() => {
-    open_gallery()
+    set_up_east()
     expect send_datagram("e1", signed("e1 {start_seconds} 48")) == "OK e1 {start_seconds}"
     power_loss()
     start([])
@@ -249,7 +255,7 @@ test "an acknowledged reading survives a power failure" {
 
 test "a datagram without the right signature is ignored" {
   with_server(() => {
-    open_gallery()
+    set_up_east()
     message = "e1 {start_seconds} 48"
     forgeries = [
       message,
@@ -267,7 +273,7 @@ test "a datagram without the right signature is ignored" {
 
 test "a sensor is told why its reading was refused" {
   with_server(() => {
-    open_gallery()
+    set_up_east()
     refusals: List<(Text, Text)> = [
       ("e2 {start_seconds} 48", "ERR missing: there's no sensor called e2"),
       ("e1 {start_seconds} -1", "ERR invalid: expected a whole number"),
@@ -284,15 +290,15 @@ test "a sensor is told why its reading was refused" {
 
 test "a sensor's clock may be a minute fast" {
   with_server(() => {
-    open_gallery()
+    set_up_east()
     ahead = start_seconds + 60
     expect send_datagram("e1", signed("e1 {ahead} 48")) == "OK e1 {ahead}"
   })
 }
 
 // Also signs Reg in, as a registrar.
-fn open_gallery_with_costume() {
-  open_gallery()
+fn set_up_costume() {
+  set_up_east()
   for request in ["ROOM west 50", "OBJECT fan 9000 5", "OBJECT gown 9000 5"] {
     expect send("ann", request) == "OK"
   }
@@ -303,13 +309,9 @@ fn open_gallery_with_costume() {
 
 test "when two registrars put a group in different places at once, only one succeeds" {
   with_server(() => {
-    open_gallery_with_costume()
+    set_up_costume()
     rooms = ["east", "west"]
-    for room in rooms { sign_in(room, :registrar) }
-    replies = simulate(
-      only: [],
-      () => tasks.map(rooms, room => send(room, "MOVE costume {room} 2027-02-01")),
-    )
+    replies = send_at_once(:registrar, rooms.map(room => "MOVE costume {room} 2027-02-01"))
 
     winner = replies.find_where(reply => reply.ends_with("\nOK")) else panic("neither succeeded")
     expect replies[1 - winner].starts_with("ERR conflict")
@@ -321,7 +323,7 @@ test "when two registrars put a group in different places at once, only one succ
 
 test "a group's move that's refused for one member moves none" {
   with_server(() => {
-    open_gallery_with_costume()
+    set_up_costume()
     expect send("reg", "MOVE gown west 2027-02-01").ends_with("\nOK")
     expect send("reg", "MOVE costume east 2027-02-01").starts_with("ERR conflict: gown")
     expect send("reg", "MOVES fan") == "OK"
@@ -353,7 +355,7 @@ fn check_costume_moved_whole(reply: Str) {
 test "whatever fails, a group moves whole or not at all, and a retry counts once" {
   set_time_limit(120s)
   with_server(() => {
-    open_gallery_with_costume()
+    set_up_costume()
     check_costume_moved_whole(simulate(() => send("reg", move_costume)))
   })
 }
@@ -362,7 +364,7 @@ test "a group moves whole if its connection is reset while the disk is slow" {
   faults = "random_fault(step, 1), random_fault(step, 2), random_fault(step, 7),"
     + " order(4244665824), dice(792731)"
   with_server(() => {
-    open_gallery_with_costume()
+    set_up_costume()
     check_costume_moved_whole(simulate(replay: faults, () => send("reg", move_costume)))
   })
 }
@@ -386,13 +388,10 @@ test "a booking is still there after a restart, and has charged nothing" {
 
 test "when two conservators book a group for the same days at once, only one succeeds" {
   with_server(() => {
-    open_gallery_with_costume()
+    set_up_costume()
     shows = ["spring", "gala"]
-    for show in shows { sign_in(show, :conservator) }
-    replies = simulate(
-      only: [],
-      () => tasks.map(shows, show => send(show, "BOOK {show} costume west 2027-04-01 2027-04-02")),
-    )
+    requests = shows.map(show => "BOOK {show} costume west 2027-04-01 2027-04-02")
+    replies = send_at_once(:conservator, requests)
 
     winner = replies.find("OK") else panic("neither succeeded")
     expect replies[1 - winner] == "ERR conflict: fan is booked for {shows[winner]} at that time"
@@ -401,12 +400,10 @@ test "when two conservators book a group for the same days at once, only one suc
 
 test "when conservators book a group's light at once, it's promised only once" {
   with_server(() => {
-    open_gallery_with_costume()
+    set_up_costume()
     months = ["04", "05", "06"]
-    for month in months { sign_in(month, :conservator) }
-    replies = simulate(only: [], () => tasks.map(months, month => {
-      send(month, "BOOK s{month} costume west 2027-{month}-01 2027-{month}-04")
-    }))
+    requests = months.map(month => "BOOK s{month} costume west 2027-{month}-01 2027-{month}-04")
+    replies = send_at_once(:conservator, requests)
 
     // Each takes 3,600 of the 9,000 lux-hours.
     expect replies.count(reply => reply == "OK") == 2
@@ -418,7 +415,7 @@ test "when conservators book a group's light at once, it's promised only once" {
 test "whatever fails, a group is booked whole or not at all, and a retry counts once" {
   set_time_limit(120s)
   with_server(() => {
-    open_gallery_with_costume()
+    set_up_costume()
     request = "BOOK spring costume west 2027-04-01 2027-04-07"
     reply = simulate(() => send("ann", request))
 
@@ -465,22 +462,17 @@ test "a show has its new dates after a restart, and the same request gets the sa
 }
 
 // The show takes 7,200 of each member's 9,000 lux-hours in five years.
-fn open_gallery_with_spring() {
-  open_gallery_with_costume()
+fn set_up_spring() {
+  set_up_costume()
   expect send("ann", "BOOK spring costume west 2027-04-01 2027-04-07") == "OK"
-}
-
-// Each request is from a different conservator.
-fn send_at_once(requests: [Str]) -> List<Text> {
-  for i in 0..requests.size { sign_in("racer-{i}", :conservator) }
-  simulate(only: [], () => tasks.map_index(requests.size, i => send("racer-{i}", requests[i])))
 }
 
 test "when conservators move a show at once, each sees the date that they asked for" {
   with_server(() => {
-    open_gallery_with_spring()
+    set_up_spring()
     dates = ["2027-05-01", each("2027-05-01", "2027-06-01")]
-    replies = send_at_once(["RESCHEDULE spring {dates[0]}", "RESCHEDULE spring {dates[1]}"])
+    replies =
+      send_at_once(:conservator, ["RESCHEDULE spring {dates[0]}", "RESCHEDULE spring {dates[1]}"])
     for i, date in dates { expect replies[i].count(" from={date}T00:00") == 2 }
     expect replies.has(send("reg", "BOOKINGS"))
   })
@@ -488,10 +480,12 @@ test "when conservators move a show at once, each sees the date that they asked 
 
 test "when a show is moved while another is booked, only one gets the days or the light" {
   with_server(() => {
-    open_gallery_with_spring()
+    set_up_spring()
     (month, refusal) = each(("2034-01", "ERR conflict"), ("2034-02", "ERR unfit"))
-    replies =
-      send_at_once(["RESCHEDULE spring 2034-01-01", "BOOK gala gown west {month}-01 {month}-07"])
+    replies = send_at_once(:conservator, [
+      "RESCHEDULE spring 2034-01-01",
+      "BOOK gala gown west {month}-01 {month}-07",
+    ])
 
     winner = replies.find_where(reply => reply.ends_with("OK")) else panic("neither succeeded")
     expect replies[1 - winner].starts_with(refusal)
@@ -501,10 +495,12 @@ test "when a show is moved while another is booked, only one gets the days or th
 
 test "when an object joins a show as it's moved, it moves too or is booked afterwards" {
   with_server(() => {
-    open_gallery_with_spring()
+    set_up_spring()
     expect send("ann", "OBJECT veil 9000 5") == "OK"
-    replies =
-      send_at_once(["RESCHEDULE spring 2027-05-01", "BOOK spring veil west 2027-04-01 2027-04-07"])
+    replies = send_at_once(:conservator, [
+      "RESCHEDULE spring 2027-05-01",
+      "BOOK spring veil west 2027-04-01 2027-04-07",
+    ])
 
     expect replies.all(reply => reply.ends_with("OK"))
     month = if replies[0].contains(" object=veil ") { "05" } else { "04" }
@@ -516,7 +512,7 @@ test "when an object joins a show as it's moved, it moves too or is booked after
 test "whatever fails, a show moves whole or not at all, and a retry moves it once" {
   set_time_limit(120s)
   with_server(() => {
-    open_gallery_with_spring()
+    set_up_spring()
     (request, before) = ("RESCHEDULE spring 2027-05-01", send("reg", "BOOKINGS"))
     after = before.replace("2027-04-", "2027-05-")
     reply = simulate(() => send("ann", request))
@@ -533,7 +529,7 @@ const ask_for_ten_minutes = "LIGHT east 2027-03-01T08:50 2027-03-01T09:00"
 
 test "readings that arrive at once are all kept, and a repeat counts once" {
   with_server(() => {
-    open_gallery()
+    set_up_east()
     samples = [
       (start_seconds - 600, 60),
       (start_seconds - 300, 120),
@@ -554,7 +550,7 @@ test "readings that arrive at once are all kept, and a repeat counts once" {
 test "whatever fails, a reading is either kept or charged as an outage" {
   set_time_limit(120s)
   with_server(() => {
-    open_gallery()
+    set_up_east()
     reply = simulate(() => send_datagram("e1", signed("e1 {start_seconds - 300} 40")))
 
     sign_in("reader", :conservator)
@@ -567,7 +563,7 @@ test "whatever fails, a reading is either kept or charged as an outage" {
 
 test "a sensor is asked to repeat a reading that can't be saved" {
   with_server(() => {
-    open_gallery()
+    set_up_east()
     set_disk_fault(:full)
     expect send_datagram("e1", signed("e1 {start_seconds} 40")) == "ERR down: send it again"
     set_disk_fault(:ok)
@@ -577,7 +573,7 @@ test "a sensor is asked to repeat a reading that can't be saved" {
 
 test "a connection that stays open keeps up with the time" {
   with_server(() => {
-    open_gallery_with_costume()
+    set_up_costume()
     expect send("reg", "MOVE fan east now").ends_with("\nOK")
     wait(6m)
     expect send("reg", "STATUS fan").ends_with(" lux-hours=20 estimated=20 estimated-minutes=6\nOK")
@@ -586,7 +582,7 @@ test "a connection that stays open keeps up with the time" {
 
 test "requests are still answered after the clock is set back to before a move" {
   with_server(() => {
-    open_gallery_with_costume()
+    set_up_costume()
     expect send("reg", "MOVE costume east now").ends_with("\nOK")
     move_clock(-1h)
     for request in [

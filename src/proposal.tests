@@ -1,8 +1,4 @@
-import ./helpers { Museum, open_gallery, open_hall }
-
-fn silk_booked_for_spring() -> Museum {
-  open_hall(["OBJECT silk 12000 1", "BOOK spring silk hall d100 d106"])
-}
+import ./helpers { Museum, open_gallery, open_hall, silk_booked_for_spring }
 
 test "a booking neither moves nor charges its object" {
   var museum = silk_booked_for_spring()
@@ -13,7 +9,7 @@ test "a booking neither moves nor charges its object" {
 }
 
 test "a show that doesn't fit is refused with the verdict of FITS" {
-  var museum = open_hall(["OBJECT silk 12000 1", "MOVE silk hall now"])
+  var museum = open_hall("silk", ["MOVE silk hall now"])
   expect museum.ask("BOOK spring silk hall d100 d106")
     == "ERR unfit: fits=no object=silk leave=d10 estimate=yes"
   expect museum.ask("BOOK spring silk hall d100 d106 d2") == ""
@@ -36,7 +32,7 @@ test "booking a show again replaces the booking, and is judged without it" {
 }
 
 test "an exact repeat is accepted, even if it no longer fits and its times have passed" {
-  var museum = open_hall(["OBJECT silk 12000 1", "BOOK spring silk hall d100 d106 d2"])
+  var museum = open_hall("silk", ["BOOK spring silk hall d100 d106 d2"])
   museum.run(["ALLOW silk 0 1"])
   museum.go_to(each("d0", "d3", "d105"))
   expect museum.ask("BOOK spring silk hall d100 d106 {each("", "d2", "now")}") == ""
@@ -74,7 +70,7 @@ test "a group keeps an opening that has passed only if every member has it" {
 }
 
 test "an object has at most 20 bookings, not counting those that have closed" {
-  var museum = open_hall(["OBJECT silk 99000 1"])
+  var museum = open_hall("", ["OBJECT silk 99000 1"])
   for i in 0..20 { museum.run(["BOOK s{i} silk hall d{i} d{i + 1}"]) }
   expect museum.ask("BOOK extra silk hall d30 d31")
     == "ERR full: there's no room for more bookings of silk"
@@ -94,7 +90,7 @@ test "two shows that would each fit can't both be booked" {
 }
 
 test "an object stays where it is until its first opening, and is stored between shows" {
-  var museum = open_hall(["OBJECT silk 12000 1", "MOVE silk hall now", "BOOK gala silk hall d2 d3"])
+  var museum = open_hall("silk", ["MOVE silk hall now", "BOOK gala silk hall d2 d3"])
   expect museum.ask("FITS silk hall d50 d51 {each("", "d2", "d40")}").contains(" available=8400 ")
   expect museum.ask("FITS silk hall d50 d51 d1").contains(" available=9600 ")
 }
@@ -143,7 +139,7 @@ test "bookings are listed by opening, then show, then object" {
 }
 
 test "a late report is accepted, and its booking stops fitting until it's shortened" {
-  var museum = open_hall(["OBJECT fan 12000 1", "BOOK summer fan hall d100 d106"])
+  var museum = open_hall("fan", ["BOOK summer fan hall d100 d106"])
   museum.run(["MOVE fan hall d-20", "MOVE fan storage d-15"])
   expect museum.ask("BOOK summer fan hall d100 d106") == ""
   expect museum.ask("BOOK summer fan hall d100 d107")
@@ -157,7 +153,7 @@ test "a late report is accepted, and its booking stops fitting until it's shorte
 }
 
 test "a booking that has opened is judged from now, and ceases at its closing" {
-  var museum = open_hall(["OBJECT map 12000 1", "BOOK atlas map hall d0 d6"])
+  var museum = open_hall("map", ["BOOK atlas map hall d0 d6"])
   museum.go_to("d2")
   expect museum.ask("BOOKINGS map").contains(" from=d0 until=d6 fits=yes lux-hours=4800 ")
   expect museum.ask("STATUS map")
@@ -172,7 +168,7 @@ test "a booking that has opened is judged from now, and ceases at its closing" {
 }
 
 test "a group is booked whole or not at all, and each booking then belongs to its object" {
-  var museum = open_hall(["OBJECT gown 12000 1", "OBJECT veil 6000 1", "GROUP bride gown veil"])
+  var museum = open_hall("gown", ["OBJECT veil 6000 1", "GROUP bride gown veil"])
   expect museum.ask("BOOK wedding bride hall d100 d106")
     == "ERR unfit: fits=no group=bride leave=d105 estimate=yes limited-by=veil"
   expect museum.ask("BOOKINGS") == ""

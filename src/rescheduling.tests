@@ -3,14 +3,6 @@ import ./commands
 import ./helpers { Museum, open_hall }
 import ./proposal { Outdated }
 
-// Each object is in storage, and is allowed ten days in the hall in a year.
-fn hall_with(objects: Str, setup: [Str]) -> Museum {
-  var museum = open_hall([])
-  for object in objects.words() { museum.run(["OBJECT {object} 12000 1"]) }
-  museum.run(setup)
-  museum
-}
-
 // The line for a booking in the hall that hasn't opened.
 fn line_for(show: Str, object: Str, from: Int, until: Int, fits: Str = "yes") -> Text {
   days = until - from
@@ -19,7 +11,7 @@ fn line_for(show: Str, object: Str, from: Int, until: Int, fits: Str = "yes") ->
 }
 
 fn staggered_spring() -> Museum {
-  hall_with("silk lace", ["BOOK spring silk hall d100 d106", "BOOK spring lace hall d103 d108"])
+  open_hall("silk lace", ["BOOK spring silk hall d100 d106", "BOOK spring lace hall d103 d108"])
 }
 
 fn Museum.expect_refusal(edit self, request: Str, reply: Str) {
@@ -53,14 +45,14 @@ test "forecasts go by the new dates, and nothing is charged" {
 }
 
 test "a show moves even if an object won't have the light for it" {
-  var museum = hall_with("fan", ["MOVE fan hall d-300", "MOVE fan storage d-295"])
+  var museum = open_hall("fan", ["MOVE fan hall d-300", "MOVE fan storage d-295"])
   museum.run(["BOOK summer fan hall d100 d106"])
   expect museum.ask("RESCHEDULE summer d10") == line_for("summer", "fan", 10, 16, fits: "no")
   expect museum.ask("RESCHEDULE summer d100") == line_for("summer", "fan", 100, 106)
 }
 
 test "only the show that's named is moved and listed" {
-  var museum = hall_with("gown veil shawl", ["GROUP bride veil gown"])
+  var museum = open_hall("gown veil shawl", ["GROUP bride veil gown"])
   museum.run(["BOOK wedding bride hall d100 d103", "BOOK fair shawl hall d200 d202"])
   wedding = "{line_for("wedding", "gown", 300, 303)}\n{line_for("wedding", "veil", 300, 303)}"
   expect museum.ask("RESCHEDULE wedding d300") == wedding
@@ -68,7 +60,7 @@ test "only the show that's named is moved and listed" {
 }
 
 test "a show has to have a booking that hasn't closed" {
-  var museum = hall_with("print", [])
+  var museum = open_hall("print")
   missing = "ERR missing: there's no such booking for winter"
   expect museum.ask("RESCHEDULE winter d10") == missing
   expect museum.ask("RESCHEDULE winter") == "ERR usage: RESCHEDULE show time"
@@ -79,7 +71,7 @@ test "a show has to have a booking that hasn't closed" {
 }
 
 test "the new dates are in the next ten years" {
-  var museum = hall_with("print map", ["BOOK winter print hall d100 d106"])
+  var museum = open_hall("print map", ["BOOK winter print hall d100 d106"])
   for time in ["d-1", "d-1+1439"] {
     museum.expect_refusal(
       "RESCHEDULE winter {time}",
@@ -97,7 +89,7 @@ test "the new dates are in the next ten years" {
 }
 
 test "a show can't move while one of its bookings is open" {
-  var museum = hall_with("map chart", ["BOOK atlas map hall d1 d3", "BOOK atlas chart hall d5 d8"])
+  var museum = open_hall("map chart", ["BOOK atlas map hall d1 d3", "BOOK atlas chart hall d5 d8"])
   for time in ["d1", "d2"] {
     museum.go_to(time)
     museum.expect_refusal("RESCHEDULE atlas d10", "ERR invalid: expected a show that hasn't opened")
@@ -113,7 +105,7 @@ test "a show can't move while one of its bookings is open" {
 }
 
 test "a booking keeps its length across a change of the clocks" {
-  var museum = hall_with("quilt", ["BOOK thaw quilt hall 2030-02-01 2030-02-08"])
+  var museum = open_hall("quilt", ["BOOK thaw quilt hall 2030-02-01 2030-02-08"])
   expect museum.send("RESCHEDULE thaw 2030-03-08")
     .contains(" from=2030-03-08T00:00-05:00 until=2030-03-15T01:00-04:00 fits=yes lux-hours=8400 ")
 }
@@ -204,7 +196,7 @@ fn Entry.overlaps(self, other: Entry) -> Bool {
 
 // They're booked with light to spare, so they needn't fit.
 fn museum_with(entries: [Entry], today: Int) -> Museum {
-  var museum = open_hall(["ROOM dim 20", "OBJECT lace 9000000 1", "OBJECT silk 9000000 1"])
+  var museum = open_hall("", ["ROOM dim 20", "OBJECT lace 9000000 1", "OBJECT silk 9000000 1"])
   for entry in entries {
     museum.go_to("d{min(entry.from, today)}")
     museum.run([entry.request()])

@@ -1,9 +1,5 @@
 import random { Rng }
-import ./helpers { Museum, field, number, open_gallery, open_hall }
-
-fn silk_booked_for_spring() -> Museum {
-  open_hall(["OBJECT silk 12000 1", "BOOK spring silk hall d100 d106"])
-}
+import ./helpers { Museum, field, number, open_gallery, open_hall, silk_booked_for_spring }
 
 fn Museum.verdict(edit self, plan: Str) -> Text { @ask("FITS {plan}").lines()[0] }
 
@@ -40,7 +36,7 @@ test "no show is named if the minute would overspend anyway" {
 }
 
 test "a booking that doesn't fit is robbed only by light that counts while it overspends" {
-  var museum = open_hall(["ROOM vault 0", "OBJECT silk 12000 1", "BOOK far silk hall d400 d406"])
+  var museum = open_hall("silk", ["ROOM vault 0", "BOOK far silk hall d400 d406"])
   museum.run(["ALLOW silk 6000 1"])
   expect museum.verdict("silk vault d1 d400").starts_with("fits=yes")
 
@@ -71,7 +67,7 @@ test "an object on display leaves the light that its booking needs" {
 }
 
 test "light that will have expired robs nothing, and an object leaves for its next opening" {
-  var museum = open_hall(["OBJECT lace 12000 1", "MOVE lace hall now"])
+  var museum = open_hall("lace", ["MOVE lace hall now"])
   museum.run(["BOOK far lace hall d730 d740 d1"])
   expect museum.ask("ROTATE lace") == "object=lace leave=d10 estimate=yes"
   museum.run(["BOOK far lace hall d360 d370 d1"])
@@ -82,13 +78,13 @@ test "light that will have expired robs nothing, and an object leaves for its ne
 }
 
 test "an opening isn't named if the object would have to leave then anyway" {
-  var museum = open_hall(["ROOM vault 0", "OBJECT lace 12000 1", "MOVE lace hall now"])
+  var museum = open_hall("lace", ["ROOM vault 0", "MOVE lace hall now"])
   museum.run(["BOOK night lace vault d10 d11"])
   expect museum.ask("ROTATE lace") == "object=lace leave=d10 estimate=yes"
 }
 
 test "a group names the show of the member that limits it" {
-  var museum = open_hall(["OBJECT gown 12000 1", "OBJECT veil 6000 1", "GROUP bride gown veil"])
+  var museum = open_hall("gown", ["OBJECT veil 6000 1", "GROUP bride gown veil"])
   museum.run(["BOOK wedding bride hall d100 d103", "MOVE bride hall now"])
   expect museum.ask("ROTATE gown")
     == "group=bride leave=d2 estimate=yes limited-by=veil for=wedding"
@@ -99,7 +95,7 @@ test "a group names the show of the member that limits it" {
 }
 
 test "if a booking doesn't fit, its object can stay only in the dark" {
-  var museum = open_hall(["ROOM vault 0", "OBJECT print 12000 1"])
+  var museum = open_hall("print", ["ROOM vault 0"])
   museum.run(["BOOK winter print hall d100 d106", "ALLOW print 6000 1", "MOVE print vault d-1"])
   expect museum.ask("BOOKINGS print").contains(" fits=no ")
   expect museum.ask("ROTATE print") == "object=print leave=d100 estimate=yes for=winter"
@@ -127,7 +123,7 @@ test "a booking that expects estimated light marks a rotation, unless the object
 
 // The quilt is on show until d6, and autumn has been moved to where it doesn't fit.
 fn quilt_on_show() -> Museum {
-  var museum = open_hall(["ROOM annex 50", "CASE box hall", "OBJECT quilt 12000 1"])
+  var museum = open_hall("quilt", ["ROOM annex 50", "CASE box hall"])
   museum.run(["BOOK spring quilt hall d0 d6", "BOOK autumn quilt hall d500 d508"])
   museum.run(["MOVE quilt hall d0"])
   expect museum.ask("ROTATE quilt") == "object=quilt leave=d10 estimate=yes"
@@ -175,7 +171,7 @@ const places = ["vault", "dim", "hall", "box"]
 
 // The quilt has had some light in the last year, and is out of storage.
 fn random_museum(edit rng: Rng) -> Museum {
-  var museum = open_hall(["ROOM vault 0", "ROOM dim {rng.below(9)}", "CASE box hall"])
+  var museum = open_hall("", ["ROOM vault 0", "ROOM dim {rng.below(9)}", "CASE box hall"])
   museum.run(["OBJECT quilt {rng.below(300_000)} 1"])
   for day in -360..0 by 60 {
     museum.run(["MOVE quilt {places[rng.below(4)]} d{day}"])
