@@ -5,7 +5,7 @@ import sys
 import time
 
 sys.path.insert(0, str(pathlib.Path(__file__).resolve().parent.parent / "test"))
-from tight import day, light_north, museum
+from harness import day, light_north, museum
 
 ROOMS = 100
 
