@@ -93,6 +93,18 @@ test "a name is up to 64 ASCII letters, digits, dots, dashes and underscores" {
   }
 }
 
+test "a group's backdated move reaches a member that joined later, which can retract it alone" {
+  var museum = open_hall("hat shoe", ["MOVE hat hall d-9", "GROUP pair hat shoe"])
+  expect museum.ask("MOVE pair storage d-8") == """
+    object=hat from=d-8 until=d0 was=9600 lux-hours=0 estimated=0 estimated-minutes=0
+    object=shoe from=d-8 until=d0 was=0 lux-hours=0 estimated=0 estimated-minutes=0
+    """
+  expect museum.ask("STATUS hat").contains(" remaining=10800 lux-hours=1200 ")
+  expect museum.ask("RETRACT MOVE hat d-8")
+    == "object=hat from=d-8 until=d0 was=0 lux-hours=9600 estimated=9600 estimated-minutes=11520"
+  expect museum.ask("MOVES shoe") == "at=d-8 place=storage"
+}
+
 test "a group's move can be retracted only if all of its members made it" {
   var museum = open_hall("hat shoe", ["ROOM annex 50"])
   museum.run(["MOVE hat hall d-9", "MOVE shoe annex d-9", "GROUP pair hat shoe"])

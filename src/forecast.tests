@@ -100,6 +100,19 @@ test "a group leaves when its most limited member must, whichever name is asked 
     == "group=costume leave=2027-02-02T12:00-05:00 estimate=no limited-by=gown"
 }
 
+test "a tie goes to the member that's listed first, and in DUE to groups and then by name" {
+  var museum = open_hall("veil gown shoe fan", ["ROOM annex 50", "GROUP bride veil gown"])
+  museum.run(["MOVE bride hall now", "MOVE shoe hall now", "MOVE fan annex now"])
+  bride = "group=bride leave=d10 estimate=yes limited-by=veil"
+  expect museum.ask("DUE d10")
+    == "{bride}\nobject=fan leave=d10 estimate=yes\nobject=shoe leave=d10 estimate=yes"
+
+  lines = museum.ask("FITS bride hall d0 d11").lines()
+  expect lines[0] == "fits=no {bride}"
+  expect lines[1..].map(line => field(line, "object")) == ["veil", "gown"]
+  expect museum.ask("BOOK wedding bride hall d0 d11") == "ERR unfit: fits=no {bride}"
+}
+
 test "a near deadline doesn't drop the mark of a member's later estimate" {
   var museum = Museum(["ROOM east 50", "ROOM west 50", "OBJECT gown 1200 1", "OBJECT veil 12000 1"])
   museum.go_to("d4")  // It's a Friday, and west's sensor has been silent on Tuesdays.

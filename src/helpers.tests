@@ -89,7 +89,7 @@ fn parse_days(word: Str) -> Minute? {
 fn Museum.with_days(self, word: Str) -> Text {
   (key, value) = word.cut('=')
   time = value else return word
-  if key is not ("from" | "until" | "leave") or time == "none" { return word }
+  if key is not ("at" | "from" | "until" | "leave") or time == "none" { return word }
   elapsed = @clock.parse(time) - day_zero
   (days, extra) = (elapsed.floor_div(minutes.day), elapsed.floor_mod(minutes.day))
   if extra == 0 { "{key}=d{days}" } else { "{key}=d{days}+{extra}" }

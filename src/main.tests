@@ -213,6 +213,18 @@ test "a refused request says why, and leaves the connection open" {
   })
 }
 
+test "a line may end in CR LF and have any spacing, but its command has to be exact" {
+  with_server(() => {
+    expect send("ann", "LOGIN token-of-a-conservator\r") == "OK"
+    expect send("ann", "ROOM  east\t50\r") == "OK"
+
+    unknown = "ERR unknown: that isn't a command"
+    for request in ["", "rooms"] { expect send("ann", request) == unknown }
+    expect write_bytes("ann", concat(["ROOMS", [0xff, '\n']]), 10s).bytes() == "{unknown}\n"
+    expect send("ann", "ROOMS") == "room=east maximum=50\nOK"
+  })
+}
+
 test "a line that's too long closes the connection" {
   with_server(() => {
     reply = write_bytes("ann", "{"x".repeat(20_000)}\n", 1s)

@@ -171,3 +171,16 @@ test "a room that's declared to be dark is measured as dark" {
   var museum = dark_room(maximum: 0)
   museum.expect_every_hour("0")
 }
+
+test "a booking in a dark room stops fitting for as long as the room may be lit" {
+  var museum = dark_room(maximum: 0)
+  museum.run(["BOOK long silk east d30 d330"])
+  in_the_dark = museum.ask("BOOKINGS")
+  expect in_the_dark.ends_with(" fits=yes lux-hours=0 estimated=0 estimated-minutes=0")
+
+  museum.run(["MAXIMUM east 50 d0"])
+  expect museum.ask("BOOKINGS")
+    .ends_with(" fits=no lux-hours=360000 estimated=360000 estimated-minutes=432000")
+  museum.run(["RETRACT MAXIMUM east d0"])
+  expect museum.ask("BOOKINGS") == in_the_dark
+}

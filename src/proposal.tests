@@ -1,4 +1,4 @@
-import ./helpers { Museum, open_gallery, open_hall, silk_booked_for_spring }
+import ./helpers { Museum, field, open_gallery, open_hall, silk_booked_for_spring }
 
 test "a booking neither moves nor charges its object" {
   var museum = silk_booked_for_spring()
@@ -177,6 +177,18 @@ test "a group is booked whole or not at all, and each booking then belongs to it
   museum.run(["OBJECT fan 12000 1", "GROUP bride fan"])
   expect museum.ask("BOOKINGS {each("gown", "veil")}").contains(" until=d103 fits=yes ")
   expect museum.ask("BOOKINGS bride") == ""
+}
+
+test "a member can be shown alone, even if its group wouldn't fit" {
+  var museum = open_hall("gown veil", ["ALLOW veil 1200 1", "GROUP bride gown veil"])
+  expect museum.ask("FITS bride hall d10 d15").lines()[0]
+    == "fits=no group=bride leave=d11 estimate=yes limited-by=veil"
+  expect museum.ask("FITS gown hall d10 d15") == """
+    fits=yes object=gown leave=none estimate=yes
+    object=gown available=12000 lux-hours=6000 estimated=6000 estimated-minutes=7200
+    """
+  expect museum.ask("BOOK solo gown hall d10 d15") == ""
+  expect museum.ask("BOOKINGS bride").lines().map(line => field(line, "object")) == ["gown"]
 }
 
 test "a show is canceled for all of its objects, or for those that are named" {

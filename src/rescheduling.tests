@@ -104,6 +104,14 @@ test "a show can't move while one of its bookings is open" {
   expect museum.ask("BOOKINGS") == line_for("atlas", "chart", 10, 13)
 }
 
+test "a show that's moved to now has opened, and only a new BOOK can put it back" {
+  var museum = open_hall("lace", ["BOOK gala lace hall d100 d106"])
+  expect museum.ask("RESCHEDULE gala d0") == line_for("gala", "lace", 0, 6)
+  museum.expect_refusal("RESCHEDULE gala d100", "ERR invalid: expected a show that hasn't opened")
+  expect museum.ask("BOOK gala lace hall d100 d106") == ""
+  expect museum.ask("BOOKINGS") == line_for("gala", "lace", 100, 106)
+}
+
 test "a booking keeps its length across a change of the clocks" {
   var museum = open_hall("quilt", ["BOOK thaw quilt hall 2030-02-01 2030-02-08"])
   expect museum.send("RESCHEDULE thaw 2030-03-08")

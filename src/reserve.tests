@@ -164,6 +164,19 @@ test "an object leaves an open show in the minute that would overspend" {
   expect museum.ask("ROTATE quilt") == "object=quilt leave=d5 estimate=yes"
 }
 
+test "an object leaves an open show for the next, which is named unless that minute overspends" {
+  var museum = open_hall("quilt", ["BOOK spring quilt hall d0 d4", "BOOK summer quilt hall d4 d8"])
+  museum.run(["MOVE quilt hall d0"])
+  expect museum.ask("ROTATE quilt") == "object=quilt leave=d4 estimate=yes for=summer"
+
+  museum.run(["ALLOW quilt 6000 1"])
+  expect museum.ask("ROTATE quilt") == "object=quilt leave=d4 estimate=yes for=summer"
+  expect museum.ask("BOOKINGS").lines().map(line => field(line, "fits")) == ["yes", "no"]
+
+  museum.run(["ALLOW quilt 4800 1"])
+  expect museum.ask("ROTATE quilt") == "object=quilt leave=d4 estimate=yes"
+}
+
 // ## Promises
 // These know nothing of how a minute robs. They watch what `BOOKINGS` and `STATUS` say.
 
