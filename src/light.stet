@@ -5,9 +5,9 @@ import ./state { Sensor, State }
 import ./timeline { Span }
 import ./units { Lux, Name }
 
-// `seen` is the brightest reading, if there was any. An estimate can have one too. `has_sensor`
-// says that a sensor was in service, whether or not it was heard. Both are only about the past.
-pub data Level { lux: Lux, is_estimate: Bool, seen: Lux? = none, has_sensor: Bool = false }
+// `seen` is the brightest reading, if there was any. An estimate can have one too. `was_monitored`
+// says that a sensor was in service then, even if it was silent. Both are only about the past.
+pub data Level { lux: Lux, is_estimate: Bool, seen: Lux? = none, was_monitored: Bool = false }
 
 // `heard` has an item for each sensor that's in service, which is none if it was silent.
 fn charge(heard: [Lux?], maximum: Lux) -> Level {
@@ -30,9 +30,9 @@ fn charge(heard: [Lux?], maximum: Lux) -> Level {
     if reading is some(lux) { result.seen is some(seen) and seen >= lux }
   }
 
-  claim result.has_sensor == (heard.size > 0)
+  claim result.was_monitored == (heard.size > 0)
 
-  var level = Level { lux: 0, is_estimate: heard.is_empty(), has_sensor: not heard.is_empty() }
+  var level = Level { lux: 0, is_estimate: heard.is_empty(), was_monitored: not heard.is_empty() }
   for i, reading in heard {
     invariant (level.seen is none and (i == 0 or level.is_estimate))
       or (level.seen is not none and any earlier in heard { earlier == level.seen })

@@ -1,9 +1,9 @@
 // A room's weekly pattern, which is the light that's expected in each hour of the museum's week.
 import ./light { Level }
 import ./local_clock { LocalClock }
-import ./minutes { Period }
+import ./minutes { Minute, Period }
 import ./state { State }
-import ./timeline { Span }
+import ./timeline { Span, Timeline }
 import ./units { Lux, Name }
 
 const hours_per_week = 7 * 24
@@ -39,13 +39,16 @@ type Hour {
 }
 
 fn Hour.add(edit self, level: Level, period: Period) {
-  if level.has_sensor { @monitored.add(level.lux, period) }
+  if level.was_monitored { @monitored.add(level.lux, period) }
   if not level.is_estimate { @measured.add(level.lux, period) }
   if level.seen is some(lux) { @seen.add(lux, period) }
 }
 
-// `maximum` and `has_sensor` are about the room as it is now.
-fn Hour.expected(self, maximum: Lux, has_sensor: Bool) -> Level {
+// What's known of a room apart from any one hour. `has_seen_light` is about all the minutes that
+// its pattern is learned from.
+data Conditions { maximum_now: Lux, has_sensor_now: Bool, has_seen_light: Bool }
+
+fn Hour.expected(self, room: Conditions) -> Level {
   // **Silent sensors.** No outage makes an hour dimmer than the average of what was seen in it, or
   // of what was measured.
   claim if @seen.minutes > 0 { result.lux * @seen.minutes >= @seen.lux_minutes }
@@ -56,16 +59,24 @@ fn Hour.expected(self, maximum: Lux, has_sensor: Bool) -> Level {
   spec is_half_out = 0 < @monitored.minutes <= 2 * outage_minutes
   claim if is_half_out { result.lux * @monitored.minutes >= @monitored.lux_minutes }
 
+  // A room with no sensor, or a dark one that may be lit, is expected to reach its maximum.
+  spec is_unknown = not room.has_sensor_now or (room.maximum_now > 0 and not room.has_seen_light)
+  claim if is_unknown { result.lux >= room.maximum_now }
+
   // Anything but the average of the minutes in which every sensor was heard is an estimate too.
-  claim result.is_estimate == (not has_sensor or is_half_out or @measured.lux() != result.lux)
+  claim result.is_estimate == (is_unknown or is_half_out or @measured.lux() != result.lux)
 
   // A shorter outage is expected to be mended, and its charge says nothing about a room's habits.
   measured = @measured.lux()
-  var lux = max(measured else maximum, @seen.lux() else 0)
+  var lux = max(measured else room.maximum_now, @seen.lux() else 0)
   is_lasting = @monitored.minutes > 0 and 2 * @measured.minutes <= @monitored.minutes
   if is_lasting and @monitored.lux() is some(charged) { lux = max(lux, charged) }
-  if not has_sensor { lux = max(lux, maximum) }
-  Level { lux, is_estimate: not has_sensor or is_lasting or measured != lux }
+
+  // A room that has been dark throughout, as for a refit, says nothing of how it will be lit.
+  is_unlit = room.maximum_now > 0 and not room.has_seen_light
+  needs_maximum = is_unlit or not room.has_sensor_now
+  if needs_maximum { lux = max(lux, room.maximum_now) }
+  Level { lux, is_estimate: needs_maximum or is_lasting or measured != lux }
 }
 
 // The hour of the week in which a period starts, and as much of the period as is in that hour.
@@ -89,15 +100,28 @@ pub fn learn(state: State, room: Name, clock: LocalClock) -> Pattern {
     any level in result.hours { level.lux > 0 }
   }
 
-  // A new maximum means that the room has been relit, so what came before is no guide.
   declared = state.room(room).maximum
-  maximum = declared.value_at(clock.now)
-  recent = Period(clock.now - weeks_remembered * minutes.week, clock.now)
-  earlier_lighting = declared.spans(recent).last_where(span => span.value != maximum)
-  since = earlier_lighting?.period.end else recent.start
+  hours = add_up_hours(light.recorded(state, room, learning_period(declared, clock.now)), clock)
+  conditions = Conditions {
+    maximum_now: declared.value_at(clock.now),
+    has_sensor_now: state.sensors_in(room).any(entry => entry.1.is_in_service(clock.now)),
+    has_seen_light: hours.any(hour => hour.seen.lux() is some(lux) and lux > 0),
+  }
 
+  Pattern { hours: hours.map(hour => hour.expected(conditions)) }
+}
+
+// A new maximum means that the room has been relit, so what came before is no guide.
+fn learning_period(declared: Timeline<Lux>, now: Minute) -> Period {
+  maximum = declared.value_at(now)
+  recent = Period(now - weeks_remembered * minutes.week, now)
+  earlier_lighting = declared.spans(recent).last_where(span => span.value != maximum)
+  Period(earlier_lighting?.period.end else recent.start, now)
+}
+
+fn add_up_hours(levels: [Span<Level>], clock: LocalClock) -> List<Hour> {
   var hours = List.filled(hours_per_week, Hour {})
-  for level in light.recorded(state, room, Period(since, clock.now)) {
+  for level in levels {
     // While a room has no sensors, one level lasts for many hours.
     var start = level.period.start
     while start < level.period.end {
@@ -107,13 +131,7 @@ pub fn learn(state: State, room: Name, clock: LocalClock) -> Pattern {
     }
   }
 
-  // A room that has been dark throughout, as for a refit, says nothing of how it will be lit.
-  if maximum > 0 and not hours.any(hour => hour.seen.lux() is some(lux) and lux > 0) {
-    return Pattern { hours: List.filled(hours_per_week, Level { lux: maximum, is_estimate: true }) }
-  }
-
-  has_sensor = state.sensors_in(room).any(entry => entry.1.is_in_service(clock.now))
-  Pattern { hours: hours.map(hour => hour.expected(maximum, has_sensor)) }
+  hours
 }
 
 // The light that's expected throughout a period.
