@@ -166,6 +166,20 @@ spec fn move_at(state: State, object: Name, at: Minute) -> Place? {
   (try state.objects.row(object)).moves.report_at(at)
 }
 
+// Whether each of `objects` now has `report` for the minute `at`, and no other object has changed.
+spec fn are_moved(
+  before: State,
+  after: State,
+  objects: [Name],
+  at: Minute,
+  report: Place?,
+) -> Bool {
+  every name: Name {
+    (old_row, new_row) = (before.objects.row(name), after.objects.row(name))
+    if objects.has(name) { is_moved(old_row, new_row, at, report) } else { new_row == old_row }
+  }
+}
+
 // Whether an object's report for the minute `at` is now `destination`, and that's all that changed.
 spec fn is_moved(old_row: Object?, new_row: Object?, at: Minute, destination: Place?) -> Bool {
   old_row is some(was)

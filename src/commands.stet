@@ -49,8 +49,8 @@ pub inline fn run(edit state: State, command: Command, now: Minute) -> List<Revi
     :book(approval) => book(edit state, approval, now)
     :reschedule(shift) => reschedule(edit state, shift, now)
     :cancel(show, name) => cancel(edit state, show, name, now)
-    :move(name, place, at) => return change_moves(edit state, name, at, state.place(place), now)
-    :retract_move(name, at) => return change_moves(edit state, name, at, none, now)
+    :move(name, place, at) => return move(edit state, name, state.place(place), at, now)
+    :retract_move(name, at) => return retract_move(edit state, name, at, now)
   }
 
   []
@@ -155,57 +155,51 @@ fn cancel(edit state: State, show: Name, name: Name?, now: Minute) {
   if not was_booked { fail Refusal.not_booked(show) }
 }
 
-// Records the move of an object or a whole group, or retracts it if there's no destination.
-fn change_moves(
-  edit state: State,
-  name: Name,
-  at: Minute,
-  destination: Place?,
-  now: Minute,
-) -> List<Revision> {
+// Records the move of an object or a whole group.
+fn move(edit state: State, name: Name, place: Place, at: Minute, now: Minute) -> List<Revision> {
   claim state.differs_only_in_objects(old state)
   claim state.objects.size() == (old state).objects.size()
   claim if succeeds {
-    every object: Name {
-      (old_row, new_row) = ((old state).objects.row(object), state.objects.row(object))
-      if stands_for(old state, name, object) {
-        is_moved(old_row, new_row, at, destination)
-      } else {
-        new_row == old_row
-      }
-    }
+    are_moved(old state, state, (old state).objects_named(name), at, place)
   }
 
-  claim if succeeds and destination is none { moved_together(old state, name, at) }
-
-  if destination is none { check_moved_together(state, name, at) }
   members = state.objects_named(name)
   var revisions = List<Revision>()
   for done, object in members {
     invariant state.differs_only_in_objects(old state)
     invariant state.objects.size() == (old state).objects.size()
-    invariant every other: Name {
-      (old_row, new_row) = ((old state).objects.row(other), state.objects.row(other))
-      if members[..done].has(other) {
-        is_moved(old_row, new_row, at, destination)
-      } else {
-        new_row == old_row
-      }
-    }
+    invariant are_moved(old state, state, members[..done], at, place)
 
-    affected = state.object(object).moves.first_span(Period(at, now))
-    match destination {
-      some(place) => state.move(object, place, at)
-      none => state.retract_move(object, at)
-    }
+    was = state.object(object).moves.first_span(Period(at, now))
+    state.move(object, place, at)
+    revisions.push(Revision { object, period: was.period, old_place: was.value, new_place: place })
+  }
 
+  revisions
+}
+
+// Takes back the move of an object or a whole group.
+fn retract_move(edit state: State, name: Name, at: Minute, now: Minute) -> List<Revision> {
+  claim state.differs_only_in_objects(old state)
+  claim state.objects.size() == (old state).objects.size()
+  claim if succeeds {
+    are_moved(old state, state, (old state).objects_named(name), at, none)
+  }
+
+  claim if succeeds { moved_together(old state, name, at) }
+
+  check_moved_together(state, name, at)
+  members = state.objects_named(name)
+  var revisions = List<Revision>()
+  for done, object in members {
+    invariant state.differs_only_in_objects(old state)
+    invariant state.objects.size() == (old state).objects.size()
+    invariant are_moved(old state, state, members[..done], at, none)
+
+    was = state.object(object).moves.first_span(Period(at, now))
+    state.retract_move(object, at)
     new_place = state.object(object).moves.value_at(at)
-    revisions.push(Revision {
-      object,
-      period: affected.period,
-      old_place: affected.value,
-      new_place,
-    })
+    revisions.push(Revision { object, period: was.period, old_place: was.value, new_place })
   }
 
   revisions
