@@ -3,12 +3,12 @@
 import ./forecast { Exhibition }
 import ./local_clock { LocalClock }
 import ./minutes { Minute, Period }
-import ./queries
 import ./refusal { Refusal }
 import ./schedule { Booking, Schedule }
 import ./state { State }
 import ./survey { Survey }
 import ./units { Name }
+import ./wording
 
 // `display` is an object or a group.
 pub data Proposal { display: Name, booking: Booking, stored_from: Minute }
@@ -68,7 +68,7 @@ fn Proposal.judge(self, state: State, schedules: Map<Name, Schedule>, clock: Loc
   outlooks = schedules.map((member, _) => forecast.fit(edit survey, member, exhibition).outlook)
   outlook = forecast.fit_together(edit survey, outlooks, exhibition)
   if outlook.leave_at is not none {
-    fail Refusal.unfit(queries.describe_fit(survey, @display, outlook))
+    fail Refusal.unfit(wording.describe_fit(survey, @display, outlook))
   }
 }
 

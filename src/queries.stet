@@ -1,7 +1,7 @@
 // The requests that only read.
 import ./commands { Revision }
 import ./dose
-import ./forecast { Exhibition, Forecast, Prospect }
+import ./forecast { Exhibition }
 import ./itinerary
 import ./local_clock { LocalClock }
 import ./minutes { Minute, Period }
@@ -10,6 +10,7 @@ import ./protocol { Query }
 import ./state { State }
 import ./survey { Survey }
 import ./units { Name }
+import ./wording { time_or_none, yes_or_no }
 
 // Returns the lines of the reply that come before its `OK`.
 pub fn run(state: State, query: Query, clock: LocalClock) -> List<Text> {
@@ -37,7 +38,7 @@ pub fn run(state: State, query: Query, clock: LocalClock) -> List<Text> {
     :rotate(name) => {
       display = state.group_of(name) else name
       outlook = forecast.rotation(edit survey, state.objects_named(display))
-      [describe(survey, display, outlook)]
+      [wording.describe_forecast(survey, display, outlook)]
     }
     :due(deadline) => list_due(edit survey, deadline)
     :fits(name, exhibition) => check_fit(edit survey, name, exhibition)
@@ -91,7 +92,9 @@ fn list_due(edit survey: Survey, deadline: Minute) -> List<Text> {
   var due = List<(Minute, Text)>()
   for display in survey.state.groups.all().keys() + ungrouped {
     outlook = forecast.due(edit survey, survey.state.objects_named(display), deadline) else continue
-    if outlook.leave_at is some(minute) { due.push((minute, describe(survey, display, outlook))) }
+    if outlook.leave_at is some(minute) {
+      due.push((minute, wording.describe_forecast(survey, display, outlook)))
+    }
   }
 
   due.sorted().map(((_, line)) => line)
@@ -103,7 +106,7 @@ fn check_fit(edit survey: Survey, display: Name, exhibition: Exhibition) -> List
   fits = members.map(member => forecast.fit(edit survey, member, exhibition))
   outlook = forecast.fit_together(edit survey, fits.map(fit => fit.outlook), exhibition)
 
-  var lines: List<Text> = [describe_fit(survey, display, outlook)]
+  var lines: List<Text> = [wording.describe_fit(survey, display, outlook)]
   for fit in fits {
     lines.push("object={fit.outlook.object} available={fit.available} {fit.needed.describe()}")
   }
@@ -116,37 +119,5 @@ fn list_bookings(edit survey: Survey, objects: [Name]) -> List<Text> {
     forecast.prospects(edit survey, object, survey.state.schedule(object, survey.clock.now))
   })
 
-  describe_bookings(prospects, survey.clock)
-}
-
-pub fn describe_bookings(take prospects: List<Prospect>, clock: LocalClock) -> List<Text> {
-  prospects.sort_by(it => (it.booking.period.start, it.booking.show[..], it.object[..]))
-  prospects.map(prospect => describe_booking(prospect, clock))
-}
-
-pub fn describe_booking(prospect: Prospect, clock: LocalClock) -> Text {
-  Prospect { object, booking, fits, needed } = prospect
-  terms = "place={booking.place} {clock.format_period(booking.period)}"
-  "show={booking.show} object={object} {terms} fits={yes_or_no(fits)} {needed.describe()}"
-}
-
-pub fn describe_fit(survey: Survey, display: Name, outlook: Forecast) -> Text {
-  "fits={yes_or_no(outlook.leave_at is none)} {describe(survey, display, outlook)}"
-}
-
-fn describe(survey: Survey, display: Name, outlook: Forecast) -> Text {
-  leave = time_or_none(outlook.leave_at, survey.clock)
-  answer = "leave={leave} estimate={yes_or_no(outlook.is_estimate)}"
-  reason = if outlook.for_show is some(show) { " for={show}" } else { "" }
-  if not survey.state.groups.has(display) { return "object={display} {answer}{reason}" }
-  if outlook.leave_at is none { return "group={display} {answer}" }
-  "group={display} {answer} limited-by={outlook.object}{reason}"
-}
-
-fn time_or_none(time: Minute?, clock: LocalClock) -> Text {
-  if time is some(minute) { clock.format(minute) } else { "none" }
-}
-
-fn yes_or_no(answer: Bool) -> Str {
-  if answer { "yes" } else { "no" }
+  wording.describe_bookings(prospects, survey.clock)
 }

@@ -3,12 +3,12 @@
 import ./forecast { Prospect }
 import ./local_clock { LocalClock }
 import ./minutes { Minute, Period }
-import ./queries
 import ./refusal { Refusal }
 import ./schedule { Schedule }
 import ./state { State }
 import ./survey { Survey }
 import ./units { Name }
+import ./wording
 
 // `opening` is to be the show's earliest.
 pub data Rescheduling { show: Name, opening: Minute }
@@ -38,7 +38,7 @@ pub fn Rescheduling.approve(self, state: State, clock: LocalClock) -> Shift {
     moved.append(prospects.filter(prospect => prospect.booking.show == @show))
   }
 
-  Shift { show: @show, delay, schedules, reply: queries.describe_bookings(moved, clock) }
+  Shift { show: @show, delay, schedules, reply: wording.describe_bookings(moved, clock) }
 }
 
 // The dates of each of the show's bookings.
@@ -96,7 +96,7 @@ fn Rescheduling.check_others(
   before = forecast.prospects(edit survey, object, schedule)
   for prospect in unfit {
     if before.any(was => was.booking == prospect.booking and was.fits) {
-      fail Refusal.unfit(queries.describe_booking(prospect, survey.clock))
+      fail Refusal.unfit(wording.describe_booking(prospect, survey.clock))
     }
   }
 }
