@@ -85,13 +85,24 @@ spec fn is_schedule_right(
 ) -> Bool {
   (old_row, new_row) = (before.schedule_row(name), after.schedule_row(name))
   match command {
-    :book(approval) if approval.schedules.has(name) =>
-      is_rebooked(old_row, new_row, approval.booking.show, approval.booking, now)
-    :reschedule(shift) if shift.delay != 0 and shift.schedules.has(name) =>
-      is_shifted(old_row, new_row, shift.show, shift.delay, now)
+    :amend(approval) if approval.schedules.has(name) =>
+      is_amended(old_row, new_row, approval.amendment, now)
     :cancel(show, named) if is_among(before, named, name) =>
       is_rebooked(old_row, new_row, show, none, now)
     else => new_row == old_row
+  }
+}
+
+spec fn is_amended(
+  old_row: Schedule?,
+  new_row: Schedule?,
+  amendment: Amendment,
+  now: Minute,
+) -> Bool {
+  match amendment {
+    :book(booking) => is_rebooked(old_row, new_row, booking.show, booking, now)
+    :shift(_, 0) => new_row == old_row
+    :shift(show, delay) => is_shifted(old_row, new_row, show, delay, now)
   }
 }
 

@@ -1,11 +1,10 @@
 // The requests that write. Each edits a draft of the State, which is discarded if it's refused.
 part command_effects
 
+import ./approval { Amendment, Approval, Outdated }
 import ./minutes { Minute, Period }
-import ./proposal { Approval, Outdated }
 import ./protocol { Command }
 import ./refusal { Refusal }
-import ./rescheduling { Shift }
 import ./schedule { Booking, Schedule }
 import ./state { Case, Object, Place, Room, State, max_reports }
 import ./units { Lux, Name }
@@ -46,8 +45,7 @@ pub inline fn run(edit state: State, command: Command, now: Minute) -> List<Revi
     :set_allowance(name, allowance) => state.set_allowance(name, allowance)
     :add_group(name, members) => state.add_group(name, members)
     :remove_group(name) => state.remove_group(name)
-    :book(approval) => book(edit state, approval, now)
-    :reschedule(shift) => reschedule(edit state, shift, now)
+    :amend(approval) => amend(edit state, approval, now)
     :cancel(show, name) => cancel(edit state, show, name, now)
     :move(name, place, at) => return move(edit state, name, state.place(place), at, now)
     :retract_move(name, at) => return retract_move(edit state, name, at, now)
@@ -56,7 +54,7 @@ pub inline fn run(edit state: State, command: Command, now: Minute) -> List<Revi
   []
 }
 
-fn book(edit state: State, approval: Approval, now: Minute) {
+fn amend(edit state: State, approval: Approval, now: Minute) {
   // **Races.** An approval is saved only if each object's bookings are still those that were
   // judged.
   claim if succeeds {
@@ -67,64 +65,39 @@ fn book(edit state: State, approval: Approval, now: Minute) {
     }
   }
 
+  // **Whole shows.** A shift is saved only if it has every object that's now in the show.
+  claim if succeeds and approval.amendment is :shift(show, _) {
+    every object: Name {
+      approval.schedules.has(object)
+        or every booking in (old state).schedule(object, now).bookings { booking.show != show }
+    }
+  }
+
   claim state.differs_only_in_schedules(old state)
   claim if succeeds {
     every object: Name {
-      is_schedule_right(old state, state, :book(approval), object, now)
+      is_schedule_right(old state, state, :amend(approval), object, now)
     }
   }
 
   if not approval.is_current(state, now) { fail Outdated {} }
+  if approval.amendment is :shift(_, 0) { return }
+
   for object, _ in approval.schedules {
     invariant state.differs_only_in_schedules(old state)
     invariant every other: Name {
       (old_row, new_row) = ((old state).schedule_row(other), state.schedule_row(other))
       if approval.schedules.has(other) and not _rest.has(other) {
-        is_rebooked(old_row, new_row, approval.booking.show, approval.booking, now)
+        is_amended(old_row, new_row, approval.amendment, now)
       } else {
         new_row == old_row
       }
     }
 
-    state.book(object, approval.booking, now)
-  }
-}
-
-fn reschedule(edit state: State, shift: Shift, now: Minute) {
-  // **Whole shows.** A shift is saved only if it has every object that's now in the show, and
-  // their bookings are still those that were judged.
-  claim if succeeds {
-    every object: Name {
-      booked = (old state).schedule(object, now)
-      match shift.schedules.get(object) {
-        some(judged) => booked == judged
-        none => every booking in booked.bookings { booking.show != shift.show }
-      }
+    match approval.amendment {
+      :book(booking) => state.book(object, booking, now)
+      :shift(show, delay) => state.shift(object, show, delay, now)
     }
-  }
-
-  claim state.differs_only_in_schedules(old state)
-  claim if succeeds {
-    every object: Name {
-      is_schedule_right(old state, state, :reschedule(shift), object, now)
-    }
-  }
-
-  if not shift.is_current(state, now) { fail Outdated {} }
-  if shift.delay == 0 { return }
-
-  for object, _ in shift.schedules {
-    invariant state.differs_only_in_schedules(old state)
-    invariant every other: Name {
-      (old_row, new_row) = ((old state).schedule_row(other), state.schedule_row(other))
-      if shift.schedules.has(other) and not _rest.has(other) {
-        is_shifted(old_row, new_row, shift.show, shift.delay, now)
-      } else {
-        new_row == old_row
-      }
-    }
-
-    state.shift(object, shift.show, shift.delay, now)
   }
 }
 

@@ -3,10 +3,10 @@
 // Wherever it takes a time, `d4` is four days of 24 hours after the museum was made, and `d4+90` is
 // 90 minutes later. That doesn't change as its clock moves.
 import zone
+import ./approval { Outdated }
 import ./commands
 import ./local_clock { LocalClock }
 import ./minutes { Minute }
-import ./proposal { Outdated }
 import ./protocol
 import ./queries
 import ./readings { Reading }
@@ -54,8 +54,7 @@ fn Museum.respond(edit self, line: Str) -> Text {
   command: protocol.Command = match protocol.parse(line, @clock) {
     :query(query) => return queries.run(@state, query, @clock).join("\n")
     :command(parsed) => parsed
-    :proposal(proposal) => :book(proposal.approve(@state, @clock))
-    :rescheduling(rescheduling) => :reschedule(rescheduling.approve(@state, @clock))
+    :application(application) => :amend(application.approve(@state, @clock))
   }
 
   var draft = copy @state
@@ -64,7 +63,7 @@ fn Museum.respond(edit self, line: Str) -> Text {
   }
 
   @state = draft
-  if command is :reschedule(shift) { return shift.reply.join("\n") }
+  if command is :amend(approval) { return approval.reply.join("\n") }
   queries.recalculate(@state, revisions, @clock).join("\n")
 }
 

@@ -1,29 +1,13 @@
-// Decides whether a `BOOK` is accepted. That can take seconds, and other writers would have to wait
-// for it in a change, so it only reads. The change then checks that it's still up to date.
-import ./forecast { Exhibition }
-import ./local_clock { LocalClock }
-import ./minutes { Minute, Period }
-import ./refusal { Refusal }
-import ./schedule { Booking, Schedule }
-import ./state { State }
-import ./survey { Survey }
-import ./units { Name }
-import ./wording
+// Decides whether a `BOOK` is accepted.
+part of approval
 
 // `display` is an object or a group.
 pub data Proposal { display: Name, booking: Booking, stored_from: Minute }
 
-// `schedules` has each object that's to be booked, with the bookings that it had when it was
-// judged.
-pub type Approval { pub readonly booking: Booking, pub readonly schedules: Map<Name, Schedule> }
-
-// An object's bookings have changed since the approval, so the request has to be judged again.
-pub data Outdated {}
-
-pub fn Proposal.approve(self, state: State, clock: LocalClock) -> Approval {
+fn Proposal.approve(self, state: State, clock: LocalClock) -> Approval {
   // **Booking.** It's for just the objects that were named, and the terms that were asked for.
   claim if succeeds {
-    result.booking == @booking and every object: Name {
+    result.amendment == :book(@booking) and every object: Name {
       result.schedules.has(object) == state.objects_named(@display).has(object)
     }
   }
@@ -34,11 +18,10 @@ pub fn Proposal.approve(self, state: State, clock: LocalClock) -> Approval {
       or any forecast.fit_together returned verdict { verdict.leave_at is none }
   }
 
-  members = state.objects_named(@display)
-  schedules = Map.of(members, member => (member, state.schedule(member, clock.now)))
+  schedules = schedules_of(state, state.objects_named(@display), clock.now)
   is_repeat = schedules.all((_, schedule) => schedule.bookings.has(@booking))
   if not is_repeat { @judge(state, schedules, clock) }
-  Approval { booking: @booking, schedules }
+  Approval { amendment: :book(@booking), schedules }
 }
 
 fn Proposal.judge(self, state: State, schedules: Map<Name, Schedule>, clock: LocalClock) {
@@ -52,10 +35,9 @@ fn Proposal.judge(self, state: State, schedules: Map<Name, Schedule>, clock: Loc
   }
 
   _ = state.place(place)
-  for member, schedule in schedules {
-    var draft = schedule.without(show)
-    draft.add(member, @booking)
-  }
+
+  // Every member is checked for an overlap or a full schedule before any light is added up.
+  for member, schedule in schedules { schedule.without(show).check_can_add(member, period) }
 
   exhibition = Exhibition {
     place,
@@ -70,8 +52,4 @@ fn Proposal.judge(self, state: State, schedules: Map<Name, Schedule>, clock: Loc
   if outlook.leave_at is not none {
     fail Refusal.unfit(wording.describe_fit(survey, @display, outlook))
   }
-}
-
-pub fn Approval.is_current(self, state: State, now: Minute) -> Bool {
-  @schedules.all((object, schedule) => state.schedule(object, now) == schedule)
 }

@@ -1,17 +1,16 @@
 // Parses a line from a member of staff into a request. README.md describes the commands.
 import ./allowance { Allowance, LuxHours, Years }
+import ./approval { Application, Approval, Proposal, Rescheduling }
 import ./forecast { Exhibition }
 import ./local_clock { LocalClock }
 import ./minutes { Minute, Period }
-import ./proposal { Approval, Proposal }
 import ./refusal { Refusal }
-import ./rescheduling { Rescheduling, Shift }
 import ./schedule { Booking }
 import ./state { Sensor }
 import ./units { Lux, Name }
 
-// A proposal or a rescheduling becomes a command once it has been approved.
-pub type Request = command(Command) | proposal(Proposal) | rescheduling(Rescheduling) | query(Query)
+// An application becomes the command `amend` once it has been approved.
+pub type Request = command(Command) | application(Application) | query(Query)
 
 pub type Command =
   | add_room(name: Name, maximum: Lux)
@@ -27,8 +26,7 @@ pub type Command =
   | retract_move(name: Name, at: Minute)
   | set_cover(case: Name, is_covered: Bool, at: Minute)
   | retract_cover(case: Name, at: Minute)
-  | book(Approval)
-  | reschedule(Shift)
+  | amend(Approval)
   | cancel(show: Name, name: Name?)
 
 pub type Query =
@@ -124,12 +122,12 @@ pub fn parse(line: [u8], clock: LocalClock) -> Request {
       :query(:fits(parse_name(name), parse_exhibition(place, from, until, from, clock)))
     ["FITS", name, place, from, until, stored] =>
       :query(:fits(parse_name(name), parse_exhibition(place, from, until, stored, clock)))
-    ["BOOK", show, name, place, from, until] =>
-      :proposal(parse_proposal(name, parse_booking(show, place, from, until, clock), none, clock))
-    ["BOOK", show, name, place, from, until, stored] =>
-      :proposal(parse_proposal(name, parse_booking(show, place, from, until, clock), stored, clock))
+    ["BOOK", show, name, place, from, until] | ["BOOK", show, name, place, from, until, _] => {
+      booking = parse_booking(show, place, from, until, clock)
+      :application(:book(parse_proposal(name, booking, words.get(6), clock)))
+    }
     ["RESCHEDULE", show, time] =>
-      :rescheduling(Rescheduling { show: parse_name(show), opening: clock.parse(time) })
+      :application(:reschedule(Rescheduling { show: parse_name(show), opening: clock.parse(time) }))
     ["CANCEL", show] => :command(:cancel(parse_name(show), none))
     ["CANCEL", show, name] => :command(:cancel(parse_name(show), parse_name(name)))
     ["BOOKINGS"] => :query(:bookings(none))

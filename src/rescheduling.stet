@@ -1,31 +1,11 @@
-// Decides whether a `RESCHEDULE` is accepted, and what its reply is. As for a `BOOK`, that only
-// reads, and the change then checks that it's still up to date.
-import ./forecast { Prospect }
-import ./local_clock { LocalClock }
-import ./minutes { Minute, Period }
-import ./refusal { Refusal }
-import ./schedule { Schedule }
-import ./state { State }
-import ./survey { Survey }
-import ./units { Name }
-import ./wording
+// Decides whether a `RESCHEDULE` is accepted, and what its reply is.
+part of approval
 
 // `opening` is to be the show's earliest.
 pub data Rescheduling { show: Name, opening: Minute }
 
-// An approved rescheduling. `delay` is in minutes, and is negative for an earlier date. `schedules`
-// has each of the show's objects, with the bookings that it had when it was judged. The `reply` is
-// worked out from those too, since someone else may change the show as soon as it's saved.
-pub type Shift {
-  pub readonly show: Name,
-  pub readonly delay: Int,
-  pub readonly schedules: Map<Name, Schedule>,
-  pub readonly reply: List<Text>,
-}
-
-pub fn Rescheduling.approve(self, state: State, clock: LocalClock) -> Shift {
-  objects = state.objects_booked_for(@show, clock.now)
-  schedules = Map.of(objects, object => (object, state.schedule(object, clock.now)))
+fn Rescheduling.approve(self, state: State, clock: LocalClock) -> Approval {
+  schedules = schedules_of(state, state.objects_booked_for(@show, clock.now), clock.now)
   delay = @delay(@periods(schedules), clock.now)
 
   // Every object is checked for an overlap before any light is added up.
@@ -38,7 +18,8 @@ pub fn Rescheduling.approve(self, state: State, clock: LocalClock) -> Shift {
     moved.append(prospects.filter(prospect => prospect.booking.show == @show))
   }
 
-  Shift { show: @show, delay, schedules, reply: wording.describe_bookings(moved, clock) }
+  reply = wording.describe_bookings(moved, clock)
+  Approval { amendment: :shift(@show, delay), schedules, reply }
 }
 
 // The dates of each of the show's bookings.
@@ -99,9 +80,4 @@ fn Rescheduling.check_others(
       fail Refusal.unfit(wording.describe_booking(prospect, survey.clock))
     }
   }
-}
-
-pub fn Shift.is_current(self, state: State, now: Minute) -> Bool {
-  state.objects_booked_for(@show, now).all(object => @schedules.has(object))
-    and @schedules.all((object, schedule) => state.schedule(object, now) == schedule)
 }

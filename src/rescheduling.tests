@@ -1,7 +1,6 @@
 import random { Rng }
 import ./commands
 import ./helpers { Museum, open_hall }
-import ./proposal { Outdated }
 
 // The line for a booking in the hall that hasn't opened.
 fn line_for(show: Str, object: Str, from: Int, until: Int, fits: Str = "yes") -> Text {
@@ -180,7 +179,7 @@ test "a move isn't saved if the show or its objects' bookings have changed since
   var museum = staggered_spring()
   rescheduling = Rescheduling { show: "spring", opening: museum.minute(each("d100", "d130")) }
 
-  shift = rescheduling.approve(museum.state, museum.clock)
+  approval = rescheduling.approve(museum.state, museum.clock)
   change = each(
     "BOOK spring fan hall d1 d2",
     "BOOK gala silk hall d1 d2",
@@ -188,7 +187,7 @@ test "a move isn't saved if the show or its objects' bookings have changed since
     "RESCHEDULE spring d130",
   )
   museum.run(["OBJECT fan 12000 1", change])
-  expect commands.run(edit museum.state, :reschedule(shift), museum.clock.now) fails Outdated {}
+  expect commands.run(edit museum.state, :amend(approval), museum.clock.now) fails Outdated {}
 }
 
 // ## A model

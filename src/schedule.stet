@@ -66,6 +66,11 @@ pub fn Schedule.check_free(self, object: Name, period: Period) {
   }
 }
 
+pub fn Schedule.check_can_add(self, object: Name, period: Period) {
+  @check_free(object, period)
+  if @bookings.size >= max_bookings { fail Refusal.full("bookings of {object}") }
+}
+
 pub fn Schedule.add(edit self, object: Name, booking: Booking) {
   // Back to back is fine.
   claim succeeds
@@ -77,8 +82,7 @@ pub fn Schedule.add(edit self, object: Name, booking: Booking) {
     @bookings.has(other) == ((old @bookings).has(other) or (succeeds and other == booking))
   }
 
-  @check_free(object, booking.period)
-  if @bookings.size >= max_bookings { fail Refusal.full("bookings of {object}") }
+  @check_can_add(object, booking.period)
   position = @bookings.partition_point(other => other.period.end <= booking.period.start)
   @bookings.insert(position, booking)
 }

@@ -42,8 +42,7 @@ pub fn role_for(command: Command) -> Role {
       | :set_sensor(..)
       | :add_object(..)
       | :set_allowance(..)
-      | :book(..)
-      | :reschedule(..)
+      | :amend(..)
       | :cancel(..) => :conservator
     :move(..)
       | :retract_move(..)

@@ -7,10 +7,10 @@ import server/marks
 import server/rules
 import server/saved_state
 import server/store
+import ./approval { Outdated }
 import ./commands { Revision }
 import ./local_clock { LocalClock }
 import ./minutes { Minute }
-import ./proposal { Outdated }
 import ./protocol { Command }
 import ./queries
 import ./refusal { Refusal }
@@ -83,19 +83,15 @@ fn respond(line: [u8], role: Role, clock: LocalClock) -> List<Text> {
     command: Command = match request {
       :query(query) => return read_records(state => queries.run(state, query, clock))
       :command(parsed) => parsed
-      :proposal(proposal) => {
+      :application(application) => {
         check_role(role, :conservator)
-        :book(read_records(state => proposal.approve(state, clock)))
-      }
-      :rescheduling(rescheduling) => {
-        check_role(role, :conservator)
-        :reschedule(read_records(state => rescheduling.approve(state, clock)))
+        :amend(read_records(state => application.approve(state, clock)))
       }
     }
 
     check_role(role, staff.role_for(command))
     revisions = save(command, clock.now) catch Outdated(_) { continue }
-    if command is :reschedule(shift) { return shift.reply }
+    if command is :amend(approval) { return approval.reply }
     return read_records(state => queries.recalculate(state, revisions, clock))
   }
 }
