@@ -2,14 +2,17 @@
 //
 // Wherever it takes a time, `d4` is four days of 24 hours after the museum was made, and `d4+90` is
 // 90 minutes later. That doesn't change as its clock moves.
+import error
 import zone
-import ./approval { Outdated }
-import ./commands
+import ./approval { Application, Approval, Outdated }
+import ./commands { Revision }
 import ./local_clock { LocalClock }
 import ./minutes { Minute }
-import ./protocol
+import ./protocol { Command, Query }
 import ./queries
 import ./readings { Reading }
+import ./refusal { Refusal }
+import ./requests { Records }
 import ./state { State }
 import ./units { Lux, Name }
 
@@ -32,8 +35,16 @@ pub fn Museum.new(setup: [Str]) -> Museum {
 
 // Returns the reply without its `OK`, or else the `ERR` line.
 pub fn Museum.send(edit self, line: Str) -> Text {
-  request = line.words().map(word => parse_days(word).map(at => @clock.format(at)) else "{word}")
-  @respond(request.join(" ")) catch refusal { refusal.reply() }
+  words = line.words().map(word => parse_days(word).map(at => @clock.format(at)) else "{word}")
+  clock = @clock
+  lines = requests.carry_out(edit self, protocol.parse(words.join(" "), clock), clock) catch e {
+    match e {
+      Refusal(refusal) => return refusal.reply()
+      error.Error(_) => panic("there's no store to fail")
+    }
+  }
+
+  lines.join("\n")
 }
 
 // The same as `send`, but the reply's times are written like `d4`.
@@ -50,21 +61,24 @@ pub fn Museum.run(edit self, lines: [Str]) {
   }
 }
 
-fn Museum.respond(edit self, line: Str) -> Text {
-  command: protocol.Command = match protocol.parse(line, @clock) {
-    :query(query) => return queries.run(@state, query, @clock).join("\n")
-    :command(parsed) => parsed
-    :application(application) => :amend(application.approve(@state, @clock))
+Museum is Records {
+  fn answer(self, query: Query, clock: LocalClock) -> List<Text> {
+    queries.run(@state, query, clock)
   }
 
-  var draft = copy @state
-  revisions = commands.run(edit draft, command, @clock.now) catch Outdated(_) {
-    panic("nothing has changed since the approval")
+  fn approve(self, application: Application, clock: LocalClock) -> Approval {
+    application.approve(@state, clock)
   }
 
-  @state = draft
-  if command is :amend(approval) { return approval.reply.join("\n") }
-  queries.recalculate(@state, revisions, @clock).join("\n")
+  fn apply(edit self, command: Command, now: Minute) -> List<Revision> {
+    var draft = copy @state
+    revisions = commands.run(edit draft, command, now) catch Outdated(_) {
+      panic("nothing has changed since the approval")
+    }
+
+    @state = draft
+    revisions
+  }
 }
 
 // The value of a key in a line of a reply.

@@ -1,6 +1,7 @@
 // Parses a line from a member of staff into a request. README.md describes the commands.
 import ./allowance { Allowance, LuxHours, Years }
 import ./approval { Application, Approval, Proposal, Rescheduling }
+import ./commands { Revision }
 import ./forecast { Exhibition }
 import ./local_clock { LocalClock }
 import ./minutes { Minute, Period }
@@ -43,6 +44,7 @@ pub type Query =
   | due(deadline: Minute)
   | fits(name: Name, exhibition: Exhibition)
   | bookings(name: Name?)
+  | revised(List<Revision>)  // It isn't sent, but is the reply to a command.
 
 table usage(verb: Str) -> Str? {
   "ROOM"       => "ROOM name maximum-lux"

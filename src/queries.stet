@@ -43,19 +43,17 @@ pub fn run(state: State, query: Query, clock: LocalClock) -> List<Text> {
     :due(deadline) => list_due(edit survey, deadline)
     :fits(name, exhibition) => check_fit(edit survey, name, exhibition)
     :bookings(name) => list_bookings(edit survey, state.objects_named_or_booked(name))
+    :revised(revisions) => revisions.map(revision => recalculate(edit survey, revision))
   }
 }
 
-// Says what each revised period was charged before, and what it's charged now.
-pub fn recalculate(state: State, revisions: [Revision], clock: LocalClock) -> List<Text> {
-  var survey = Survey(state, clock)
-  revisions.map(revision => {
-    Revision { object, period, old_place, new_place } = revision
-    old_dose = itinerary.in_one_place(state, old_place, period).dose(edit survey, period)
-    new_dose = itinerary.in_one_place(state, new_place, period).dose(edit survey, period)
-    amounts = "was={dose.in_lux_hours(old_dose.total)} {new_dose.describe()}"
-    "object={object} {clock.format_period(period)} {amounts}"
-  })
+// Says what a revised period was charged before, and what it's charged now.
+fn recalculate(edit survey: Survey, revision: Revision) -> Text {
+  Revision { object, period, old_place, new_place } = revision
+  old_dose = itinerary.in_one_place(survey.state, old_place, period).dose(edit survey, period)
+  new_dose = itinerary.in_one_place(survey.state, new_place, period).dose(edit survey, period)
+  amounts = "was={dose.in_lux_hours(old_dose.total)} {new_dose.describe()}"
+  "object={object} {survey.clock.format_period(period)} {amounts}"
 }
 
 fn list_sensors(state: State, room: Name, clock: LocalClock) -> List<Text> {

@@ -2,7 +2,7 @@
 import net
 import server/auth_throttle
 import server/config
-import ./protocol { Command }
+import ./protocol { Request }
 
 pub type Role = registrar | conservator
 
@@ -33,22 +33,27 @@ pub fn Staff.sign_in(self, socket: net.Conn, line: [u8]) -> Role? {
 }
 
 // Registrars say where things are, and conservators say how much light there is and may be.
-pub fn role_for(command: Command) -> Role {
-  match command {
-    :add_room(..)
-      | :set_maximum(..)
-      | :retract_maximum(..)
-      | :add_case(..)
-      | :set_sensor(..)
-      | :add_object(..)
-      | :set_allowance(..)
-      | :amend(..)
-      | :cancel(..) => :conservator
-    :move(..)
-      | :retract_move(..)
-      | :set_cover(..)
-      | :retract_cover(..)
-      | :add_group(..)
-      | :remove_group(..) => :registrar
+// Returns none if all staff may make the request.
+pub fn role_for(request: Request) -> Role? {
+  match request {
+    :query(_) => none
+    :application(_) => :conservator
+    :command(command) => match command {
+      :add_room(..)
+        | :set_maximum(..)
+        | :retract_maximum(..)
+        | :add_case(..)
+        | :set_sensor(..)
+        | :add_object(..)
+        | :set_allowance(..)
+        | :amend(..)
+        | :cancel(..) => :conservator
+      :move(..)
+        | :retract_move(..)
+        | :set_cover(..)
+        | :retract_cover(..)
+        | :add_group(..)
+        | :remove_group(..) => :registrar
+    }
   }
 }

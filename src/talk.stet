@@ -7,13 +7,14 @@ import server/marks
 import server/rules
 import server/saved_state
 import server/store
-import ./approval { Outdated }
+import ./approval { Application, Approval }
 import ./commands { Revision }
 import ./local_clock { LocalClock }
 import ./minutes { Minute }
-import ./protocol { Command }
+import ./protocol { Command, Query }
 import ./queries
 import ./refusal { Refusal }
+import ./requests { Records }
 import ./staff { Role, Staff }
 import ./state { State, database }
 
@@ -71,7 +72,7 @@ pub fn handle_connection(edit connection: listener.Connection, members: Staff, t
 
 fn respond(line: [u8], role: Role, clock: LocalClock) -> List<Text> {
   // **Roles.** A command is saved only for the role that it belongs to.
-  claim before save(command, _) { role == staff.role_for(command) }
+  claim before save(command, _) { staff.role_for(:command(command)) == role }
 
   // A command succeeds only once the store has said that it's on disk.
   claim if succeeds {
@@ -79,21 +80,26 @@ fn respond(line: [u8], role: Role, clock: LocalClock) -> List<Text> {
   }
 
   request = protocol.parse(line, clock)
-  loop {
-    command: Command = match request {
-      :query(query) => return read_records(state => queries.run(state, query, clock))
-      :command(parsed) => parsed
-      :application(application) => {
-        check_role(role, :conservator)
-        :amend(read_records(state => application.approve(state, clock)))
-      }
-    }
-
-    check_role(role, staff.role_for(command))
-    revisions = save(command, clock.now) catch Outdated(_) { continue }
-    if command is :amend(approval) { return approval.reply }
-    return read_records(state => queries.recalculate(state, revisions, clock))
+  if staff.role_for(request) is some(needed) and role != needed {
+    fail Refusal.forbidden(needed.name)
   }
+
+  var records = SavedRecords {}
+  requests.carry_out(edit records, request, clock)
+}
+
+type SavedRecords {}
+
+SavedRecords is Records {
+  fn answer(self, query: Query, clock: LocalClock) -> List<Text> {
+    read_records(state => queries.run(state, query, clock))
+  }
+
+  fn approve(self, application: Application, clock: LocalClock) -> Approval {
+    read_records(state => application.approve(state, clock))
+  }
+
+  fn apply(edit self, command: Command, now: Minute) -> List<Revision> { save(command, now) }
 }
 
 // When the store compacts its files, it takes the state away from a read that's still going on.
@@ -104,10 +110,6 @@ fn read_records<T: Copy + Owned>(
   store.read_state(database.state(), answer) catch error.Error { status: 503, .. } {
     store.read_state(database.state(), answer)
   }
-}
-
-fn check_role(role: Role, needed: Role) {
-  if role != needed { fail Refusal.forbidden(needed.name) }
 }
 
 fn save(command: Command, now: Minute) -> List<Revision> {
