@@ -81,8 +81,6 @@ fn amend(edit state: State, approval: Approval, now: Minute) {
   }
 
   if not approval.is_current(state, now) { fail Outdated {} }
-  if approval.amendment is :shift(_, 0) { return }
-
   for object, _ in approval.schedules {
     invariant state.differs_only_in_schedules(old state)
     invariant every other: Name {
@@ -94,10 +92,24 @@ fn amend(edit state: State, approval: Approval, now: Minute) {
       }
     }
 
-    match approval.amendment {
-      :book(booking) => state.book(object, booking, now)
-      :shift(show, delay) => state.shift(object, show, delay, now)
-    }
+    amend_schedule(edit state, object, approval.amendment, now)
+  }
+}
+
+fn amend_schedule(edit state: State, object: Name, amendment: Amendment, now: Minute) {
+  claim state.differs_only_in_schedules(old state)
+  claim if succeeds {
+    is_amended((old state).schedule_row(object), state.schedule_row(object), amendment, now)
+  }
+
+  claim every other: Name {
+    other == object or state.schedule_row(other) == (old state).schedule_row(other)
+  }
+
+  match amendment {
+    :book(booking) => state.book(object, booking, now)
+    :shift(_, 0) => {}
+    :shift(show, delay) => state.shift(object, show, delay, now)
   }
 }
 
