@@ -106,6 +106,32 @@ pub fn Itinerary.plan_visits(edit self, state: State, visits: [Span<Place>]) {
   }
 }
 
+// As much of a stay as is within some period.
+data Part { period: Period, stay: read Stay }
+
+// Cuts a period into the parts that belong to each stay, in order.
+fn Itinerary.parts(self, period: Period) -> List<Part> {
+  // Each minute is listed with the place and the light of its stay, and with no other.
+  claim every minute: Minute {
+    every wanted: Stay {
+      is_in = @stays.has(wanted) and wanted.period.has(minute)
+      is_listed = any part in result { part.period.has(minute) and part.stay == wanted }
+      is_listed == (is_in and period.has(minute))
+    }
+  }
+
+  claim every i in 1..result.size { result[i - 1].period.end <= result[i].period.start }
+
+  var parts = List<Part>()
+  first = @stays.partition_point(stay => stay.period.end <= period.start)
+  for stay in @stays[first..] {
+    overlap = stay.period.overlap(period) else break
+    parts.push(Part { period: overlap, stay })
+  }
+
+  parts
+}
+
 // The parts of a period that the object spends out of storage, in order.
 pub fn Itinerary.out_of_storage(self, period: Period) -> List<Period> {
   // **Plans.** Every minute out of storage is judged, and no other.
@@ -117,41 +143,15 @@ pub fn Itinerary.out_of_storage(self, period: Period) -> List<Period> {
 
   claim every i in 1..result.size { result[i - 1].end <= result[i].start }
 
-  var outings = List<Period>()
-  first = @stays.partition_point(stay => stay.period.end <= period.start)
-  for stay in @stays[first..] {
-    overlap = stay.period.overlap(period) else break
-    if stay.place is not :storage { outings.push(overlap) }
-  }
-
-  outings
-}
-
-// The parts of a period that the object spends in the light, each with its room.
-fn Itinerary.lit_during(self, period: Period) -> List<Span<Name>> {
-  claim every minute: Minute {
-    every room: Name {
-      is_lit = any stay in @stays { stay.period.has(minute) and stay.lit_by == room }
-      is_listed = any lit in result { lit.period.has(minute) and lit.value == room }
-      is_listed == (is_lit and period.has(minute))
-    }
-  }
-
-  claim every i in 1..result.size { result[i - 1].period.end <= result[i].period.start }
-
-  var parts = List<Span<Name>>()
-  first = @stays.partition_point(stay => stay.period.end <= period.start)
-  for stay in @stays[first..] {
-    overlap = stay.period.overlap(period) else break
-    if stay.lit_by is some(room) { parts.push(Span { period: overlap, value: room }) }
-  }
-
-  parts
+  @parts(period).filter(part => part.stay.place is not :storage).map(part => part.period)
 }
 
 pub fn Itinerary.dose(self, edit survey: Survey, period: Period) -> Dose {
   var sum = Dose {}
-  for lit in @lit_during(period) { sum = sum.plus(survey.dose(lit.value, lit.period)) }
+  for part in @parts(period) {
+    if part.stay.lit_by is some(room) { sum = sum.plus(survey.dose(room, part.period)) }
+  }
+
   sum
 }
 
@@ -213,15 +213,15 @@ pub fn Itinerary.first_over(
   panic("a day's minutes add up to its dose")
 }
 
+// After its last stay, the object is in the dark.
 pub fn Itinerary.each_minute(self, edit survey: Survey, period: Period) -> List<Lux> {
-  var series = List<Lux>.filled(period.length(), 0)
-  for lit in @lit_during(period) {
-    for level in survey.levels(lit.value, lit.period) {
-      for minute in level.period.start..level.period.end {
-        series[minute - period.start] = level.value.lux
-      }
-    }
+  require @stays.first() is some(first) and first.period.start <= period.start
+
+  var series = List<Lux>()
+  for part in @parts(period) {
+    series.append(survey.each_minute(part.stay.lit_by, part.period))
   }
 
+  series.grow_to(period.length(), 0)
   series
 }

@@ -25,7 +25,7 @@ pub type Survey {
 pub fn Survey.new(state: State, clock: LocalClock) -> Survey { Survey { state, clock } }
 
 // A room's light as it was recorded until now, and as its weekly pattern has it from then on.
-pub fn Survey.levels(edit self, room: Name, period: Period) -> List<Span<Level>> {
+fn Survey.levels(edit self, room: Name, period: Period) -> List<Span<Level>> {
   boundary = @clock.now.clamp(period.start, period.end)
   var levels = List<Span<Level>>()
   if period.start < boundary {
@@ -87,9 +87,10 @@ fn Survey.total(edit self, lit_by: Name?, period: Period) -> LuxMinutes {
   if lit_by is some(room) { @dose(room, period).total } else { 0 }
 }
 
-fn Survey.each_minute(edit self, lit_by: Name?, period: Period) -> List<Lux> {
+pub fn Survey.each_minute(edit self, lit_by: Name?, period: Period) -> List<Lux> {
   room = lit_by else return List.filled(period.length(), 0)
   var series = List<Lux>()
+  series.reserve(period.length())
   for level in @levels(room, period) { series.grow_by(level.period.length(), level.value.lux) }
   series
 }
