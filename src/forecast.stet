@@ -1,14 +1,15 @@
 // Works out when an object has to return to storage.
 import ./allowance { Allowance }
-import ./dose { Dose, LuxMinutes }
+import ./dose { Dose }
 import ./itinerary { Itinerary }
 import ./minutes { Minute, Period }
 import ./reserve { Routes }
 import ./schedule { Booking, Schedule }
+import ./spending
 import ./state { Object, Place, State }
 import ./survey { Survey }
 import ./timeline { Span }
-import ./units { Lux, Name }
+import ./units { Name }
 
 // How far ahead a forecast looks.
 pub const horizon = 10 * minutes.year
@@ -243,83 +244,14 @@ fn follow(
   route: Itinerary,
   period: Period,
 ) -> Forecast {
-  var is_estimate = false
-  for outing in route.out_of_storage(period) {
-    window = limit.window(outing.start)
-    used = route.dose(edit survey, window)
-    var left = limit.lux_hours * minutes.hour - used.total
-    leave_at = search(edit survey, route, outing, window.length(), edit left)
+  leave_at = spending.first_overspent(edit survey, limit, route, period)
 
-    // The minute that would be one too many is part of what the answer rests on.
-    considered = Period(outing.start, leave_at.map(minute => minute + 1) else outing.end)
-    if used.plus(route.dose(edit survey, considered)).estimated_minutes > 0 { is_estimate = true }
-    if leave_at is not none { return Forecast { object: name, leave_at, is_estimate } }
-  }
+  // The minute that would be one too many is part of what the answer rests on.
+  judged = Period(period.start, leave_at.map(minute => minute + 1) else period.end)
+  is_estimate = route.out_of_storage(judged).any(outing => {
+    counting = Period(limit.window(outing.start).start, outing.end)
+    route.dose(edit survey, counting).estimated_minutes > 0
+  })
 
-  Forecast { object: name, leave_at: none, is_estimate }
-}
-
-// Finds the first minute that would overspend. `left` is what's left at the period's start, and if
-// there's no such minute, it becomes what's left at the end. Light counts for `lifetime` minutes.
-fn search(
-  edit survey: Survey,
-  route: Itinerary,
-  period: Period,
-  lifetime: Int,
-  edit left: LuxMinutes,
-) -> Minute? {
-  expiring = Period(period.start - lifetime, period.end - lifetime)
-  added = route.dose(edit survey, period).total
-  net = added - route.dose(edit survey, expiring).total
-
-  // The totals often settle it. They don't when light expires about as fast as it's added.
-  if added <= left
-      or (net <= left and route.greatest_rise(edit survey, period, lifetime, floor: left) <= left) {
-    left -= net
-    return none
-  }
-
-  if period.split() is some((earlier, later)) {
-    // allow(may-not-terminate): Each split is on a lower bit of the day's number.
-    return search(edit survey, route, earlier, lifetime, edit left)
-      else search(edit survey, route, later, lifetime, edit left)
-  }
-
-  incoming = route.each_minute(edit survey, period)
-  outgoing = route.each_minute(edit survey, expiring)
-  spend(edit left, incoming, outgoing).map(offset => period.start + offset)
-}
-
-// What's left after so many minutes, as each one's light is added and an older one's expires.
-spec fn left_after(left: Int, added: [Lux], expiring: [Lux], count: Int) -> Int {
-  left - added[..count].sum() + expiring[..count].sum()
-}
-
-// Spends an allowance a minute at a time, and returns the first minute that it can't pay for.
-fn spend(edit left: LuxMinutes, added: [Lux], expiring: [Lux]) -> Int? {
-  require added.size == expiring.size
-
-  // **Rotation.** The object is within its allowance at the end of each minute that it stays.
-  claim every minute in 0..(result else added.size) {
-    left_after(old left, added, expiring, minute + 1) >= 0
-  }
-
-  // It isn't sent away a minute early.
-  claim if result is some(minute) {
-    0 <= minute < added.size and left_after(old left, added, expiring, minute + 1) < 0
-  }
-
-  claim if result is none { left == left_after(old left, added, expiring, added.size) }
-
-  // This is why `search` can skip a period whose light is all affordable.
-  claim if added.sum() <= old left { result is none }
-
-  for minute, lux in added {
-    invariant left == left_after(old left, added, expiring, minute)
-
-    left += expiring[minute] - lux
-    if left < 0 { return minute }
-  }
-
-  none
+  Forecast { object: name, leave_at, is_estimate }
 }

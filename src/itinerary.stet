@@ -2,7 +2,7 @@
 import ./dose { Dose, LuxMinutes }
 import ./minutes { Minute, Period }
 import ./state { Object, Place, State }
-import ./survey { Survey, Turnover }
+import ./survey { Survey }
 import ./timeline { Span, Timeline }
 import ./units { Lux, Name }
 
@@ -106,6 +106,10 @@ pub fn Itinerary.plan_visits(edit self, state: State, visits: [Span<Place>]) {
   }
 }
 
+pub fn Itinerary.stay_at(self, minute: Minute) -> read Stay {
+  @stays[@stays.partition_point(stay => stay.period.end <= minute)]
+}
+
 // As much of a stay as is within some period.
 data Part { period: Period, stay: read Stay }
 
@@ -153,36 +157,6 @@ pub fn Itinerary.dose(self, edit survey: Survey, period: Period) -> Dose {
   }
 
   sum
-}
-
-// The most that the light of the last `lifetime` minutes has risen by, at the end of any minute of
-// a period, or `floor` if that's more.
-pub fn Itinerary.greatest_rise(
-  self,
-  edit survey: Survey,
-  period: Period,
-  lifetime: Int,
-  floor: LuxMinutes,
-) -> LuxMinutes {
-  var part = @first_turnover(period, lifetime)
-  var so_far = survey.rise(part.value, part.period, floor)
-  while part.period.end < period.end {
-    part = @first_turnover(Period(part.period.end, period.end), lifetime)
-    so_far = so_far.then(survey.rise(part.value, part.period, so_far.next_floor(floor)))
-  }
-
-  max(so_far.at_most, floor)
-}
-
-// Takes as much of a period as has one stay's light added, and one stay's light expiring.
-fn Itinerary.first_turnover(self, period: Period, lifetime: Int) -> Span<Turnover> {
-  added = @stays[@stays.partition_point(stay => stay.period.end <= period.start)]
-  expiring = @stays[@stays.partition_point(stay => stay.period.end <= period.start - lifetime)]
-  end = min(period.end, min(added.period.end, expiring.period.end + lifetime))
-  Span {
-    period: Period(period.start, end),
-    value: Turnover { added: added.lit_by, expiring: expiring.lit_by, lifetime },
-  }
 }
 
 // The minute in which a period's light first adds up to more than `limit`.

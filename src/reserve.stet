@@ -2,11 +2,13 @@
 //
 // Storing an object after some minute spares it all of its later unbooked light. So the minutes
 // that rob a booking are the last lit ones before its opening, as far back as it takes to make up
-// its shortfall.
+// its shortfall. search.stet says how that's found.
 import ./allowance { Allowance }
 import ./dose { LuxMinutes }
 import ./itinerary { Itinerary }
 import ./minutes { Minute, Period }
+import ./rise
+import ./search { Search, Stretch }
 import ./survey { Survey }
 import ./units { Lux }
 
@@ -20,6 +22,15 @@ data Balance { excess: LuxMinutes, unbooked: LuxMinutes }
 // The light that has to be given up, until there's no excess or none of that light counts.
 fn Balance.shortfall(self) -> LuxMinutes { min(@excess, @unbooked) }
 
+fn Balance.after(
+  self,
+  added: LuxMinutes,
+  expired: LuxMinutes,
+  expired_unbooked: LuxMinutes,
+) -> Balance {
+  Balance { excess: @excess + added - expired, unbooked: @unbooked - expired_unbooked }
+}
+
 // `booked` is what remains of a booking.
 pub fn first_robbing(
   edit survey: Survey,
@@ -32,54 +43,46 @@ pub fn first_robbing(
   if unbooked == 0 { return none }
 
   excess = routes.whole.dose(edit survey, window).total - limit.lux_hours * minutes.hour
-  opening = Balance { excess, unbooked }
-  var shortfall = 0
-  _ = search(edit survey, routes, booked, window.length(), opening, edit shortfall)
-  routes.unbooked.first_over(edit survey, window, unbooked - shortfall)
+  var shortfall = Shortfall { routes, balance: Balance { excess, unbooked } }
+  search.run(edit shortfall, edit survey, Stretch { period: booked, lifetime: window.length() })
+  routes.unbooked.first_over(edit survey, window, unbooked - shortfall.greatest)
 }
 
-// Raises `shortfall` to the greatest at the end of any minute in a period. Returns the balance at
-// the period's end, given the one at its start. Light counts for `lifetime` minutes.
-fn search(
-  edit survey: Survey,
-  routes: Routes,
-  period: Period,
-  lifetime: Int,
-  start: Balance,
-  edit shortfall: LuxMinutes,
-) -> Balance {
-  expiring = Period(period.start - lifetime, period.end - lifetime)
-  at_most = Balance { ..start, excess: start.excess + routes.whole.dose(edit survey, period).total }
-  end = Balance {
-    excess: at_most.excess - routes.whole.dose(edit survey, expiring).total,
-    unbooked: start.unbooked - routes.unbooked.dose(edit survey, expiring).total,
-  }
+// `balance` is at the time that the search has reached, and `greatest` is the greatest shortfall
+// that it knows any of the booking's minutes to end with.
+type Shortfall { routes: Routes, balance: Balance, greatest: LuxMinutes = 0 }
 
-  // The last minute is often the worst, and then no other has to be looked at.
-  shortfall = max(shortfall, end.shortfall())
-  if at_most.shortfall() <= shortfall { return end }
+Shortfall is Search {
+  fn skip(edit self, edit survey: Survey, stretch: Stretch) -> Bool {
+    added = @routes.whole.dose(edit survey, stretch.period).total
+    end = @balance.after(
+      added,
+      @routes.whole.dose(edit survey, stretch.expiring()).total,
+      @routes.unbooked.dose(edit survey, stretch.expiring()).total,
+    )
 
-  // If every minute has enough unbooked light, the shortfall is just the greatest excess.
-  if end.unbooked > shortfall {
-    floor = shortfall - start.excess
-    greatest = start.excess + routes.whole.greatest_rise(edit survey, period, lifetime, floor)
-    if greatest <= end.unbooked {
-      shortfall = greatest
-      return end
+    // The last minute is often the worst. No other matters if it wouldn't with nothing expiring.
+    @greatest = max(@greatest, end.shortfall())
+    if @balance.after(added, 0, 0).shortfall() > @greatest {
+      // If every minute has enough unbooked light, the shortfall is just the greatest excess.
+      if end.unbooked <= @greatest { return false }
+      known_rise = @greatest - @balance.excess
+      peak = @balance.excess + rise.greatest(edit survey, @routes.whole, stretch, known_rise)
+      if peak > end.unbooked { return false }
+      @greatest = peak
     }
+
+    @balance = end
+    true
   }
 
-  if period.split() is some((earlier, later)) {
-    // allow(may-not-terminate): Each split is on a lower bit of the day's number.
-    middle = search(edit survey, routes, earlier, lifetime, start, edit shortfall)
-    return search(edit survey, routes, later, lifetime, middle, edit shortfall)
+  fn go_through(edit self, edit survey: Survey, day: Stretch) {
+    added = @routes.whole.each_minute(edit survey, day.period)
+    expiring = @routes.whole.each_minute(edit survey, day.expiring())
+    expiring_unbooked = @routes.unbooked.each_minute(edit survey, day.expiring())
+    @greatest = max(@greatest, greatest_shortfall(@balance, added, expiring, expiring_unbooked))
+    @balance = @balance.after(added.sum(), expiring.sum(), expiring_unbooked.sum())
   }
-
-  incoming = routes.whole.each_minute(edit survey, period)
-  outgoing = routes.whole.each_minute(edit survey, expiring)
-  outgoing_unbooked = routes.unbooked.each_minute(edit survey, expiring)
-  shortfall = max(shortfall, greatest_shortfall(start, incoming, outgoing, outgoing_unbooked))
-  end
 }
 
 // Goes through booked minutes, as each one's light is added and an older one's expires.

@@ -1,8 +1,99 @@
 // How far the light that counts against an allowance rises over a period, as each minute's light is
 // added and an older one's expires. That doesn't depend on the allowance, or on what had been used,
 // so objects with the same light can share the work of finding it.
+//
+// Finding it exactly can mean looking at many minutes. So a caller gives a `floor`, which is a rise
+// that's too small to matter to it, such as what its object has left. A stretch is looked at no
+// closer than it takes to show that it stays under the floor, or else to find its rise exactly. The
+// bounds are remembered, so only an object with less to spare than those before it has more to do.
 import ./dose { LuxMinutes }
-import ./units { Lux }
+import ./itinerary { Itinerary }
+import ./minutes { Period }
+import ./search { Stretch }
+import ./survey { Survey }
+import ./units { Lux, Name }
+
+// Whether the rise is at most `limit` at the end of every minute.
+pub fn is_within(
+  edit survey: Survey,
+  route: Itinerary,
+  stretch: Stretch,
+  limit: LuxMinutes,
+) -> Bool {
+  greatest(edit survey, route, stretch, floor: limit) <= limit
+}
+
+// The greatest rise at the end of any minute, or `floor` if that's more.
+pub fn greatest(
+  edit survey: Survey,
+  route: Itinerary,
+  stretch: Stretch,
+  floor: LuxMinutes,
+) -> LuxMinutes {
+  var (turnover, done) = first_turnover(route, stretch)
+  var so_far = settle(edit survey, turnover, done, floor)
+  while done.period.end < stretch.period.end {
+    rest = Stretch { ..stretch, period: Period(done.period.end, stretch.period.end) }
+    (turnover, done) = first_turnover(route, rest)
+    so_far = so_far.then(settle(edit survey, turnover, done, so_far.next_floor(floor)))
+  }
+
+  max(so_far.at_most, floor)
+}
+
+// ## Sharing the work
+
+// The room whose light is being added, and the room whose light is expiring. Either is none for
+// darkness.
+data Turnover { added: Name?, expiring: Name? }
+
+// Takes as much of a stretch as has one stay's light added, and one stay's light expiring.
+fn first_turnover(route: Itinerary, stretch: Stretch) -> (Turnover, Stretch) {
+  Stretch { period, lifetime } = stretch
+  added = route.stay_at(period.start)
+  expiring = route.stay_at(stretch.expiring().start)
+  end = min(period.end, min(added.period.end, expiring.period.end + lifetime))
+  turnover = Turnover { added: added.lit_by, expiring: expiring.lit_by }
+  (turnover, Stretch { period: Period(period.start, end), lifetime })
+}
+
+// The closest bounds that have been found so far in this request.
+pub type KnownRises { bounds: Map<Turnover, Map<Stretch, Rise>> = Map() }
+
+pub fn KnownRises.new() -> KnownRises { KnownRises {} }
+
+fn KnownRises.get(self, turnover: Turnover, stretch: Stretch) -> Rise? {
+  (try @bounds.get(turnover)).get(stretch)
+}
+
+// Narrows the bounds until they're settled for `floor`. It halves a stretch as `search.run` does,
+// but puts the halves' bounds back together, to be remembered for the whole.
+fn settle(edit survey: Survey, turnover: Turnover, stretch: Stretch, floor: LuxMinutes) -> Rise {
+  known = survey.rises.get(turnover, stretch) else of_totals(
+    survey.total(turnover.added, stretch.period),
+    survey.total(turnover.expiring, stretch.expiring()),
+  )
+  if known.is_settled(floor) { return known }
+
+  closer = match stretch.halves() {
+    some((earlier, later)) => {
+      raised_floor = max(floor, known.at_least)
+
+      // allow(may-not-terminate): Each split is on a lower bit of the day's number.
+      first = settle(edit survey, turnover, earlier, raised_floor)
+      first.then(settle(edit survey, turnover, later, first.next_floor(raised_floor)))
+    }
+    none => of_minutes(
+      survey.each_minute(turnover.added, stretch.period),
+      survey.each_minute(turnover.expiring, stretch.expiring()),
+    )
+  }
+
+  survey.rises.bounds.get_or_insert(turnover, Map()).put(stretch, closer)
+  closer
+}
+
+// ## Bounds
 
 // `net` is the rise by the period's end. The greatest rise, at the end of any of its minutes, is
 // between `at_least` and `at_most`.
@@ -20,11 +111,11 @@ spec fn Rise.describes(self, added: [Lux], expiring: [Lux]) -> Bool {
 }
 
 // As much as can be told without looking at any minute.
-pub fn of_totals(added: LuxMinutes, expiring: LuxMinutes) -> Rise {
+fn of_totals(added: LuxMinutes, expiring: LuxMinutes) -> Rise {
   Rise { net: added - expiring, at_least: added - expiring, at_most: added }
 }
 
-pub fn of_minutes(added: [Lux], expiring: [Lux]) -> Rise {
+fn of_minutes(added: [Lux], expiring: [Lux]) -> Rise {
   require added.size == expiring.size, not added.is_empty()
   claim result.describes(added, expiring) and result.at_least == result.at_most
 
@@ -41,7 +132,7 @@ pub fn of_minutes(added: [Lux], expiring: [Lux]) -> Rise {
 }
 
 // The rise over this period and the one that follows it.
-pub fn Rise.then(self, later: Rise) -> Rise {
+fn Rise.then(self, later: Rise) -> Rise {
   Rise {
     net: @net + later.net,
     at_least: max(@at_least, @net + later.at_least),
@@ -50,10 +141,10 @@ pub fn Rise.then(self, later: Rise) -> Rise {
 }
 
 // Whether the greatest rise is known exactly, or else known to be no more than `floor`.
-pub fn Rise.is_settled(self, floor: LuxMinutes) -> Bool { @at_most <= max(floor, @at_least) }
+fn Rise.is_settled(self, floor: LuxMinutes) -> Bool { @at_most <= max(floor, @at_least) }
 
 // The floor for the period that follows. A rise in it matters only if it tops this one's too.
-pub fn Rise.next_floor(self, floor: LuxMinutes) -> LuxMinutes { max(floor, @at_least) - @net }
+fn Rise.next_floor(self, floor: LuxMinutes) -> LuxMinutes { max(floor, @at_least) - @net }
 
 // **Skipping.** What's worked out from two periods is true of every minute of both.
 pub proof fn rises_join(first: Rise, second: Rise, added: [Lux], expiring: [Lux], cut: Size) {

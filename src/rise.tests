@@ -1,8 +1,5 @@
 import random { Rng }
 import ./helpers { Museum }
-import ./itinerary
-import ./minutes { Period }
-import ./survey { Survey }
 
 const places = ["storage", "east", "east", "box", "hall"]
 
@@ -43,15 +40,15 @@ test "the greatest rise is exact, whatever the survey has been asked before" (se
     start = now + rng.below(2) * rng.below(10 * minutes.day)
     period = Period(start, start + 1 + rng.below(future.end - start))
     series = route.each_minute(edit survey, Period(start - lifetime, period.end))
-    var net = 0, greatest = Int.min_value()
+    var net = 0, exact = Int.min_value()
     for minute in 0..period.length() {
       net += series[minute + lifetime] - series[minute]
-      greatest = max(greatest, net)
+      exact = max(exact, net)
     }
 
     for margin in [rng.below(200_000), rng.below(10_000) - 5_000, rng.below(3) - 1] {
-      floor = greatest + margin
-      expect route.greatest_rise(edit survey, period, lifetime, floor) == max(greatest, floor)
+      floor = exact + margin
+      expect greatest(edit survey, route, Stretch { period, lifetime }, floor) == max(exact, floor)
     }
   }
 }

@@ -5,20 +5,16 @@ import ./light { Level }
 import ./local_clock { LocalClock }
 import ./minutes { Period }
 import ./pattern { Pattern }
-import ./rise { Rise }
+import ./rise { KnownRises }
 import ./state { State }
 import ./timeline { Span }
 import ./units { Lux, Name }
-
-// The room whose light is being added, and the room whose light of `lifetime` minutes earlier is
-// expiring. Either is none for darkness.
-pub data Turnover { added: Name?, expiring: Name?, lifetime: Int }
 
 pub type Survey {
   pub readonly state: read State,
   pub readonly clock: read LocalClock,
   doses: Map<Name, Map<Period, Dose>> = Map(),
-  rises: Map<Turnover, Map<Period, Rise>> = Map(),
+  pub rises: KnownRises = KnownRises(),
   patterns: Map<Name, Pattern> = Map(),
 }
 
@@ -53,37 +49,8 @@ pub fn Survey.dose(edit self, room: Name, period: Period) -> Dose {
   sum
 }
 
-// A rise that's settled for `floor`. It looks no closer than that takes, so only an object with
-// less to spare than those before it has more to work out.
-pub fn Survey.rise(edit self, turnover: Turnover, period: Period, floor: LuxMinutes) -> Rise {
-  expiring = Period(period.start - turnover.lifetime, period.end - turnover.lifetime)
-  known = @remembered_rise(turnover, period)
-    else rise.of_totals(@total(turnover.added, period), @total(turnover.expiring, expiring))
-  if known.is_settled(floor) { return known }
-
-  closer = match period.split() {
-    some((earlier, later)) => {
-      raised_floor = max(floor, known.at_least)
-
-      // allow(may-not-terminate): Each split is on a lower bit of the day's number.
-      first = @rise(turnover, earlier, raised_floor)
-      first.then(@rise(turnover, later, first.next_floor(raised_floor)))
-    }
-    none => rise.of_minutes(
-      @each_minute(turnover.added, period),
-      @each_minute(turnover.expiring, expiring),
-    )
-  }
-
-  @rises.get_or_insert(turnover, Map()).put(period, closer)
-  closer
-}
-
-fn Survey.remembered_rise(self, turnover: Turnover, period: Period) -> Rise? {
-  (try @rises.get(turnover)).get(period)
-}
-
-fn Survey.total(edit self, lit_by: Name?, period: Period) -> LuxMinutes {
+// `lit_by` is a room, or none for darkness.
+pub fn Survey.total(edit self, lit_by: Name?, period: Period) -> LuxMinutes {
   if lit_by is some(room) { @dose(room, period).total } else { 0 }
 }
 
