@@ -1,14 +1,12 @@
 // Works out when an object has to return to storage.
-import ./allowance { Allowance }
 import ./dose { Dose }
-import ./itinerary { Itinerary }
 import ./minutes { Minute, Period }
-import ./reserve { Routes }
+import ./plan { Plan, Visit }
+import ./reserve
 import ./schedule { Booking, Schedule }
 import ./spending
-import ./state { Object, Place, State }
+import ./state { Place, State }
 import ./survey { Survey }
-import ./timeline { Span }
 import ./units { Name }
 
 // How far ahead a forecast looks.
@@ -94,27 +92,21 @@ fn rotation_before(edit survey: Survey, name: Name, until: Minute) -> Forecast {
     return Forecast { object: name, leave_at: none, is_estimate: false }
   }
 
-  // The minute of the next opening is judged too, since a show is named only if it's the sole
-  // reason.
+  // Light is kept only for the bookings that haven't opened, and the stay ends at the first.
   schedule = survey.state.schedule(name, now)
   unopened = schedule.bookings.filter(booking => now < booking.period.start)
-  stay = Period(now, min(until, unopened.first().map(next => next.period.start + 1) else until))
-  var route = itinerary.recorded(survey.state, object, object.allowance.window(now))
-  route.plan(survey.state, place, stay)
-  var outlook = follow(edit survey, name, object.allowance, route, stay)
+  next = unopened.first_where(booking => booking.period.start < until)
+  end = next?.period.start else until
+  booked_until = min(on_show_until(survey.state, schedule, place, now), end)
+  stay = Visit { place, period: Period(now, end), booked_until }
+  forecast = follow(edit survey, Plan(survey, name, object, [stay], unopened), end)
 
-  next = unopened.first() else return outlook
-  if outlook.leave_at is none and stay.has(next.period.start) {
-    outlook = Forecast { ..outlook, leave_at: next.period.start, for_show: next.show }
+  if forecast.leave_at is none and next is some(booking) {
+    staying = Plan(survey, name, object, [Visit(place, Period(now, end + 1))], [])
+    return forecast.leave_for(edit survey, booking, staying)
   }
 
-  end = outlook.leave_at else until
-  closing = min(on_show_until(survey.state, schedule, place, now), end)
-  on_show = Span { period: Period(now, closing), value: place }
-  visit = Span { period: Period(closing, end), value: place }
-  plan = Plan(survey, name, object, [visit], unopened, [on_show])
-  if plan.has_estimated_booking(edit survey) { outlook.is_estimate = true }
-  plan.keep_reserve(edit survey, outlook)
+  forecast
 }
 
 // The closing of an object's open booking, if that's in the room of `place`, or else `now`.
@@ -130,7 +122,7 @@ pub fn fit(edit survey: Survey, name: Name, exhibition: Exhibition) -> Fit {
   Fit {
     available: plan.allowance.remaining(used.total),
     needed: plan.route.dose(edit survey, period),
-    outlook: plan.keep_reserve(edit survey, plan.follow_until(edit survey, period.end)),
+    outlook: follow(edit survey, plan, period.end),
   }
 }
 
@@ -142,8 +134,7 @@ pub fn fit_together(edit survey: Survey, members: [Forecast], exhibition: Exhibi
   // A member that could stay longer may meet its estimated light only after the group has left.
   is_estimate = members.any(member => {
     if not member.is_estimate or member.leave_at == leave_at { return member.is_estimate }
-    plan = exhibition.plan(survey, member.object)
-    plan.follow_until(edit survey, leave_at + 1).is_estimate
+    rests_on_estimates(edit survey, exhibition.plan(survey, member.object), leave_at + 1)
   })
 
   Forecast { ..joint, is_estimate }
@@ -158,7 +149,7 @@ pub fn prospects(edit survey: Survey, name: Name, schedule: Schedule) -> List<Pr
   plan = Plan(survey, name, survey.state.object(name), [], bookings)
   bookings.map(booking => {
     period = booking.remaining(now)
-    fits = follow(edit survey, name, plan.allowance, plan.route, period).leave_at is none
+    fits = spending.first_overspent(edit survey, plan, period) is none
     Prospect { object: name, booking, fits, needed: plan.route.dose(edit survey, period) }
   })
 }
@@ -173,85 +164,42 @@ fn Exhibition.plan(self, survey: Survey, name: Name) -> Plan {
 
   first_opening = others.bookings.first().map(booking => booking.remaining(now).start)
   wait = Period(now, min(@stored_from, first_opening else @period.start))
-  visits = [
-    Span { period: wait, value: object.moves.value_at(now) },
-    Span { period: @period, value: venue },
-  ]
+  visits: List<Visit> = [Visit(object.moves.value_at(now), wait), Visit(venue, @period)]
   Plan(survey, name, object, visits, others.bookings)
 }
 
-// `route` is where an object has been while its light still counts, and then where it will be.
-// That's in storage, apart from its `bookings` and its visits. `unbooked` has those that can rob.
-type Plan {
-  object: Name,
-  allowance: Allowance,
-  bookings: List<Booking>,
-  route: Itinerary,
-  unbooked: Itinerary,
-}
-
-// The light of a visit that's `on_show` counts, but it never robs.
-fn Plan.new(
-  survey: Survey,
-  name: Name,
-  object: Object,
-  visits: [Span<Place>],
-  bookings: [Booking],
-  on_show: [Span<Place>] = [],
-) -> Plan {
-  now = survey.clock.now
-  shows = bookings.map(booking => {
-    Span { period: booking.remaining(now), value: survey.state.place(booking.place) }
-  })
-
-  past = object.allowance.window(now)
-  var route = itinerary.recorded(survey.state, object, past)
-  route.plan_visits(survey.state, on_show + visits + shows)
-  var unbooked = itinerary.in_one_place(survey.state, :storage, past)
-  unbooked.plan_visits(survey.state, visits)
-  Plan { object: name, allowance: object.allowance, bookings, route, unbooked }
-}
-
-// Brings a forecast forward to the first minute that robs a booking, if that's sooner.
-fn Plan.keep_reserve(self, edit survey: Survey, take outlook: Forecast) -> Forecast {
-  routes = Routes { whole: @route, unbooked: @unbooked }
-  robbed = @bookings.filter_map(booking => {
-    booked = booking.remaining(survey.clock.now)
-    reserve.first_robbing(edit survey, @allowance, routes, booked).map(at => (at, booking.show))
-  })
-
-  (minute, show) = robbed.min_by(((at, _)) => at) else return outlook
-  if outlook.leave_at is some(own) and own <= minute { return outlook }
-  Forecast { ..@follow_until(edit survey, minute + 1), leave_at: minute, for_show: show }
-}
-
-fn Plan.follow_until(self, edit survey: Survey, end: Minute) -> Forecast {
-  outlook = follow(edit survey, @object, @allowance, @route, Period(survey.clock.now, end))
-  Forecast { ..outlook, is_estimate: outlook.is_estimate or @has_estimated_booking(edit survey) }
-}
-
-fn Plan.has_estimated_booking(self, edit survey: Survey) -> Bool {
-  now = survey.clock.now
-  @bookings.any(booking => @route.dose(edit survey, booking.remaining(now)).estimated_minutes > 0)
-}
-
-// Follows a route through a period, as far as the first minute out of storage that would exceed
-// the allowance.
-fn follow(
-  edit survey: Survey,
-  name: Name,
-  limit: Allowance,
-  route: Itinerary,
-  period: Period,
-) -> Forecast {
-  leave_at = spending.first_overspent(edit survey, limit, route, period)
+// Follows a plan from now. The object has to leave at the first minute before `until` that
+// overspends or robs. A show is named only if robbing it is the sole reason.
+pub fn follow(edit survey: Survey, plan: Plan, until: Minute) -> Forecast {
+  overspent = spending.first_overspent(edit survey, plan, Period(survey.clock.now, until))
+  robbery = reserve.first_robbery(edit survey, plan, overspent else until)
+  leave_at = robbery?.at else overspent
 
   // The minute that would be one too many is part of what the answer rests on.
-  judged = Period(period.start, leave_at.map(minute => minute + 1) else period.end)
-  is_estimate = route.out_of_storage(judged).any(outing => {
-    counting = Period(limit.window(outing.start).start, outing.end)
-    route.dose(edit survey, counting).estimated_minutes > 0
-  })
+  judged_until = leave_at.map(minute => minute + 1) else until
+  is_estimate = rests_on_estimates(edit survey, plan, judged_until)
+  Forecast { object: plan.object, leave_at, is_estimate, for_show: robbery?.show }
+}
 
-  Forecast { object: name, leave_at, is_estimate }
+// An object that could stay where it is until its next opening has to leave then. That minute is
+// judged on the plan of `staying` for it, since again a show is named only if it's the sole reason.
+pub fn Forecast.leave_for(self, edit survey: Survey, next: Booking, staying: Plan) -> Forecast {
+  opening = Period(next.period.start, next.period.start + 1)
+  would_overspend = spending.first_overspent(edit survey, staying, opening) is not none
+  Forecast {
+    object: @object,
+    leave_at: opening.start,
+    is_estimate: @is_estimate or rests_on_estimates(edit survey, staying, opening.end),
+    for_show: if would_overspend { none } else { next.show },
+  }
+}
+
+// Whether estimated light counts in a minute out of storage before `until`, or is expected in any
+// booking that light is kept for.
+pub fn rests_on_estimates(edit survey: Survey, plan: Plan, until: Minute) -> Bool {
+  now = survey.clock.now
+  counted = plan.route.out_of_storage(Period(now, until))
+    .map(outing => Period(plan.allowance.window(outing.start).start, outing.end))
+  booked = plan.bookings.map(booking => booking.remaining(now))
+  (booked + counted).any(period => plan.route.dose(edit survey, period).estimated_minutes > 0)
 }

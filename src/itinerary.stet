@@ -89,21 +89,18 @@ fn of_moves(state: State, moves: Timeline<Place>, period: Period) -> Itinerary {
   Itinerary { stays }
 }
 
-// Adds a stay that's still to come. Nobody has promised a cover, so a case counts as uncovered.
+// Adds a stay that's still to come, with the object stored until then. Nobody has promised a cover,
+// so a case counts as uncovered.
 pub fn Itinerary.plan(edit self, state: State, place: Place, period: Period) {
-  require @stays.last()?.period.end == period.start
+  require @stays.last() is some(last) and last.period.end <= period.start
 
-  lit_by = state.room_of(place)
-  if period.length() > 0 { @stays.push(Stay { period, place, lit_by }) }
-}
-
-// Adds visits that are still to come, with the object stored before each. They can't overlap.
-pub fn Itinerary.plan_visits(edit self, state: State, visits: [Span<Place>]) {
-  for visit in visits.sorted_by(it => (it.period.start, it.period.end)) {
-    last = @stays.last() else panic("a route begins with its past")
-    @plan(state, :storage, Period(last.period.end, visit.period.start))
-    @plan(state, visit.value, visit.period)
+  if period.length() == 0 { return }
+  rest = Period(@stays[@stays.size - 1].period.end, period.start)
+  if rest.length() > 0 {
+    @stays.push(Stay { period: rest, place: :storage, lit_by: none })
   }
+
+  @stays.push(Stay { period, place, lit_by: state.room_of(place) })
 }
 
 pub fn Itinerary.stay_at(self, minute: Minute) -> read Stay {

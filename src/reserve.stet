@@ -3,17 +3,30 @@
 // Storing an object after some minute spares it all of its later unbooked light. So the minutes
 // that rob a booking are the last lit ones before its opening, as far back as it takes to make up
 // its shortfall. search.stet says how that's found.
-import ./allowance { Allowance }
 import ./dose { LuxMinutes }
-import ./itinerary { Itinerary }
 import ./minutes { Minute, Period }
+import ./plan { Plan }
 import ./rise
 import ./search { Search, Stretch }
 import ./survey { Survey }
-import ./units { Lux }
+import ./units { Lux, Name }
 
-// An object's whole route, and the same with only the visits to come that aren't booked.
-pub data Routes { whole: read Itinerary, unbooked: read Itinerary }
+pub data Robbery { at: Minute, show: Name }
+
+// The first minute that robs any booking, if that's before `until`. If it robs several, the show is
+// the first of them to open.
+pub fn first_robbery(edit survey: Survey, plan: Plan, until: Minute) -> Robbery? {
+  robberies = plan.bookings.filter_map(booking => {
+    booked = booking.remaining(survey.clock.now)
+
+    // Light that has expired by the opening can't rob it.
+    if until <= plan.allowance.window(booked.start).start { return none }
+    at = try first_robbing(edit survey, plan, booked)
+    if at < until { Robbery { at, show: booking.show } } else { none }
+  })
+
+  robberies.min_by(robbery => robbery.at)
+}
 
 // How an object stands at one time in a booking. `excess` is how far it's over its allowance, and
 // `unbooked` is how much of the light that counts could still be avoided.
@@ -32,33 +45,28 @@ fn Balance.after(
 }
 
 // `booked` is what remains of a booking.
-pub fn first_robbing(
-  edit survey: Survey,
-  limit: Allowance,
-  routes: Routes,
-  booked: Period,
-) -> Minute? {
-  window = limit.window(booked.start)
-  unbooked = routes.unbooked.dose(edit survey, window).total
+fn first_robbing(edit survey: Survey, plan: Plan, booked: Period) -> Minute? {
+  window = plan.allowance.window(booked.start)
+  unbooked = plan.unbooked.dose(edit survey, window).total
   if unbooked == 0 { return none }
 
-  excess = routes.whole.dose(edit survey, window).total - limit.lux_hours * minutes.hour
-  var shortfall = Shortfall { routes, balance: Balance { excess, unbooked } }
+  excess = plan.route.dose(edit survey, window).total - plan.allowance.lux_hours * minutes.hour
+  var shortfall = Shortfall { plan, balance: Balance { excess, unbooked } }
   search.run(edit shortfall, edit survey, Stretch { period: booked, lifetime: window.length() })
-  routes.unbooked.first_over(edit survey, window, unbooked - shortfall.greatest)
+  plan.unbooked.first_over(edit survey, window, unbooked - shortfall.greatest)
 }
 
 // `balance` is at the time that the search has reached, and `greatest` is the greatest shortfall
 // that it knows any of the booking's minutes to end with.
-type Shortfall { routes: Routes, balance: Balance, greatest: LuxMinutes = 0 }
+type Shortfall { plan: read Plan, balance: Balance, greatest: LuxMinutes = 0 }
 
 Shortfall is Search {
   fn skip(edit self, edit survey: Survey, stretch: Stretch) -> Bool {
-    added = @routes.whole.dose(edit survey, stretch.period).total
+    added = @plan.route.dose(edit survey, stretch.period).total
     end = @balance.after(
       added,
-      @routes.whole.dose(edit survey, stretch.expiring()).total,
-      @routes.unbooked.dose(edit survey, stretch.expiring()).total,
+      @plan.route.dose(edit survey, stretch.expiring()).total,
+      @plan.unbooked.dose(edit survey, stretch.expiring()).total,
     )
 
     // The last minute is often the worst. No other matters if it wouldn't with nothing expiring.
@@ -67,7 +75,7 @@ Shortfall is Search {
       // If every minute has enough unbooked light, the shortfall is just the greatest excess.
       if end.unbooked <= @greatest { return false }
       known_rise = @greatest - @balance.excess
-      peak = @balance.excess + rise.greatest(edit survey, @routes.whole, stretch, known_rise)
+      peak = @balance.excess + rise.greatest(edit survey, @plan.route, stretch, known_rise)
       if peak > end.unbooked { return false }
       @greatest = peak
     }
@@ -77,9 +85,9 @@ Shortfall is Search {
   }
 
   fn go_through(edit self, edit survey: Survey, day: Stretch) {
-    added = @routes.whole.each_minute(edit survey, day.period)
-    expiring = @routes.whole.each_minute(edit survey, day.expiring())
-    expiring_unbooked = @routes.unbooked.each_minute(edit survey, day.expiring())
+    added = @plan.route.each_minute(edit survey, day.period)
+    expiring = @plan.route.each_minute(edit survey, day.expiring())
+    expiring_unbooked = @plan.unbooked.each_minute(edit survey, day.expiring())
     @greatest = max(@greatest, greatest_shortfall(@balance, added, expiring, expiring_unbooked))
     @balance = @balance.after(added.sum(), expiring.sum(), expiring_unbooked.sum())
   }

@@ -1,24 +1,19 @@
 // Finds the first minute that would take an object over its allowance. search.stet says how.
-import ./allowance { Allowance }
 import ./dose { LuxMinutes }
 import ./itinerary { Itinerary }
 import ./minutes { Minute, Period }
+import ./plan { Plan }
 import ./rise
 import ./search { Search, Stretch }
 import ./survey { Survey }
 import ./units { Lux }
 
 // Only the minutes out of storage are judged.
-pub fn first_overspent(
-  edit survey: Survey,
-  limit: Allowance,
-  route: Itinerary,
-  period: Period,
-) -> Minute? {
-  for outing in route.out_of_storage(period) {
-    window = limit.window(outing.start)
-    left = limit.lux_hours * minutes.hour - route.dose(edit survey, window).total
-    var spending = Spending { route, left }
+pub fn first_overspent(edit survey: Survey, plan: Plan, period: Period) -> Minute? {
+  for outing in plan.route.out_of_storage(period) {
+    window = plan.allowance.window(outing.start)
+    left = plan.allowance.lux_hours * minutes.hour - plan.route.dose(edit survey, window).total
+    var spending = Spending { route: plan.route, left }
     search.run(edit spending, edit survey, Stretch { period: outing, lifetime: window.length() })
     if spending.overspent_at is some(minute) { return minute }
   }
