@@ -3,9 +3,11 @@
 // then checks that its approval is still current.
 part proposal, rescheduling
 
-import ./forecast { Exhibition, Prospect }
+import ./exhibition { Exhibition }
+import ./forecast { horizon }
 import ./local_clock { LocalClock }
 import ./minutes { Minute, Period }
+import ./prospect { Prospect, prospects_of }
 import ./refusal { Refusal }
 import ./schedule { Booking, Schedule }
 import ./state { State }

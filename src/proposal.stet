@@ -15,7 +15,7 @@ fn Proposal.approve(self, state: State, clock: LocalClock) -> Approval {
   // Unless they all have that very booking, the verdict of `FITS` was yes.
   claim if succeeds {
     every object in state.objects_named(@display) { state.is_booked(object, @booking, clock.now) }
-      or any forecast.fit_together returned verdict { verdict.leave_at is none }
+      or any Exhibition.fit_together returned verdict { verdict.leave_at is none }
   }
 
   schedules = schedules_of(state, state.objects_named(@display), clock.now)
@@ -47,9 +47,9 @@ fn Proposal.judge(self, state: State, schedules: Map<Name, Schedule>, clock: Loc
   }
 
   var survey = Survey(state, clock)
-  outlooks = schedules.map((member, _) => forecast.fit(edit survey, member, exhibition).outlook)
-  outlook = forecast.fit_together(edit survey, outlooks, exhibition)
-  if outlook.leave_at is not none {
-    fail Refusal.unfit(wording.describe_fit(survey, @display, outlook))
+  forecasts = schedules.map((member, _) => exhibition.fit(edit survey, member).forecast)
+  forecast = exhibition.fit_together(edit survey, forecasts)
+  if forecast.leave_at is not none {
+    fail Refusal.unfit(wording.describe_fit(survey, @display, forecast))
   }
 }

@@ -2,7 +2,8 @@
 import ./allowance { Allowance, LuxHours, Years }
 import ./approval { Application, Approval, Proposal, Rescheduling }
 import ./commands { Revision }
-import ./forecast { Exhibition }
+import ./exhibition { Exhibition }
+import ./forecast
 import ./local_clock { LocalClock }
 import ./minutes { Minute, Period }
 import ./refusal { Refusal }

@@ -1,12 +1,14 @@
 // The requests that only read.
 import ./commands { Revision }
 import ./dose
-import ./forecast { Exhibition }
+import ./exhibition { Exhibition }
 import ./itinerary
 import ./local_clock { LocalClock }
 import ./minutes { Minute, Period }
 import ./pattern
+import ./prospect { prospects_of }
 import ./protocol { Query }
+import ./rotation
 import ./state { State }
 import ./survey { Survey }
 import ./units { Name }
@@ -37,8 +39,8 @@ pub fn run(state: State, query: Query, clock: LocalClock) -> List<Text> {
     :status(name) => state.objects_named(name).map(member => status(edit survey, member))
     :rotate(name) => {
       display = state.group_of(name) else name
-      outlook = forecast.rotation(edit survey, state.objects_named(display))
-      [wording.describe_forecast(survey, display, outlook)]
+      forecast = rotation.when_to_leave(edit survey, state.objects_named(display))
+      [wording.describe_forecast(survey, display, forecast)]
     }
     :due(deadline) => list_due(edit survey, deadline)
     :fits(name, exhibition) => check_fit(edit survey, name, exhibition)
@@ -89,9 +91,10 @@ fn list_due(edit survey: Survey, deadline: Minute) -> List<Text> {
   ungrouped = survey.state.objects.all().keys().filter(name => survey.state.group_of(name) is none)
   var due = List<(Minute, Text)>()
   for display in survey.state.groups.all().keys() + ungrouped {
-    outlook = forecast.due(edit survey, survey.state.objects_named(display), deadline) else continue
-    if outlook.leave_at is some(minute) {
-      due.push((minute, wording.describe_forecast(survey, display, outlook)))
+    forecast =
+      rotation.due(edit survey, survey.state.objects_named(display), deadline) else continue
+    if forecast.leave_at is some(minute) {
+      due.push((minute, wording.describe_forecast(survey, display, forecast)))
     }
   }
 
@@ -101,12 +104,12 @@ fn list_due(edit survey: Survey, deadline: Minute) -> List<Text> {
 // The verdict, and then a line for each object.
 fn check_fit(edit survey: Survey, display: Name, exhibition: Exhibition) -> List<Text> {
   members = survey.state.objects_named(display)
-  fits = members.map(member => forecast.fit(edit survey, member, exhibition))
-  outlook = forecast.fit_together(edit survey, fits.map(fit => fit.outlook), exhibition)
+  fits = members.map(member => exhibition.fit(edit survey, member))
+  forecast = exhibition.fit_together(edit survey, fits.map(fit => fit.forecast))
 
-  var lines: List<Text> = [wording.describe_fit(survey, display, outlook)]
+  var lines: List<Text> = [wording.describe_fit(survey, display, forecast)]
   for fit in fits {
-    lines.push("object={fit.outlook.object} available={fit.available} {fit.needed.describe()}")
+    lines.push("object={fit.forecast.object} available={fit.available} {fit.needed.describe()}")
   }
 
   lines
@@ -114,7 +117,7 @@ fn check_fit(edit survey: Survey, display: Name, exhibition: Exhibition) -> List
 
 fn list_bookings(edit survey: Survey, objects: [Name]) -> List<Text> {
   prospects = objects.flat_map(object => {
-    forecast.prospects(edit survey, object, survey.state.schedule(object, survey.clock.now))
+    prospects_of(edit survey, object, survey.state.schedule(object, survey.clock.now))
   })
 
   wording.describe_bookings(prospects, survey.clock)

@@ -13,7 +13,7 @@ fn Rescheduling.approve(self, state: State, clock: LocalClock) -> Approval {
 
   var survey = Survey(state, clock), moved = List<Prospect>()
   for object, schedule in schedules {
-    prospects = forecast.prospects(edit survey, object, schedule.shifted(object, @show, delay))
+    prospects = prospects_of(edit survey, object, schedule.shifted(object, @show, delay))
     @check_others(edit survey, object, schedule, prospects)
     moved.append(prospects.filter(prospect => prospect.booking.show == @show))
   }
@@ -55,7 +55,7 @@ fn Rescheduling.delay(self, periods: [Period], now: Minute) -> Int {
 
   if earliest <= now { fail Refusal.invalid("a show that hasn't opened") }
   if @opening < now { fail Refusal.invalid("a time that hasn't passed") }
-  if periods.any(period => period.end + delay > now + forecast.horizon) {
+  if periods.any(period => period.end + delay > now + horizon) {
     fail Refusal.invalid("a show that closes in the next ten years")
   }
 
@@ -74,7 +74,7 @@ fn Rescheduling.check_others(
   unfit = prospects.filter(prospect => prospect.booking.show != @show and not prospect.fits)
   if unfit.is_empty() { return }
 
-  before = forecast.prospects(edit survey, object, schedule)
+  before = prospects_of(edit survey, object, schedule)
   for prospect in unfit {
     if before.any(was => was.booking == prospect.booking and was.fits) {
       fail Refusal.unfit(wording.describe_booking(prospect, survey.clock))

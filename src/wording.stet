@@ -1,7 +1,8 @@
 // The lines that several requests have in their replies.
-import ./forecast { Forecast, Prospect }
+import ./forecast { Forecast }
 import ./local_clock { LocalClock }
 import ./minutes { Minute }
+import ./prospect { Prospect }
 import ./survey { Survey }
 import ./units { Name }
 
@@ -16,17 +17,17 @@ pub fn describe_booking(prospect: Prospect, clock: LocalClock) -> Text {
   "show={booking.show} object={object} {terms} fits={yes_or_no(fits)} {needed.describe()}"
 }
 
-pub fn describe_fit(survey: Survey, display: Name, outlook: Forecast) -> Text {
-  "fits={yes_or_no(outlook.leave_at is none)} {describe_forecast(survey, display, outlook)}"
+pub fn describe_fit(survey: Survey, display: Name, forecast: Forecast) -> Text {
+  "fits={yes_or_no(forecast.leave_at is none)} {describe_forecast(survey, display, forecast)}"
 }
 
-pub fn describe_forecast(survey: Survey, display: Name, outlook: Forecast) -> Text {
-  leave = time_or_none(outlook.leave_at, survey.clock)
-  answer = "leave={leave} estimate={yes_or_no(outlook.is_estimate)}"
-  reason = if outlook.for_show is some(show) { " for={show}" } else { "" }
+pub fn describe_forecast(survey: Survey, display: Name, forecast: Forecast) -> Text {
+  leave = time_or_none(forecast.leave_at, survey.clock)
+  answer = "leave={leave} estimate={yes_or_no(forecast.is_estimate)}"
+  reason = if forecast.for_show is some(show) { " for={show}" } else { "" }
   if not survey.state.groups.has(display) { return "object={display} {answer}{reason}" }
-  if outlook.leave_at is none { return "group={display} {answer}" }
-  "group={display} {answer} limited-by={outlook.object}{reason}"
+  if forecast.leave_at is none { return "group={display} {answer}" }
+  "group={display} {answer} limited-by={forecast.object}{reason}"
 }
 
 pub fn time_or_none(time: Minute?, clock: LocalClock) -> Text {
