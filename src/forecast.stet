@@ -38,7 +38,7 @@ pub fn Forecast.leave_for(self, edit survey: Survey, next: Booking, staying: Pla
   Forecast {
     object: @object,
     leave_at: opening.start,
-    is_estimate: @is_estimate or rests_on_estimates(edit survey, staying, opening.end),
+    is_estimate: @is_estimate or staying.route.has_estimate(edit survey, opening),
     for_show: if would_overspend { none } else { next.show },
   }
 }
@@ -47,10 +47,14 @@ pub fn Forecast.leave_for(self, edit survey: Survey, next: Booking, staying: Pla
 // booking that light is kept for.
 pub fn rests_on_estimates(edit survey: Survey, plan: Plan, until: Minute) -> Bool {
   now = survey.clock.now
-  counted = plan.route.out_of_storage(Period(now, until))
-    .map(outing => Period(plan.allowance.window(outing.start).start, outing.end))
-  booked = plan.bookings.map(booking => booking.remaining(now))
-  (booked + counted).any(period => plan.route.dose(edit survey, period).estimated_minutes > 0)
+  if plan.bookings.any(booking => plan.route.has_estimate(edit survey, booking.remaining(now))) {
+    return true
+  }
+
+  plan.route.out_of_storage(Period(now, until)).any(outing => {
+    counted = Period(plan.allowance.window(outing.start).start, outing.end)
+    plan.route.has_estimate(edit survey, counted)
+  })
 }
 
 // The forecast for a group, given one for each of its members.

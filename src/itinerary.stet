@@ -40,6 +40,8 @@ spec fn Stay.agrees_with(self, state: State, moves: Timeline<Place>) -> Bool {
   }
 }
 
+pub fn Itinerary.new() -> Itinerary { Itinerary { stays: [] } }
+
 pub fn recorded(state: State, object: Object, period: Period) -> Itinerary {
   of_moves(state, object.moves, period)
 }
@@ -92,12 +94,11 @@ fn of_moves(state: State, moves: Timeline<Place>, period: Period) -> Itinerary {
 // Adds a stay that's still to come, with the object stored until then. Nobody has promised a cover,
 // so a case counts as uncovered.
 pub fn Itinerary.plan(edit self, state: State, place: Place, period: Period) {
-  require @stays.last() is some(last) and last.period.end <= period.start
+  require (@stays.last()?.period.end else period.start) <= period.start
 
   if period.length() == 0 { return }
-  rest = Period(@stays[@stays.size - 1].period.end, period.start)
-  if rest.length() > 0 {
-    @stays.push(Stay { period: rest, place: :storage, lit_by: none })
+  if @stays.last()?.period.end is some(end) and end < period.start {
+    @stays.push(Stay { period: Period(end, period.start), place: :storage, lit_by: none })
   }
 
   @stays.push(Stay { period, place, lit_by: state.room_of(place) })
@@ -144,7 +145,7 @@ pub fn Itinerary.out_of_storage(self, period: Period) -> List<Period> {
 
   claim every i in 1..result.size { result[i - 1].end <= result[i].start }
 
-  @parts(period).filter(part => part.stay.place is not :storage).map(part => part.period)
+  @parts(period).filter_map(part => if part.stay.place is :storage { none } else { part.period })
 }
 
 pub fn Itinerary.dose(self, edit survey: Survey, period: Period) -> Dose {
@@ -154,6 +155,12 @@ pub fn Itinerary.dose(self, edit survey: Survey, period: Period) -> Dose {
   }
 
   sum
+}
+
+pub fn Itinerary.has_estimate(self, edit survey: Survey, period: Period) -> Bool {
+  @parts(period).any(part => {
+    part.stay.lit_by is some(room) and survey.dose(room, part.period).estimated_minutes > 0
+  })
 }
 
 // The minute in which a period's light first adds up to more than `limit`.
@@ -184,12 +191,11 @@ pub fn Itinerary.first_over(
   panic("a day's minutes add up to its dose")
 }
 
-// After its last stay, the object is in the dark.
+// Before its first stay and after its last, the object is in the dark.
 pub fn Itinerary.each_minute(self, edit survey: Survey, period: Period) -> List<Lux> {
-  require @stays.first() is some(first) and first.period.start <= period.start
-
   var series = List<Lux>()
   for part in @parts(period) {
+    series.grow_to(part.period.start - period.start, 0)
     series.append(survey.each_minute(part.stay.lit_by, part.period))
   }
 

@@ -19,7 +19,7 @@ pub fn Visit.new(take place: Place, period: Period) -> Visit {
 
 // `route` is where an object has been while its light still counts, and then where it will be.
 // That's in storage, apart from its visits and the `bookings` that light is kept for. `unbooked` is
-// the same route with only the minutes that can rob, and storage in place of the rest.
+// the same route with only the minutes that can rob, and darkness in place of the rest.
 pub type Plan {
   pub readonly object: Name,
   pub readonly allowance: Allowance,
@@ -44,9 +44,8 @@ pub fn Plan.new(
   }
 
   visits.sort_by(visit => (visit.period.start, visit.period.end))
-  past = object.allowance.window(now)
-  var route = itinerary.recorded(state, object, past)
-  var unbooked = itinerary.in_one_place(state, :storage, past)
+  var route = itinerary.recorded(state, object, object.allowance.window(now))
+  var unbooked = Itinerary()
   for visit in visits {
     route.plan(state, visit.place, visit.period)
     unbooked.plan(state, visit.place, Period(visit.booked_until, visit.period.end))
