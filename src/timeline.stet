@@ -44,7 +44,11 @@ pub fn Timeline.value_at(self, minute: Minute) -> T {
 
   claim if @changes.all(change => minute < change.at) { identical(result, @initial) }
 
-  count = @count_through(minute)
+  @value_after(@count_through(minute))
+}
+
+// The value once the first `count` changes have been made.
+fn Timeline.value_after(self, count: Int) -> T {
   if count == 0 { @initial } else { @changes[count - 1].value }
 }
 
@@ -148,11 +152,14 @@ pub fn Timeline.spans(self, period: Period) -> List<Span<T>> {
 
   claim every span in result { @agrees_with(span) }
 
-  var spans = List<Span<T>>(), start = period.start
+  var spans = List<Span<T>>(), start = period.start, count = @count_through(period.start)
   while start < period.end {
-    span = @first_span(Period(start, period.end))
-    start = span.period.end
-    spans.push(span)
+    invariant count == @count_through(start) or start == period.end
+
+    end = min(@changes.get(count)?.at else period.end, period.end)
+    spans.push(Span { period: Period(start, end), value: @value_after(count) })
+    start = end
+    count += 1
   }
 
   spans
