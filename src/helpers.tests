@@ -136,6 +136,17 @@ pub fn open_gallery(setup: [Str]) -> Museum {
   museum
 }
 
+// The gown has the larger allowance, but last week left it only 100 lux-hours.
+pub fn gallery_with_costume() -> Museum {
+  open_gallery([
+    "OBJECT fan 1000 5",
+    "OBJECT gown 2500 5",
+    "MOVE gown east 2027-01-25",
+    "GROUP costume fan gown",
+    "MOVE costume east now",
+  ])
+}
+
 // The room `hall` has no sensors, and is charged 1,200 lux-hours a day. Each of the `objects` is in
 // storage, and is allowed ten days of that in a year.
 pub fn open_hall(objects: Str, setup: [Str] = []) -> Museum {
