@@ -1,41 +1,70 @@
 # Museum Light Allowance
 
-A server that collects gallery light readings, follows objects through their moves, totals each one's exposure and forecasts when it should return to storage, keeping light for the shows that it's booked for. Sensors talk to it over UDP, and staff over TCP. NOTES.md has the open questions and the finer rules.
+Light slowly fades textiles and watercolors, so a museum allows each object only so much of it over several years. This server tells conservators how much each object has left, and when it has to come down.
+
+Sensors in the galleries send it readings over UDP. Registrars report each object's moves over TCP, often after the fact. The server joins the two, and forecasts the light to come from each room's weekly pattern. It also says whether a planned exhibition fits, and keeps light for the shows that are booked. NOTES.md has the finer rules.
 
 ## Running it
+Build the server and start it. It keeps running in this terminal until you press Ctrl-C.
 
     stet build
     export TZ=America/Toronto DATA=data SENSOR_KEY=secret-of-the-sensors
     export STAFF=registrar:token-of-a-registrar,conservator:token-of-a-conservator
     tmp/main --listen 127.0.0.1:7400 --sensors 127.0.0.1:7401
 
-`TZ` is the museum's time zone, and `DATA` is the folder for its records. `STAFF` lists any number of tokens, each with its role. Make the tokens and the key random, and at least 16 bytes long. Nothing is encrypted, so keep the staff's port on a network that you trust, or behind a tunnel.
+`TZ` is the museum's time zone, and `DATA` is the folder for its records. `STAFF` lists any number of tokens, each with its role, and `SENSOR_KEY` is the secret that the sensors sign with. For real use, make the tokens and the key random, and at least 16 bytes long. Nothing is encrypted, so keep the staff's port on a network that you trust, or behind a tunnel.
 
-## An example
-This is for bash. A conservator sets up a gallery, and allows a quilt 150,000 lux-hours in any ten years. A registrar then reports, late and out of order, that it was on show for ten days.
+## When does an object have to come down?
+Leave the server running, and open a second terminal with bash. This function signs in with one of the two tokens above, sends some requests and prints the replies. It needs no other settings.
 
     as() { (exec 3<>/dev/tcp/127.0.0.1/7400; printf '%s\n' "LOGIN token-of-a-$1" "${@:2}" >&3; timeout 1 cat <&3); }
-    as conservator 'ROOM east 50' 'SENSOR e1 east 2027-01-01' 'OBJECT quilt 150000 10'
-    as registrar 'MOVE quilt storage 2026-12-11' 'MOVE quilt east 2026-12-01'
-    as conservator 'STATUS quilt' 'FITS quilt east 2032-01-01 2032-07-01'
 
-Nothing has been measured yet, so it's all charged at the room's maximum, and marked as an estimate. The last command prints:
+A conservator adds a gallery that's lit to at most 50 lux, and a quilt that's allowed 1,500,000 lux-hours in any hundred years. A registrar reports that the quilt went up on December 1, 2026. The conservator then asks when it has to come down.
+
+    as conservator 'ROOM east 50' 'OBJECT quilt 1500000 100'
+    as registrar 'MOVE quilt east 2026-12-01'
+    as conservator 'ROTATE quilt'
+
+Each sign-in and each request gets an `OK`, and the move also gets a line with the light that the quilt has had so far. The last command prints this:
 
     OK
-    object=quilt place=storage allowance=150000 years=10 remaining=138000 lux-hours=12000 estimated=12000 estimated-minutes=14400
+    object=quilt leave=2030-05-04T01:00-04:00 estimate=yes
     OK
-    fits=no object=quilt leave=2032-04-25T01:00-04:00 estimate=yes
-    object=quilt available=138000 lux-hours=218350 estimated=218350 estimated-minutes=262020
+
+The gallery has no sensor yet, so it's charged at its maximum, and the answer is marked as an estimate. Now the registrar reports, late and out of order, that the quilt was also on show for ten days in June. The conservator asks for everything that has to come down by 2031.
+
+    as registrar 'MOVE quilt storage 2026-06-11' 'MOVE quilt east 2026-06-01'
+    as conservator 'DUE 2031-01-01'
+
+The quilt has to leave ten days sooner:
+
     OK
+    object=quilt from=2026-06-11T00:00-04:00 until=2026-12-01T00:00-05:00 was=0 lux-hours=0 estimated=0 estimated-minutes=0
+    OK
+    object=quilt from=2026-06-01T00:00-04:00 until=2026-06-11T00:00-04:00 was=0 lux-hours=12000 estimated=12000 estimated-minutes=14400
+    OK
+    OK
+    object=quilt leave=2030-04-24T01:00-04:00 estimate=yes
+    OK
+
+## Keeping the records safe
+**If its data folder is missing, the server starts with no records,** and only its log says so. After the first start, set `DATA_THERE=1`, and it will exit with code 2 instead. A second server on the same folder exits with code 3.
+
+To back the records up, stop the server, copy the whole folder with `cp -a data data-backup`, and start it again. Keep that copy on another machine. To restore it, stop the server and put the copy in the folder's place, which loses whatever was saved since. While the server is stopped, any readings that the sensors don't resend are charged as outages. The log suggests `stet deploy backup`, for copying a running server's records, but that hasn't been tried with this program.
+
+**All sensors share one key, and whoever has it can turn any room's outages into measured darkness,** by sending readings of 0 for the missing times. That lowers the charge of every object that was there, and a reading can't be taken back. So guard the key, and the sensors that hold it.
 
 ## Sensors
-A sensor sends `name unix-seconds lux signature` about once a minute, day and night. The lux is a whole number, and the signature is the HMAC-SHA-256 of the first three words, in hex:
+A sensor sends `name unix-seconds lux signature` about once a minute, day and night. The lux is a whole number, and the signature is the HMAC-SHA-256 of the first three words, in hex. To try it, the second terminal needs the server's `SENSOR_KEY`. The last line shows when the sensor was heard.
 
+    SENSOR_KEY=secret-of-the-sensors
+    as conservator 'SENSOR e1 east now'
     reading="e1 $(date +%s) 48"
     signature=$(printf %s "$reading" | openssl dgst -sha256 -hmac "$SENSOR_KEY" -r | cut -d' ' -f1)
     echo "$reading $signature" > /dev/udp/127.0.0.1/7401
+    sleep 1; as conservator 'SENSORS east'
 
-The reply is `OK name unix-seconds` once the reading is on disk, or `ERR …`. A datagram with a bad signature gets none. Readings may be repeated, and may come late and in any order, so a sensor can resend until it's acknowledged.
+The reply is `OK name unix-seconds` once the reading is on disk, or `ERR …`. A datagram with a bad signature gets none, and a reading from outside its sensor's dates is refused. Readings may be repeated, and may come late and in any order, so a sensor can resend until it's acknowledged.
 
 **Readings outside a sensor's corrected dates stop counting,** with no warning, until the dates are put back. A retired sensor needs a new name to go back into service, so a `SENSOR` that changes its start to its retirement or later gets `ERR conflict`. Any other change of dates is a correction. To undo a retirement, send the same start with no `until`.
 
@@ -50,7 +79,7 @@ The reply is `OK name unix-seconds` once the reading is on disk, or `ERR …`. A
 - **A shorter outage is expected to be mended.** The forecast keeps to what was measured, so until the sensor is mended, objects may be charged more than was forecast.
 
 ## Requests
-A connection begins with `LOGIN token`. A request is one line of words. Its reply is any number of lines of `key=value` and then `OK`, or else one line, `ERR word: explanation`. After `ERR down` or no reply, a write may have been saved, and it's safe to send it again if its time is written out, and not `now`. After any other `ERR`, nothing has changed.
+A connection begins with `LOGIN token`, or else it gets `ERR denied` and is closed. A request is one line of words. Its reply is any number of lines of `key=value` and then `OK`, or else one line, `ERR word: explanation`. After `ERR down` or no reply, a write may have been saved, and it's safe to send it again if its time is written out, and not `now`. After any other `ERR`, nothing has changed.
 
 A time is `now`, a date (meaning the midnight that begins it), `2027-01-31T14:30` in the museum's zone, or the same with an offset. A period stops just before its `until`.
 
@@ -91,7 +120,7 @@ In a reply, `estimated` is the part of `lux-hours` that wasn't measured, and `es
 `FITS` judges each minute from now until the closing that the plan has an object out of storage. `leave` is the first of those that would overspend or rob a booking, even if it's before the opening. A minute in storage never fails a plan, so an overexposed object can rest and then fit. `estimate=yes` says that estimated light counted against an allowance in some judged minute, up to and including `leave`.
 
 ## Bookings
-A booking keeps light for a show. It never moves or charges anything, so registrars still report the moves, and no report, reading or change of allowance is refused because of one. **So a booking can stop fitting.** `BOOKINGS` then says `fits=no`, which means that one of its remaining minutes would overspend, even with the object stored from now apart from its bookings.
+A booking keeps light for a show, which a yes from `FITS` doesn't. It never moves or charges anything, so registrars still report the moves, and no report, reading or change of allowance is refused because of one. **So a booking can stop fitting.** `BOOKINGS` then says `fits=no`, which means that one of its remaining minutes would overspend, even with the object stored from now apart from its bookings.
 
 - Shows have their own set of names, and may have many objects, with different places and dates. `storage` can't be booked, and an object has at most 20 bookings. At its `until`, a booking ceases to exist.
 - A group books its present members, all or none. Each booking then belongs to its object.
@@ -117,58 +146,40 @@ In all three, the line ends with `for=show` when a booking alone sets `leave`. I
 After either of the last two, move, shorten or cancel one of the two bookings, and ask again.
 
 ## What's proved
-The proofs take Stet's libraries on trust, to check a token or a signature, and to save a change whole or not at all.
+`stet prove` shows that these hold for every input. It trusts Stet's libraries to check a token or a signature, and to save a change whole or not at all.
 
-Unless a rule below says otherwise, four things are only tested: that a request is read correctly, that a valid one isn't refused, that each step hands the right values to the next, and that the reply shows the right answer.
+- **Access.** A request is run only after sign-in with a valid token, and a command is saved only for its role. A reading is accepted only with a valid signature, and staff can't add one.
+- **Writes.** A command or a reading changes just what it names, and gets `OK` only once it's saved. A report that's sent twice counts once. No room, case, sensor, object or saved reading is ever removed, and no quota is exceeded.
+- **Moves.** An object is in one place at a time. Reporting or retracting a move changes its place from then until its next move, and at no other time. A group moves whole, and its move is retracted only if its members all went to one place.
+- **Charges.** Each past minute of an object has the right place and the right room's light. A room is charged at least what any sensor in service reported. An outage is charged at least the maximum, and is marked as an estimate.
+- **Patterns.** A room with no sensor in service has a pattern of estimates, at its maximum or more. A room whose maximum is above 0 never has a pattern that's dark all week.
+- **Bookings.** No object has two bookings for the same minute. A show moves whole, and each of its bookings keeps its object, place and length. A `BOOK` or a `RESCHEDULE` changes no other show, and no charge.
+- **Single steps of a forecast.** Given a day's light and what remains, the first minute that would overspend is found. Given its members' times, a group's is the earliest.
 
-**Access.** The records are reached only through a staff connection or a sensor's datagram, apart from the store's own upkeep. Staff can't add readings.
-- A request is run only after its connection has signed in with a valid token, and a command is saved only if it's for that token's role. Which role each command is for is only tested, for every command. Before sign-in, the only reply to a line is a fixed denial. The notices about a line that's too long and about too many connections are outside that proof, but can't read the records.
-- A reading is accepted only after its signature has been verified, and a datagram without a valid one gets no reply. The sensor, the minute and the lux are taken from the words that were signed.
-
-**Every write,** including any that's added later, keeps these rules. They're also checked before each save.
-- No room, case, sensor or object is removed, and no case or sensor changes rooms. No saved reading is lost or dimmed, though one stops counting if it's outside its sensor's corrected dates.
-- A retired sensor's start isn't changed to its retirement or later.
-- No move, covering or maximum is altered. A write adds or retracts at most one for each existing object, case or room.
-- No quota is exceeded, and no name is given to two places, or to an object and a group.
-
-**Each command and reading** changes just what it names, and gets `OK` only after the store has said that it's saved.
-- A move is recorded for the object, or for every member of the group, and for no other. A retraction removes that report and keeps the rest, and a group's is accepted only if its members' moves were all to the same place. A report that's sent twice counts once.
-- A well-formed reading that isn't in the future is taken exactly when it's within its sensor's dates. Its five minutes keep the brighter of it and what they had, and nothing else changes.
-- A sensor can be given any other past dates, except a new start at its retirement or later. A `SENSOR` that's refused changes no record.
-- The records of an object, case or room refuse a report only if it contradicts another, or is over the quota.
-
-**Bookings.** These rules are about dates and records. Whether a booking has enough light is only tested. That includes each `fits=yes` or `fits=no`, and that a `BOOK` or a `RESCHEDULE` never makes another booking stop fitting.
-- No object has two bookings for the same minute, or more than 20.
-- A `BOOK` is for just the objects that it names. Unless it's an exact repeat, it's approved only after a yes from the check that `FITS` uses. It becomes each object's only booking for that show.
-- `CANCEL` removes just the bookings that it names.
-- `RESCHEDULE` works out the shift that makes the earliest opening `time`. If that would move the show, its dates are invalid exactly when some of it has opened, or they aren't all in the next ten years. Finding the show's present dates is only tested, and so is when valid dates get `ERR conflict` or `ERR unfit`.
-- A show moves whole. All of its bookings shift by the same number of minutes, and each keeps its object, place and length. A shift of no minutes changes nothing.
-- A `BOOK` or a `RESCHEDULE` is judged first, and saved only if its objects' bookings are still those that it noted then. That it notes the ones it judged is only tested.
-- These three commands change no other booking that hasn't closed, and no other record, so they change no charge. No other command changes a booking.
-
-**Light and forecasts.** Each of these is about one step, so no whole answer to `STATUS`, `ROTATE`, `DUE` or `FITS` is proved.
-- An object's moves are in order, with no two in one minute, and it's wherever the latest one put it. Reporting or retracting a move changes its place from then until its next move, and at no other time. The same goes for covers and maximums.
-- Each past minute of an object is in exactly one stay. That has the right place, and is lit by that place's room unless it's storage or a covered case.
-- Each past minute of a room is charged once, at no less than any sensor then in service reported for those five minutes. It's an estimate exactly when one of them was silent or there was none, and is then no less than the maximum declared for that minute. Nothing more is charged.
-- Adding up those charges gives the exact total, estimated light and estimated minutes. Adding up the days and stays of a longer period, with sums that are remembered during a request, is only tested.
-- Given an hour's sums over the last four weeks, the weekly pattern is no dimmer than the average that the sensors saw, even while some were silent. If half or more of the minutes with a sensor in service were outages, it's no dimmer than the average charged for all of those minutes, and is an estimate. It's also an estimate unless it's the average of the minutes in which all were heard. Adding up those sums is only tested, and so is that an hour is raised no further unless the room has been dark.
-- While a room has no sensor in service, every hour of its pattern is an estimate, and at least its present maximum. Carrying the pattern into a forecast is only tested.
-- While a room's maximum is above 0, some hour of its pattern is above 0. That a dark room gets its maximum in every hour is only tested.
-- Given a plan's stays, the minutes that are picked to be judged are exactly those out of storage, in order. Laying out those stays is only tested.
-- Given what remains at the start of a day, and the light of each minute, the first minute that would overspend is found. Working out those amounts and finding the day are only tested, and so is leaving sooner for a booking.
-- The bounds that let a forecast skip a period hold for each of its minutes, whether they come from its totals, its minutes or its two halves. Remembering them for other objects during a request is only tested.
-- For one day of a booking, given the light of each minute, an object gives up just enough earlier, unbooked light that the day isn't robbed. Finding the days to look in, and turning that amount into a time to leave, are only tested.
-- Given its members' forecasts, a group's time is the earliest, the member that's named has that time and that show, and it's an estimate if any of theirs is. That `FITS` then leaves out the estimates after that time is only tested, and so is that each line of `DUE` is `ROTATE`'s.
+`stet prove --list-claims` lists these and the finer claims.
 
 ## What's only tested
-The rest of the weekly pattern, the marking of a forecast as an estimate, and the wording of replies aren't proved. Whole replies to `MOVE`, `RETRACT MOVE`, `MAXIMUMS`, `STATUS`, `ROTATE`, `DUE`, `FITS` and `BOOKINGS` are compared with a minute-by-minute model, on random histories of two objects. Its forecasts are for each alone and both as a group, with and without bookings. They have allowances of one to five years, look ten years ahead, and cross Toronto's changes of the clocks. `PATTERN` is compared with it in rooms that have seen little light, or none, and `DUE` and `BOOKINGS` for objects that only just keep to their allowances. Apart from the model, random outages show that a forecast has at least the light that was seen, and at least what a lasting outage goes on to be charged. Random plans are also carried out, to show that an object first overspends out of storage just when `FITS` said. Random bookings show that accepting one never makes another stop fitting, that a refusal changes nothing, that an object that leaves when `ROTATE` says has the light for each that fitted, and that it's never sent out of an open show that fits. Random `RESCHEDULE`s are compared with booking the new dates afresh, to show that the reply is right, that no other show stops fitting, and that a refusal or a repeat changes nothing.
+- **Every whole answer** to `STATUS`, `ROTATE`, `DUE`, `FITS` and `BOOKINGS`, including its totals, its time to leave and its mark as an estimate. These are compared with a minute-by-minute model, on random histories.
+- **The rest of the weekly pattern,** which is compared with the same model.
+- **Whether a booking has enough light,** and that a `BOOK` or a `RESCHEDULE` never makes another stop fitting. Random plans and bookings are also carried out, to show that an object that does as it's told keeps to its allowance.
+- **Requests and replies.** That covers reading a request, which role each command is for, that a valid request isn't refused, that each proved step is given the right values, and the wording of the reply.
+- **Recovery and races.** Simulated crashes, power failures and disk faults show that confirmed writes are kept. Simulated races show that conservators who book at once can't promise the same light twice.
 
-Simulated crashes, power failures, disk faults and races show that confirmed writes are kept, that repeats count once, that a group's move or booking, or a show's new dates, are saved whole or not at all, and that conservators who book or reschedule at once can't promise the same light twice. Each quota is tested at its edge, and each rule about writes is broken on purpose. Parsing has examples. Arithmetic is checked as it runs.
+`stet test --scripts` runs the tests, including the scripts in test/, which use the built server.
 
-test/tight.py has 5,000 objects that only just keep to their allowances, on display or booked for ten years. There `DUE`, `BOOK`, `BOOKINGS` and `RESCHEDULE` each take a fraction of a second, or `DUE` about 2 with a mix of rooms, years and nightly covers. That's because objects share the work if they've been in the same rooms and their allowances have the same years. Each room that's lit so closely adds nearly a tenth of a second, so 100 of them take about 7.
+## Timings
+These times are from a machine with four cores. A script prints its own.
 
-When the store compacts its files, a request that's still reading starts again, once, and so takes longer. slow/compaction.py shows that. One that takes a minute or more can still get `ERR down`.
+| Script | What it sets up | What it takes |
+|-|-|-|
+| test/tight.py | 5,000 objects that only just keep to their allowances | `DUE`, `BOOK`, `BOOKINGS` and `RESCHEDULE` each take a fraction of a second. With a mix of rooms, years and nightly covers, `DUE` takes about 2 seconds. |
+| slow/largest.py | Full quotas, and ten years of daily readings from 199 sensors | `DUE` takes about 2 seconds with 5,000 objects on display. With 100,000 it takes about 15, and the server reaches 900 MB. A `BOOK` or a `RESCHEDULE` for the largest group with the longest history takes 15 to 25, and sensors are answered meanwhile. |
+| slow/bookings.py | 100,000 objects with 20 bookings each | A ten-year `DUE` takes about 3 seconds. Listing the bookings takes about 18, and the server reaches 2.6 GB. Canceling a show that they all share holds up other writes for about 2 seconds. Moving it takes 8 to 10, and other writes wait only while it's saved. |
+| slow/compaction.py | Long requests while the store compacts its files | A request that's still reading starts again, once, and so takes longer. One that takes a minute or more can still get `ERR down`. |
 
-slow/largest.py fills the built server to its quotas, with ten years of daily readings from 199 sensors, and checks that it refuses more. There `DUE` takes about 2 seconds with 5,000 objects on display. With 100,000, it takes about 15 seconds, and the server reaches 900 MB. A `BOOK` or a `RESCHEDULE` for the largest group with the longest history takes 15 to 25 seconds, and sensors are answered meanwhile.
+Objects share the work of a forecast if they've been in the same rooms and their allowances have the same years. Each room that's lit to just what its objects can bear adds nearly a tenth of a second to `DUE`, so 100 of them take about 7.
 
-slow/bookings.py gives each of 100,000 objects 20 bookings. There a ten-year `DUE` takes about 3 seconds. Listing them all takes about 18, and the server reaches 2.6 GB. Canceling a show that they all share holds up other writes for about 2 seconds. Moving it takes 8 to 10, and other writes wait only while it's saved. Moving a show of 200 takes 0.2.
+The tests don't run the scripts in slow/, since each takes minutes. To run one, set `PROGRAM` to the built server and `PORT` to a free port. It starts a server of its own, with a temporary data folder.
+
+    stet build
+    PROGRAM=tmp/main PORT=7500 slow/largest.py
