@@ -168,18 +168,18 @@ After either of the last two, move, shorten or cancel one of the two bookings, a
 `stet test --scripts` runs the tests, including the scripts in test/, which use the built server.
 
 ## Timings
-These times are from a machine with four cores. A script prints its own.
+These times are from one machine with four cores, and another took twice as long.
 
 | Script | What it sets up | What it takes |
 |-|-|-|
-| test/tight.py | 5,000 objects that only just keep to their allowances | `DUE`, `BOOK`, `BOOKINGS` and `RESCHEDULE` each take a fraction of a second. With a mix of rooms, years and nightly covers, `DUE` takes about 2 seconds. |
-| slow/largest.py | Full quotas, and ten years of daily readings from 199 sensors | `DUE` takes about 2 seconds with 5,000 objects on display. With 100,000 it takes about 15, and the server reaches 900 MB. A `BOOK` or a `RESCHEDULE` for the largest group with the longest history takes 15 to 25, and sensors are answered meanwhile. |
-| slow/bookings.py | 100,000 objects with 20 bookings each | A ten-year `DUE` takes about 3 seconds. Listing the bookings takes about 18, and the server reaches 2.6 GB. Canceling a show that they all share holds up other writes for about 2 seconds. Moving it takes 8 to 10, and other writes wait only while it's saved. |
+| test/tight.py | 5,000 objects that only just keep to their allowances | `DUE`, `BOOK`, `BOOKINGS` and `RESCHEDULE` each take a fraction of a second. With a mix of rooms, years and nightly covers, `DUE` takes nearly a second. |
+| slow/largest.py | Full quotas, and ten years of daily readings from 199 sensors | `DUE` takes about 2 seconds with 5,000 objects on display. With 100,000 it takes about 10, and the server reaches 900 MB. A `BOOK` or a `RESCHEDULE` for the largest group with the longest history takes 6 to 8, and sensors are answered meanwhile. |
+| slow/bookings.py | 100,000 objects with 20 bookings each | A ten-year `DUE` takes about 2 seconds. Listing the bookings takes about 11, and the server reaches 2.6 GB. Canceling a show that they all share holds up other writes for about a second. Moving it takes about 4, and other writes wait only while it's saved. |
 | slow/compaction.py | Long requests while the store compacts its files | A request that's still reading starts again, once, and so takes longer. One that takes a minute or more can still get `ERR down`. |
 
-Objects share the work of a forecast if they've been in the same rooms and their allowances have the same years. Each room that's lit to just what its objects can bear adds nearly a tenth of a second to `DUE`, so 100 of them take about 7.
+Objects share the work of a forecast if they've been in the same rooms and their allowances have the same years. Each room that's lit to just what its objects can bear adds about 0.04 seconds to `DUE`, so 100 of them take about 4.
 
-The tests don't run the scripts in slow/, since each takes minutes. To run one, set `PROGRAM` to the built server and `PORT` to a free port. It starts a server of its own, with a temporary data folder.
+The tests don't run the scripts in slow/, since they take from one to ten minutes each. To run one, set `PROGRAM` to the built server and `PORT` to a free port. It starts a server of its own, with a temporary data folder.
 
     stet build
     PROGRAM=tmp/main PORT=7500 slow/largest.py
