@@ -1,8 +1,13 @@
 #!/usr/bin/env python3
 """Reads the project's pages as a new programmer would. It doesn't use the server."""
 import pathlib
+import re
 
 ROOT = pathlib.Path(__file__).resolve().parent.parent
+PAGES = ["AGENTS.md", "NOTES.md", "README.md"]
+
+FILE_OR_FOLDER = re.compile(r"[\w/]+\.(?:md|py|stet|tests)\b|[\w/]+/(?![\w/])")
+NAME_IN_BACKTICKS = re.compile(r"`([\w.]+)`")
 
 # What a programmer wants to know, and the words that some one line of AGENTS.md has to answer with.
 QUESTIONS = {
@@ -41,5 +46,35 @@ def unanswered_questions():
             yield f"AGENTS.md doesn't say {question}"
 
 
-faults = list(unanswered_questions())
+def faults_in(page):
+    text = read(page)
+    if not re.match(r"# .+\n\s*\S", text):
+        yield f"{page} doesn't have a heading with some text under it"
+    for path in FILE_OR_FOLDER.findall(text):
+        if not (ROOT / path).exists():
+            yield f"{page} names {path}, which doesn't exist"
+
+
+def declares(source, name):
+    """A method may be declared as `fn Type.name`, or as `fn name` inside `Type is Trait`."""
+    keyword = r"\b(?:const|data|def|fn|table|type) "
+    owner, _, member = name.rpartition(".")
+    in_trait = rf"\b{owner} is [\w.]+ \{{\n(?:(?:  .*)?\n)*?  fn {member}\("
+    return re.search(rf"{keyword}{re.escape(name)}\b", source) or (owner and re.search(in_trait, source))
+
+
+def misplaced_names():
+    """A name in AGENTS.md is a request, or else is declared in a file that the same line names."""
+    for line in read("AGENTS.md").splitlines():
+        sources = [read(path) for path in FILE_OR_FOLDER.findall(line) if (ROOT / path).is_file()]
+        for name in NAME_IN_BACKTICKS.findall(line):
+            if name.isupper():
+                if f'["{name}"' not in read("src/protocol.stet"):
+                    yield f"AGENTS.md names {name}, which isn't a request"
+            elif not any(declares(source, name) for source in sources):
+                yield f"AGENTS.md names {name}, which no file on its line declares"
+
+
+faults = [fault for page in PAGES for fault in faults_in(page)]
+faults += [*misplaced_names(), *unanswered_questions()]
 assert not faults, "\n".join(faults)
