@@ -165,7 +165,7 @@ After either of the last two, move, shorten or cancel one of the two bookings, a
 - **Requests and replies.** That covers reading a request, which role each command is for, that a valid request isn't refused, that each proved step is given the right values, and the wording of the reply.
 - **Recovery and races.** Simulated crashes, power failures and disk faults show that confirmed writes are kept. Simulated races show that conservators who book at once can't promise the same light twice.
 
-`stet test --scripts` runs the tests, including the scripts in test/, which use the built server.
+`stet test --scripts` runs the tests, including the scripts in test/. Those use the built server, apart from test/pages.py, which checks that this page, NOTES.md and AGENTS.md aren't blank and name only files that exist.
 
 ## Timings
 These times are from one machine with four cores, and another took twice as long.
